@@ -1,0 +1,31 @@
+// Tests that find every route by themselves.
+import server/access_test { Customer }
+import server/request_search
+import server/scenarios { day, wait }
+import ./scenes { admin, publish, sign_up, with_server }
+
+with scenarios
+
+fn set_up_customer(name: Str) -> Customer {
+  member = sign_up(name)
+  _ = publish()
+  Customer { people: [member], staff: [admin()], staff_only: ["POST /studies"] }
+}
+
+test "each route keeps members apart" {
+  set_time_limit(5m)
+  access_test.run(with_server, set_up_customer)
+}
+
+test "no sequence of requests breaks a rule" (seed: request_search.Seed) {
+  request_search.run(with_server, seed, set_up_customer)
+}
+
+test "an old session needs the password to delete the account" {
+  with_server(() => {
+    ann = sign_up("ann")
+    wait(day)
+    expect ann.delete("/me").status() == 403
+    expect ann.call("DELETE", "/me", `{"password":"ann password"}`).status() == 204
+  })
+}

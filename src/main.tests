@@ -2,19 +2,27 @@
 import server/access_test { Customer }
 import server/request_search
 import server/scenarios { day, wait }
-import ./scenes { admin, publish, sign_up, with_server }
+import ./scenes { admin, log_in, new_study, sign_up, with_server }
 
 with scenarios
 
 fn set_up_customer(name: Str) -> Customer {
-  member = sign_up(name)
-  _ = publish()
-  Customer { people: [member], staff: [admin()], staff_only: ["POST /studies"] }
+  (member, spare) = (sign_up(name), log_in(name))
+  _ = new_study()
+  Customer {
+    people: [member],
+    staff: [admin()],
+    staff_only: ["POST /studies", "POST /studies/:id/close", "PUT /members/:id/role"],
+    leavers: [(spare, spare.new_request("POST", "/logout", ""))],
+  }
 }
 
 test "each route keeps members apart" {
   set_time_limit(5m)
-  access_test.run(with_server, set_up_customer)
+  access_test.run(with_server, set_up_customer, [
+    :shared("GET /studies"),
+    :shared("GET /studies/:id"),
+  ])
 }
 
 test "no sequence of requests breaks a rule" (seed: request_search.Seed) {

@@ -1,5 +1,6 @@
 // What the tests of the routes share. They run the real server on a simulated network, disk and
 // clock.
+import json
 import server/scenarios { TestClient, anonymous, as_user }
 import ./main
 
@@ -40,8 +41,16 @@ pub const bento = `
   `
 
 // Returns the new study's path.
-pub fn publish(study: Str = bento) -> Text {
+pub fn new_study(study: Str = bento) -> Text {
   reply = admin().post("/studies", study)
   expect reply.status() == 201
   "/studies/{reply.text_at("id")}"
+}
+
+// Signs someone up, and has the admin give them a role.
+pub fn hire(name: Str, role: Str) -> TestClient {
+  joined = anonymous().post("/join", "name={name}&password={name}+password", :form)
+  body = json.object().put("role", role).finish()
+  expect admin().put("/members/{joined.text_at("id")}/role", body).status() == 204
+  as_user(name).with_login(joined)
 }

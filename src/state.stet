@@ -4,7 +4,7 @@ import server/store
 import ./design { Design, Name }
 import ./roles
 
-pub data Study { title: Name, design: Design }
+pub data Study { title: Name, design: Design, is_open: Bool = true }
 
 pub type State { pub studies: store.Table<Text, Study> = store.Table() }
 pub State is store.Tables
@@ -25,7 +25,10 @@ pub State is saved_state.Stored {
     by_planner = studies.all_changes(before.studies, (_, _, _) => tx.role >= roles.planner)
     tx.guard_rule("only a planner can change the studies", by_planner)
 
-    is_fixed = studies.all_old_rows(before.studies, _ => false)
-    tx.guard_rule("a published study stays as it is", is_fixed)
+    is_fixed = studies.all_changes(before.studies, (_, was, now) => {
+      if was is some(published) { now == Study { ..published, is_open: false } } else { true }
+    })
+
+    tx.guard_rule("a published study can only be closed", is_fixed)
   }
 }

@@ -24,8 +24,12 @@ test "only a planner can publish a study" {
     == if role >= 2 { "" } else { "only a planner can change the studies" }
 }
 
-test "a published study stays as it is" {
-  rule = "a published study stays as it is"
+test "a published study can only be closed" {
+  rule = "a published study can only be closed"
+  expect broken_rule(with_study(), "pat", 2, state => {
+    _ = state.studies.update("s", study => study.is_open = false)
+  }) == ""
+
   expect broken_rule(with_study(), "pat", 2, state => state.studies.remove("s")) == rule
   expect broken_rule(with_study(), "pat", 2, state => {
     _ = state.studies.update("s", study => study.design.prices = [100])

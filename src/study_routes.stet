@@ -1,6 +1,7 @@
-// Publishing studies.
+// Publishing, reading and closing studies.
+import error
 import json { Json }
-import server/http { Created, Request, Response }
+import server/http { Created, Request, Response, SignedIn }
 import server/verbs { Verbs }
 import ./design { Design, Features, Name, Prices }
 import ./roles { Planner }
@@ -8,13 +9,22 @@ import ./state { database, Study }
 
 pub fn add_routes(edit router: http.Router<Text>) {
   router.with(http.Options { max_body: 2_000_000 }, group => group.write("POST /studies", publish))
+  router.read("GET /studies", list)
+  router.read("GET /studies/:id", show)
+  router.write("POST /studies/:id/close", close)
 }
 
 data NewStudy is Json { title: Name, features: Features, prices: Prices }
-data StudyView is Json { id: Text, title: Text, features: Features, prices: Prices }
+data StudyView is Json { id: Text, title: Text, open: Bool, features: Features, prices: Prices }
 
 fn view_of(id: Str, study: Study) -> StudyView {
-  StudyView { id, title: study.title, features: study.design.features, prices: study.design.prices }
+  StudyView {
+    id,
+    title: study.title,
+    open: study.is_open,
+    features: study.design.features,
+    prices: study.design.prices,
+  }
 }
 
 fn publish(planner: Planner, request: Request, new: NewStudy) -> Response {
@@ -23,5 +33,34 @@ fn publish(planner: Planner, request: Request, new: NewStudy) -> Response {
     id = tx.new_id()
     state.studies.insert(id, study)
     Created(view_of(id, study)).respond()
+  })
+}
+
+type PageSize = Int where 1 <= it <= 200
+data Wanted is http.Query { from: Text = "", limit: PageSize = 50 }
+
+data Summary { id: Text, title: Text, open: Bool }
+data Summaries { studies: List<Summary>, next: Text? }
+Summaries is Json { writes_null = true }
+
+// The newest come first.
+fn list(_: SignedIn<Text>, request: Request, wanted: Wanted) -> Summaries {
+  database.read(request, state => {
+    page = state.studies.all().reversed().page(wanted.from, wanted.limit, (id, study) => {
+      Summary { id, title: study.title, open: study.is_open }
+    })
+
+    Summaries { studies: page.items, next: page.next }
+  })
+}
+
+fn show(_: SignedIn<Text>, request: Request, id: Str) -> StudyView {
+  database.read(request, state => view_of(id, error.found(state.studies.get(id))))
+}
+
+fn close(planner: Planner, request: Request, id: Str) -> Response {
+  database.write(request, planner.caller, (state, _) => {
+    if not state.studies.update(id, study => study.is_open = false) { fail error.not_found() }
+    http.empty(204)
   })
 }

@@ -1,13 +1,14 @@
 import server/scenarios { anonymous }
-import ./scenes { admin, bento, sign_up, with_server }
+import ./scenes { admin, bento, hire, new_study, sign_up, with_server }
 
 with scenarios
 
-test "a planner publishes a study, and a member can't" {
+test "a planner publishes a study, and a member or an analyst can't" {
   with_server(() => {
     expect anonymous().post("/studies", bento).status() == 401
     expect sign_up("ann").post("/studies", bento).status() == 403
-    reply = admin().post("/studies", bento)
+    expect hire("al", "analyst").post("/studies", bento).status() == 403
+    reply = hire("pat", "planner").post("/studies", bento)
     expect reply.status() == 201
     expect reply.text_at("features.0.options.1.name") == "tempura"
   })
@@ -29,5 +30,22 @@ test "a study with a mistake in it is refused" {
     for (right, wrong) in mistakes {
       expect planner.post("/studies", bento.replace(right, wrong)).status() == 400
     }
+  })
+}
+
+test "members see the studies, newest first, and which are closed" {
+  with_server(() => {
+    (ann, spring) = (sign_up("ann"), new_study())
+    _ = new_study(bento.replace("Spring", "Summer"))
+    expect ann.post("{spring}/close", "").status() == 403
+    expect admin().post("{spring}/close", "").status() == 204
+    expect admin().post("/studies/missing/close", "").status() == 404
+    expect ann.get(spring).json_at("open") == "false"
+
+    first = ann.get("/studies?limit=1")
+    expect first.text_at("studies.0.title") == "Summer bento"
+    expect first.json_at("studies.0.open") == "true"
+    second = ann.get("/studies?limit=1&from={first.text_at("next")}")
+    expect second.text_at("studies.0.title") == "Spring bento"
   })
 }

@@ -1,5 +1,4 @@
-// The lunches that a study is about. A lunch has one option for each feature, and a price.
-import error
+// The lunches that a study is about, and which of them can be made.
 import json { Json }
 import unicode
 
@@ -18,20 +17,37 @@ pub type Features = List<Feature> where 1 <= it.size <= 10
 pub data Option is Json { name: Name, ingredients: Ingredients }
 pub data Feature is Json { name: Name, options: Options }
 
-pub data Design { features: Features, prices: Prices }
+// `options` has the position of one option for each feature, in the design's order.
+pub data Lunch { options: List<u8>, price: Price }
 
-// Fails with 400 if a name or a price is listed twice.
-pub fn Design.new(take features: Features, take prices: Prices) -> Design {
-  error.check(are_distinct(features.map(feature => feature.name)), "two features have one name")
-  for feature in features {
-    names = feature.options.map(option => option.name)
-    error.check(are_distinct(names), "two options of a feature have one name")
-  }
+// The position of a feature, and of one of its options.
+pub data Pick { feature: u8, option: u8 }
 
-  error.check(Set.of(prices).size == prices.size, "a price is listed twice")
-  Design { features, prices }
+// Options that can't be made together, either at all or for less than `price_below`.
+pub data Combination { picks: List<Pick>, price_below: Price? = none }
+
+pub data Design { features: Features, prices: Prices, impossible: List<Combination> = [] }
+
+pub spec fn Design.is_whole(self, lunch: Lunch) -> Bool {
+  lunch.options.size == @features.size
+    and every at in 0..@features.size { lunch.options[at] < @features[at].options.size }
 }
 
-fn are_distinct(names: [Name]) -> Bool {
-  Set.of(names.map(name => unicode.name_key(name))).size == names.size
+pub spec fn Design.is_impossible(self, lunch: Lunch) -> Bool {
+  any combination in @impossible {
+    (every pick in combination.picks { lunch.options.get(pick.feature) == pick.option })
+      and not (combination.price_below is some(enough) and lunch.price >= enough)
+  }
+}
+
+// The lunch has to have one option for each feature.
+pub fn Design.can_make(self, lunch: Lunch) -> Bool {
+  claim result == not @is_impossible(lunch)
+
+  not @impossible.any(combination => combination.rules_out(lunch))
+}
+
+fn Combination.rules_out(self, lunch: Lunch) -> Bool {
+  if @price_below is some(limit) and lunch.price >= limit { return false }
+  @picks.all(pick => lunch.options[pick.feature] == pick.option)
 }

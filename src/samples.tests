@@ -1,5 +1,5 @@
 // Values that the tests of the plain functions share.
-import ./design { Design, Feature, Option }
+import ./design { Combination, Design, Feature, Lunch, Option, Pick }
 
 pub fn bento_design() -> Design {
   fillings = Feature {
@@ -26,5 +26,25 @@ pub fn bento_design() -> Design {
     ],
   }
 
-  Design { features: [fillings, portions, extras], prices: [398, 498, 598, 698] }
+  impossible = [
+    Combination { picks: [Pick { feature: 0, option: 2 }], price_below: 598 },
+    Combination { picks: [Pick { feature: 1, option: 0 }, Pick { feature: 2, option: 2 }] },
+  ]
+
+  Design { features: [fillings, portions, extras], prices: [398, 498, 598, 698], impossible }
+}
+
+// The lunches of `bento_design` that can be made, worked out without the code under test.
+pub fn every_bento() -> List<Lunch> {
+  var lunches = List<Lunch>()
+  for filling in 0..4 {
+    for (portion, extra) in [(0, 0), (0, 1), (1, 0), (1, 1), (1, 2)] {
+      for price in [398, 498, 598, 698] {
+        if filling == 2 and price < 598 { continue }
+        lunches.push(Lunch { options: [u8(filling), u8(portion), u8(extra)], price })
+      }
+    }
+  }
+
+  lunches
 }

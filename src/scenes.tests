@@ -36,7 +36,11 @@ pub const bento = `
         {"name": "omelet", "ingredients": ["egg"]},
         {"name": "shumai", "ingredients": ["shrimp", "pork"]}]}
     ],
-    "prices": [398, 498, 598, 698]
+    "prices": [398, 498, 598, 698],
+    "impossible": [
+      {"options": {"filling": "wagyu"}, "price_below": 598},
+      {"options": {"portion": "small", "extra": "shumai"}}
+    ]
   }
   `
 

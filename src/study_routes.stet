@@ -1,11 +1,14 @@
 // Publishing, reading and closing studies.
 import error
 import json { Json }
+import random
 import server/http { Created, Request, Response, SignedIn }
 import server/verbs { Verbs }
 import ./design { Design, Features, Name, Prices }
+import ./menu
 import ./roles { Planner }
 import ./state { database, Study }
+import ./wording { NamedCombination, NamedCombinations }
 
 pub fn add_routes(edit router: http.Router<Text>) {
   router.with(http.Options { max_body: 2_000_000 }, group => group.write("POST /studies", publish))
@@ -14,21 +17,43 @@ pub fn add_routes(edit router: http.Router<Text>) {
   router.write("POST /studies/:id/close", close)
 }
 
-data NewStudy is Json { title: Name, features: Features, prices: Prices }
-data StudyView is Json { id: Text, title: Text, open: Bool, features: Features, prices: Prices }
+data NewStudy is Json {
+  title: Name,
+  features: Features,
+  prices: Prices,
+  impossible: NamedCombinations = [],
+}
+
+data StudyView is Json {
+  id: Text,
+  title: Text,
+  open: Bool,
+  features: Features,
+  prices: Prices,
+  impossible: List<NamedCombination>,
+}
 
 fn view_of(id: Str, study: Study) -> StudyView {
+  Design { features, prices, impossible } = study.design
   StudyView {
     id,
     title: study.title,
     open: study.is_open,
-    features: study.design.features,
-    prices: study.design.prices,
+    features,
+    prices,
+    impossible: impossible.map(combination => wording.name_combination(features, combination)),
   }
 }
 
 fn publish(planner: Planner, request: Request, new: NewStudy) -> Response {
-  study = Study { title: new.title, design: Design(new.features, new.prices) }
+  design = wording.read_design(new.features, new.prices, new.impossible)
+  has_pair = request.compute(() => {
+    var rng = random.new(0)  // A menu's size doesn't depend on the draw.
+    menu.draw_menu(design, edit rng).size >= 2
+  })
+
+  error.check(has_pair, "fewer than two lunches can be made", code: "too_few_lunches")
+  study = Study { title: new.title, design }
   database.write(request, planner.caller, (state, tx) => {
     id = tx.new_id()
     state.studies.insert(id, study)

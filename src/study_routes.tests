@@ -11,6 +11,8 @@ test "a planner publishes a study, and a member or an analyst can't" {
     reply = hire("pat", "planner").post("/studies", bento)
     expect reply.status() == 201
     expect reply.text_at("features.0.options.1.name") == "tempura"
+    expect reply.json_at("impossible.0") == `{"options":{"filling":"wagyu"},"price_below":598}`
+    expect reply.json_at("impossible.1") == `{"options":{"portion":"small","extra":"shumai"}}`
   })
 }
 
@@ -25,6 +27,11 @@ test "a study with a mistake in it is refused" {
       ("[398, 498, 598, 698]", "[398, 698, 698]"),
       ("[398, 498, 598, 698]", "[0, 698]"),
       ("[398, 498, 598, 698]", "[]"),
+      (`{"filling": "wagyu"}`, `{"filling": "waygu"}`),
+      (`{"filling": "wagyu"}`, `{"main": "wagyu"}`),
+      (`{"filling": "wagyu"}`, `{"filling": "wagyu", "filling": "tofu"}`),
+      (`{"filling": "wagyu"}`, `{}`),
+      (`"impossible"`, `"imposible"`),
     ]
 
     for (right, wrong) in mistakes {
@@ -47,5 +54,16 @@ test "members see the studies, newest first, and which are closed" {
     expect first.json_at("studies.0.open") == "true"
     second = ann.get("/studies?limit=1&from={first.text_at("next")}")
     expect second.text_at("studies.0.title") == "Spring bento"
+  })
+}
+
+test "a study needs two lunches that can be made" {
+  with_server(() => {
+    no_small = bento.replace(`, "extra": "shumai"`, "")
+    reply = admin().post(
+      "/studies",
+      no_small.replace(`{"filling": "wagyu"}, "price_below": 598`, `{"portion": "large"}`),
+    )
+    expect reply.status() == 400 and reply.text_at("error") == "too_few_lunches"
   })
 }

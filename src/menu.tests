@@ -1,0 +1,34 @@
+import ./design { Combination, Feature, Option, Pick }
+import ./samples { bento_design, every_bento }
+
+test "a menu is a sample of different lunches that can be made" (seed: u32) {
+  var rng = random.new(seed)
+  menu = draw_menu(bento_design(), edit rng)
+  expect menu.size == 64 and Set.of(menu).size == 64
+  expect menu.all(lunch => every_bento().has(lunch))
+}
+
+test "each lunch is drawn about equally often" {
+  var rng = random.new(1), counts = Map<Lunch, Int>()
+  for _ in 0..300 {
+    for lunch in draw_menu(bento_design(), edit rng) { counts.increment(lunch) }
+  }
+
+  // Each is expected 300 * 64 / 70 = 274 times, give or take 5.
+  expect counts.size == 70 and counts.all((_, count) => 254 <= count <= 294)
+}
+
+test "the only two lunches that can be made are found among thousands" (seed: u32) {
+  options = List.filled_by(4, at => Option { name: "{at}", ingredients: [] })
+  var impossible = List<Combination>(), rng = random.new(seed)
+  for feature in 0..5 {
+    for option in 0..3 {
+      impossible.push(Combination { picks: [Pick { feature: u8(feature), option: u8(option) }] })
+    }
+  }
+
+  features = List.filled_by(5, at => Feature { name: "{at}", options })
+  menu = draw_menu(Design { features, prices: [400, 500], impossible }, edit rng)
+  expect menu.map(lunch => lunch.price).sorted() == [400, 500]
+  expect menu.all(lunch => lunch.options == [3, 3, 3, 3, 3])
+}

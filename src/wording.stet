@@ -1,0 +1,63 @@
+// Converts between the names that people send and the positions that a Design uses. Whatever is
+// wrong with a name fails with 400.
+import error
+import json { Json }
+import unicode
+import ./design { Combination, Design, Feature, Features, Pick, Price, Prices }
+
+// `options` has an option's name under its feature's, as in {"filling": "wagyu"}.
+pub data NamedCombination is Json { options: Map<Text, Text>, price_below: Price? = none }
+pub type NamedCombinations = List<NamedCombination> where it.size <= 200
+
+// Drawing a menu may have to look at every lunch, so this bounds its time.
+const max_lunches = 1_000_000
+
+pub fn read_design(features: Features, prices: Prices, impossible: [NamedCombination]) -> Design {
+  error.check(are_distinct(features.map(feature => feature.name)), "two features have one name")
+  error.check(Set.of(prices).size == prices.size, "a price is listed twice")
+  var lunch_count = prices.size
+  for feature in features {
+    names = feature.options.map(option => option.name)
+    error.check(are_distinct(names), "two options of a feature have one name")
+    lunch_count *= names.size
+  }
+
+  error.check(lunch_count <= max_lunches, "the options and prices make over {max_lunches} lunches")
+  Design {
+    features,
+    prices,
+    impossible: impossible.map(named => read_combination(features, named)),
+  }
+}
+
+fn are_distinct(names: [design.Name]) -> Bool {
+  Set.of(names.map(name => unicode.name_key(name))).size == names.size
+}
+
+fn read_combination(features: [Feature], named: NamedCombination) -> Combination {
+  error.check(not named.options.is_empty(), "an impossible combination needs an option")
+  picks = named.options.map((feature, option) => read_pick(features, feature, option))
+  Combination { picks, price_below: named.price_below }
+}
+
+fn read_pick(features: [Feature], feature_name: Str, option_name: Str) -> Pick {
+  feature = features.find_where(each => each.name == feature_name)
+    else fail unknown("feature", feature_name)
+  option = features[feature].options.find_where(each => each.name == option_name)
+    else fail unknown("option", option_name)
+  Pick { feature: u8(feature), option: u8(option) }
+}
+
+// The name goes back to the caller as the reply's "field", and isn't logged.
+fn unknown(kind: Literal, name: Str) -> error.Error {
+  error.with_field(error.bad_request("the study has no such {kind}", code: "unknown_name"), name)
+}
+
+pub fn name_combination(features: [Feature], combination: Combination) -> NamedCombination {
+  options = Map.of(combination.picks, pick => {
+    feature = features[pick.feature]
+    (Text(feature.name), Text(feature.options[pick.option].name))
+  })
+
+  NamedCombination { options, price_below: combination.price_below }
+}

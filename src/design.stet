@@ -51,3 +51,46 @@ fn Combination.rules_out(self, lunch: Lunch) -> Bool {
   if @price_below is some(limit) and lunch.price >= limit { return false }
   @picks.all(pick => lunch.options[pick.feature] == pick.option)
 }
+
+// An ingredient has one spelling throughout a design, which is the one that `excluded` uses.
+pub spec fn Design.has_excluded(self, lunch: Lunch, excluded: Set<Text>) -> Bool {
+  any at in 0..@features.size {
+    lunch.options.get(at) is some(position)
+      and @features[at].options.get(position) is some(option)
+      and any ingredient in option.ingredients { excluded.has(ingredient) }
+  }
+}
+
+pub fn Option.is_free_of(self, excluded: Set<Text>) -> Bool {
+  not @ingredients.any(ingredient => excluded.has(ingredient))
+}
+
+pub fn Design.suits(self, lunch: Lunch, excluded: Set<Text>) -> Bool {
+  claim result == not @has_excluded(lunch, excluded)
+
+  for at, feature in @features {
+    if not feature.options[lunch.options[at]].is_free_of(excluded) { return false }
+  }
+
+  true
+}
+
+pub fn Design.ingredients_in(self, lunch: Lunch) -> Set<Text> {
+  var found = Set<Text>()
+  for at, feature in @features {
+    for ingredient in feature.options[lunch.options[at]].ingredients { found.add(ingredient) }
+  }
+
+  found
+}
+
+pub fn Design.ingredients(self) -> Set<Text> {
+  var found = Set<Text>()
+  for feature in @features {
+    for option in feature.options {
+      for ingredient in option.ingredients { found.add(ingredient) }
+    }
+  }
+
+  found
+}

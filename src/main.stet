@@ -13,10 +13,12 @@ import ./accounts
 import ./roles
 import ./state { database }
 import ./study_routes
+import ./survey_routes
 
 fn add_routes(edit router: http.Router<Text>) {
   accounts.add_routes(edit router)
   study_routes.add_routes(edit router)
+  survey_routes.add_routes(edit router)
   router.health("/healthz", () => true)
 }
 

@@ -1,14 +1,15 @@
 // Tests that find every route by themselves.
 import server/access_test { Customer }
 import server/request_search
-import server/scenarios { day, wait }
+import server/scenarios { anonymous, day, wait }
+import server/two_worlds
 import ./scenes { admin, log_in, new_study, sign_up, with_server }
 
 with scenarios
 
 fn set_up_customer(name: Str) -> Customer {
   (member, spare) = (sign_up(name), log_in(name))
-  _ = new_study()
+  _ = member.put("{new_study()}/survey", `{"exclude":["egg"]}`)
   Customer {
     people: [member],
     staff: [admin()],
@@ -20,6 +21,10 @@ fn set_up_customer(name: Str) -> Customer {
 test "each route keeps members apart" {
   set_time_limit(5m)
   access_test.run(with_server, set_up_customer, [
+    // Every member may see and join every study, and exclude any of its ingredients. So the PUT
+    // has no private input, and the test of two worlds below checks its reply.
+    :shared_input("/studies/:id/*", "id"),
+    :shared("PUT /studies/:id/survey"),
     :shared("GET /studies"),
     :shared("GET /studies/:id"),
   ])
@@ -27,6 +32,17 @@ test "each route keeps members apart" {
 
 test "no sequence of requests breaks a rule" (seed: request_search.Seed) {
   request_search.run(with_server, seed, set_up_customer)
+}
+
+test "nobody else can tell what Ann excludes" {
+  two_worlds.run(with_server, worlds => {
+    (ann, bo, path) = (sign_up("ann"), sign_up("bo"), "{new_study()}/survey")
+    _ = worlds.secretly(
+      owner: ann,
+      outsiders: [bo, anonymous()],
+      () => ann.put(path, `{"exclude":["pork"]}`),
+    )
+  })
 }
 
 test "an old session needs the password to delete the account" {

@@ -1,24 +1,25 @@
 // Invents lunches. A menu is a random sample of those that a member may be shown.
 import random { Rng }
-import ./design { Design, Lunch }
+import ./design { Design, Feature, Lunch, Price }
 
 // This many lunches make about 2,000 pairs, which is plenty to find a close one among.
 pub const menu_size = 64
 
 // Every lunch is equally likely to be drawn. The menu is only short if it has them all.
-pub fn draw_menu(design: Design, edit rng: Rng) -> List<Lunch> {
-  claim every lunch in result {
-    design.is_whole(lunch) and design.prices.has(lunch.price) and not design.is_impossible(lunch)
-  }
+pub fn draw_menu(design: Design, excluded: Set<Text>, edit rng: Rng) -> List<Lunch> {
+  claim every lunch in result { design.is_whole(lunch) and design.prices.has(lunch.price) }
+  claim every lunch in result { not design.is_impossible(lunch) }
+  claim every lunch in result { not design.has_excluded(lunch, excluded) }
 
+  allowed = design.features.map(feature => allowed_options(feature, excluded))
   var count = design.prices.size
-  for feature in design.features { count *= feature.options.size }
+  for options in allowed { count *= options.size }
 
   // This shuffles the lunches' numbers only as far as it reads them.
   var numbers = List.filled_by(count, number => number), menu = List<Lunch>()
   for drawn in 0..count {
     numbers.swap(drawn, rng.between(drawn, count - 1))
-    lunch = lunch_numbered(design, numbers[drawn])
+    lunch = lunch_numbered(allowed, design.prices, numbers[drawn])
     if design.can_make(lunch) { menu.push(lunch) }
     if menu.size == menu_size { break }
   }
@@ -26,15 +27,29 @@ pub fn draw_menu(design: Design, edit rng: Rng) -> List<Lunch> {
   menu
 }
 
-// Reads the number as a digit for each feature, and then one for the price.
-fn lunch_numbered(design: Design, number: Size) -> Lunch {
-  claim design.is_whole(result) and design.prices.has(result.price)
-
-  var options = List<u8>(), rest = number
-  for feature in design.features {
-    options.push(u8(rest % feature.options.size))
-    rest /= feature.options.size
+fn allowed_options(feature: Feature, excluded: Set<Text>) -> List<u8> {
+  claim every at in result {
+    at < feature.options.size and feature.options[at].is_free_of(excluded)
   }
 
-  Lunch { options, price: design.prices[rest] }
+  var allowed = List<u8>()
+  for at, option in feature.options {
+    if option.is_free_of(excluded) { allowed.push(u8(at)) }
+  }
+
+  allowed
+}
+
+// Reads the number as a digit for each feature, and then one for the price.
+fn lunch_numbered(allowed: [List<u8>], prices: [Price], number: Size) -> Lunch {
+  claim result.options.size == allowed.size and prices.has(result.price)
+  claim every at in 0..allowed.size { allowed[at].has(result.options[at]) }
+
+  var options = List<u8>(), rest = number
+  for choices in allowed {
+    options.push(choices[rest % choices.size])
+    rest /= choices.size
+  }
+
+  Lunch { options, price: prices[rest] }
 }

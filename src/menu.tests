@@ -3,7 +3,7 @@ import ./samples { bento_design, every_bento }
 
 test "a menu is a sample of different lunches that can be made" (seed: u32) {
   var rng = random.new(seed)
-  menu = draw_menu(bento_design(), edit rng)
+  menu = draw_menu(bento_design(), Set(), edit rng)
   expect menu.size == 64 and Set.of(menu).size == 64
   expect menu.all(lunch => every_bento().has(lunch))
 }
@@ -11,7 +11,7 @@ test "a menu is a sample of different lunches that can be made" (seed: u32) {
 test "each lunch is drawn about equally often" {
   var rng = random.new(1), counts = Map<Lunch, Int>()
   for _ in 0..300 {
-    for lunch in draw_menu(bento_design(), edit rng) { counts.increment(lunch) }
+    for lunch in draw_menu(bento_design(), Set(), edit rng) { counts.increment(lunch) }
   }
 
   // Each is expected 300 * 64 / 70 = 274 times, give or take 5.
@@ -28,7 +28,15 @@ test "the only two lunches that can be made are found among thousands" (seed: u3
   }
 
   features = List.filled_by(5, at => Feature { name: "{at}", options })
-  menu = draw_menu(Design { features, prices: [400, 500], impossible }, edit rng)
+  menu = draw_menu(Design { features, prices: [400, 500], impossible }, Set(), edit rng)
   expect menu.map(lunch => lunch.price).sorted() == [400, 500]
   expect menu.all(lunch => lunch.options == [3, 3, 3, 3, 3])
+}
+
+test "a short menu has every lunch that she may be shown" {
+  var rng = random.new(1)
+  menu = draw_menu(bento_design(), Set.of(["Shrimp", "soy"]), edit rng)
+  expected = every_bento().filter(lunch => lunch.options[0] is 0 | 2 and lunch.options[2] != 2)
+  expect menu.size == expected.size and Set.of(menu) == Set.of(expected)
+  expect draw_menu(bento_design(), bento_design().ingredients(), edit rng).is_empty()
 }

@@ -22,7 +22,7 @@ pub fn bento_design() -> Design {
     options: [
       Option { name: "nothing", ingredients: [] },
       Option { name: "omelet", ingredients: ["egg"] },
-      Option { name: "shumai", ingredients: ["shrimp", "pork"] },
+      Option { name: "shumai", ingredients: ["Shrimp", "pork"] },
     ],
   }
 

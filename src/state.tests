@@ -35,3 +35,43 @@ test "a published study can only be closed" {
     _ = state.studies.update("s", study => study.design.prices = [100])
   }) == rule
 }
+
+const salmon = Lunch { options: [0, 0, 0], price: 398 }
+const tofu = Lunch { options: [3, 1, 1], price: 498 }
+
+fn survey_of(menu: [Lunch], excluded: [Text] = []) -> Survey {
+  var survey = Survey(), rng = random.new(1)
+  survey.exclude(Set.of(excluded), menu, edit rng)
+  survey
+}
+
+// The rule that's broken if `user_id` saves this as Ann's survey.
+fn rule_against(before: State, user_id: Str, survey: Survey) -> Text {
+  broken_rule(before, user_id, 0, state => state.surveys.put(("ann", "s"), survey))
+}
+
+test "only its member can change a survey" {
+  survey = survey_of([salmon, tofu])
+  expect rule_against(with_study(), "ann", survey) == ""
+  expect rule_against(with_study(), "bo", survey) == "only its member can change a survey"
+}
+
+test "no pair has an impossible lunch or an excluded ingredient" {
+  cheap_wagyu = Lunch { options: [2, 0, 0], price: 498 }
+  survey = each(
+    survey_of([salmon, cheap_wagyu]),
+    survey_of([cheap_wagyu, salmon]),
+    survey_of([salmon, tofu], ["salmon"]),
+    survey_of([salmon, tofu], ["egg"]),
+  )
+
+  expect rule_against(with_study(), "ann", survey)
+    == "no pair has an impossible lunch or an excluded ingredient"
+}
+
+test "a removed member's surveys are deleted, and nobody else's are" {
+  var state = with_study(), tx = saved_state.fake_tx("ann", Moment.epoch())
+  for member in ["ann", "bo"] { state.surveys.put((member, "s"), survey_of([salmon, tofu])) }
+  state.remove_member(edit tx, "ann")
+  expect state.surveys.all().keys() == [("bo", "s")]
+}

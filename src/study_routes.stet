@@ -31,6 +31,7 @@ data StudyView is Json {
   features: Features,
   prices: Prices,
   impossible: List<NamedCombination>,
+  ingredients: List<Text>,
 }
 
 fn view_of(id: Str, study: Study) -> StudyView {
@@ -42,6 +43,7 @@ fn view_of(id: Str, study: Study) -> StudyView {
     features,
     prices,
     impossible: impossible.map(combination => wording.name_combination(features, combination)),
+    ingredients: study.design.ingredients().keys(),
   }
 }
 
@@ -49,7 +51,7 @@ fn publish(planner: Planner, request: Request, new: NewStudy) -> Response {
   design = wording.read_design(new.features, new.prices, new.impossible)
   has_pair = request.compute(() => {
     var rng = random.new(0)  // A menu's size doesn't depend on the draw.
-    menu.draw_menu(design, edit rng).size >= 2
+    menu.draw_menu(design, Set(), edit rng).size >= 2
   })
 
   error.check(has_pair, "fewer than two lunches can be made", code: "too_few_lunches")
@@ -80,7 +82,7 @@ fn list(_: SignedIn<Text>, request: Request, wanted: Wanted) -> Summaries {
 }
 
 fn show(_: SignedIn<Text>, request: Request, id: Str) -> StudyView {
-  database.read(request, state => view_of(id, error.found(state.studies.get(id))))
+  database.read(request, state => view_of(id, state.study(id)))
 }
 
 fn close(planner: Planner, request: Request, id: Str) -> Response {

@@ -3,7 +3,7 @@
 import error
 import json { Json }
 import unicode
-import ./design { Combination, Design, Feature, Features, Pick, Price, Prices }
+import ./design { Combination, Design, Feature, Features, Lunch, Pick, Price, Prices }
 
 // `options` has an option's name under its feature's, as in {"filling": "wagyu"}.
 pub data NamedCombination is Json { options: Map<Text, Text>, price_below: Price? = none }
@@ -24,10 +24,24 @@ pub fn read_design(features: Features, prices: Prices, impossible: [NamedCombina
 
   error.check(lunch_count <= max_lunches, "the options and prices make over {max_lunches} lunches")
   Design {
-    features,
+    features: with_one_spelling(features),
     prices,
     impossible: impossible.map(named => read_combination(features, named)),
   }
+}
+
+// Gives each ingredient the spelling that it first has, so that excluding "Egg" excludes "egg".
+fn with_one_spelling(take features: Features) -> Features {
+  var spellings = Map<Text, design.Name>(), respelled = features
+  for edit feature in respelled {
+    for edit option in feature.options {
+      for edit name in option.ingredients {
+        name = spellings.get_or_insert(unicode.name_key(name), name)
+      }
+    }
+  }
+
+  respelled
 }
 
 fn are_distinct(names: [design.Name]) -> Bool {
@@ -48,6 +62,18 @@ fn read_pick(features: [Feature], feature_name: Str, option_name: Str) -> Pick {
   Pick { feature: u8(feature), option: u8(option) }
 }
 
+// Returns the design's spellings. A name that it doesn't have is refused, since the member may have
+// meant one that it does.
+pub fn read_ingredients(design: Design, names: [Text]) -> Set<Text> {
+  spellings = Map.of(design.ingredients().keys(), name => (unicode.name_key(name), name))
+  var found = Set<Text>()
+  for name in names {
+    found.add(spellings.get(unicode.name_key(name)) else fail unknown("ingredient", name))
+  }
+
+  found
+}
+
 // The name goes back to the caller as the reply's "field", and isn't logged.
 fn unknown(kind: Literal, name: Str) -> error.Error {
   error.with_field(error.bad_request("the study has no such {kind}", code: "unknown_name"), name)
@@ -60,4 +86,13 @@ pub fn name_combination(features: [Feature], combination: Combination) -> NamedC
   })
 
   NamedCombination { options, price_below: combination.price_below }
+}
+
+pub fn name_options(design: Design, lunch: Lunch) -> Map<Text, Text> {
+  var names = Map<Text, Text>()
+  for at, feature in design.features {
+    names[feature.name] = feature.options[lunch.options[at]].name
+  }
+
+  names
 }

@@ -1,0 +1,79 @@
+import server/scenarios { Reply }
+import ./scenes { admin, new_study, sign_up, with_server }
+
+with scenarios
+
+fn shows(reply: Reply, word: Str) -> Bool { reply.json_at("pair").contains(word) }
+
+test "a member starts a survey, and sees the same pair until she answers" {
+  with_server(() => {
+    (ann, path) = (sign_up("ann"), "{new_study()}/survey")
+    expect ann.get(path).status() == 404
+    started = ann.put(path, `{"exclude":[]}`)
+    expect started.text_at("status") == "asking" and started.int_at("pair.number") == 1
+    expect ann.get(path).body == started.body
+    expect ann.put(path, `{"exclude":[]}`).body == started.body
+    expect sign_up("bo").get(path).status() == 404
+    expect admin().get(path).status() == 404
+    expect ann.put("/studies/missing/survey", `{"exclude":[]}`).status() == 404
+  })
+}
+
+test "an exclusion covers every spelling of its ingredient" {
+  with_server(() => {
+    (ann, study) = (sign_up("ann"), new_study())
+    expect ann.get(study).json_at("ingredients")
+      == `["salmon","Shrimp","wheat","beef","soy","egg","pork"]`
+    for _ in 0..10 {
+      _ = ann.put("{study}/survey", `{"exclude":[]}`)
+      reply = ann.put("{study}/survey", `{"exclude":[" SHRIMP"]}`)
+      expect reply.json_at("exclude") == `["Shrimp"]`
+      expect not shows(reply, "tempura") and not shows(reply, "shumai")
+    }
+  })
+}
+
+test "exclusions that are missing or misspelled are refused" {
+  with_server(() => {
+    (ann, path) = (sign_up("ann"), "{new_study()}/survey")
+    expect ann.put(path, `{}`).status() == 400
+    reply = ann.put(path, `{"exclude":["egg","prawn"]}`)
+    expect reply.status() == 400 and reply.text_at("field") == "prawn"
+    expect ann.get(path).status() == 404
+  })
+}
+
+test "exclusions that leave no pair are kept, and the survey waits" {
+  with_server(() => {
+    (ann, path) = (sign_up("ann"), "{new_study()}/survey")
+    _ = ann.put(path, `{"exclude":[]}`)
+    _ = ann.put(path, `{"exclude":["salmon","shrimp","beef","soy"]}`)
+    expect ann.get(path).text_at("status") == "too_few_lunches"
+    expect not ann.get(path).contains(`"pair"`)
+
+    reply = ann.put(path, `{"exclude":["salmon","shrimp","beef"]}`)
+    expect reply.text_at("pair.a.options.filling") == "tofu"
+    expect reply.text_at("pair.b.options.filling") == "tofu"
+  })
+}
+
+test "a retry isn't sent a pair from before she changed her exclusions" {
+  with_server(() => {
+    (ann, path) = (sign_up("ann"), "{new_study()}/survey")
+    only_tofu = `{"exclude":["salmon","shrimp","beef"]}`
+    expect shows(ann.with_header("idempotency-key", "k").put(path, only_tofu), "soy")
+    _ = ann.put(path, `{"exclude":["soy"]}`)
+    expect ann.with_header("idempotency-key", "k").put(path, only_tofu).status() == 409
+    expect ann.get(path).json_at("exclude") == `["soy"]`
+  })
+}
+
+test "a closed study takes no new members" {
+  with_server(() => {
+    (ann, study) = (sign_up("ann"), new_study())
+    _ = ann.put("{study}/survey", `{"exclude":[]}`)
+    _ = admin().post("{study}/close", "")
+    expect sign_up("bo").put("{study}/survey", `{"exclude":[]}`).text_at("error") == "closed"
+    expect ann.put("{study}/survey", `{"exclude":["egg"]}`).status() == 200
+  })
+}

@@ -1,0 +1,119 @@
+// Learns what each option is worth to one member.
+//
+// To her, a lunch's value is the sum of its options' worths less its price, and she picks the lunch
+// with more value, give or take some noise. So worths are in money. What we believe about them is a
+// normal distribution, which each answer moves and narrows (Bayesian probit regression, by assumed
+// density filtering).
+import math
+import ./design { Design, Lunch }
+
+// In the same unit as a price.
+pub type Money = Decimal(2)
+
+pub data Answer { chosen: Lunch, rejected: Lunch }
+
+// By feature and then by option. Each is relative to the average option of its feature.
+pub data Scores { worths: List<List<Money>> }
+
+pub fn Scores.value_of(self, lunch: Lunch) -> Money {
+  var value = Money.units(-100 * lunch.price)
+  for feature, option in lunch.options { value += @worths[feature][option] }
+  value
+}
+
+// These two are standard deviations, as fractions of the study's highest price. The first is of an
+// option's worth before she has answered, and the second is of the noise in one comparison.
+const prior_spread = 0.2
+const noise_spread = 0.1
+
+// How often she taps the wrong lunch. This keeps one surprising answer from wrecking her scores.
+const slip_rate = 0.02
+
+// Every option has a slot in `means`, and a row and a column in `covariance`.
+pub type Beliefs {
+  first_slots: List<Int>,  // by feature, and then one past the last
+  means: List<F64>,
+  covariance: List<List<F64>>,
+  pub readonly noise: F64,
+}
+
+// What these answers say about her, with the earliest first.
+pub fn learn(design: Design, answers: [Answer]) -> Beliefs {
+  var beliefs = prior(design)
+  for answer in answers { beliefs.update(answer) }
+  beliefs
+}
+
+fn prior(design: Design) -> Beliefs {
+  var first_slots: List<Int> = [0], size = 0
+  for feature in design.features {
+    size += feature.options.size
+    first_slots.push(size)
+  }
+
+  top_price = F64(design.prices.max() else panic("a design has a price"))
+  var covariance = List.filled(size, List.filled(size, 0.0))
+  for slot in 0..size { covariance[slot][slot] = (prior_spread * top_price).powi(2) }
+  Beliefs {
+    first_slots,
+    means: List.filled(size, 0.0),
+    covariance,
+    noise: noise_spread * top_price,
+  }
+}
+
+// The sum of `amounts` over the slots of `a`'s options, less the same for `b`.
+fn Beliefs.difference(self, amounts: [F64], a: Lunch, b: Lunch) -> F64 {
+  var total = 0.0
+  for feature, option in a.options {
+    first = @first_slots[feature]
+    total += amounts[first + option] - amounts[first + b.options[feature]]
+  }
+
+  total
+}
+
+// How much more value `a` is expected to have for her than `b`.
+pub fn Beliefs.lead(self, a: Lunch, b: Lunch) -> F64 {
+  @difference(@means, a, b) - F64(a.price - b.price)
+}
+
+// The variance of that lead. The larger it is, the more her answer would teach us.
+pub fn Beliefs.doubt(self, a: Lunch, b: Lunch) -> F64 {
+  var total = 0.0
+  for feature, option in a.options {
+    first = @first_slots[feature]
+    total += @difference(@covariance[first + option], a, b)
+    total -= @difference(@covariance[first + b.options[feature]], a, b)
+  }
+
+  total
+}
+
+fn Beliefs.update(edit self, answer: Answer) {
+  Answer { chosen, rejected } = answer
+  spread = (@doubt(chosen, rejected) + @noise.powi(2)).sqrt()
+  z = @lead(chosen, rejected) / spread
+  likelihood = slip_rate + (1.0 - 2.0 * slip_rate) * normal_below(z)
+  surprise = (1.0 - 2.0 * slip_rate) * normal_density(z) / likelihood
+  narrowing = surprise * (surprise + z)
+
+  pulls = @covariance.map(row => @difference(row, chosen, rejected) / spread)
+  for slot, pull in pulls {
+    @means[slot] += surprise * pull
+    for other, other_pull in pulls { @covariance[slot][other] -= narrowing * pull * other_pull }
+  }
+}
+
+fn normal_density(z: F64) -> F64 { (-z * z / 2.0).exp() / math.tau.sqrt() }
+fn normal_below(z: F64) -> F64 { (-z / F64(2).sqrt()).erfc() / 2.0 }
+
+pub fn Beliefs.scores(self) -> Scores {
+  worths = List.filled_by(@first_slots.size - 1, feature => {
+    @means[@first_slots[feature]..@first_slots[feature + 1]].map(mean => {
+      Money.from_float(mean, :half_even) else panic("an answer moves a worth by a bounded amount")
+    })
+  })
+
+  Scores { worths }
+}

@@ -3,13 +3,15 @@ import server/access_test { Customer }
 import server/request_search
 import server/scenarios { anonymous, day, wait }
 import server/two_worlds
-import ./scenes { admin, log_in, new_study, sign_up, with_server }
+import ./scenes { admin, choose, log_in, new_study, sign_up, with_server }
 
 with scenarios
 
 fn set_up_customer(name: Str) -> Customer {
   (member, spare) = (sign_up(name), log_in(name))
-  _ = member.put("{new_study()}/survey", `{"exclude":["egg"]}`)
+  study = new_study()
+  _ = member.put("{study}/survey", `{"exclude":["egg"]}`)
+  _ = choose(member, study, 1, "a")
   Customer {
     people: [member],
     staff: [admin()],

@@ -1,5 +1,6 @@
 // Values that the tests of the plain functions share.
 import ./design { Combination, Design, Feature, Lunch, Option, Pick }
+import ./study { Study }
 
 pub fn bento_design() -> Design {
   fillings = Feature {
@@ -47,4 +48,8 @@ pub fn every_bento() -> List<Lunch> {
   }
 
   lunches
+}
+
+pub fn bento_study() -> Study {
+  Study { title: "Bento", design: bento_design(), learning_pairs: 12 }
 }

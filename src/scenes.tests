@@ -1,7 +1,7 @@
 // What the tests of the routes share. They run the real server on a simulated network, disk and
 // clock.
 import json
-import server/scenarios { TestClient, anonymous, as_user }
+import server/scenarios { Reply, TestClient, anonymous, as_user }
 import ./main
 
 pub fn with_server(scene: fn()) {
@@ -37,6 +37,7 @@ pub const bento = `
         {"name": "shumai", "ingredients": ["shrimp", "pork"]}]}
     ],
     "prices": [398, 498, 598, 698],
+    "learning_pairs": 12,
     "impossible": [
       {"options": {"filling": "wagyu"}, "price_below": 598},
       {"options": {"portion": "small", "extra": "shumai"}}
@@ -57,4 +58,28 @@ pub fn hire(name: Str, role: Str) -> TestClient {
   body = json.object().put("role", role).finish()
   expect admin().put("/members/{joined.text_at("id")}/role", body).status() == 204
   as_user(name).with_login(joined)
+}
+
+pub fn choose(member: TestClient, study: Str, pair: Int, side: Str) -> Reply {
+  member.post(
+    "{study}/survey/answers",
+    json.object().put("pair", pair).put("choice", side).finish(),
+  )
+}
+
+// Answers every remaining pair with the side that `pick` returns, and returns the last reply.
+pub fn finish(member: TestClient, study: Str, pick: fn(Reply) -> Text) -> Reply {
+  var reply = member.get("{study}/survey")
+  while reply.text_at("status") == "asking" {
+    reply = choose(member, study, reply.int_at("pair.number"), pick(reply))
+  }
+
+  reply
+}
+
+// Picks the lunch with this filling, and otherwise the cheaper one.
+pub fn loving(filling: Str, reply: Reply) -> Text {
+  ["a", "b"].min_by(side => {
+    (reply.text_at("pair.{side}.options.filling") != filling, reply.int_at("pair.{side}.price"))
+  }) else panic("there are two sides")
 }

@@ -4,11 +4,10 @@ import random { Rng }
 import server/http { SignedIn }
 import server/saved_state { Tx }
 import server/store
-import ./design { Design, Lunch, Name }
+import ./design { Lunch }
 import ./roles
-import ./survey { Survey }
-
-pub data Study { title: Name, design: Design, is_open: Bool = true }
+import ./study { Study }
+import ./survey { Side, Survey }
 
 // A member's rows are keyed by her id and the study's. Their tables are private, so a route can
 // only reach them through the methods below.
@@ -39,6 +38,7 @@ pub fn State.exclude(
   (study, saved) = (@study(study_id), @surveys.get((tx.user_id, study_id)))
   if saved is some(started) {
     if started.excluded == excluded { return started }
+    if started.is_complete() { fail already_complete() }
 
     // A stored reply may show a pair with an ingredient that she's now excluding.
     tx.withhold_stored_responses(tx.user_id)
@@ -46,11 +46,34 @@ pub fn State.exclude(
     fail error.conflict("this study is closed", code: "closed")
   }
 
-  var survey = saved else Survey()
-  survey.exclude(excluded, menu, edit rng)
+  var survey = saved else Survey(study)
+  survey.exclude(study, excluded, menu, edit rng)
   @surveys.put((tx.user_id, study_id), survey)
   survey
 }
+
+// The pair's number stops a late or repeated answer from being taken for the next pair's.
+pub fn State.answer(
+  edit self,
+  tx: Tx,
+  study_id: Str,
+  pair_number: Int,
+  side: Side,
+  edit rng: Rng,
+) -> Survey {
+  study = @study(study_id)
+  var survey = error.found(@surveys.get((tx.user_id, study_id)))
+  if survey.is_complete() { fail already_complete() }
+  if survey.stage is not :asking(_) or survey.pair_number != pair_number {
+    fail error.conflict("that isn't the pair that's being asked about", code: "wrong_pair")
+  }
+
+  survey.answer(study, side, edit rng)
+  @surveys.put((tx.user_id, study_id), survey)
+  survey
+}
+
+fn already_complete() -> error.Error { error.conflict("this survey is complete", code: "complete") }
 
 // The library calls this as the member who has been removed.
 pub fn State.remove_member(edit self, edit tx: Tx, _member_id: Str) {

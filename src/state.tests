@@ -1,6 +1,6 @@
 // These tests break each rule in `State.rules` on purpose. The routes never do, so nothing else
 // would notice if a rule were weakened or removed.
-import ./samples { bento_design }
+import ./samples { bento_study }
 
 // Returns the name of the rule that this edit breaks, or "" if it's allowed.
 fn broken_rule(before: State, user_id: Str, role: Int, make_edit: fn(edit State)) -> Text {
@@ -9,8 +9,6 @@ fn broken_rule(before: State, user_id: Str, role: Int, make_edit: fn(edit State)
   saved_state.run_rules(before, after, edit tx)
   if tx.broken_rule is some(broken) { "{broken.text()}" } else { "" }
 }
-
-fn bento_study() -> Study { Study { title: "Bento", design: bento_design() } }
 
 fn with_study() -> State {
   var state = State {}
@@ -40,8 +38,8 @@ const salmon = Lunch { options: [0, 0, 0], price: 398 }
 const tofu = Lunch { options: [3, 1, 1], price: 498 }
 
 fn survey_of(menu: [Lunch], excluded: [Text] = []) -> Survey {
-  var survey = Survey(), rng = random.new(1)
-  survey.exclude(Set.of(excluded), menu, edit rng)
+  var survey = Survey(bento_study()), rng = random.new(1)
+  survey.exclude(bento_study(), Set.of(excluded), menu, edit rng)
   survey
 }
 

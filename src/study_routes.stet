@@ -7,7 +7,8 @@ import server/verbs { Verbs }
 import ./design { Design, Features, Name, Prices }
 import ./menu
 import ./roles { Planner }
-import ./state { database, Study }
+import ./state { database }
+import ./study { LearningPairs, Study }
 import ./wording { NamedCombination, NamedCombinations }
 
 pub fn add_routes(edit router: http.Router<Text>) {
@@ -22,6 +23,7 @@ data NewStudy is Json {
   features: Features,
   prices: Prices,
   impossible: NamedCombinations = [],
+  learning_pairs: LearningPairs = 12,
 }
 
 data StudyView is Json {
@@ -32,6 +34,7 @@ data StudyView is Json {
   prices: Prices,
   impossible: List<NamedCombination>,
   ingredients: List<Text>,
+  learning_pairs: Int,
 }
 
 fn view_of(id: Str, study: Study) -> StudyView {
@@ -44,6 +47,7 @@ fn view_of(id: Str, study: Study) -> StudyView {
     prices,
     impossible: impossible.map(combination => wording.name_combination(features, combination)),
     ingredients: study.design.ingredients().keys(),
+    learning_pairs: study.learning_pairs,
   }
 }
 
@@ -55,7 +59,7 @@ fn publish(planner: Planner, request: Request, new: NewStudy) -> Response {
   })
 
   error.check(has_pair, "fewer than two lunches can be made", code: "too_few_lunches")
-  study = Study { title: new.title, design }
+  study = Study { title: new.title, design, learning_pairs: new.learning_pairs }
   database.write(request, planner.caller, (state, tx) => {
     id = tx.new_id()
     state.studies.insert(id, study)

@@ -6,18 +6,31 @@ import server/http { Request, Response, SignedIn }
 import server/verbs { Verbs }
 import ./design { Design, Lunch, Price }
 import ./menu
-import ./state { database, Study }
-import ./survey { Survey }
+import ./pairs { Pair }
+import ./scores { Money }
+import ./state { database }
+import ./study { Study }
+import ./survey { Side, Survey }
 import ./wording
 
 pub fn add_routes(edit router: http.Router<Text>) {
   router.write("PUT /studies/:id/survey", start)
   router.read("GET /studies/:id/survey", show)
+  router.write("POST /studies/:id/survey/answers", answer)
 }
 
 data LunchView { options: Map<Text, Text>, price: Price, ingredients: List<Text> }
 data PairView { number: Int, a: LunchView, b: LunchView }
-data SurveyView is Json { status: Text, exclude: List<Text>, pair: PairView? = none }
+type Status = asking | too_few_lunches | complete
+
+data SurveyView is Json {
+  status: Status,
+  exclude: List<Text>,
+  answered: Int,
+  total: Int,
+  pair: PairView? = none,
+  worths: Map<Text, Map<Text, Money>>? = none,
+}
 
 fn lunch_view(design: Design, lunch: Lunch) -> LunchView {
   LunchView {
@@ -28,14 +41,47 @@ fn lunch_view(design: Design, lunch: Lunch) -> LunchView {
 }
 
 fn view_of(study: Study, survey: Survey) -> SurveyView {
-  exclude = survey.excluded.keys()
+  design = study.design
+  var view = SurveyView {
+    status: :too_few_lunches,
+    exclude: survey.excluded.keys(),
+    answered: survey.lessons.size,
+    total: study.learning_pairs,
+  }
+
   match survey.stage {
-    :too_few_lunches => SurveyView { status: "too_few_lunches", exclude }
-    :asking(pair) => {
-      (a, b) = (lunch_view(study.design, pair.a), lunch_view(study.design, pair.b))
-      SurveyView { status: "asking", exclude, pair: PairView { number: survey.pair_number, a, b } }
+    :too_few_lunches => {}
+    :asking(Pair { a, b }) => {
+      view.status = :asking
+      view.pair = PairView {
+        number: survey.pair_number,
+        a: lunch_view(design, a),
+        b: lunch_view(design, b),
+      }
+    }
+    // Her scores are kept back until now, since seeing them could sway her answers.
+    :complete => {
+      view.status = :complete
+      view.worths = worths_view(design, survey)
     }
   }
+
+  view
+}
+
+// Leaves out the options that she excluded.
+fn worths_view(design: Design, survey: Survey) -> Map<Text, Map<Text, Money>> {
+  var by_feature = Map<Text, Map<Text, Money>>()
+  for at, feature in design.features {
+    edit by_option = by_feature.get_or_insert(feature.name, Map())
+    for position, option in feature.options {
+      if option.is_free_of(survey.excluded) {
+        by_option[option.name] = survey.scores.worths[at][position]
+      }
+    }
+  }
+
+  by_feature
 }
 
 fn fresh_rng() -> Rng { random.new(Random.bytes(8).load_le64(0)) }
@@ -65,4 +111,14 @@ fn show(caller: SignedIn<Text>, request: Request, id: Str) -> SurveyView {
     request,
     state => view_of(state.study(id), error.found(state.own_survey(caller, id))),
   )
+}
+
+data Choice is Json { pair: Int, choice: Side }
+
+fn answer(caller: SignedIn<Text>, request: Request, id: Str, sent: Choice) -> Response {
+  database.write(request, caller, (state, tx) => {
+    var rng = fresh_rng()
+    survey = state.answer(tx, id, sent.pair, sent.choice, edit rng)
+    http.json_of(200, view_of(state.study(id), survey))
+  })
 }

@@ -1,5 +1,6 @@
+import tasks
 import server/scenarios { Reply }
-import ./scenes { admin, new_study, sign_up, with_server }
+import ./scenes { admin, choose, finish, loving, new_study, sign_up, with_server }
 
 with scenarios
 
@@ -75,5 +76,60 @@ test "a closed study takes no new members" {
     _ = admin().post("{study}/close", "")
     expect sign_up("bo").put("{study}/survey", `{"exclude":[]}`).text_at("error") == "closed"
     expect ann.put("{study}/survey", `{"exclude":["egg"]}`).status() == 200
+    expect finish(ann, study, _ => "a").text_at("status") == "complete"
+  })
+}
+
+test "a member answers to the end, and then sees what each option is worth to her" {
+  with_server(() => {
+    (ann, study) = (sign_up("ann"), new_study())
+    expect not ann.put("{study}/survey", `{"exclude":["beef"]}`).contains("worths")
+    last = finish(ann, study, reply => loving("tofu", reply))
+    expect last.int_at("answered") == 12 and last.int_at("total") == 12
+    worths = json.decode<Map<Text, Money>>(last.json_at("worths.filling"))
+    expect worths.keys() == ["salmon", "tempura", "tofu"]
+    expect worths.entry_list().max_by(entry => entry.value)?.key == "tofu"
+
+    expect choose(ann, study, 12, "a").text_at("error") == "complete"
+    expect ann.put("{study}/survey", `{"exclude":[]}`).text_at("error") == "complete"
+    expect ann.get("{study}/survey").body == last.body
+  })
+}
+
+test "an answer only counts for the pair that's being asked about" {
+  with_server(() => {
+    (ann, study) = (sign_up("ann"), new_study())
+    expect choose(ann, study, 1, "a").status() == 404
+    _ = ann.put("{study}/survey", `{"exclude":[]}`)
+    expect choose(ann, study, 1, "neither").status() == 400
+    expect choose(ann, study, 2, "a").text_at("error") == "wrong_pair"
+    expect choose(ann, study, 1, "a").int_at("answered") == 1
+    expect choose(ann, study, 1, "b").text_at("error") == "wrong_pair"
+
+    // A change of exclusions replaces pair 2, and keeps her answer.
+    expect ann.put("{study}/survey", `{"exclude":["egg"]}`).int_at("answered") == 1
+    expect choose(ann, study, 2, "a").text_at("error") == "wrong_pair"
+    expect choose(ann, study, 3, "a").int_at("answered") == 2
+
+    _ = ann.put("{study}/survey", `{"exclude":["salmon","shrimp","beef","soy"]}`)
+    expect choose(ann, study, 5, "a").text_at("error") == "wrong_pair"
+  })
+}
+
+test "an answer that races with an exclusion never brings the ingredient back" {
+  with_server(() => {
+    (ann, study) = (sign_up("ann"), new_study())
+    _ = ann.put("{study}/survey", `{"exclude":[]}`)
+    _ = simulate(
+      only: [],
+      () => tasks.all(
+        () => choose(ann, study, 1, "a"),
+        () => ann.put("{study}/survey", `{"exclude":["salmon","shrimp","beef"]}`),
+      ),
+    )
+
+    for side in ["a", "b"] {
+      expect ann.get("{study}/survey").text_at("pair.{side}.options.filling") == "tofu"
+    }
   })
 }

@@ -1,25 +1,58 @@
 // Chooses which two lunches of a member's menu to ask about.
-import random { Rng }
 import ./design { Lunch }
+import ./scores { Answer, Beliefs }
 
 pub data Pair { a: Lunch, b: Lunch }
 
 pub spec fn Pair.is_from(self, menu: [Lunch]) -> Bool { menu.has(@a) and menu.has(@b) }
 
-// Returns none if the menu has fewer than two lunches.
-pub fn any_pair(menu: [Lunch], edit rng: Rng) -> Pair? {
+// A lead of up to this fraction of the noise counts as a tie. With simulated members, a wider
+// margin made the contests less close, and hardly improved the predictions.
+const tie_margin = 0.03
+
+// Returns the closest contest by her scores so far. Among near ties, it's the one that we're least
+// sure of, since a tie that we're sure of teaches nothing.
+pub fn closest_pair(menu: [Lunch], asked: [Answer], beliefs: Beliefs) -> Pair? {
+  claim (result is none) == (menu.size < 2)
   claim if result is some(pair) { pair.is_from(menu) }
 
-  rng.choice(all_pairs(menu))
+  candidates(menu, asked).min_by(pair => {
+    gap = beliefs.lead(pair.a, pair.b).abs()
+    if gap <= tie_margin * beliefs.noise {
+      (0.0, -beliefs.doubt(pair.a, pair.b))
+    } else {
+      (gap, 0.0)
+    }
+  })
+}
+
+// The pairs that are most worth asking about. A short menu may leave only a repeat, or at worst one
+// lunch at two prices, and she still gets to complete her survey.
+fn candidates(menu: [Lunch], asked: [Answer]) -> List<Pair> {
+  claim result.is_empty() == (menu.size < 2)
+  claim every pair in result { pair.is_from(menu) }
+
+  all = all_pairs(menu)
+  different = prefer(all, pair => pair.a.options != pair.b.options)
+  prefer(different, pair => not asked.any(answer => answer.is_about(pair.a, pair.b)))
+}
+
+// Returns the pairs that pass the test, or all of them if none does.
+fn prefer(pairs: [Pair], test: fn(Pair) -> Bool) -> List<Pair> {
+  passed = pairs.filter(test)
+  if passed.is_empty() { copy pairs } else { passed }
 }
 
 // A menu is in a random order, so neither side is favored.
 fn all_pairs(menu: [Lunch]) -> List<Pair> {
+  claim result.is_empty() == (menu.size < 2)
   claim every pair in result { pair.is_from(menu) }
 
   var pairs = List<Pair>()
   for at, a in menu {
-    for b in menu[at + 1..] { pairs.push(Pair { a, b }) }
+    invariant pairs.is_empty() == (at == 0 or menu.size < 2)
+
+    pairs.append(menu[at + 1..].map(b => Pair { a, b }))
   }
 
   pairs

@@ -12,6 +12,10 @@ pub type Money = Decimal(2)
 
 pub data Answer { chosen: Lunch, rejected: Lunch }
 
+pub fn Answer.is_about(self, a: Lunch, b: Lunch) -> Bool {
+  (@chosen == a and @rejected == b) or (@chosen == b and @rejected == a)
+}
+
 // By feature and then by option. Each is relative to the average option of its feature.
 pub data Scores { worths: List<List<Money>> }
 

@@ -58,8 +58,8 @@ pub fn Survey.answer(edit self, study: Study, side: Side, edit rng: Rng) {
   @menu = []
 }
 
-fn Survey.ask_next(edit self, _study: Study, edit rng: Rng) {
-  next = pairs.any_pair(@menu, edit rng)
+fn Survey.ask_next(edit self, study: Study, edit _rng: Rng) {
+  next = pairs.closest_pair(@menu, @lessons, scores.learn(study.design, @lessons))
   @stage = if next is some(pair) { :asking(pair) } else { :too_few_lunches }
   @pair_number += 1
 }

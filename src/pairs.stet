@@ -1,4 +1,5 @@
 // Chooses which two lunches of a member's menu to ask about.
+import random { Rng }
 import ./design { Lunch }
 import ./scores { Answer, Beliefs }
 
@@ -24,6 +25,14 @@ pub fn closest_pair(menu: [Lunch], asked: [Answer], beliefs: Beliefs) -> Pair? {
       (gap, 0.0)
     }
   })
+}
+
+// Returns a pair to test her scores with. It isn't given them, so it can't flatter them.
+pub fn random_pair(menu: [Lunch], asked: [Answer], edit rng: Rng) -> Pair? {
+  claim (result is none) == (menu.size < 2)
+  claim if result is some(pair) { pair.is_from(menu) }
+
+  rng.choice(candidates(menu, asked))
 }
 
 // The pairs that are most worth asking about. A short menu may leave only a repeat, or at worst one

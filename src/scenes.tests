@@ -38,6 +38,7 @@ pub const bento = `
     ],
     "prices": [398, 498, 598, 698],
     "learning_pairs": 12,
+    "test_pairs": 3,
     "impossible": [
       {"options": {"filling": "wagyu"}, "price_below": 598},
       {"options": {"portion": "small", "extra": "shumai"}}

@@ -110,5 +110,16 @@ pub State is saved_state.Stored {
     })
 
     tx.guard_rule("no pair has an impossible lunch or an excluded ingredient", may_be_shown)
+
+    // Her scores are fixed before the first test is asked.
+    tests_are_withheld = surveys.all_changes(before.surveys, ((_, study_id), was, now) => {
+      earlier = was else return true
+      later = now else return true
+      study = studies.get(study_id) else return false
+      if earlier.lessons.size < study.learning_pairs { return later.tests == earlier.tests }
+      later.lessons == earlier.lessons and later.scores == earlier.scores
+    })
+
+    tx.guard_rule("tests never feed the scores", tests_are_withheld)
   }
 }

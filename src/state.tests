@@ -67,6 +67,30 @@ test "no pair has an impossible lunch or an excluded ingredient" {
     == "no pair has an impossible lunch or an excluded ingredient"
 }
 
+// Ann's survey once she has given this many answers, in a study with these terms.
+fn survey_after(answers: Int, study: Study = bento_study()) -> Survey {
+  var survey = survey_of([salmon, tofu]), rng = random.new(1)
+  for _ in 0..answers { survey.answer(study, :a, edit rng) }
+  survey
+}
+
+fn with_survey(survey: Survey) -> State {
+  var state = with_study()
+  state.surveys.put(("ann", "s"), survey)
+  state
+}
+
+test "tests never feed the scores" {
+  expect rule_against(with_survey(survey_after(11)), "ann", survey_after(12)) == ""
+  expect rule_against(with_survey(survey_after(12)), "ann", survey_after(13)) == ""
+
+  rule = "tests never feed the scores"
+  learned_from_test = survey_after(13, Study { ..bento_study(), learning_pairs: 13 })
+  expect rule_against(with_survey(survey_after(12)), "ann", learned_from_test) == rule
+  tested_early = survey_after(12, Study { ..bento_study(), learning_pairs: 11 })
+  expect rule_against(with_survey(survey_after(11)), "ann", tested_early) == rule
+}
+
 test "a removed member's surveys are deleted, and nobody else's are" {
   var state = with_study(), tx = saved_state.fake_tx("ann", Moment.epoch())
   for member in ["ann", "bo"] { state.surveys.put((member, "s"), survey_of([salmon, tofu])) }

@@ -2,5 +2,15 @@
 import ./design { Design, Name }
 
 pub type LearningPairs = Int where 1 <= it <= 40
+pub type TestPairs = Int where 1 <= it <= 10
 
-pub data Study { title: Name, design: Design, learning_pairs: LearningPairs, is_open: Bool = true }
+// A survey asks all of its learning pairs, and then its test pairs.
+pub data Study {
+  title: Name,
+  design: Design,
+  learning_pairs: LearningPairs,
+  test_pairs: TestPairs,
+  is_open: Bool = true,
+}
+
+pub fn Study.pair_count(self) -> Int { @learning_pairs + @test_pairs }

@@ -8,7 +8,7 @@ import ./design { Design, Features, Name, Prices }
 import ./menu
 import ./roles { Planner }
 import ./state { database }
-import ./study { LearningPairs, Study }
+import ./study { LearningPairs, Study, TestPairs }
 import ./wording { NamedCombination, NamedCombinations }
 
 pub fn add_routes(edit router: http.Router<Text>) {
@@ -24,6 +24,7 @@ data NewStudy is Json {
   prices: Prices,
   impossible: NamedCombinations = [],
   learning_pairs: LearningPairs = 12,
+  test_pairs: TestPairs = 3,
 }
 
 data StudyView is Json {
@@ -35,6 +36,7 @@ data StudyView is Json {
   impossible: List<NamedCombination>,
   ingredients: List<Text>,
   learning_pairs: Int,
+  test_pairs: Int,
 }
 
 fn view_of(id: Str, study: Study) -> StudyView {
@@ -48,6 +50,7 @@ fn view_of(id: Str, study: Study) -> StudyView {
     impossible: impossible.map(combination => wording.name_combination(features, combination)),
     ingredients: study.design.ingredients().keys(),
     learning_pairs: study.learning_pairs,
+    test_pairs: study.test_pairs,
   }
 }
 
@@ -59,7 +62,13 @@ fn publish(planner: Planner, request: Request, new: NewStudy) -> Response {
   })
 
   error.check(has_pair, "fewer than two lunches can be made", code: "too_few_lunches")
-  study = Study { title: new.title, design, learning_pairs: new.learning_pairs }
+  study = Study {
+    title: new.title,
+    design,
+    learning_pairs: new.learning_pairs,
+    test_pairs: new.test_pairs,
+  }
+
   database.write(request, planner.caller, (state, tx) => {
     id = tx.new_id()
     state.studies.insert(id, study)

@@ -19,8 +19,9 @@ pub type Survey {
   pub readonly pair_number: Int = 0,  // Each pair gets a new one, even if it replaces another.
   pub readonly lessons: List<Answer> = [],  // the answers that her scores are learned from
   pub readonly scores: Scores,
+  pub readonly tests: List<Answer> = [],  // the answers that are withheld from them
 }
-  claim if @stage is :asking(pair) { @menu.has(pair.a) and @menu.has(pair.b) }
+  claim if @stage is :asking(pair) { @menu.size >= 2 and @menu.has(pair.a) and @menu.has(pair.b) }
 
 pub Survey is store.Row
 pub Survey is Equal
@@ -30,6 +31,7 @@ pub fn Survey.new(study: Study) -> Survey {
 }
 
 pub fn Survey.is_complete(self) -> Bool { @stage is :complete }
+pub fn Survey.answer_count(self) -> Int { @lessons.size + @tests.size }
 
 // Takes a menu that was drawn for these exclusions, and replaces the pair with one from it.
 pub fn Survey.exclude(edit self, study: Study, excluded: Set<Text>, menu: [Lunch], edit rng: Rng) {
@@ -44,22 +46,50 @@ pub fn Survey.exclude(edit self, study: Study, excluded: Set<Text>, menu: [Lunch
 
 // Records her choice from the pair that she's being asked about, and moves on.
 pub fn Survey.answer(edit self, study: Study, side: Side, edit rng: Rng) {
+  // An answer to a test is kept apart, and leaves her scores alone.
+  claim if (old @lessons).size >= study.learning_pairs {
+    @tests.size == (old @tests).size + 1 and @lessons == old @lessons and @scores == old @scores
+  } else {
+    @lessons.size == (old @lessons).size + 1 and @tests == old @tests
+  }
+
+  // Whichever side she picks, she's asked another pair until she has answered them all.
+  claim if @lessons.size + @tests.size >= study.learning_pairs + study.test_pairs {
+    @stage is :complete
+  } else {
+    @stage is :asking(_) and @menu == old @menu
+  }
+
+  claim @excluded == old @excluded
+
   :asking(pair) = @stage else panic("no pair is being asked about")
   answer = match side {
     :a => Answer { chosen: pair.a, rejected: pair.b }
     :b => Answer { chosen: pair.b, rejected: pair.a }
   }
 
-  @lessons.push(answer)
-  @scores = scores.learn(study.design, @lessons).scores()
-  if @lessons.size < study.learning_pairs { return @ask_next(study, edit rng) }
+  if @is_learning(study) {
+    @lessons.push(answer)
+    @scores = scores.learn(study.design, @lessons).scores()
+  } else {
+    @tests.push(answer)
+  }
+
+  if @answer_count() < study.pair_count() { return @ask_next(study, edit rng) }
 
   @stage = :complete
   @menu = []
 }
 
-fn Survey.ask_next(edit self, study: Study, edit _rng: Rng) {
-  next = pairs.closest_pair(@menu, @lessons, scores.learn(study.design, @lessons))
+fn Survey.is_learning(self, study: Study) -> Bool { @lessons.size < study.learning_pairs }
+
+fn Survey.ask_next(edit self, study: Study, edit rng: Rng) {
+  next = if @is_learning(study) {
+    pairs.closest_pair(@menu, @lessons, scores.learn(study.design, @lessons))
+  } else {
+    pairs.random_pair(@menu, @lessons + @tests, edit rng)
+  }
+
   @stage = if next is some(pair) { :asking(pair) } else { :too_few_lunches }
   @pair_number += 1
 }

@@ -1,3 +1,4 @@
+import ./design { Combination, Design, Feature, Option, Pick }
 import ./menu
 import ./samples { bento_study, every_bento }
 
@@ -23,13 +24,13 @@ fn Taste.lead(self, a: Lunch, b: Lunch) -> F64 {
 test "over many members, the contests get closer and the scores come to predict their tastes" {
   set_time_limit(120s)
   (study, lunches, members) = (bento_study(), every_bento(), 60)
-  var rng = random.new(7), gaps = List.filled(study.learning_pairs, 0.0), hits = 0
+  var rng = random.new(7), gaps = List.filled(study.pair_count(), 0.0), hits = 0
   for _ in 0..members {
     taste = random_taste(edit rng)
     var survey = started(study, edit rng)
     while survey.stage is :asking(pair) {
       lead = taste.lead(pair.a, pair.b)
-      gaps[survey.lessons.size] += lead.abs()
+      gaps[survey.answer_count()] += lead.abs()
       survey.answer(study, if lead + 50.0 * rng.normal() > 0.0 { :a } else { :b }, edit rng)
     }
 
@@ -40,7 +41,90 @@ test "over many members, the contests get closer and the scores come to predict 
     }
   }
 
-  // By her true taste, the last contest is less than half as lopsided as the first.
+  // By her true taste, the last learning pair is less than half as lopsided as the first.
   expect gaps[11] < gaps[0] / 2.0
   expect hits >= 88 * members
+}
+
+test "however she answers the tests, her scores are those of her other answers" (seed: u32) {
+  study = Study { ..bento_study(), learning_pairs: 4 }
+  var rng = random.new(seed), survey = started(study, edit rng)
+  for _ in 0..4 {
+    survey.answer(study, if rng.chance(0.5) { :a } else { :b }, edit rng)
+  }
+
+  lessons = copy survey.lessons
+  for _ in 0..3 {
+    survey.answer(study, if rng.chance(0.5) { :a } else { :b }, edit rng)
+  }
+
+  expect survey.is_complete() and survey.tests.size == 3
+  expect survey.scores == scores.learn(study.design, lessons).scores()
+  for tested in survey.tests {
+    expect (lessons + survey.tests).count(answer => answer.is_about(tested.chosen, tested.rejected))
+      == 1
+  }
+}
+
+const pantry: List<Text> = ["egg", "soy", "beef", "wheat"]
+
+// Up to three features of up to three options, with ingredients and combinations at random.
+fn random_design(edit rng: Rng) -> Design {
+  features = List.filled_by(rng.between(1, 3), feature => Feature {
+    name: "{feature}",
+    options: List.filled_by(rng.between(1, 3), option => Option {
+      name: "{option}",
+      ingredients: rng.sample(pantry, rng.below(2)).map(name => design.Name(name)),
+    }),
+  })
+
+  impossible = List.filled_by(rng.below(4), _ => {
+    picks = List.filled_by(features.size, feature => {
+      Pick { feature: u8(feature), option: u8(rng.below(features[feature].options.size)) }
+    })
+
+    price_below: design.Price? = if rng.chance(0.5) { 500 } else { none }
+    Combination { picks: rng.sample(picks, rng.between(1, 2)), price_below }
+  })
+
+  Design { features, prices: [400, 500], impossible }
+}
+
+// This shares no code with what it checks.
+fn may_be_shown(design: Design, excluded: Set<Text>, lunch: Lunch) -> Bool {
+  for combination in design.impossible {
+    matches = combination.picks.count(pick => lunch.options[pick.feature] == pick.option)
+    if matches == combination.picks.size and lunch.price < (combination.price_below else 9999) {
+      return false
+    }
+  }
+
+  for at, option in lunch.options {
+    for ingredient in design.features[at].options[option].ingredients {
+      if excluded.has(ingredient) { return false }
+    }
+  }
+
+  true
+}
+
+test "in any design, and as her exclusions change, she's only shown what she may be" (seed: u32) {
+  var rng = random.new(seed)
+  study = Study { ..bento_study(), design: random_design(edit rng), learning_pairs: 5 }
+  var survey = started(study, edit rng), excluded = Set<Text>()
+  for _ in 0..30 {
+    if survey.stage is :asking(Pair { a, b }) {
+      expect a != b
+        and may_be_shown(study.design, excluded, a)
+        and may_be_shown(study.design, excluded, b)
+    }
+
+    if survey.is_complete() { break }
+    if survey.stage is :asking(_) and rng.chance(0.7) {
+      survey.answer(study, if rng.chance(0.5) { :a } else { :b }, edit rng)
+    } else {
+      excluded = Set.of(rng.sample(pantry, rng.below(3)))
+      survey.exclude(study, excluded, menu.draw_menu(study.design, excluded, edit rng), edit rng)
+    }
+  }
 }

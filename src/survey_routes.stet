@@ -20,6 +20,8 @@ pub fn add_routes(edit router: http.Router<Text>) {
 }
 
 data LunchView { options: Map<Text, Text>, price: Price, ingredients: List<Text> }
+
+// A test pair looks like any other.
 data PairView { number: Int, a: LunchView, b: LunchView }
 type Status = asking | too_few_lunches | complete
 
@@ -45,8 +47,8 @@ fn view_of(study: Study, survey: Survey) -> SurveyView {
   var view = SurveyView {
     status: :too_few_lunches,
     exclude: survey.excluded.keys(),
-    answered: survey.lessons.size,
-    total: study.learning_pairs,
+    answered: survey.answer_count(),
+    total: study.pair_count(),
   }
 
   match survey.stage {

@@ -85,12 +85,12 @@ test "a member answers to the end, and then sees what each option is worth to he
     (ann, study) = (sign_up("ann"), new_study())
     expect not ann.put("{study}/survey", `{"exclude":["beef"]}`).contains("worths")
     last = finish(ann, study, reply => loving("tofu", reply))
-    expect last.int_at("answered") == 12 and last.int_at("total") == 12
+    expect last.int_at("answered") == 15 and last.int_at("total") == 15
     worths = json.decode<Map<Text, Money>>(last.json_at("worths.filling"))
     expect worths.keys() == ["salmon", "tempura", "tofu"]
     expect worths.entry_list().max_by(entry => entry.value)?.key == "tofu"
 
-    expect choose(ann, study, 12, "a").text_at("error") == "complete"
+    expect choose(ann, study, 15, "a").text_at("error") == "complete"
     expect ann.put("{study}/survey", `{"exclude":[]}`).text_at("error") == "complete"
     expect ann.get("{study}/survey").body == last.body
   })

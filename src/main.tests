@@ -3,15 +3,18 @@ import server/access_test { Customer }
 import server/request_search
 import server/scenarios { anonymous, day, wait }
 import server/two_worlds
-import ./scenes { admin, choose, log_in, new_study, sign_up, with_server }
+import ./scenes { admin, choose, finish, log_in, short_bento, new_study, sign_up, with_server }
 
 with scenarios
 
 fn set_up_customer(name: Str) -> Customer {
   (member, spare) = (sign_up(name), log_in(name))
-  study = new_study()
+  study = new_study(short_bento())
   _ = member.put("{study}/survey", `{"exclude":["egg"]}`)
   _ = choose(member, study, 1, "a")
+  completed = new_study(short_bento())
+  _ = member.put("{completed}/survey", `{"exclude":[]}`)
+  _ = finish(member, completed, _ => "b")
   Customer {
     people: [member],
     staff: [admin()],

@@ -51,5 +51,5 @@ pub fn every_bento() -> List<Lunch> {
 }
 
 pub fn bento_study() -> Study {
-  Study { title: "Bento", design: bento_design(), learning_pairs: 12, test_pairs: 3 }
+  Study { title: "Bento", design: bento_design(), learning_pairs: 12, test_pairs: 3, points: 50 }
 }

@@ -39,12 +39,16 @@ pub const bento = `
     "prices": [398, 498, 598, 698],
     "learning_pairs": 12,
     "test_pairs": 3,
+    "points": 50,
     "impossible": [
       {"options": {"filling": "wagyu"}, "price_below": 598},
       {"options": {"portion": "small", "extra": "shumai"}}
     ]
   }
   `
+
+// The same study, with one learning pair and one test pair.
+pub fn short_bento() -> Text { bento.replace(`: 12,`, `: 1,`).replace(`: 3,`, `: 1,`) }
 
 // Returns the new study's path.
 pub fn new_study(study: Str = bento) -> Text {

@@ -6,14 +6,17 @@ import server/saved_state { Tx }
 import server/store
 import ./design { Lunch }
 import ./roles
-import ./study { Study }
+import ./study { Points, Study }
 import ./survey { Side, Survey }
+
+pub data Award { points: Points, earned_at: Moment }
 
 // A member's rows are keyed by her id and the study's. Their tables are private, so a route can
 // only reach them through the methods below.
 pub type State {
   pub studies: store.Table<Text, Study> = store.Table(),
   surveys: store.Table<(Text, Text), Survey> = store.Table(),
+  awards: store.Table<(Text, Text), Award> = store.Table(),
 }
 
 pub State is store.Tables
@@ -24,6 +27,11 @@ pub fn State.study(self, id: Str) -> Study { error.found(@studies.get(id)) }
 
 pub fn State.own_survey(self, caller: SignedIn<Text>, study_id: Str) -> Survey? {
   @surveys.get((caller.id, study_id))
+}
+
+// By study id.
+pub fn State.own_awards(self, caller: SignedIn<Text>) -> List<(Text, Award)> {
+  @awards.all().under(caller.id).map(row => (row.key().1, row.value()))
 }
 
 // Starts the caller's survey, or changes its exclusions. `menu` was drawn for `excluded`.
@@ -70,6 +78,10 @@ pub fn State.answer(
 
   survey.answer(study, side, edit rng)
   @surveys.put((tx.user_id, study_id), survey)
+  if survey.is_complete() {
+    @awards.insert((tx.user_id, study_id), Award { points: study.points, earned_at: tx.now })
+  }
+
   survey
 }
 
@@ -77,15 +89,17 @@ fn already_complete() -> error.Error { error.conflict("this survey is complete",
 
 // The library calls this as the member who has been removed.
 pub fn State.remove_member(edit self, edit tx: Tx, _member_id: Str) {
-  State { studies: _, surveys: _ } = self  // A new table won't compile until it's listed here.
+  // A new table won't compile until it's listed here.
+  State { studies: _, surveys: _, awards: _ } = self
   _ = @surveys.remove_range(:under(tx.user_id))
+  _ = @awards.remove_range(:under(tx.user_id))
 }
 
 pub State is saved_state.Stored {
   keeps_members = true
 
   fn rules(before: State, after: State, edit tx: Tx) {
-    State { studies, surveys } = after  // A new table won't compile until it's listed here.
+    State { studies, surveys, awards } = after  // A new table won't compile until it's listed here.
 
     by_planner = studies.all_changes(before.studies, (_, _, _) => tx.role >= roles.planner)
     tx.guard_rule("only a planner can change the studies", by_planner)
@@ -121,5 +135,34 @@ pub State is saved_state.Stored {
     })
 
     tx.guard_rule("tests never feed the scores", tests_are_withheld)
+
+    // The next four rules together give each completed survey its points exactly once.
+    is_paid = surveys.all_changes(before.surveys, (key, _, now) => {
+      if now?.stage is not some(:complete) { return true }
+      studies.get(key.1) is some(study) and awards.get(key)?.points == study.points
+    })
+
+    tx.guard_rule("a completed survey earns its study's points", is_paid)
+
+    is_earned = awards.all_changes(before.awards, (key, was, now) => {
+      if now is none { return not surveys.has(key) }
+      was is none
+        and surveys.get(key)?.stage is some(:complete)
+        and before.surveys.get(key)?.stage is some(:asking(_))
+    })
+
+    tx.guard_rule("points are only given with the last answer, and never change", is_earned)
+
+    is_final = surveys.all_changes(before.surveys, (_, was, now) => {
+      was?.stage is not some(:complete) or now is none
+    })
+
+    tx.guard_rule("a completed survey never changes", is_final)
+
+    is_kept = surveys.all_changes(before.surveys, ((member_id, _), _, now) => {
+      now is not none or tx.members.get(member_id) is none
+    })
+
+    tx.guard_rule("a survey is kept until its member leaves", is_kept)
   }
 }

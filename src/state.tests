@@ -1,5 +1,6 @@
 // These tests break each rule in `State.rules` on purpose. The routes never do, so nothing else
 // would notice if a rule were weakened or removed.
+import server/members
 import ./samples { bento_study }
 
 // Returns the name of the rule that this edit breaks, or "" if it's allowed.
@@ -91,9 +92,54 @@ test "tests never feed the scores" {
   expect rule_against(with_survey(survey_after(11)), "ann", tested_early) == rule
 }
 
-test "a removed member's surveys are deleted, and nobody else's are" {
+fn award(points: Points) -> Award { Award { points, earned_at: Moment.epoch() } }
+
+fn complete(edit state: State, member: Str, points: Points) {
+  state.surveys.put((member, "s"), survey_after(15))
+  state.awards.put((member, "s"), award(points))
+}
+
+test "a completed survey earns its study's points" {
+  (nearly, rule) = (with_survey(survey_after(14)), "a completed survey earns its study's points")
+  expect broken_rule(nearly, "ann", 0, state => complete(edit state, "ann", 50)) == ""
+  expect broken_rule(nearly, "ann", 0, state => complete(edit state, "ann", 49)) == rule
+  expect rule_against(nearly, "ann", survey_after(15)) == rule
+}
+
+test "points are only given with the last answer, and never change" {
+  rule = "points are only given with the last answer, and never change"
+  var saved = with_survey(survey_after(14))
+  expect broken_rule(saved, "ann", 0, state => state.awards.put(("ann", "s"), award(50))) == rule
+  complete(edit saved, "ann", 50)
+  expect broken_rule(saved, "ann", 0, state => state.awards.put(("ann", "s"), award(100))) == rule
+  expect broken_rule(saved, "ann", 0, state => state.awards.remove(("ann", "s"))) == rule
+}
+
+test "a completed survey never changes" {
+  var saved = with_study()
+  complete(edit saved, "ann", 50)
+  expect rule_against(saved, "ann", survey_after(14)) == "a completed survey never changes"
+}
+
+test "a survey is kept until its member leaves" {
+  var members_tx = saved_state.fake_tx("", Moment.epoch())
+  id = members.add_account(edit members_tx, "ann", members.no_password(), database).id
+  var before = with_study(), tx = saved_state.fake_tx(id, Moment.epoch())
+  before.surveys.put((id, "s"), survey_after(1))
+  var after = copy before
+  after.surveys.remove((id, "s"))
+  saved_state.run_rules(before, after, edit tx)
+  expect tx.broken_rule is none
+
+  tx.members = members_tx.members
+  saved_state.run_rules(before, after, edit tx)
+  expect tx.broken_rule is some(broken)
+    and "{broken.text()}" == "a survey is kept until its member leaves"
+}
+
+test "a removed member's surveys and points are deleted, and nobody else's are" {
   var state = with_study(), tx = saved_state.fake_tx("ann", Moment.epoch())
-  for member in ["ann", "bo"] { state.surveys.put((member, "s"), survey_of([salmon, tofu])) }
+  for member in ["ann", "bo"] { complete(edit state, member, 50) }
   state.remove_member(edit tx, "ann")
-  expect state.surveys.all().keys() == [("bo", "s")]
+  expect state.surveys.all().keys() == [("bo", "s")] and state.awards.all().keys() == [("bo", "s")]
 }

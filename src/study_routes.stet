@@ -8,7 +8,7 @@ import ./design { Design, Features, Name, Prices }
 import ./menu
 import ./roles { Planner }
 import ./state { database }
-import ./study { LearningPairs, Study, TestPairs }
+import ./study { LearningPairs, Points, Study, TestPairs }
 import ./wording { NamedCombination, NamedCombinations }
 
 pub fn add_routes(edit router: http.Router<Text>) {
@@ -25,6 +25,7 @@ data NewStudy is Json {
   impossible: NamedCombinations = [],
   learning_pairs: LearningPairs = 12,
   test_pairs: TestPairs = 3,
+  points: Points,
 }
 
 data StudyView is Json {
@@ -37,6 +38,7 @@ data StudyView is Json {
   ingredients: List<Text>,
   learning_pairs: Int,
   test_pairs: Int,
+  points: Int,
 }
 
 fn view_of(id: Str, study: Study) -> StudyView {
@@ -51,6 +53,7 @@ fn view_of(id: Str, study: Study) -> StudyView {
     ingredients: study.design.ingredients().keys(),
     learning_pairs: study.learning_pairs,
     test_pairs: study.test_pairs,
+    points: study.points,
   }
 }
 
@@ -67,6 +70,7 @@ fn publish(planner: Planner, request: Request, new: NewStudy) -> Response {
     design,
     learning_pairs: new.learning_pairs,
     test_pairs: new.test_pairs,
+    points: new.points,
   }
 
   database.write(request, planner.caller, (state, tx) => {
@@ -79,7 +83,7 @@ fn publish(planner: Planner, request: Request, new: NewStudy) -> Response {
 type PageSize = Int where 1 <= it <= 200
 data Wanted is http.Query { from: Text = "", limit: PageSize = 50 }
 
-data Summary { id: Text, title: Text, open: Bool }
+data Summary { id: Text, title: Text, open: Bool, points: Int }
 data Summaries { studies: List<Summary>, next: Text? }
 Summaries is Json { writes_null = true }
 
@@ -87,7 +91,7 @@ Summaries is Json { writes_null = true }
 fn list(_: SignedIn<Text>, request: Request, wanted: Wanted) -> Summaries {
   database.read(request, state => {
     page = state.studies.all().reversed().page(wanted.from, wanted.limit, (id, study) => {
-      Summary { id, title: study.title, open: study.is_open }
+      Summary { id, title: study.title, open: study.is_open, points: study.points }
     })
 
     Summaries { studies: page.items, next: page.next }

@@ -1,4 +1,4 @@
-// A member's own survey for a study.
+// A member's own surveys, and the points that they've earned her.
 import error
 import json { Json }
 import random { Rng }
@@ -17,6 +17,7 @@ pub fn add_routes(edit router: http.Router<Text>) {
   router.write("PUT /studies/:id/survey", start)
   router.read("GET /studies/:id/survey", show)
   router.write("POST /studies/:id/survey/answers", answer)
+  router.read("GET /points", points)
 }
 
 data LunchView { options: Map<Text, Text>, price: Price, ingredients: List<Text> }
@@ -32,6 +33,7 @@ data SurveyView is Json {
   total: Int,
   pair: PairView? = none,
   worths: Map<Text, Map<Text, Money>>? = none,
+  points: Int? = none,
 }
 
 fn lunch_view(design: Design, lunch: Lunch) -> LunchView {
@@ -65,6 +67,7 @@ fn view_of(study: Study, survey: Survey) -> SurveyView {
     :complete => {
       view.status = :complete
       view.worths = worths_view(design, survey)
+      view.points = study.points
     }
   }
 
@@ -122,5 +125,18 @@ fn answer(caller: SignedIn<Text>, request: Request, id: Str, sent: Choice) -> Re
     var rng = fresh_rng()
     survey = state.answer(tx, id, sent.pair, sent.choice, edit rng)
     http.json_of(200, view_of(state.study(id), survey))
+  })
+}
+
+data AwardView { study: Text, points: Int, earned_at: Moment }
+data PointsView is Json { total: Int, awards: List<AwardView> }
+
+fn points(caller: SignedIn<Text>, request: Request) -> PointsView {
+  database.read(request, state => {
+    awards = state.own_awards(caller).map(((study, award)) => {
+      AwardView { study, points: award.points, earned_at: award.earned_at }
+    })
+
+    PointsView { total: awards.sum(award => award.points), awards }
   })
 }

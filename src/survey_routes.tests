@@ -1,6 +1,8 @@
 import tasks
-import server/scenarios { Reply }
-import ./scenes { admin, choose, finish, loving, new_study, sign_up, with_server }
+import server/scenarios { Reply, TestClient, kill, stored_rows, wait }
+import ./scenes {
+  admin, bento, choose, finish, loving, new_study, short_bento, sign_up, with_server,
+}
 
 with scenarios
 
@@ -131,5 +133,79 @@ test "an answer that races with an exclusion never brings the ingredient back" {
     for side in ["a", "b"] {
       expect ann.get("{study}/survey").text_at("pair.{side}.options.filling") == "tofu"
     }
+  })
+}
+
+fn balance(member: TestClient) -> Int { member.get("/points").int_at("total") }
+
+test "every completed survey earns its points, whatever she chose" {
+  with_server(() => {
+    (study, ann, bo, cy) = (new_study(), sign_up("ann"), sign_up("bo"), sign_up("cy"))
+    _ = ann.put("{study}/survey", `{"exclude":[]}`)
+    expect choose(ann, study, 1, "a").status() == 200 and balance(ann) == 0
+    expect finish(ann, study, _ => "a").int_at("points") == 50 and balance(bo) == 0
+
+    // Bo always pays more, and Cy has so few lunches that her pairs repeat.
+    _ = bo.put("{study}/survey", `{"exclude":[]}`)
+    _ = finish(bo, study, reply => if loving("", reply) == "a" { "b" } else { "a" })
+    _ = cy.put("{study}/survey", `{"exclude":["salmon","shrimp","soy","egg"]}`)
+    _ = finish(cy, study, _ => "b")
+    expect [ann, bo, cy].map(member => balance(member)) == [50, 50, 50]
+
+    second = new_study(bento.replace(`"points": 50`, `"points": 7`))
+    _ = ann.put("{second}/survey", `{"exclude":[]}`)
+    _ = finish(ann, second, _ => "b")
+    kill()
+    scenarios.start([])
+    expect balance(ann) == 57 and ann.get("/points").int_at("awards.size") == 2
+  })
+}
+
+// Returns the path of a study of two pairs, in which each of these members has answered the first.
+fn nearly_complete(members: [TestClient]) -> Text {
+  study = new_study(short_bento())
+  for member in members {
+    _ = member.put("{study}/survey", `{"exclude":["soy"]}`)
+    expect choose(member, study, 1, "a").status() == 200
+  }
+
+  study
+}
+
+test "when members send their last answers twice at once, each is paid once" {
+  with_server(() => {
+    members = [sign_up("ann"), sign_up("bo")]
+    study = nearly_complete(members)
+    statuses = simulate(only: [], () => {
+      tasks.map_index(4, i => choose(members[i / 2], study, 2, ["a", "b"][i % 2]).status())
+    })
+
+    expect statuses[..2].sorted() == [200, 409] and statuses[2..].sorted() == [200, 409]
+    expect members.map(member => balance(member)) == [50, 50]
+  })
+}
+
+test "whatever fails during the last answer, a retry leaves her paid once" {
+  with_server(() => {
+    ann = sign_up("ann")
+    study = nearly_complete([ann])
+    reply = simulate(() => choose(ann, study, 2, "a"))
+
+    is_complete = ann.get("{study}/survey").text_at("status") == "complete"
+    if reply.end is :status(200) { expect is_complete }
+    expect balance(ann) == if is_complete { 50 } else { 0 }
+    expect choose(ann, study, 2, "a").status() == if is_complete { 409 } else { 200 }
+    expect balance(ann) == 50
+  })
+}
+
+test "a member who leaves takes her surveys and points with her" {
+  with_server(() => {
+    ann = sign_up("ann")
+    _ = choose(ann, nearly_complete([ann]), 2, "a")
+    expect stored_rows("surveys").size == 1 and stored_rows("awards").size == 1
+    expect ann.delete("/me").status() == 204
+    wait(1m)
+    expect stored_rows("surveys").is_empty() and stored_rows("awards").is_empty()
   })
 }

@@ -10,6 +10,7 @@ import server/http
 import server/members
 import server/saved_state
 import ./accounts
+import ./analysis_routes
 import ./roles
 import ./state { database }
 import ./study_routes
@@ -19,6 +20,7 @@ fn add_routes(edit router: http.Router<Text>) {
   accounts.add_routes(edit router)
   study_routes.add_routes(edit router)
   survey_routes.add_routes(edit router)
+  analysis_routes.add_routes(edit router)
   router.health("/healthz", () => true)
 }
 

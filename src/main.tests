@@ -18,7 +18,12 @@ fn set_up_customer(name: Str) -> Customer {
   Customer {
     people: [member],
     staff: [admin()],
-    staff_only: ["POST /studies", "POST /studies/:id/close", "PUT /members/:id/role"],
+    staff_only: [
+      "POST /studies",
+      "POST /studies/:id/close",
+      "GET /studies/:id/results",
+      "PUT /members/:id/role",
+    ],
     leavers: [(spare, spare.new_request("POST", "/logout", ""))],
   }
 }

@@ -5,17 +5,23 @@ import server/http { SignedIn }
 import server/saved_state { Tx }
 import server/store
 import ./design { Lunch }
-import ./roles
+import ./roles { Analyst }
 import ./study { Points, Study }
 import ./survey { Side, Survey }
 
 pub data Award { points: Points, earned_at: Moment }
 
+pub data SurveyIndexes { study: store.Index<Text> }
+
+pub SurveyIndexes is store.Indexes<(Text, Text), Survey> {
+  fn add_keys(edit self, key: (Text, Text), _survey: Survey) { @study.add(key.1) }
+}
+
 // A member's rows are keyed by her id and the study's. Their tables are private, so a route can
 // only reach them through the methods below.
 pub type State {
   pub studies: store.Table<Text, Study> = store.Table(),
-  surveys: store.Table<(Text, Text), Survey> = store.Table(),
+  surveys: store.Table<(Text, Text), Survey, store.InMemory, SurveyIndexes> = store.Table(),
   awards: store.Table<(Text, Text), Award> = store.Table(),
 }
 
@@ -32,6 +38,18 @@ pub fn State.own_survey(self, caller: SignedIn<Text>, study_id: Str) -> Survey? 
 // By study id.
 pub fn State.own_awards(self, caller: SignedIn<Text>) -> List<(Text, Award)> {
   @awards.all().under(caller.id).map(row => (row.key().1, row.value()))
+}
+
+pub fn State.count_started(self, _analyst: Analyst, study_id: Str) -> Int {
+  @surveys.count_by(it => it.study, study_id)
+}
+
+// A survey doesn't say whose it is.
+pub fn State.visit_completed(self, _analyst: Analyst, study_id: Str, visit: fn(Survey)) {
+  for row in @surveys.all_with_key(it => it.study, study_id) {
+    survey = row.value()
+    if survey.is_complete() { visit(survey) }
+  }
 }
 
 // Starts the caller's survey, or changes its exclusions. `menu` was drawn for `excluded`.

@@ -1,13 +1,18 @@
 // What analysts can learn from a study. They only get totals.
+import error
 import json { Json }
 import server/http { Request }
 import server/verbs { Verbs }
 import ./accuracy { Accuracy, Fraction }
+import ./design { Price }
 import ./roles { Analyst }
+import ./shares { Division, Range }
 import ./state { database }
+import ./wording { NamedLunch }
 
 pub fn add_routes(edit router: http.Router<Text>) {
   router.read("GET /studies/:id/results", results)
+  router.read("POST /studies/:id/shares", estimate_shares)
 }
 
 data Results { started: Int, completed: Int, tests: Accuracy, hit_rate: Fraction? }
@@ -28,5 +33,37 @@ fn results(analyst: Analyst, request: Request, id: Str) -> Results {
       tests,
       hit_rate: tests.hit_rate(),
     }
+  })
+}
+
+type NamedRange = List<NamedLunch> where 1 <= it.size <= 20
+data Proposal is Json { lunches: NamedRange }
+
+data LunchShare { options: Map<Text, Text>, price: Price, share: Fraction }
+data Shares is Json { respondents: Int, lunches: List<LunchShare>, unserved: Fraction }
+
+fn estimate_shares(analyst: Analyst, request: Request, id: Str, proposal: Proposal) -> Shares {
+  database.read(request, state => {
+    design = state.study(id).design
+    range: Range = proposal.lunches.map(named => wording.read_lunch(design, named))
+    var respondents = 0, division = Division(range)
+    state.visit_completed(analyst, id, survey => {
+      respondents += 1
+      division.add(design, range, survey)
+    })
+
+    if respondents == 0 {
+      fail error.conflict("nobody has completed a survey yet", code: "no_respondents")
+    }
+
+    everyone: Fraction = 1
+    fractions = everyone.split_by_weights(division.by_lunch + [division.unserved])
+      else panic("each respondent adds some parts")
+    lunches = List.filled_by(range.size, at => {
+      NamedLunch { options, price } = proposal.lunches[at]
+      LunchShare { options, price, share: fractions[at] }
+    })
+
+    Shares { respondents, lunches, unserved: fractions[range.size] }
   })
 }

@@ -1,5 +1,5 @@
 import server/scenarios
-import ./scenes { choose, finish, hire, loving, new_study, sign_up, with_server }
+import ./scenes { choose, finish, hire, loving, new_study, sign_up, two_lunches, with_server }
 
 with scenarios
 
@@ -25,5 +25,53 @@ test "an analyst sees how well the completed surveys were predicted" {
     expect analyst.get("{other}/results").int_at("started") == 0
     expect analyst.get("/studies/missing/results").status() == 404
     expect di.get("{study}/results").status() == 403
+  })
+}
+
+test "respondents divide among a range by their tastes and exclusions" {
+  with_server(() => {
+    (study, analyst) = (new_study(), hire("al", "analyst"))
+    _ = sign_up("idle").put("{study}/survey", `{"exclude":[]}`)
+    expect analyst.post("{study}/shares", two_lunches).text_at("error") == "no_respondents"
+
+    // Only the fillings of the range are left on these menus, except for Di's.
+    people = [
+      ("ann", "salmon", `{"exclude":["shrimp","beef"]}`),
+      ("bo", "tofu", `{"exclude":["shrimp","beef"]}`),
+      ("cy", "salmon", `{"exclude":["shrimp","beef","salmon"]}`),
+      ("di", "wagyu", `{"exclude":["salmon","soy"]}`),
+    ]
+
+    for (name, favorite, exclusions) in people {
+      member = sign_up(name)
+      _ = member.put("{study}/survey", exclusions)
+      _ = finish(member, study, reply => loving(favorite, reply))
+      expect member.post("{study}/shares", two_lunches).status() == 403
+    }
+
+    reply = analyst.post("{study}/shares", two_lunches)
+    expect reply.int_at("respondents") == 4
+    expect ["lunches.0.share", "lunches.1.share", "unserved"].map(path => reply.json_at(path))
+      == ["0.2500", "0.5000", "0.2500"]
+  })
+}
+
+test "a range that the study can't speak for is refused" {
+  with_server(() => {
+    (study, analyst) = (new_study(), hire("al", "analyst"))
+    mistakes = [
+      ("salmon", "wagyu"),
+      ("salmon", "eel"),
+      (`"portion": "large", `, ""),
+      ("500", "397"),
+      ("500", "699"),
+    ]
+
+    for (right, wrong) in mistakes {
+      expect analyst.post("{study}/shares", two_lunches.replace(right, wrong)).status() == 400
+    }
+
+    expect analyst.post("{study}/shares", `{"lunches":[]}`).status() == 400
+    expect analyst.post("/studies/missing/shares", two_lunches).status() == 404
   })
 }

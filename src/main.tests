@@ -3,7 +3,9 @@ import server/access_test { Customer }
 import server/request_search
 import server/scenarios { anonymous, day, wait }
 import server/two_worlds
-import ./scenes { admin, choose, finish, log_in, short_bento, new_study, sign_up, with_server }
+import ./scenes {
+  admin, choose, finish, log_in, short_bento, new_study, sign_up, two_lunches, with_server,
+}
 
 with scenarios
 
@@ -15,6 +17,7 @@ fn set_up_customer(name: Str) -> Customer {
   completed = new_study(short_bento())
   _ = member.put("{completed}/survey", `{"exclude":[]}`)
   _ = finish(member, completed, _ => "b")
+  _ = admin().post("{completed}/shares", two_lunches)
   Customer {
     people: [member],
     staff: [admin()],
@@ -22,6 +25,7 @@ fn set_up_customer(name: Str) -> Customer {
       "POST /studies",
       "POST /studies/:id/close",
       "GET /studies/:id/results",
+      "POST /studies/:id/shares",
       "PUT /members/:id/role",
     ],
     leavers: [(spare, spare.new_request("POST", "/logout", ""))],

@@ -47,7 +47,14 @@ pub const bento = `
   }
   `
 
-// The same study, with one learning pair and one test pair.
+pub const two_lunches = `
+  {"lunches": [
+    {"options": {"filling": "salmon", "portion": "large", "extra": "nothing"}, "price": 500},
+    {"options": {"extra": "nothing", "portion": "large", "filling": "tofu"}, "price": 500}
+  ]}
+  `
+
+// `bento`, with one learning pair and one test pair.
 pub fn short_bento() -> Text { bento.replace(`: 12,`, `: 1,`).replace(`: 3,`, `: 1,`) }
 
 // Returns the new study's path.

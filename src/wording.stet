@@ -9,6 +9,8 @@ import ./design { Combination, Design, Feature, Features, Lunch, Pick, Price, Pr
 pub data NamedCombination is Json { options: Map<Text, Text>, price_below: Price? = none }
 pub type NamedCombinations = List<NamedCombination> where it.size <= 200
 
+pub data NamedLunch is Json { options: Map<Text, Text>, price: Price }
+
 // Drawing a menu may have to look at every lunch, so this bounds its time.
 const max_lunches = 1_000_000
 
@@ -52,6 +54,20 @@ fn read_combination(features: [Feature], named: NamedCombination) -> Combination
   error.check(not named.options.is_empty(), "an impossible combination needs an option")
   picks = named.options.map((feature, option) => read_pick(features, feature, option))
   Combination { picks, price_below: named.price_below }
+}
+
+// The price may be any between the study's lowest and highest, since the scores were learned there.
+pub fn read_lunch(design: Design, named: NamedLunch) -> Lunch {
+  picks = named.options.map((feature, option) => read_pick(design.features, feature, option))
+  error.check(picks.size == design.features.size, "a lunch needs an option for every feature")
+  is_studied = design.prices.any(price => price <= named.price)
+    and design.prices.any(price => price >= named.price)
+  error.check(is_studied, "a price is outside the study's range")
+
+  options = picks.sorted_by(pick => pick.feature).map(pick => pick.option)
+  lunch = Lunch { options, price: named.price }
+  error.check(design.can_make(lunch), "one of the lunches can't be made", code: "impossible")
+  lunch
 }
 
 fn read_pick(features: [Feature], feature_name: Str, option_name: Str) -> Pick {

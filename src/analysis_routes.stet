@@ -12,7 +12,7 @@ import ./wording { NamedLunch }
 
 pub fn add_routes(edit router: http.Router<Text>) {
   router.read("GET /studies/:id/results", results)
-  router.read("POST /studies/:id/shares", estimate_shares)
+  router.with(wording.many_names, group => group.read("POST /studies/:id/shares", estimate_shares))
 }
 
 data Results { started: Int, completed: Int, tests: Accuracy, hit_rate: Fraction? }

@@ -12,7 +12,7 @@ import ./study { LearningPairs, Points, Study, TestPairs }
 import ./wording { NamedCombination, NamedCombinations }
 
 pub fn add_routes(edit router: http.Router<Text>) {
-  router.with(http.Options { max_body: 2_000_000 }, group => group.write("POST /studies", publish))
+  router.with(wording.many_names, group => group.write("POST /studies", publish))
   router.read("GET /studies", list)
   router.read("GET /studies/:id", show)
   router.write("POST /studies/:id/close", close)

@@ -14,7 +14,7 @@ import ./survey { Side, Survey }
 import ./wording
 
 pub fn add_routes(edit router: http.Router<Text>) {
-  router.write("PUT /studies/:id/survey", start)
+  router.with(wording.many_names, group => group.write("PUT /studies/:id/survey", start))
   router.read("GET /studies/:id/survey", show)
   router.write("POST /studies/:id/survey/answers", answer)
   router.read("GET /points", points)

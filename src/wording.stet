@@ -3,6 +3,7 @@
 import error
 import json { Json }
 import unicode
+import server/http
 import ./design { Combination, Design, Feature, Features, Lunch, Pick, Price, Prices }
 
 // `options` has an option's name under its feature's, as in {"filling": "wagyu"}.
@@ -10,6 +11,9 @@ pub data NamedCombination is Json { options: Map<Text, Text>, price_below: Price
 pub type NamedCombinations = List<NamedCombination> where it.size <= 200
 
 pub data NamedLunch is Json { options: Map<Text, Text>, price: Price }
+
+// For routes whose bodies may name everything in a study.
+pub const many_names = http.Options { max_body: 4_000_000 }
 
 // Drawing a menu may have to look at every lunch, so this bounds its time.
 const max_lunches = 1_000_000

@@ -1,0 +1,138 @@
+#!/usr/bin/env python3
+"""Runs the largest studies that the limits allow through the built server, and kills it midway."""
+import json
+import os
+import subprocess
+import time
+import urllib.request
+from concurrent.futures import ThreadPoolExecutor
+
+slowest = {}
+
+
+def start():
+    env = dict(os.environ, ADMIN_NAME="boss", ADMIN_PASSWORD="boss password")
+    with open("server.log", "a") as log:
+        server = subprocess.Popen([env["PROGRAM"]], env=env, stdout=subprocess.PIPE, stderr=log)
+    assert server.stdout.readline(), "the server didn't start"
+    return server
+
+
+def call(token, method, path, body=None):
+    """Raises an exception unless the reply is a 2xx."""
+    headers = {"content-type": "application/json"}
+    if token:
+        headers["authorization"] = f"Bearer {token}"
+    data = None if body is None else json.dumps(body).encode()
+    request = urllib.request.Request(os.environ["URL"] + path, data, headers, method=method)
+    began = time.monotonic()
+    with urllib.request.urlopen(request, timeout=120) as response:
+        reply = json.load(response)
+    route = f"{method} {path.split('/')[-1]}"
+    slowest[route] = max(slowest.get(route, 0), time.monotonic() - began)
+    return reply
+
+
+def name(*parts):
+    return "-".join(map(str, parts)).ljust(80, ".")
+
+
+def options(picks):
+    return {name("feature", feature): name("option", option) for feature, option in picks}
+
+
+def largest_study(is_sparse):
+    """Has 960,000 lunches. If it's sparse, only 20 can be made, so every one has to be tried."""
+    sizes = [1] * 6 + [20, 20, 20, 6]
+    features = [
+        {
+            "name": name("feature", f),
+            "options": [
+                {"name": name("option", o), "ingredients": [name(f, o, i) for i in range(30)]}
+                for o in range(size)
+            ],
+        }
+        for f, size in enumerate(sizes)
+    ]
+    prices = [50_000 * n for n in range(1, 21)]
+
+    narrow = [{"options": options([(f, o)])} for f in (6, 7, 9) for o in range(1, sizes[f])]
+    narrow.append({"options": options([(0, 0)]), "price_below": prices[-1]})
+
+    # These nearly match every lunch, which makes them the slowest to try.
+    slow = [
+        {"options": options([(f, 0) for f in range(6)] + [(6, 1 + n % 19), (7, n // 19), (8, 0)])}
+        for n in range(200)
+    ]
+    return {
+        "title": name("title"),
+        "features": features,
+        "prices": prices,
+        "impossible": slow[len(narrow) :] + narrow if is_sparse else slow,
+        "learning_pairs": 40,
+        "test_pairs": 10,
+        "points": 1_000_000,
+    }
+
+
+def answer(token, study, count):
+    survey = call(token, "GET", f"{study}/survey")
+    for _ in range(count):
+        choice = {"pair": survey["pair"]["number"], "choice": "ab"[survey["answered"] % 2]}
+        survey = call(token, "POST", f"{study}/survey/answers", choice)
+    return survey
+
+
+def run_study(boss, members, is_sparse):
+    global server
+    published = call(boss, "POST", "/studies", largest_study(is_sparse))
+    study = f"/studies/{published['id']}"
+
+    # The first member excludes nothing, and the second all but one option of the large features.
+    most = [name(f, o, i) for f in (6, 7, 9) for o in range(1, 20 if f < 9 else 6) for i in range(30)]
+    call(members[0], "PUT", f"{study}/survey", {"exclude": []})
+    for member in members[1:]:
+        call(member, "PUT", f"{study}/survey", {"exclude": most})
+
+    with ThreadPoolExecutor() as pool:
+        halfway = list(pool.map(lambda member: answer(member, study, 25), members))
+        server.kill()
+        server.wait()
+        server = start()
+        assert [call(member, "GET", f"{study}/survey") for member in members] == halfway
+        ends = list(pool.map(lambda member: answer(member, study, 25), members))
+    assert all(end["status"] == "complete" for end in ends)
+
+    results = call(boss, "GET", f"{study}/results")
+    assert results["completed"] == len(members)
+    assert sum(results["tests"].values()) == 10 * len(members)
+
+    lunches = [
+        {"options": options((f, n if f == 8 else 0) for f in range(10)), "price": 1_000_000}
+        for n in range(20)
+    ]
+    shares = call(boss, "POST", f"{study}/shares", {"lunches": lunches})
+    assert sum(round(lunch["share"] * 10_000) for lunch in shares["lunches"]) == 10_000
+
+
+server = start()
+try:
+    boss = call(None, "POST", "/login", {"name": "boss", "password": "boss password"})["token"]
+    members = [
+        call(None, "POST", "/join", {"name": f"member{n}", "password": "a long password"})["token"]
+        for n in range(4)
+    ]
+    run_study(boss, members, is_sparse=False)
+    run_study(boss, members, is_sparse=True)
+    assert all(call(member, "GET", "/points")["total"] == 2_000_000 for member in members)
+
+    server.terminate()
+    assert server.wait(30) == 0, "the server didn't stop cleanly"
+    for route, seconds in slowest.items():
+        print(f"{route}: at most {seconds:.3f} s")
+except Exception:
+    with open("server.log") as log:
+        print(log.read()[-2000:])
+    raise
+finally:
+    server.kill()

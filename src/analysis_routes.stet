@@ -6,7 +6,7 @@ import server/verbs { Verbs }
 import ./accuracy { Accuracy, Fraction }
 import ./design { Price }
 import ./roles { Analyst }
-import ./shares { Division, Range }
+import ./shares { Range, Respondent }
 import ./state { database }
 import ./wording { NamedLunch }
 
@@ -46,16 +46,16 @@ fn estimate_shares(analyst: Analyst, request: Request, id: Str, proposal: Propos
   database.read(request, state => {
     design = state.study(id).design
     range: Range = proposal.lunches.map(named => wording.read_lunch(design, named))
-    var respondents = 0, division = Division(range)
+    var respondents = List<Respondent>()
     state.visit_completed(analyst, id, survey => {
-      respondents += 1
-      division.add(design, range, survey)
+      respondents.push(Respondent { excluded: survey.excluded, lessons: survey.lessons })
     })
 
-    if respondents == 0 {
+    if respondents.is_empty() {
       fail error.conflict("nobody has completed a survey yet", code: "no_respondents")
     }
 
+    division = shares.estimate(design, range, respondents)
     everyone: Fraction = 1
     fractions = everyone.split_by_weights(division.by_lunch + [division.unserved])
       else panic("each respondent adds some parts")
@@ -64,6 +64,6 @@ fn estimate_shares(analyst: Analyst, request: Request, id: Str, proposal: Propos
       LunchShare { options, price, share: fractions[at] }
     })
 
-    Shares { respondents, lunches, unserved: fractions[range.size] }
+    Shares { respondents: respondents.size, lunches, unserved: fractions[range.size] }
   })
 }

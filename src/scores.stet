@@ -5,6 +5,7 @@
 // normal distribution, which each answer moves and narrows (Bayesian probit regression, by assumed
 // density filtering).
 import math
+import random { Rng }
 import ./design { Design, Lunch }
 
 // In the same unit as a price.
@@ -18,6 +19,12 @@ pub fn Answer.is_about(self, a: Lunch, b: Lunch) -> Bool {
 
 // By feature and then by option. Each is relative to the average option of its feature.
 pub data Scores { worths: List<List<Money>> }
+
+pub fn neutral(design: Design) -> Scores {
+  Scores {
+    worths: design.features.map(feature => List.filled(feature.options.size, Money.units(0))),
+  }
+}
 
 pub fn Scores.value_of(self, lunch: Lunch) -> Money {
   var value = Money.units(-100 * lunch.price)
@@ -41,28 +48,46 @@ pub type Beliefs {
   pub readonly noise: F64,
 }
 
+// What we expect of a member before she answers. `variance` is that of each worth.
+pub data Prior { typical: Scores, variance: F64 }
+
+pub fn first_guess(design: Design) -> Prior {
+  Prior { typical: neutral(design), variance: (prior_spread * top_price(design)).powi(2) }
+}
+
+pub fn top_price(design: Design) -> F64 {
+  F64(design.prices.max() else panic("a design has a price"))
+}
+
 // What these answers say about her, with the earliest first.
 pub fn learn(design: Design, answers: [Answer]) -> Beliefs {
-  var beliefs = prior(design)
+  learn_from(first_guess(design), design, answers)
+}
+
+pub fn learn_from(prior: Prior, design: Design, answers: [Answer]) -> Beliefs {
+  var beliefs = before_answers(prior, design)
   for answer in answers { beliefs.update(answer) }
   beliefs
 }
 
-fn prior(design: Design) -> Beliefs {
+fn Scores.by_slot(self) -> List<F64> {
+  @worths.flat_map(row => row.map(worth => F64(worth.units) / 100.0))
+}
+
+fn before_answers(prior: Prior, design: Design) -> Beliefs {
   var first_slots: List<Int> = [0], size = 0
   for feature in design.features {
     size += feature.options.size
     first_slots.push(size)
   }
 
-  top_price = F64(design.prices.max() else panic("a design has a price"))
   var covariance = List.filled(size, List.filled(size, 0.0))
-  for slot in 0..size { covariance[slot][slot] = (prior_spread * top_price).powi(2) }
+  for slot in 0..size { covariance[slot][slot] = prior.variance }
   Beliefs {
     first_slots,
-    means: List.filled(size, 0.0),
+    means: prior.typical.by_slot(),
     covariance,
-    noise: noise_spread * top_price,
+    noise: noise_spread * top_price(design),
   }
 }
 
@@ -112,12 +137,57 @@ fn Beliefs.update(edit self, answer: Answer) {
 fn normal_density(z: F64) -> F64 { (-z * z / 2.0).exp() / math.tau.sqrt() }
 fn normal_below(z: F64) -> F64 { (-z / F64(2).sqrt()).erfc() / 2.0 }
 
-pub fn Beliefs.scores(self) -> Scores {
+pub fn Beliefs.scores(self) -> Scores { @scores_from(@means) }
+
+fn Beliefs.scores_from(self, by_slot: [F64]) -> Scores {
   worths = List.filled_by(@first_slots.size - 1, feature => {
-    @means[@first_slots[feature]..@first_slots[feature + 1]].map(mean => {
-      Money.from_float(mean, :half_even) else panic("an answer moves a worth by a bounded amount")
+    by_slot[@first_slots[feature]..@first_slots[feature + 1]].map(worth => {
+      Money.from_float(worth, :half_even) else panic("an answer moves a worth by a bounded amount")
     })
   })
 
   Scores { worths }
+}
+
+// How far her answers moved her worths from the prior's, as a sum of squares.
+pub fn Beliefs.movement_from(self, prior: Prior) -> F64 {
+  math.sum_of_pairs(@means, prior.typical.by_slot(), (mean, typical) => (mean - typical).powi(2))
+}
+
+// How many worths her answers have settled, where one whose variance has halved counts as a half.
+// Contradictory answers can add doubt, and then they've settled none.
+pub fn Beliefs.settled_from(self, prior: Prior) -> F64 {
+  var settled = 0.0
+  for slot, row in @covariance { settled += 1.0 - row[slot] / prior.variance }
+  max(settled, 0.0)
+}
+
+// Returns scores that she might really have, each as likely as we believe it to be.
+pub fn Beliefs.draw(self, count: Size, edit rng: Rng) -> List<Scores> {
+  factor = cholesky(@covariance)
+  List.filled_by(count, _ => {
+    normals = List.filled_by(@means.size, _ => rng.normal())
+    @scores_from(
+      List.filled_by(
+        @means.size,
+        slot => @means[slot] + math.dot(factor[slot], normals[..slot + 1]),
+      )
+    )
+  })
+}
+
+// Returns the rows of the lower triangle that gives `matrix` when multiplied by its transpose.
+fn cholesky(matrix: [List<F64>]) -> List<List<F64>> {
+  var rows = List<List<F64>>()
+  for at, entries in matrix {
+    var row = List<F64>()
+    for column, earlier in rows {
+      row.push((entries[column] - math.dot(row, earlier[..column])) / earlier[column])
+    }
+
+    row.push((entries[at] - math.dot(row, row)).sqrt())
+    rows.push(row)
+  }
+
+  rows
 }

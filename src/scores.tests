@@ -51,3 +51,18 @@ test "contrary answers at the extremes of price leave sane scores" {
 
   expect learn(design, answers).scores().worths[0].all(worth => worth.abs() < 2_000_000)
 }
+
+test "drawn scores have the lead and the doubt that we believe" {
+  feast = Lunch { options: [3, 1, 1], price: 598 }
+  beliefs = learn(bento_design(), [
+    Answer { chosen: salmon, rejected: tofu },
+    Answer { chosen: feast, rejected: salmon },
+  ])
+  var rng = random.new(1)
+  leads = beliefs.draw(10_000, edit rng)
+    .map(drawn => F64((drawn.value_of(feast) - drawn.value_of(salmon)).units) / 100.0)
+  mean = math.sum(leads) / 10_000.0
+  variance = math.sum_of(leads, lead => (lead - mean).powi(2)) / 10_000.0
+  expect (mean - beliefs.lead(feast, salmon)).abs() < 6.0
+  expect 0.95 < variance / beliefs.doubt(feast, salmon) < 1.05
+}

@@ -1,10 +1,18 @@
 // Estimates how respondents would divide among a proposed range. Each takes the lunch with the most
 // value to her, among those that have nothing she excluded.
+import random
+import ./crowd
 import ./design { Design, Lunch }
-import ./scores { Money }
-import ./survey { Survey }
+import ./scores { Answer, Money, Scores }
 
 pub type Range = List<Lunch> where 1 <= it.size <= 20
+
+// All that an estimate is told about a completed survey. It has none of her tests.
+pub data Respondent { excluded: Set<Text>, lessons: List<Answer> }
+
+// Treating scores as exact would exaggerate the leader, so an estimate draws each respondent's from
+// what we believe about her. This many draws in all leave an error of under half a percent.
+const least_draws = 20_000
 
 // A respondent counts as this many parts, which any number from 1 to 20 divides. So she can be
 // split exactly among lunches that tie, and their order doesn't matter.
@@ -13,30 +21,48 @@ const whole = 232_792_560
 // In parts. `unserved` is for those who excluded something in every lunch.
 pub data Division { by_lunch: List<Int>, unserved: Int = 0 }
 
-pub fn Division.new(range: Range) -> Division { Division { by_lunch: List.filled(range.size, 0) } }
+// Every respondent has the same weight, and the same respondents always give the same estimate.
+pub fn estimate(design: Design, range: Range, respondents: [Respondent]) -> Division {
+  require not respondents.is_empty()
 
-pub fn Division.add(edit self, design: Design, range: Range, survey: Survey) {
-  require @by_lunch.size == range.size
+  prior = crowd.fit_prior(design, even_sample(respondents))
+  draws = least_draws.ceil_div(respondents.size)
+  var division = Division(range), rng = random.new(0)
+  for respondent in respondents {
+    for drawn in scores.learn_from(prior, design, respondent.lessons).draw(draws, edit rng) {
+      division.add(divide(design, range, respondent.excluded, drawn))
+    }
+  }
 
-  hers = divide(design, range, survey)
-  for at, parts in hers.by_lunch { @by_lunch[at] += parts }
-  @unserved += hers.unserved
+  division
 }
 
-// Divides one respondent.
-fn divide(design: Design, range: Range, survey: Survey) -> Division {
+fn even_sample(respondents: [Respondent]) -> List<List<Answer>> {
+  size = min(respondents.size, crowd.sample_size)
+  List.filled_by(size, at => respondents[at * respondents.size / size].lessons)
+}
+
+fn Division.new(range: Range) -> Division { Division { by_lunch: List.filled(range.size, 0) } }
+
+fn Division.add(edit self, other: Division) {
+  for at, parts in other.by_lunch { @by_lunch[at] += parts }
+  @unserved += other.unserved
+}
+
+// Divides one respondent, supposing that she has these scores.
+fn divide(design: Design, range: Range, excluded: Set<Text>, hers: Scores) -> Division {
   claim result.by_lunch.size == range.size
   claim result.by_lunch.sum() + result.unserved == whole
   claim every at in 0..range.size {
     result.by_lunch[at] >= 0
-      and if design.has_excluded(range[at], survey.excluded) { result.by_lunch[at] == 0 }
+      and if design.has_excluded(range[at], excluded) { result.by_lunch[at] == 0 }
   }
 
   claim result.unserved
-    == if range.all(lunch => design.has_excluded(lunch, survey.excluded)) { whole } else { 0 }
+    == if range.all(lunch => design.has_excluded(lunch, excluded)) { whole } else { 0 }
 
   values: List<Money?> = range.map(lunch => {
-    if design.suits(lunch, survey.excluded) { survey.scores.value_of(lunch) } else { none }
+    if design.suits(lunch, excluded) { hers.value_of(lunch) } else { none }
   })
 
   best = values.filter_map(value => value).max()

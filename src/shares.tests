@@ -1,49 +1,124 @@
-import random
-import ./samples { bento_study }
+import ./samples { bento_design, bento_study, every_bento }
+import ./study { LearningPairs, Study }
+import ./survey { Survey }
 
 const salmon = Lunch { options: [0, 0, 0], price: 498 }
 const tempura = Lunch { options: [1, 0, 0], price: 498 }
 const tofu = Lunch { options: [3, 0, 0], price: 498 }
 
-// Someone who has chosen salmon over tofu, so that they're worth 71.29 and -71.29 to her.
-fn salmon_lover(excluded: [Text] = []) -> Survey {
-  var survey = Survey(bento_study()), rng = random.new(1)
-  survey.exclude(bento_study(), Set.of(excluded), [salmon, tofu], edit rng)
-  survey.answer(bento_study(), :a, edit rng)
-  survey
+// Divides someone who likes salmon and dislikes tofu.
+fn divided(range: Range, excluded: [Text] = []) -> Division {
+  worths: List<List<Money>> = [[71.29, 0, 0, -71.29], [0, 0], [0, 0, 0]]
+  divide(bento_design(), range, Set.of(excluded), Scores { worths })
 }
 
-fn divided(range: Range, survey: Survey) -> Division { divide(bento_study().design, range, survey) }
-
 test "she takes her favorite until it costs more than it's worth" {
-  expect divided([tofu, Lunch { ..salmon, price: 640 }], salmon_lover()).by_lunch == [0, whole]
-  expect divided([tofu, Lunch { ..salmon, price: 641 }], salmon_lover()).by_lunch == [whole, 0]
+  expect divided([tofu, Lunch { ..salmon, price: 640 }]).by_lunch == [0, whole]
+  expect divided([tofu, Lunch { ..salmon, price: 641 }]).by_lunch == [whole, 0]
 }
 
 test "she never takes a lunch that she excluded, however well it scores" {
-  expect divided([tofu, salmon], salmon_lover(["salmon"])).by_lunch == [whole, 0]
-  expect divided([tofu, salmon], salmon_lover(["salmon", "soy"]))
+  expect divided([tofu, salmon], ["salmon"]).by_lunch == [whole, 0]
+  expect divided([tofu, salmon], ["salmon", "soy"])
     == Division { by_lunch: [0, 0], unserved: whole }
 }
 
 test "lunches that tie share her equally" {
   ties = each(1..20)
-  division = divided(List.filled(ties, salmon) + [tempura], salmon_lover())
+  division = divided(List.filled(ties, salmon) + [tempura])
   expect division.by_lunch == List.filled(ties, whole / ties) + [0]
   expect division.by_lunch.sum() == whole
 }
 
-test "respondents add up" {
-  range: Range = [salmon, tempura, tofu]
-  var division = Division(range)
-  for survey in [
-    salmon_lover(),
-    salmon_lover(),
-    salmon_lover(["salmon"]),
-    salmon_lover(["salmon", "wheat", "soy"]),
-  ] {
-    division.add(bento_study().design, range, survey)
+fn excluding(ingredients: [Text]) -> Respondent {
+  Respondent { excluded: Set.of(ingredients), lessons: [] }
+}
+
+test "each respondent has the same weight" {
+  respondents = [
+    excluding(["salmon"]),
+    excluding(["soy"]),
+    excluding(["soy"]),
+    excluding(["salmon", "soy"]),
+  ]
+  each_has = whole * least_draws / 4
+  expect estimate(bento_design(), [salmon, tofu], respondents)
+    == Division { by_lunch: [2 * each_has, each_has], unserved: each_has }
+}
+
+test "contrary answers at the extremes of price still give an estimate" {
+  design = Design { ..bento_design(), prices: [1, 1_000_000] }
+  (dear, cheap) = (Lunch { ..salmon, price: 1_000_000 }, Lunch { ..tofu, price: 1 })
+  period = each(1, 7, 40)
+  lessons = List.filled_by(40, at => {
+    if at / period % 2 == 0 {
+      Answer { chosen: dear, rejected: cheap }
+    } else {
+      Answer { chosen: cheap, rejected: dear }
+    }
+  })
+
+  division =
+    estimate(design, [dear, cheap], List.filled(5, Respondent { excluded: Set(), lessons }))
+  expect division.by_lunch.sum() == whole * least_draws
+}
+
+test "any answers at all give an estimate" (picks: List<(u8, u8)>) {
+  (design, lunches) = (bento_design(), every_bento())
+  lessons = picks.first_items(40).map(((chosen, rejected)) => {
+    Answer { chosen: lunches[chosen % lunches.size], rejected: lunches[rejected % lunches.size] }
+  })
+
+  var rng = random.new(1)
+  prior = crowd.fit_prior(design, [lessons, lessons.reversed()])
+  expect scores.learn_from(prior, design, lessons).draw(1, edit rng).size == 1
+}
+
+fn true_value(tastes: [F64], lunch: Lunch) -> F64 { tastes[lunch.options[0]] - F64(lunch.price) }
+
+// Surveys 400 imaginary members, most of whom prefer the dearest lunch. Returns each lunch's
+// estimated share, and its true one.
+fn estimated_and_true(
+  learning_pairs: LearningPairs,
+  noise: F64,
+  slip_rate: F64,
+) -> List<(F64, F64)> {
+  range: Range = [salmon, Lunch { ..tempura, price: 548 }, Lunch { ..tofu, price: 598 }]
+  (study, count) = (Study { ..bento_study(), learning_pairs, test_pairs: 1 }, 400)
+  var rng = random.new(1), respondents = List<Respondent>(), takers = [0, 0, 0]
+  for _ in 0..count {
+    tastes = [0.0, 70.0, 0.0, 160.0].map(usual => usual + 80.0 * rng.normal())
+    lunches = rng.sample(every_bento().filter(lunch => lunch.options[1..] == [0, 0]), 14)
+    var survey = Survey(study)
+    survey.exclude(study, Set(), lunches, edit rng)
+    while survey.stage is :asking(pair) {
+      lead = true_value(tastes, pair.a) - true_value(tastes, pair.b) + noise * rng.normal()
+      slips = slip_rate > 0.0 and rng.chance(slip_rate)
+      survey.answer(study, if (lead > 0.0) != slips { :a } else { :b }, edit rng)
+    }
+
+    respondents.push(Respondent { excluded: Set(), lessons: survey.lessons })
+    takers[range.find_max_by(lunch => true_value(tastes, lunch)) else panic("it has three")] += 1
   }
 
-  expect division == Division { by_lunch: [2 * whole, whole, 0], unserved: whole }
+  parts = estimate(study.design, range, respondents).by_lunch
+  List.filled_by(3, at => (F64(parts[at]) / F64(whole * least_draws), F64(takers[at]) / F64(count)))
+}
+
+test "the estimate is within five points of the true division" {
+  set_time_limit(120s)
+
+  // The model assumes a noise of 69.8 here. Twelve answers make up for a different one.
+  (pairs, noise, slip_rate) =
+    each((4, 69.8, 0.02), (12, 69.8, 0.02), (12, 50.0, 0.0), (12, 120.0, 0.02))
+  for (estimated, actual) in estimated_and_true(pairs, noise, slip_rate) {
+    expect (estimated - actual).abs() < 0.05
+  }
+}
+
+// Four answers can't tell steady members from strong tastes, so the leader's share is too high.
+test "a very short survey of steadier members still ranks the range rightly" {
+  set_time_limit(120s)
+  found = estimated_and_true(4, 50.0, 0.0)
+  expect found.sorted_by(((estimated, _)) => estimated) == found.sorted_by(((_, actual)) => actual)
 }

@@ -26,9 +26,7 @@ pub type Survey {
 pub Survey is store.Row
 pub Survey is Equal
 
-pub fn Survey.new(study: Study) -> Survey {
-  Survey { scores: scores.learn(study.design, []).scores() }
-}
+pub fn Survey.new(study: Study) -> Survey { Survey { scores: scores.neutral(study.design) } }
 
 pub fn Survey.is_complete(self) -> Bool { @stage is :complete }
 pub fn Survey.answer_count(self) -> Int { @lessons.size + @tests.size }

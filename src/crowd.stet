@@ -1,0 +1,39 @@
+// Finds what a study's respondents have in common, for estimating shares.
+//
+// A dozen answers leave a member's worths well short of the truth, since they start from zero,
+// while prices count in full. Added up, that underrates a dearer lunch that most people like. So
+// for shares, each respondent starts from a prior that's fitted to them all, by expectation
+// maximization. Its variance uses MacKay's update, since the plain one takes hundreds of rounds.
+import ./design { Design }
+import ./scores { Answer, Prior, Scores }
+
+pub const sample_size = 1_000
+const rounds = 30
+
+// `sample` has the lessons of each respondent, and never her tests.
+pub fn fit_prior(design: Design, sample: [List<Answer>]) -> Prior {
+  first_guess = scores.first_guess(design)
+  var prior = copy first_guess
+  for _ in 0..rounds {
+    // The first guess counts as one more respondent, so that a few can't run away with the fit.
+    var totals = copy first_guess.typical.worths, movement = first_guess.variance, settled = 1.0
+    count = sample.size + 1
+    for lessons in sample {
+      beliefs = scores.learn_from(prior, design, lessons)
+      movement += beliefs.movement_from(prior)
+      settled += beliefs.settled_from(prior)
+      for feature, worths in beliefs.scores().worths {
+        for option, worth in worths { totals[feature][option] += worth }
+      }
+    }
+
+    worths = totals.map(row => row.map(total => total.div(count, :half_even)))
+
+    // If respondents ignore prices, nothing says how large their worths are, and each round would
+    // widen them. So their spread stops at the highest price.
+    variance = min(movement / settled, scores.top_price(design).powi(2))
+    prior = Prior { typical: Scores { worths }, variance }
+  }
+
+  prior
+}

@@ -126,11 +126,13 @@ pub State is saved_state.Stored {
       if was is some(published) { now == Study { ..published, is_open: false } } else { true }
     })
 
-    tx.guard_rule("a published study can only be closed", is_fixed)
+    kept_fixed = tx.keeps_rule("a published study can only be closed", is_fixed)
+    proved require kept_fixed
 
     only_own =
       surveys.all_changes(before.surveys, ((member_id, _), _, _) => member_id == tx.user_id)
-    tx.guard_rule("only its member can change a survey", only_own)
+    kept_own = tx.keeps_rule("only its member can change a survey", only_own)
+    proved require kept_own
 
     may_be_shown = surveys.all_changes(before.surveys, ((_, study_id), _, now) => {
       survey = now else return true
@@ -152,7 +154,8 @@ pub State is saved_state.Stored {
       later.lessons == earlier.lessons and later.scores == earlier.scores
     })
 
-    tx.guard_rule("tests never feed the scores", tests_are_withheld)
+    kept_withheld = tx.keeps_rule("tests never feed the scores", tests_are_withheld)
+    proved require kept_withheld
 
     // The next four rules together give each completed survey its points exactly once.
     is_paid = surveys.all_changes(before.surveys, (key, _, now) => {
@@ -160,7 +163,8 @@ pub State is saved_state.Stored {
       studies.get(key.1) is some(study) and awards.get(key)?.points == study.points
     })
 
-    tx.guard_rule("a completed survey earns its study's points", is_paid)
+    kept_paid = tx.keeps_rule("a completed survey earns its study's points", is_paid)
+    proved require kept_paid
 
     is_earned = awards.all_changes(before.awards, (key, was, now) => {
       if now is none { return not surveys.has(key) }
@@ -169,13 +173,16 @@ pub State is saved_state.Stored {
         and before.surveys.get(key)?.stage is some(:asking(_))
     })
 
-    tx.guard_rule("points are only given with the last answer, and never change", is_earned)
+    kept_earned =
+      tx.keeps_rule("points are only given with the last answer, and never change", is_earned)
+    proved require kept_earned
 
     is_final = surveys.all_changes(before.surveys, (_, was, now) => {
       was?.stage is not some(:complete) or now is none
     })
 
-    tx.guard_rule("a completed survey never changes", is_final)
+    kept_final = tx.keeps_rule("a completed survey never changes", is_final)
+    proved require kept_final
 
     is_kept = surveys.all_changes(before.surveys, ((member_id, _), _, now) => {
       now is not none or tx.members.get(member_id) is none

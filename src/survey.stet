@@ -35,6 +35,7 @@ pub fn Survey.answer_count(self) -> Int { @lessons.size + @tests.size }
 pub fn Survey.exclude(edit self, study: Study, excluded: Set<Text>, menu: [Lunch], edit rng: Rng) {
   require not @is_complete()
   claim @excluded == excluded and @menu == menu
+  claim @lessons == old @lessons and @tests == old @tests and @scores == old @scores
 
   @stage = :too_few_lunches
   @excluded = excluded
@@ -48,7 +49,9 @@ pub fn Survey.answer(edit self, study: Study, side: Side, edit rng: Rng) {
   claim if (old @lessons).size >= study.learning_pairs {
     @tests.size == (old @tests).size + 1 and @lessons == old @lessons and @scores == old @scores
   } else {
-    @lessons.size == (old @lessons).size + 1 and @tests == old @tests
+    @lessons.size == (old @lessons).size + 1
+      and @tests == old @tests
+      and @scores == scores.learn(study.design, @lessons).scores()
   }
 
   // Whichever side she picks, she's asked another pair until she has answered them all.

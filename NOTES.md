@@ -6,6 +6,9 @@
   to loyalty cards before the points can be spent.
 - **Should a member who can eat none of the lunches earn the points?** If her exclusions leave fewer
   than two lunches, there's no pair to show. Her survey waits, incomplete, and earns nothing.
+- **Should exclusions carry over between studies?** Here they don't. Each study names its own
+  ingredients, so a saved "shrimp" could silently miss a "prawn". She has to send a list, even an
+  empty one, for each survey, and a name that the study doesn't have is refused.
 - **Would they buy a lunch at all?** A member always picks one of two, so shares say how respondents
   would divide among a range, and not how many would go elsewhere.
 
@@ -17,3 +20,27 @@
 5. Nobody else can answer for me, or read my survey. Staff see only totals.
 6. A share estimate counts each respondent once, and never for a lunch that she excluded.
 7. Only a planner can publish a study, and it doesn't change under the people who are answering it.
+
+## Other rules
+- Prices are whole numbers from 1 to 1,000,000, in the smallest unit, such as yen. A study gives 0 to
+  1,000,000 points. Names have up to 80 characters.
+- An impossible combination rules out every lunch that has all of its options. With `price_below`,
+  it only rules out those that cost less than that.
+- A study is refused unless two lunches can be made, or if it repeats a name or a price.
+- Ingredients match whatever their case and surrounding spaces. Features and options match exactly.
+- Changing exclusions keeps her answers, and replaces the pair with one that has a new number. She
+  can't change them once the survey is complete.
+- An answer to any pair but the current one gets 409 and changes nothing. Answers can't be undone.
+- She isn't told which pairs are tests, and only sees her worths at the end. Each is relative to the
+  average option of its feature, and options that she excluded are left out.
+- If her menu runs out of new pairs, they repeat, so that she can still complete the survey. A pair
+  differs only in price when no other is possible.
+- A test that repeats a learning pair, or differs only in price, is counted as `skipped`. In the hit
+  rate, a tie is half right.
+- A survey that was started before its study closed can still be completed, and earns its points.
+- Results and shares only use completed surveys. With none, shares get 409. With very few, they say
+  a lot about those few, though never who they are.
+- A proposed lunch has to be one that can be made, at a price within the study's range. Respondents
+  who excluded something in every lunch are `unserved`, and ties are split. The shares add up to 1.
+- Deleting an account deletes its surveys and points, so they leave the results too.
+- Staff can take surveys like any member.

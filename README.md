@@ -79,7 +79,7 @@ wrong. With 4, the leader's share has been eight points too high, so keep survey
 ## What's proved, and what's only tested
 | Rule | How it's checked |
 |-|-|
-| No pair has an impossible lunch or an excluded ingredient | Proved: a menu is drawn with neither, and every pair comes from the survey's menu. That the route saves the right menu is checked on every save. Reading and showing names is only tested |
+| No pair has an impossible lunch or an excluded ingredient | Proved: a menu is drawn with neither, and every pair comes from the survey's menu. That the route passes on the right menu isn't proved, so each pair is also checked as it's saved. Reading and showing names is only tested |
 | Tests never feed the scores | Proved for every route: tests are only recorded after her last learning answer, and her scores never change after that. Also proved: each learning answer sets her scores from the learning answers alone. That share estimates leave out the tests is by construction, and isn't proved |
 | A completed survey earns its points exactly once | Proved for every route: completing it saves the study's points, no other change gives or edits any, and a completed survey never changes. Also proved: either choice moves her on, and the last completes it. That a survey is only deleted with its account is checked on every save. Crashes, races and the total shown are tested |
 | Only she can answer or read her survey | Proved for every route: only she can change it. Who can read it is only tested |

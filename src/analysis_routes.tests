@@ -1,5 +1,7 @@
-import server/scenarios
-import ./scenes { choose, finish, hire, loving, new_study, sign_up, two_lunches, with_server }
+import server/scenarios { TestClient }
+import ./scenes {
+  admin, choose, finish, hire, loving, new_study, sign_up, two_lunches, with_server,
+}
 
 with scenarios
 
@@ -73,5 +75,55 @@ test "a range that the study can't speak for is refused" {
 
     expect analyst.post("{study}/shares", `{"lunches":[]}`).status() == 400
     expect analyst.post("/studies/missing/shares", two_lunches).status() == 404
+  })
+}
+
+const three_fillings = `
+  {
+    "title": "Fillings", "prices": [500], "learning_pairs": 1, "test_pairs": 1, "points": 1,
+    "features": [{"name": "filling", "options": [
+      {"name": "salmon", "ingredients": ["salmon"]},
+      {"name": "wagyu", "ingredients": ["beef"]},
+      {"name": "tofu", "ingredients": ["soy"]}]}]
+  }
+  `
+
+const salmon_or_wagyu = `
+  {"lunches": [
+    {"options": {"filling": "salmon"}, "price": 500},
+    {"options": {"filling": "wagyu"}, "price": 500}
+  ]}
+  `
+
+// Runs a new study, and returns its hit rate and its shares. Their exclusions leave one pair at a
+// time, so everyone learns on salmon or tofu, and is tested on salmon or wagyu.
+fn analysis_after(members: [TestClient], lesson: Str, tested: Str) -> (Text, Text) {
+  study = new_study(three_fillings)
+  for member in members {
+    for (exclusions, favorite) in [
+      (`{"exclude":["beef"]}`, lesson),
+      (`{"exclude":["soy"]}`, tested),
+    ] {
+      asked = member.put("{study}/survey", exclusions)
+      expect choose(member, study, asked.int_at("pair.number"), loving(favorite, asked)).status()
+        == 200
+    }
+  }
+
+  shares = admin().post("{study}/shares", salmon_or_wagyu)
+  expect shares.int_at("respondents") == members.size
+  (admin().get("{study}/results").json_at("hit_rate"), shares.body)
+}
+
+test "respondents who differ only in their tests give the same shares" {
+  with_server(() => {
+    members = [sign_up("ann"), sign_up("bo")]
+    (high_rate, shares) = analysis_after(members, lesson: "salmon", tested: "salmon")
+    (low_rate, same_shares) = analysis_after(members, lesson: "salmon", tested: "wagyu")
+    expect high_rate == "1.0000" and low_rate == "0.0000"
+    expect same_shares == shares
+
+    // One answer is enough to move them, if it's a learning answer.
+    expect analysis_after(members, lesson: "tofu", tested: "salmon").1 != shares
   })
 }

@@ -4,10 +4,10 @@ import json { Json }
 import server/http { Request }
 import server/verbs { Verbs }
 import ./accuracy { Accuracy, Fraction }
-import ./design { Price }
+import ./design { Design, Price }
 import ./roles { Analyst }
 import ./shares { Range, Respondent }
-import ./state { database }
+import ./state { database, State }
 import ./wording { NamedLunch }
 
 pub fn add_routes(edit router: http.Router<Text>) {
@@ -43,27 +43,32 @@ data LunchShare { options: Map<Text, Text>, price: Price, share: Fraction }
 data Shares is Json { respondents: Int, lunches: List<LunchShare>, unserved: Fraction }
 
 fn estimate_shares(analyst: Analyst, request: Request, id: Str, proposal: Proposal) -> Shares {
-  database.read(request, state => {
-    design = state.study(id).design
-    range: Range = proposal.lunches.map(named => wording.read_lunch(design, named))
-    var respondents = List<Respondent>()
-    state.visit_completed(analyst, id, survey => {
-      respondents.push(Respondent { excluded: survey.excluded, lessons: survey.lessons })
-    })
+  database.read(request, state => shares_reply(state, analyst, id, proposal))
+}
 
-    if respondents.is_empty() {
-      fail error.conflict("nobody has completed a survey yet", code: "no_respondents")
-    }
+fn shares_reply(state: State, analyst: Analyst, id: Str, proposal: Proposal) -> Shares {
+  // Nothing else about a survey, such as its tests, can make a difference.
+  claim if succeeds {
+    result == shares_among(state.respondents(analyst, id), state.study(id).design, proposal)
+  }
 
-    division = shares.estimate(design, range, respondents)
-    everyone: Fraction = 1
-    fractions = everyone.split_by_weights(division.by_lunch + [division.unserved])
-      else panic("each respondent adds some parts")
-    lunches = List.filled_by(range.size, at => {
-      NamedLunch { options, price } = proposal.lunches[at]
-      LunchShare { options, price, share: fractions[at] }
-    })
+  shares_among(state.respondents(analyst, id), state.study(id).design, proposal)
+}
 
-    Shares { respondents: respondents.size, lunches, unserved: fractions[range.size] }
+fn shares_among(respondents: [Respondent], design: Design, proposal: Proposal) -> Shares {
+  range: Range = proposal.lunches.map(named => wording.read_lunch(design, named))
+  if respondents.is_empty() {
+    fail error.conflict("nobody has completed a survey yet", code: "no_respondents")
+  }
+
+  division = shares.estimate(design, range, respondents)
+  everyone: Fraction = 1
+  fractions = everyone.split_by_weights(division.by_lunch + [division.unserved])
+    else panic("each respondent adds some parts")
+  lunches = List.filled_by(range.size, at => {
+    NamedLunch { options, price } = proposal.lunches[at]
+    LunchShare { options, price, share: fractions[at] }
   })
+
+  Shares { respondents: respondents.size, lunches, unserved: fractions[range.size] }
 }

@@ -6,6 +6,7 @@ import server/saved_state { Tx }
 import server/store
 import ./design { Lunch }
 import ./roles { Analyst }
+import ./shares { Respondent }
 import ./study { Points, Study }
 import ./survey { Side, Survey }
 
@@ -50,6 +51,33 @@ pub fn State.visit_completed(self, _analyst: Analyst, study_id: Str, visit: fn(S
     survey = row.value()
     if survey.is_complete() { visit(survey) }
   }
+}
+
+// All that a share estimate is told about a study's surveys.
+pub fn State.respondents(self, _analyst: Analyst, study_id: Str) -> List<Respondent> {
+  // Each completed survey gives one, with her exclusions and her lessons, and none of her tests.
+  claim result == @survey_keys(study_id).filter_map(key => {
+    if @surveys.row(key) is some(survey) and survey.stage is :complete {
+      some(Respondent { excluded: survey.excluded, lessons: survey.lessons })
+    } else {
+      none
+    }
+  })
+
+  @survey_keys(study_id).filter_map(key => {
+    survey = try @surveys.get(key)
+    if not survey.is_complete() { return none }
+    some(Respondent { excluded: survey.excluded, lessons: survey.lessons })
+  })
+}
+
+fn State.survey_keys(self, study_id: Str) -> List<(Text, Text)> {
+  claim result.all_distinct(key => key)
+  claim every key: (Text, Text) {
+    result.has(key) == (key.1 == study_id and @surveys.row(key) is not none)
+  }
+
+  @surveys.all_with_key(it => it.study, study_id).keys()
 }
 
 // Starts the caller's survey, or changes its exclusions. `menu` was drawn for `excluded`.

@@ -56,7 +56,37 @@ fn shares_reply(state: State, analyst: Analyst, id: Str, proposal: Proposal) -> 
 }
 
 fn shares_among(respondents: [Respondent], design: Design, proposal: Proposal) -> Shares {
-  range: Range = proposal.lunches.map(named => wording.read_lunch(design, named))
+  claim if succeeds {
+    result.respondents == respondents.size
+      and result.lunches.map(lunch => NamedLunch { options: lunch.options, price: lunch.price })
+        == proposal.lunches
+  }
+
+  claim if succeeds {
+    result.lunches.sum(lunch => lunch.share.units) + result.unserved.units == 10_000
+  }
+
+  // Apart from rounding, no lunch gets more than the fraction who could eat it, and `unserved` is
+  // the fraction who could eat none.
+  claim if succeeds {
+    range = read_range(design, proposal)
+    every at, lunch in result.lunches {
+      lunch.share >= 0
+        and is_at_most(
+          lunch.share,
+          shares.count_served_by(design, range[at], respondents),
+          respondents.size,
+        )
+    }
+  }
+
+  claim if succeeds {
+    count = shares.count_unserved(design, read_range(design, proposal), respondents)
+    is_at_most(result.unserved, count, respondents.size)
+      and is_at_least(result.unserved, count, respondents.size)
+  }
+
+  range = read_range(design, proposal)
   if respondents.is_empty() {
     fail error.conflict("nobody has completed a survey yet", code: "no_respondents")
   }
@@ -71,4 +101,17 @@ fn shares_among(respondents: [Respondent], design: Design, proposal: Proposal) -
   })
 
   Shares { respondents: respondents.size, lunches, unserved: fractions[range.size] }
+}
+
+fn read_range(design: Design, proposal: Proposal) -> Range {
+  proposal.lunches.map(named => wording.read_lunch(design, named))
+}
+
+// These two allow for rounding, by less than 0.0001.
+spec fn is_at_most(fraction: Fraction, count: Int, out_of: Int) -> Bool {
+  (fraction.units - 1) * out_of < 10_000 * count
+}
+
+spec fn is_at_least(fraction: Fraction, count: Int, out_of: Int) -> Bool {
+  (fraction.units + 1) * out_of > 10_000 * count
 }

@@ -164,6 +164,8 @@ pub fn Beliefs.settled_from(self, prior: Prior) -> F64 {
 
 // Returns scores that she might really have, each as likely as we believe it to be.
 pub fn Beliefs.draw(self, count: Size, edit rng: Rng) -> List<Scores> {
+  claim result.size == count
+
   factor = cholesky(@covariance)
   List.filled_by(count, _ => {
     normals = List.filled_by(@means.size, _ => rng.normal())

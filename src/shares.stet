@@ -21,20 +21,77 @@ const whole = 232_792_560
 // In parts. `unserved` is for those who excluded something in every lunch.
 pub data Division { by_lunch: List<Int>, unserved: Int = 0 }
 
-// Every respondent has the same weight, and the same respondents always give the same estimate.
+// How many of them excluded nothing in this lunch.
+pub spec fn count_served_by(design: Design, lunch: Lunch, respondents: [Respondent]) -> Int {
+  respondents.count(respondent => not design.has_excluded(lunch, respondent.excluded))
+}
+
+pub spec fn count_unserved(design: Design, range: Range, respondents: [Respondent]) -> Int {
+  respondents.count(
+    respondent => range.all(lunch => design.has_excluded(lunch, respondent.excluded))
+  )
+}
+
+// The same respondents always give the same estimate.
 pub fn estimate(design: Design, range: Range, respondents: [Respondent]) -> Division {
   require not respondents.is_empty()
+
+  // Each respondent adds the same weight, and none of it to a lunch that she excluded.
+  spec weight = whole * least_draws.ceil_div(respondents.size)
+  claim result.by_lunch.size == range.size
+  claim result.by_lunch.sum() + result.unserved == weight * respondents.size
+  claim result.unserved == weight * count_unserved(design, range, respondents)
+  claim every at in 0..range.size {
+    0 <= result.by_lunch[at] <= weight * count_served_by(design, range[at], respondents)
+  }
 
   prior = crowd.fit_prior(design, even_sample(respondents))
   draws = least_draws.ceil_div(respondents.size)
   var division = Division(range), rng = random.new(0)
-  for respondent in respondents {
-    for drawn in scores.learn_from(prior, design, respondent.lessons).draw(draws, edit rng) {
-      division.add(divide(design, range, respondent.excluded, drawn))
+  for done, respondent in respondents {
+    invariant division.by_lunch.size == range.size
+    invariant division.by_lunch.sum() + division.unserved == weight * done
+    invariant division.unserved == weight * count_unserved(design, range, respondents[..done])
+    invariant every at in 0..range.size {
+      0 <= division.by_lunch[at] <= weight * count_served_by(design, range[at], respondents[..done])
     }
+
+    drawn = scores.learn_from(prior, design, respondent.lessons).draw(draws, edit rng)
+    division.add(divide_each(design, range, respondent.excluded, drawn))
   }
 
   division
+}
+
+// Divides one respondent once for each of the scores that were drawn for her.
+fn divide_each(design: Design, range: Range, excluded: Set<Text>, drawn: [Scores]) -> Division {
+  claim result.is_fair(design, range, excluded, whole * drawn.size)
+
+  var division = Division(range)
+  for done, hers in drawn {
+    invariant division.is_fair(design, range, excluded, whole * done)
+
+    division.add(divide(design, range, excluded, hers))
+  }
+
+  division
+}
+
+// All of one respondent's parts are there, and none goes to a lunch that she excluded.
+spec fn Division.is_fair(
+  self,
+  design: Design,
+  range: Range,
+  excluded: Set<Text>,
+  parts: Int,
+) -> Bool {
+  @by_lunch.size == range.size
+    and @by_lunch.sum() + @unserved == parts
+    and @unserved
+      == (if range.all(lunch => design.has_excluded(lunch, excluded)) { parts } else { 0 })
+    and every at in 0..range.size {
+      0 <= @by_lunch[at] <= if design.has_excluded(range[at], excluded) { 0 } else { parts }
+    }
 }
 
 fn even_sample(respondents: [Respondent]) -> List<List<Answer>> {
@@ -45,6 +102,11 @@ fn even_sample(respondents: [Respondent]) -> List<List<Answer>> {
 fn Division.new(range: Range) -> Division { Division { by_lunch: List.filled(range.size, 0) } }
 
 fn Division.add(edit self, other: Division) {
+  proved require other.by_lunch.size == @by_lunch.size
+  claim @by_lunch.size == other.by_lunch.size and @unserved == old @unserved + other.unserved
+  claim every at, parts in other.by_lunch { @by_lunch[at] == (old @by_lunch)[at] + parts }
+  claim @by_lunch.sum() == (old @by_lunch).sum() + other.by_lunch.sum()
+
   for at, parts in other.by_lunch { @by_lunch[at] += parts }
   @unserved += other.unserved
 }

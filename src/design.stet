@@ -61,6 +61,10 @@ pub spec fn Design.has_excluded(self, lunch: Lunch, excluded: Set<Text>) -> Bool
   }
 }
 
+pub spec fn Design.may_show(self, lunch: Lunch, excluded: Set<Text>) -> Bool {
+  @is_whole(lunch) and not @is_impossible(lunch) and not @has_excluded(lunch, excluded)
+}
+
 pub fn Option.is_free_of(self, excluded: Set<Text>) -> Bool {
   not @ingredients.any(ingredient => excluded.has(ingredient))
 }

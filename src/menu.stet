@@ -5,6 +5,22 @@ import ./design { Design, Feature, Lunch, Price }
 // This many lunches make about 2,000 pairs, which is plenty to find a close one among.
 pub const menu_size = 64
 
+// A menu that remembers what it was drawn for, so that it can be drawn ahead of a change.
+pub type Menu { design: Design, excluded: Set<Text>, lunches: List<Lunch> }
+  claim every lunch in @lunches { @design.may_show(lunch, @excluded) }
+
+pub fn Menu.new(design: Design, excluded: Set<Text>, edit rng: Rng) -> Menu {
+  Menu { design, excluded, lunches: draw_menu(design, excluded, edit rng) }
+}
+
+// Drawing ahead only saves time. If this was drawn for anything else, it draws again.
+pub fn Menu.lunches_for(self, design: Design, excluded: Set<Text>, edit rng: Rng) -> List<Lunch> {
+  claim every lunch in result { design.may_show(lunch, excluded) }
+
+  if @design == design and @excluded == excluded { return @lunches }
+  draw_menu(design, excluded, edit rng)
+}
+
 // Every lunch is equally likely to be drawn. The menu is only short if it has them all.
 pub fn draw_menu(design: Design, excluded: Set<Text>, edit rng: Rng) -> List<Lunch> {
   claim every lunch in result { design.is_whole(lunch) and design.prices.has(lunch.price) }

@@ -40,3 +40,14 @@ test "a short menu has every lunch that she may be shown" {
   expect menu.size == expected.size and Set.of(menu) == Set.of(expected)
   expect draw_menu(bento_design(), bento_design().ingredients(), edit rng).is_empty()
 }
+
+test "a menu that was drawn ahead is only used for the same design and exclusions" {
+  (design, no_soy) = (bento_design(), Set<Text>.of(["soy"]))
+  var rng = random.new(1)
+  drawn = Menu(design, Set(), edit rng)
+  expect drawn.lunches_for(design, Set(), edit rng) == drawn.lunches
+  expect Set.of(drawn.lunches_for(design, no_soy, edit rng))
+    == Set.of(every_bento().filter(lunch => lunch.options[0] != 3))
+  expect Set.of(drawn.lunches_for(Design { ..design, prices: [398] }, Set(), edit rng))
+    == Set.of(every_bento().filter(lunch => lunch.price == 398))
+}

@@ -4,7 +4,7 @@ import random { Rng }
 import server/http { SignedIn }
 import server/saved_state { Tx }
 import server/store
-import ./design { Lunch }
+import ./menu { Menu }
 import ./roles { Analyst }
 import ./shares { Respondent }
 import ./study { Points, Study }
@@ -80,13 +80,13 @@ fn State.survey_keys(self, study_id: Str) -> List<(Text, Text)> {
   @surveys.all_with_key(it => it.study, study_id).keys()
 }
 
-// Starts the caller's survey, or changes its exclusions. `menu` was drawn for `excluded`.
+// Starts the caller's survey, or changes its exclusions.
 pub fn State.exclude(
   edit self,
   edit tx: Tx,
   study_id: Str,
   excluded: Set<Text>,
-  menu: [Lunch],
+  menu: Menu,
   edit rng: Rng,
 ) -> Survey {
   (study, saved) = (@study(study_id), @surveys.get((tx.user_id, study_id)))
@@ -101,7 +101,8 @@ pub fn State.exclude(
   }
 
   var survey = saved else Survey(study)
-  survey.exclude(study, excluded, menu, edit rng)
+  lunches = menu.lunches_for(study.design, excluded, edit rng)
+  survey.exclude(study, excluded, lunches, edit rng)
   @surveys.put((tx.user_id, study_id), survey)
   survey
 }
@@ -140,6 +141,18 @@ pub fn State.remove_member(edit self, edit tx: Tx, _member_id: Str) {
   _ = @surveys.remove_range(:under(tx.user_id))
   _ = @awards.remove_range(:under(tx.user_id))
 }
+
+// A new server starts out valid, and the rules below prove that every change keeps it so.
+spec fn State.is_valid(self) -> Bool {
+  every key: (Text, Text) {
+    if @surveys.row(key) is some(survey) {
+      @studies.row(key.1) is some(study)
+        and every lunch in survey.menu { study.design.may_show(lunch, survey.excluded) }
+    }
+  }
+}
+
+pub proof fn new_state_is_valid() { claim State {}.is_valid() }
 
 pub State is saved_state.Stored {
   keeps_members = true
@@ -217,5 +230,11 @@ pub State is saved_state.Stored {
     })
 
     tx.guard_rule("a survey is kept until its member leaves", is_kept)
+
+    // Only the tests that break a rule on purpose skip this. package.stet says that no route may.
+    if not tx.skips_proof {
+      proved require if before.is_valid() { after.is_valid() }
+      proved require if before.is_valid() { may_be_shown }
+    }
   }
 }

@@ -1,6 +1,7 @@
 // These tests break each rule in `State.rules` on purpose. The routes never do, so nothing else
 // would notice if a rule were weakened or removed.
 import server/members
+import ./design { Lunch }
 import ./samples { bento_study }
 
 // Returns the name of the rule that this edit breaks, or "" if it's allowed.

@@ -5,7 +5,7 @@ import random { Rng }
 import server/http { Request, Response, SignedIn }
 import server/verbs { Verbs }
 import ./design { Design, Lunch, Price }
-import ./menu
+import ./menu { Menu }
 import ./pairs { Pair }
 import ./scores { Money }
 import ./state { database }
@@ -100,14 +100,14 @@ fn start(caller: SignedIn<Text>, request: Request, id: Str, sent: Exclusions) ->
   study = database.state().study(id)
   excluded = wording.read_ingredients(study.design, sent.exclude)
   seed = fresh_rng()
-  lunches = request.compute(() => {
+  drawn = request.compute(() => {
     var rng = copy seed
-    menu.draw_menu(study.design, excluded, edit rng)
+    Menu(study.design, excluded, edit rng)
   })
 
   database.write(request, caller, (state, tx) => {
     var rng = fresh_rng()
-    http.json_of(200, view_of(study, state.exclude(edit tx, id, excluded, lunches, edit rng)))
+    http.json_of(200, view_of(study, state.exclude(edit tx, id, excluded, drawn, edit rng)))
   })
 }
 

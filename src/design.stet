@@ -89,6 +89,12 @@ pub fn Design.ingredients_in(self, lunch: Lunch) -> Set<Text> {
 }
 
 pub fn Design.ingredients(self) -> Set<Text> {
+  claim every feature in @features {
+    every option in feature.options {
+      every name in option.ingredients { result.has(name) }
+    }
+  }
+
   var found = Set<Text>()
   for feature in @features {
     for option in feature.options {

@@ -1,17 +1,20 @@
 // A member's own surveys, and the points that they've earned her.
+part proofs/names
+
 import error
 import json { Json }
 import random { Rng }
+import unicode
 import server/http { Request, Response, SignedIn }
 import server/verbs { Verbs }
-import ./design { Design, Lunch, Price }
+import ./design { Combination, Design, Feature, Features, Lunch, Price, Prices }
 import ./menu { Menu }
 import ./pairs { Pair }
 import ./scores { Money }
 import ./state { database }
 import ./study { Study }
 import ./survey { Side, Survey }
-import ./wording
+import ./wording { NamedCombination }
 
 pub fn add_routes(edit router: http.Router<Text>) {
   router.with(wording.many_names, group => group.write("PUT /studies/:id/survey", start))

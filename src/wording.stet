@@ -4,7 +4,7 @@ import error
 import json { Json }
 import unicode
 import server/http
-import ./design { Combination, Design, Feature, Features, Lunch, Pick, Price, Prices }
+import ./design { Combination, Design, Feature, Features, Lunch, Name, Option, Pick, Price, Prices }
 
 // `options` has an option's name under its feature's, as in {"filling": "wagyu"}.
 pub data NamedCombination is Json { options: Map<Text, Text>, price_below: Price? = none }
@@ -18,7 +18,52 @@ pub const many_names = http.Options { max_body: 4_000_000 }
 // Drawing a menu may have to look at every lunch, so this bounds its time.
 const max_lunches = 1_000_000
 
+pub spec fn has_distinct_names(features: [Feature]) -> Bool {
+  features.all_distinct(feature => feature.name)
+    and every feature in features { feature.options.all_distinct(option => option.name) }
+}
+
+spec fn is_respelled_option(option: Option, sent: Option) -> Bool {
+  option.name == sent.name
+    and option.ingredients.size == sent.ingredients.size
+    and every at, name in option.ingredients {
+      unicode.name_key(name) == unicode.name_key(sent.ingredients[at])
+    }
+}
+
+pub spec fn is_respelled(features: [Feature], sent: [Feature]) -> Bool {
+  features.size == sent.size and every at, feature in features {
+    feature.name == sent[at].name
+      and feature.options.size == sent[at].options.size
+      and every position, option in feature.options {
+        is_respelled_option(option, sent[at].options[position])
+      }
+  }
+}
+
+spec fn is_named(features: [Feature], pick: Pick, feature_name: Str, option_name: Str) -> Bool {
+  features.get(pick.feature) is some(feature)
+    and feature.name == feature_name
+    and feature.options.get(pick.option)?.name == option_name
+}
+
+pub spec fn means(features: [Feature], combination: Combination, named: NamedCombination) -> Bool {
+  combination.price_below == named.price_below and every pick in combination.picks {
+    any feature, option in named.options { is_named(features, pick, feature, option) }
+  }
+}
+
 pub fn read_design(features: Features, prices: Prices, impossible: [NamedCombination]) -> Design {
+  claim if succeeds {
+    result.prices == prices and is_respelled(result.features, features)
+  }
+
+  claim if succeeds { has_distinct_names(features) }
+  claim if succeeds {
+    result.impossible.size == impossible.size
+      and every at, named in impossible { means(features, result.impossible[at], named) }
+  }
+
   error.check(are_distinct(features.map(feature => feature.name)), "two features have one name")
   error.check(Set.of(prices).size == prices.size, "a price is listed twice")
   var lunch_count = prices.size
@@ -36,25 +81,45 @@ pub fn read_design(features: Features, prices: Prices, impossible: [NamedCombina
   }
 }
 
-// Gives each ingredient the spelling that it first has, so that excluding "Egg" excludes "egg".
-fn with_one_spelling(take features: Features) -> Features {
-  var spellings = Map<Text, design.Name>(), respelled = features
+// Gives each ingredient the spelling that it first has, so that "Egg" and "egg" are listed once.
+fn with_one_spelling(features: Features) -> Features {
+  claim is_respelled(result, features)
+
+  var spellings = Map<Text, Name>(), respelled = copy features
   for edit feature in respelled {
+    invariant every key, name in spellings { unicode.name_key(name) == key }
+    invariant is_respelled(respelled, features)
+
     for edit option in feature.options {
-      for edit name in option.ingredients {
-        name = spellings.get_or_insert(unicode.name_key(name), name)
-      }
+      invariant every key, name in spellings { unicode.name_key(name) == key }
+      invariant is_respelled(respelled, features)
+
+      respell(edit option, edit spellings)
     }
   }
 
   respelled
 }
 
-fn are_distinct(names: [design.Name]) -> Bool {
+fn respell(edit option: Option, edit spellings: Map<Text, Name>) {
+  proved require every key, name in spellings { unicode.name_key(name) == key }
+  claim every key, name in spellings { unicode.name_key(name) == key }
+  claim is_respelled_option(option, old option)
+
+  for edit name in option.ingredients {
+    name = spellings.get_or_insert(unicode.name_key(name), name)
+  }
+}
+
+fn are_distinct(names: [Name]) -> Bool {
+  claim if result { names.all_distinct(name => name) }
+
   Set.of(names.map(name => unicode.name_key(name))).size == names.size
 }
 
 fn read_combination(features: [Feature], named: NamedCombination) -> Combination {
+  claim if succeeds { means(features, result, named) }
+
   error.check(not named.options.is_empty(), "an impossible combination needs an option")
   picks = named.options.map((feature, option) => read_pick(features, feature, option))
   Combination { picks, price_below: named.price_below }
@@ -75,6 +140,8 @@ pub fn read_lunch(design: Design, named: NamedLunch) -> Lunch {
 }
 
 fn read_pick(features: [Feature], feature_name: Str, option_name: Str) -> Pick {
+  claim if succeeds { is_named(features, result, feature_name, option_name) }
+
   feature = features.find_where(each => each.name == feature_name)
     else fail unknown("feature", feature_name)
   option = features[feature].options.find_where(each => each.name == option_name)
@@ -82,13 +149,34 @@ fn read_pick(features: [Feature], feature_name: Str, option_name: Str) -> Pick {
   Pick { feature: u8(feature), option: u8(option) }
 }
 
+// `excluded` has every spelling that the design has for any of these names.
+pub spec fn covers(design: Design, excluded: Set<Text>, names: [Text]) -> Bool {
+  every feature in design.features {
+    every option in feature.options {
+      every listed in option.ingredients {
+        excluded.has(listed)
+          or every name in names { unicode.name_key(name) != unicode.name_key(listed) }
+      }
+    }
+  }
+}
+
 // Returns the design's spellings. A name that it doesn't have is refused, since the member may have
 // meant one that it does.
 pub fn read_ingredients(design: Design, names: [Text]) -> Set<Text> {
-  spellings = Map.of(design.ingredients().keys(), name => (unicode.name_key(name), name))
+  claim if succeeds { covers(design, result, names) }
+
+  listed = design.ingredients()
+  spellings = listed.keys().group_by(name => unicode.name_key(name))
   var found = Set<Text>()
-  for name in names {
-    found.add(spellings.get(unicode.name_key(name)) else fail unknown("ingredient", name))
+  for done, name in names {
+    invariant every earlier in names[..done] {
+      every spelling in listed {
+        if unicode.name_key(spelling) == unicode.name_key(earlier) { found.has(spelling) }
+      }
+    }
+
+    found.extend(spellings.get(unicode.name_key(name)) else fail unknown("ingredient", name))
   }
 
   found
@@ -109,6 +197,12 @@ pub fn name_combination(features: [Feature], combination: Combination) -> NamedC
 }
 
 pub fn name_options(design: Design, lunch: Lunch) -> Map<Text, Text> {
+  claim if has_distinct_names(design.features) {
+    every at, feature in design.features {
+      result.get(feature.name) == feature.options[lunch.options[at]].name
+    }
+  }
+
   var names = Map<Text, Text>()
   for at, feature in design.features {
     names[feature.name] = feature.options[lunch.options[at]].name

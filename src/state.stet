@@ -89,6 +89,10 @@ pub fn State.exclude(
   menu: Menu,
   edit rng: Rng,
 ) -> Survey {
+  claim if succeeds {
+    result.excluded == excluded and identical(@surveys.row((tx.user_id, study_id)), some(result))
+  }
+
   (study, saved) = (@study(study_id), @surveys.get((tx.user_id, study_id)))
   if saved is some(started) {
     if started.excluded == excluded { return started }

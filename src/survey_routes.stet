@@ -11,7 +11,7 @@ import ./design { Combination, Design, Feature, Features, Lunch, Price, Prices }
 import ./menu { Menu }
 import ./pairs { Pair }
 import ./scores { Money }
-import ./state { database }
+import ./state { database, State }
 import ./study { Study }
 import ./survey { Side, Survey }
 import ./wording { NamedCombination }
@@ -99,6 +99,14 @@ data Exclusions is Json { exclude: List<Text> }
 
 // Starts the survey, or changes the exclusions of one that's under way.
 fn start(caller: SignedIn<Text>, request: Request, id: Str, sent: Exclusions) -> Response {
+  // What's saved is all that she sent, read for the study that she named.
+  claim before State.exclude(_, _, study_id, excluded, _, _) {
+    study_id == id
+      and any State.study(_, wanted) returned study {
+        wanted == id and wording.covers(study.design, excluded, sent.exclude)
+      }
+  }
+
   // A design never changes, so the menu can be drawn without holding up other writes.
   study = database.state().study(id)
   excluded = wording.read_ingredients(study.design, sent.exclude)

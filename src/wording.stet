@@ -121,22 +121,41 @@ fn read_combination(features: [Feature], named: NamedCombination) -> Combination
   claim if succeeds { means(features, result, named) }
 
   error.check(not named.options.is_empty(), "an impossible combination needs an option")
-  picks = named.options.map((feature, option) => read_pick(features, feature, option))
-  Combination { picks, price_below: named.price_below }
+  Combination { picks: read_picks(features, named.options), price_below: named.price_below }
 }
 
 // The price may be any between the study's lowest and highest, since the scores were learned there.
 pub fn read_lunch(design: Design, named: NamedLunch) -> Lunch {
-  picks = named.options.map((feature, option) => read_pick(design.features, feature, option))
-  error.check(picks.size == design.features.size, "a lunch needs an option for every feature")
+  claim if succeeds { result.price == named.price and design.is_whole(result) }
+  claim if succeeds {
+    every at, feature in design.features {
+      named.options.get(feature.name) == feature.options[result.options[at]].name
+    }
+  }
+
+  picks = read_picks(design.features, named.options)
+  options = List.filled_by(design.features.size, at => {
+    picks.first_where(pick => pick.feature == at)?.option
+      else fail error.bad_request("a lunch needs an option for every feature")
+  })
+
   is_studied = design.prices.any(price => price <= named.price)
     and design.prices.any(price => price >= named.price)
   error.check(is_studied, "a price is outside the study's range")
 
-  options = picks.sorted_by(pick => pick.feature).map(pick => pick.option)
   lunch = Lunch { options, price: named.price }
   error.check(design.can_make(lunch), "one of the lunches can't be made", code: "impossible")
   lunch
+}
+
+fn read_picks(features: [Feature], options: Map<Text, Text>) -> List<Pick> {
+  claim if succeeds {
+    every pick in result {
+      any feature, option in options { is_named(features, pick, feature, option) }
+    }
+  }
+
+  options.map((feature, option) => read_pick(features, feature, option))
 }
 
 fn read_pick(features: [Feature], feature_name: Str, option_name: Str) -> Pick {

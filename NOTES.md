@@ -40,6 +40,7 @@
 - A survey that was started before its study closed can still be completed, and earns its points.
 - Results and shares only use completed surveys. With none, shares get 409. With very few, they say
   a lot about those few, though never who they are.
+- The same answers and exclusions give the same shares, whichever members gave them.
 - A proposed lunch has to be one that can be made, at a price within the study's range. Respondents
   who excluded something in every lunch are `unserved`, and ties are split. The shares add up to 1.
 - Deleting an account deletes its surveys and points, so they leave the results too.

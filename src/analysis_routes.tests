@@ -1,6 +1,7 @@
 import server/scenarios { TestClient }
 import ./scenes {
-  admin, choose, finish, hire, loving, new_study, sign_up, two_lunches, with_server,
+  admin, choose, choose_fillings, finish, hire, loving, new_study, salmon_or_wagyu, sign_up,
+  three_fillings, two_lunches, with_server,
 }
 
 with scenarios
@@ -78,37 +79,10 @@ test "a range that the study can't speak for is refused" {
   })
 }
 
-const three_fillings = `
-  {
-    "title": "Fillings", "prices": [500], "learning_pairs": 1, "test_pairs": 1, "points": 1,
-    "features": [{"name": "filling", "options": [
-      {"name": "salmon", "ingredients": ["salmon"]},
-      {"name": "wagyu", "ingredients": ["beef"]},
-      {"name": "tofu", "ingredients": ["soy"]}]}]
-  }
-  `
-
-const salmon_or_wagyu = `
-  {"lunches": [
-    {"options": {"filling": "salmon"}, "price": 500},
-    {"options": {"filling": "wagyu"}, "price": 500}
-  ]}
-  `
-
-// Runs a new study, and returns its hit rate and its shares. Their exclusions leave one pair at a
-// time, so everyone learns on salmon or tofu, and is tested on salmon or wagyu.
+// Runs a new study, and returns its hit rate and its shares.
 fn analysis_after(members: [TestClient], lesson: Str, tested: Str) -> (Text, Text) {
   study = new_study(three_fillings)
-  for member in members {
-    for (exclusions, favorite) in [
-      (`{"exclude":["beef"]}`, lesson),
-      (`{"exclude":["soy"]}`, tested),
-    ] {
-      asked = member.put("{study}/survey", exclusions)
-      expect choose(member, study, asked.int_at("pair.number"), loving(favorite, asked)).status()
-        == 200
-    }
-  }
+  for member in members { _ = choose_fillings(member, study, lesson, tested) }
 
   shares = admin().post("{study}/shares", salmon_or_wagyu)
   expect shares.int_at("respondents") == members.size

@@ -1,10 +1,11 @@
 // Tests that find every route by themselves.
 import server/access_test { Customer }
 import server/request_search
-import server/scenarios { anonymous, day, wait }
+import server/scenarios { Reply, TestClient, anonymous, day, wait }
 import server/two_worlds
 import ./scenes {
-  admin, choose, finish, log_in, short_bento, new_study, sign_up, two_lunches, with_server,
+  admin, choose, choose_fillings, finish, hire, log_in, salmon_or_wagyu, short_bento, new_study,
+  sign_up, three_fillings, two_lunches, with_server,
 }
 
 with scenarios
@@ -56,6 +57,72 @@ test "nobody else can tell what Ann excludes" {
       outsiders: [bo, anonymous()],
       () => ann.put(path, `{"exclude":["pork"]}`),
     )
+  })
+}
+
+// Excludes these, and gives one answer, which sets her scores. Her test is still to come.
+fn start_and_choose(member: TestClient, study: Str, exclusions: Str, side: Str) -> Reply {
+  _ = member.put("{study}/survey", exclusions)
+  choose(member, study, 1, side)
+}
+
+// Staff may see that a survey was started, so the secret is what's in it.
+test "neither members nor staff can tell what Ann has excluded or answered so far" {
+  set_time_limit(5m)
+  two_worlds.run(with_server, worlds => {
+    (ann, bo, boss, study) = (sign_up("ann"), sign_up("bo"), admin(), new_study(short_bento()))
+    analyst = hire("al", "analyst")
+    _ = worlds.secretly_either(
+      owner: ann,
+      outsiders: [bo, analyst, boss, anonymous()],
+      () => start_and_choose(ann, study, `{"exclude":["pork"]}`, "a"),
+      () => start_and_choose(ann, study, `{"exclude":["soy"]}`, "b"),
+    )
+
+    _ = start_and_choose(bo, study, `{"exclude":[]}`, "a")
+    _ = choose(bo, study, 2, "a")
+    for staff in [analyst, boss] {
+      expect staff.post("{study}/shares", two_lunches).int_at("respondents") == 1
+    }
+  })
+}
+
+test "no member can tell what Ann's worths are" {
+  two_worlds.run(with_server, worlds => {
+    (ann, bo, study) = (sign_up("ann"), sign_up("bo"), new_study(three_fillings))
+    _ = worlds.secretly_either(
+      owner: ann,
+      outsiders: [bo, anonymous()],
+      () => choose_fillings(ann, study, lesson: "salmon", tested: "salmon"),
+      () => choose_fillings(ann, study, lesson: "tofu", tested: "salmon"),
+    )
+
+    _ = choose_fillings(bo, study, lesson: "salmon", tested: "wagyu")
+  })
+}
+
+// Completed surveys are meant to move the totals, so these worlds have the same two.
+test "staff can't tell which of two completed surveys is Ann's" {
+  set_time_limit(5m)
+  two_worlds.run(with_server, worlds => {
+    (ann, bo, boss, study) = (sign_up("ann"), sign_up("bo"), admin(), new_study(three_fillings))
+    analyst = hire("al", "analyst")
+    _ = worlds.secretly_either(
+      owner: ann,
+      outsiders: [analyst, boss],
+      () => {
+        _ = choose_fillings(bo, study, lesson: "tofu", tested: "salmon")
+        choose_fillings(ann, study, lesson: "salmon", tested: "salmon")
+      },
+      () => {
+        _ = choose_fillings(bo, study, lesson: "salmon", tested: "salmon")
+        choose_fillings(ann, study, lesson: "tofu", tested: "salmon")
+      },
+    )
+
+    for staff in [analyst, boss] {
+      expect staff.post("{study}/shares", salmon_or_wagyu).int_at("respondents") == 2
+    }
   })
 }
 

@@ -95,3 +95,31 @@ pub fn loving(filling: Str, reply: Reply) -> Text {
     (reply.text_at("pair.{side}.options.filling") != filling, reply.int_at("pair.{side}.price"))
   }) else panic("there are two sides")
 }
+
+pub const three_fillings = `
+  {
+    "title": "Fillings", "prices": [500], "learning_pairs": 1, "test_pairs": 1, "points": 1,
+    "features": [{"name": "filling", "options": [
+      {"name": "salmon", "ingredients": ["salmon"]},
+      {"name": "wagyu", "ingredients": ["beef"]},
+      {"name": "tofu", "ingredients": ["soy"]}]}]
+  }
+  `
+
+pub const salmon_or_wagyu = `
+  {"lunches": [
+    {"options": {"filling": "salmon"}, "price": 500},
+    {"options": {"filling": "wagyu"}, "price": 500}
+  ]}
+  `
+
+// Completes a survey of `three_fillings`. Her exclusions leave one pair at a time, so her lesson is
+// salmon or tofu, and her test is salmon or wagyu.
+pub fn choose_fillings(member: TestClient, study: Str, lesson: Str, tested: Str) -> Reply {
+  first = member.put("{study}/survey", `{"exclude":["beef"]}`)
+  _ = choose(member, study, first.int_at("pair.number"), loving(lesson, first))
+  second = member.put("{study}/survey", `{"exclude":["soy"]}`)
+  last = choose(member, study, second.int_at("pair.number"), loving(tested, second))
+  expect last.text_at("status") == "complete"
+  last
+}

@@ -10,6 +10,12 @@ pub type Range = List<Lunch> where 1 <= it.size <= 20
 // All that an estimate is told about a completed survey. It has none of her tests.
 pub data Respondent { excluded: Set<Text>, lessons: List<Answer> }
 
+// An order that only depends on what they said.
+pub fn Respondent.is_before(self, other: Respondent) -> Bool {
+  if @lessons != other.lessons { return @lessons < other.lessons }
+  @excluded.keys().sorted() < other.excluded.keys().sorted()
+}
+
 // Treating scores as exact would exaggerate the leader, so an estimate draws each respondent's from
 // what we believe about her. This many draws in all leave an error of under half a percent.
 const least_draws = 20_000
@@ -32,7 +38,7 @@ pub spec fn count_unserved(design: Design, range: Range, respondents: [Responden
   )
 }
 
-// The same respondents always give the same estimate.
+// The same respondents, in the same order, always give the same estimate.
 pub fn estimate(design: Design, range: Range, respondents: [Respondent]) -> Division {
   require not respondents.is_empty()
 

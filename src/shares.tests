@@ -122,3 +122,19 @@ test "a very short survey of steadier members still ranks the range rightly" {
   found = estimated_and_true(4, 50.0, 0.0)
   expect found.sorted_by(((estimated, _)) => estimated) == found.sorted_by(((_, actual)) => actual)
 }
+
+test "respondents only tie in their order if they said the same" {
+  (liked, disliked) =
+    (Answer { chosen: salmon, rejected: tofu }, Answer { chosen: tofu, rejected: salmon })
+  everyone = [
+    excluding([]),
+    excluding(["egg"]),
+    excluding(["egg", "soy"]),
+    excluding(["soy", "egg"]),
+    Respondent { excluded: Set(), lessons: [liked, disliked] },
+    Respondent { excluded: Set(), lessons: [disliked, liked] },
+  ]
+
+  (a, b) = (everyone[each(0..6)], everyone[each(0..6)])
+  expect [a == b, a.is_before(b), b.is_before(a)].count(is_so => is_so) == 1
+}

@@ -56,19 +56,24 @@ pub fn State.visit_completed(self, _analyst: Analyst, study_id: Str, visit: fn(S
 // All that a share estimate is told about a study's surveys.
 pub fn State.respondents(self, _analyst: Analyst, study_id: Str) -> List<Respondent> {
   // Each completed survey gives one, with her exclusions and her lessons, and none of her tests.
-  claim result == @survey_keys(study_id).filter_map(key => {
+  claim is_permutation(result, @survey_keys(study_id).filter_map(key => {
     if @surveys.row(key) is some(survey) and survey.stage is :complete {
       some(Respondent { excluded: survey.excluded, lessons: survey.lessons })
     } else {
       none
     }
-  })
+  }))
 
-  @survey_keys(study_id).filter_map(key => {
+  var respondents = @survey_keys(study_id).filter_map(key => {
     survey = try @surveys.get(key)
     if not survey.is_complete() { return none }
     some(Respondent { excluded: survey.excluded, lessons: survey.lessons })
   })
+
+  // An estimate's random draws follow the order, so the order of members' ids would give away who
+  // said what.
+  respondents.sort_with((a, b) => a.is_before(b))
+  respondents
 }
 
 fn State.survey_keys(self, study_id: Str) -> List<(Text, Text)> {

@@ -36,9 +36,24 @@ pub fn State.own_survey(self, caller: SignedIn<Text>, study_id: Str) -> Survey? 
   @surveys.get((caller.id, study_id))
 }
 
+// The two states have the same studies, and the same surveys of this member's.
+pub spec fn State.is_the_same_for(self, member_id: Str, other: State) -> Bool {
+  every study_id: Text {
+    identical(@studies.row(study_id), other.studies.row(study_id))
+      and identical(@surveys.row((member_id, study_id)), other.surveys.row((member_id, study_id)))
+  }
+}
+
 // By study id.
 pub fn State.own_awards(self, caller: SignedIn<Text>) -> List<(Text, Award)> {
-  @awards.all().under(caller.id).map(row => (row.key().1, row.value()))
+  // She's shown each of her awards once, and nobody else's.
+  claim result.all_distinct(((study_id, _)) => study_id)
+  claim every (study_id, award) in result { @awards.row((caller.id, study_id)) == award }
+  claim every study_id: Text {
+    if @awards.row((caller.id, study_id)) is some(award) { result.has((study_id, award)) }
+  }
+
+  @awards.all().under(caller.id).to_list().map(((key, award)) => (key.1, award))
 }
 
 pub fn State.count_started(self, _analyst: Analyst, study_id: Str) -> Int {

@@ -1,11 +1,12 @@
 // A member's own surveys, and the points that they've earned her.
-part proofs/names
+part proofs/names, proofs/privacy
 
 import error
 import json { Json }
 import random { Rng }
 import unicode
 import server/http { Request, Response, SignedIn }
+import server/saved_state { Tx }
 import server/verbs { Verbs }
 import ./design { Combination, Design, Feature, Features, Lunch, Price, Prices }
 import ./menu { Menu }
@@ -117,26 +118,44 @@ fn start(caller: SignedIn<Text>, request: Request, id: Str, sent: Exclusions) ->
   })
 
   database.write(request, caller, (state, tx) => {
-    var rng = fresh_rng()
-    http.json_of(200, view_of(study, state.exclude(edit tx, id, excluded, drawn, edit rng)))
+    http.json_of(200, exclude_reply(edit state, edit tx, id, excluded, drawn, fresh_rng()))
   })
 }
 
+// proofs/privacy.stet covers this and the other two replies, so put any new logic in them.
+fn exclude_reply(
+  edit state: State,
+  edit tx: Tx,
+  id: Str,
+  excluded: Set<Text>,
+  drawn: Menu,
+  seed: Rng,
+) -> SurveyView {
+  var rng = copy seed
+  survey = state.exclude(edit tx, id, excluded, drawn, edit rng)
+  view_of(state.study(id), survey)
+}
+
 fn show(caller: SignedIn<Text>, request: Request, id: Str) -> SurveyView {
-  database.read(
-    request,
-    state => view_of(state.study(id), error.found(state.own_survey(caller, id))),
-  )
+  database.read(request, state => survey_reply(state, caller, id))
+}
+
+fn survey_reply(state: State, caller: SignedIn<Text>, id: Str) -> SurveyView {
+  view_of(state.study(id), error.found(state.own_survey(caller, id)))
 }
 
 data Choice is Json { pair: Int, choice: Side }
 
 fn answer(caller: SignedIn<Text>, request: Request, id: Str, sent: Choice) -> Response {
   database.write(request, caller, (state, tx) => {
-    var rng = fresh_rng()
-    survey = state.answer(tx, id, sent.pair, sent.choice, edit rng)
-    http.json_of(200, view_of(state.study(id), survey))
+    http.json_of(200, answer_reply(edit state, tx, id, sent, fresh_rng()))
   })
+}
+
+fn answer_reply(edit state: State, tx: Tx, id: Str, sent: Choice, seed: Rng) -> SurveyView {
+  var rng = copy seed
+  survey = state.answer(tx, id, sent.pair, sent.choice, edit rng)
+  view_of(state.study(id), survey)
 }
 
 data AwardView { study: Text, points: Int, earned_at: Moment }

@@ -140,6 +140,15 @@ pub fn State.answer(
   side: Side,
   edit rng: Rng,
 ) -> Survey {
+  // An answer to the current pair is never refused, whichever side it picks.
+  spec key = (tx.user_id, study_id)
+  claim succeeds
+    == (old @studies.row(study_id) is not none
+      and old @surveys.row(key) is some(saved)
+      and saved.stage is :asking(_)
+      and saved.pair_number == pair_number)
+  claim if succeeds { identical(@surveys.row(key), some(result)) }
+
   study = @study(study_id)
   var survey = error.found(@surveys.get((tx.user_id, study_id)))
   if survey.is_complete() { fail already_complete() }
@@ -170,8 +179,7 @@ pub fn State.remove_member(edit self, edit tx: Tx, _member_id: Str) {
 spec fn State.is_valid(self) -> Bool {
   every key: (Text, Text) {
     if @surveys.row(key) is some(survey) {
-      @studies.row(key.1) is some(study)
-        and every lunch in survey.menu { study.design.may_show(lunch, survey.excluded) }
+      @studies.row(key.1) is some(study) and survey.is_valid_for(study)
     }
   }
 }

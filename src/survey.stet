@@ -31,6 +31,18 @@ pub fn Survey.new(study: Study) -> Survey { Survey { scores: scores.neutral(stud
 pub fn Survey.is_complete(self) -> Bool { @stage is :complete }
 pub fn Survey.answer_count(self) -> Int { @lessons.size + @tests.size }
 
+// What's true of every saved survey of this study.
+pub spec fn Survey.is_valid_for(self, study: Study) -> Bool {
+  (every lunch in @menu { study.design.may_show(lunch, @excluded) })
+    and @lessons.size <= study.learning_pairs
+    and (@tests.is_empty() or @lessons.size == study.learning_pairs)
+    and if @stage is :complete {
+      @tests.size == study.test_pairs
+    } else {
+      @tests.size < study.test_pairs
+    }
+}
+
 // Takes a menu that was drawn for these exclusions, and replaces the pair with one from it.
 pub fn Survey.exclude(edit self, study: Study, excluded: Set<Text>, menu: [Lunch], edit rng: Rng) {
   require not @is_complete()
@@ -52,6 +64,16 @@ pub fn Survey.answer(edit self, study: Study, side: Side, edit rng: Rng) {
     @lessons.size == (old @lessons).size + 1
       and @tests == old @tests
       and @scores == scores.learn(study.design, @lessons).scores()
+  }
+
+  // What's recorded is the choice that she made, and her earlier answers stay as they were.
+  claim if old @stage is :asking(pair) {
+    (chosen, rejected) = if side == :a { (pair.a, pair.b) } else { (pair.b, pair.a) }
+    if (old @lessons).size >= study.learning_pairs {
+      @tests == old @tests + [Answer { chosen, rejected }]
+    } else {
+      @lessons == old @lessons + [Answer { chosen, rejected }]
+    }
   }
 
   // Whichever side she picks, she's asked another pair until she has answered them all.

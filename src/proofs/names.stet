@@ -35,7 +35,7 @@ pub proof fn pair_is_safe_by_name(
     and excluded == survey.excluded
 
   // `State.rules` proves this of every saved survey.
-  require every lunch in survey.menu { study.design.may_show(lunch, survey.excluded) }
+  require survey.is_valid_for(study)
 
   claim if view_of(study, survey) returns view and view.pair is some(pair) {
     every shown in [pair.a, pair.b] {

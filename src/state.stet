@@ -193,7 +193,8 @@ pub State is saved_state.Stored {
     State { studies, surveys, awards } = after  // A new table won't compile until it's listed here.
 
     by_planner = studies.all_changes(before.studies, (_, _, _) => tx.role >= roles.planner)
-    tx.guard_rule("only a planner can change the studies", by_planner)
+    kept_by_planner = tx.keeps_rule("only a planner can change the studies", by_planner)
+    proved require kept_by_planner
 
     is_fixed = studies.all_changes(before.studies, (_, was, now) => {
       if was is some(published) { now == Study { ..published, is_open: false } } else { true }

@@ -3,6 +3,7 @@ import error
 import json { Json }
 import random
 import server/http { Created, Request, Response, SignedIn }
+import server/saved_state { Tx }
 import server/verbs { Verbs }
 import ./design { Design, Features, Name, Prices }
 import ./menu
@@ -57,6 +58,11 @@ fn view_of(id: Str, study: Study) -> StudyView {
   }
 }
 
+// Taking a Planner refuses others early. The proof needs the role that the change itself sees.
+fn check_planner(tx: Tx) {
+  if tx.role < roles.planner { fail error.forbidden() }
+}
+
 fn publish(planner: Planner, request: Request, new: NewStudy) -> Response {
   design = wording.read_design(new.features, new.prices, new.impossible)
   has_pair = request.compute(() => {
@@ -74,6 +80,7 @@ fn publish(planner: Planner, request: Request, new: NewStudy) -> Response {
   }
 
   database.write(request, planner.caller, (state, tx) => {
+    check_planner(tx)
     id = tx.new_id()
     state.studies.insert(id, study)
     Created(view_of(id, study)).respond()
@@ -103,7 +110,8 @@ fn show(_: SignedIn<Text>, request: Request, id: Str) -> StudyView {
 }
 
 fn close(planner: Planner, request: Request, id: Str) -> Response {
-  database.write(request, planner.caller, (state, _) => {
+  database.write(request, planner.caller, (state, tx) => {
+    check_planner(tx)
     if not state.studies.update(id, study => study.is_open = false) { fail error.not_found() }
     http.empty(204)
   })

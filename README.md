@@ -72,9 +72,20 @@ of 64 lunches that she may be shown. Each answer updates her worths (src/scores.
 pair is the closest contest on her menu that she hasn't seen. Test pairs are drawn at random.
 
 For shares, respondents are pooled (src/crowd.stet), and each takes her best lunch among those that
-she hasn't excluded. The model assumes that a choice has noise of a tenth of the highest price. With
-12 learning pairs, simulated members' shares come out within five points even if that's somewhat
-wrong. With 4, the leader's share has been eight points too high, so keep surveys near the default.
+she hasn't excluded. The model assumes that a choice has noise of a tenth of the highest price.
+
+**Shares have no guaranteed margin of error,** and haven't been compared with real people. This is
+how far off they've been for simulated members, with prices from 398 to 698, so an assumed noise of 70.
+
+| Study | Members | Real noise | Largest error in a share | Source |
+|-|-|-|-|-|
+| Only the filling varies, 12 learning pairs | 400 | 50, 70 or 120 | Under 5 points | Tested, on one range |
+| The same, with 4 learning pairs | 400 | 70 | Under 5 points | Tested, on one range |
+| The same, with 4 learning pairs | 400 | 50 | 8 points | Measured. Only the ranking is tested |
+| Four features of 6, 3, 3 and 4 options, 12 learning pairs | 2,000 | 70 | Under 5 points | Tested on one range, and measured on 30 |
+| The same | 400 | 70 | 7 points | Measured on one range, with 12 crowds |
+| The same | 2,000 | 120 | 7 points | Measured on 30 ranges |
+| The same, with tastes nearly four times as strong | 600 | 120 | 16 points, and 3 ranges had the wrong leader | Measured on 30 ranges |
 
 ## What's proved, and what's only tested
 | Rule | How it's checked |

@@ -1,3 +1,5 @@
+import ./design { Feature, Option }
+import ./menu
 import ./samples { bento_design, bento_study, every_bento }
 import ./study { LearningPairs, Study }
 import ./survey { Survey }
@@ -105,14 +107,63 @@ fn estimated_and_true(
   List.filled_by(3, at => (F64(parts[at]) / F64(whole * least_draws), F64(takers[at]) / F64(count)))
 }
 
-test "the estimate is within five points of the true division" {
+test "when only the filling varies, the estimate is within five points of the true division" {
   set_time_limit(120s)
 
-  // The model assumes a noise of 69.8 here. Twelve answers make up for a different one.
+  // The model assumes a noise of 69.8 here. With so few worths to learn, twelve answers make up
+  // for a different one.
   (pairs, noise, slip_rate) =
     each((4, 69.8, 0.02), (12, 69.8, 0.02), (12, 50.0, 0.0), (12, 120.0, 0.02))
   for (estimated, actual) in estimated_and_true(pairs, noise, slip_rate) {
     expect (estimated - actual).abs() < 0.05
+  }
+}
+
+fn whole_value(tastes: [List<F64>], lunch: Lunch) -> F64 {
+  var value = -F64(lunch.price)
+  for feature, option in lunch.options { value += tastes[feature][option] }
+  value
+}
+
+// This is one crowd and one range, and README.md says how far off others have been. It takes this
+// many members: with 400, chance alone puts about one crowd in three over five points.
+test "with four features and the assumed noise, one estimate is within five points" {
+  set_time_limit(5m)
+  usual: List<List<F64>> = [
+    [0.0, 60.0, -40.0, 20.0, 90.0, -70.0],
+    [-60.0, 0.0, 70.0],
+    [0.0, 50.0, -30.0],
+    [0.0, -50.0, 30.0, 80.0],
+  ]
+  features = usual.map(row => Feature {
+    name: "{row}",
+    options: row.map(worth => Option { name: "{worth}", ingredients: [] }),
+  })
+
+  design = Design { features, prices: [398, 458, 518, 578, 638, 698] }
+  range: Range = [
+    Lunch { options: [0, 0, 0, 0], price: 398 },
+    Lunch { options: [0, 2, 0, 3], price: 578 },
+    Lunch { options: [4, 1, 1, 1], price: 518 },
+  ]
+
+  (study, count) = (Study { ..bento_study(), design, test_pairs: 1 }, 2_000)
+  var rng = random.new(1), respondents = List<Respondent>(), takers = [0, 0, 0]
+  for _ in 0..count {
+    tastes = usual.map(row => row.map(worth => worth + 80.0 * rng.normal()))
+    var survey = Survey(study)
+    survey.exclude(study, Set(), menu.draw_menu(design, Set(), edit rng), edit rng)
+    while survey.stage is :asking(pair) {
+      lead = whole_value(tastes, pair.a) - whole_value(tastes, pair.b) + 69.8 * rng.normal()
+      survey.answer(study, if (lead > 0.0) != rng.chance(0.02) { :a } else { :b }, edit rng)
+    }
+
+    respondents.push(Respondent { excluded: Set(), lessons: survey.lessons })
+    takers[range.find_max_by(lunch => whole_value(tastes, lunch)) else panic("it has three")] += 1
+  }
+
+  for at, parts in estimate(design, range, respondents).by_lunch {
+    expect (F64(parts) / F64(whole * least_draws) - F64(takers[at]) / F64(count)).abs() < 0.05
   }
 }
 

@@ -55,7 +55,6 @@ pub fn estimate(design: Design, range: Range, respondents: [Respondent]) -> Divi
   draws = least_draws.ceil_div(respondents.size)
   var division = Division(range), rng = random.new(0)
   for done, respondent in respondents {
-    invariant division.by_lunch.size == range.size
     invariant division.by_lunch.sum() + division.unserved == weight * done
     invariant division.unserved == weight * count_unserved(design, range, respondents[..done])
     invariant every at in 0..range.size {
@@ -74,11 +73,7 @@ fn divide_each(design: Design, range: Range, excluded: Set<Text>, drawn: [Scores
   claim result.is_fair(design, range, excluded, whole * drawn.size)
 
   var division = Division(range)
-  for done, hers in drawn {
-    invariant division.is_fair(design, range, excluded, whole * done)
-
-    division.add(divide(design, range, excluded, hers))
-  }
+  for hers in drawn { division.add(divide(design, range, excluded, hers)) }
 
   division
 }

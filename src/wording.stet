@@ -88,10 +88,8 @@ fn with_one_spelling(features: Features) -> Features {
   var spellings = Map<Text, Name>(), respelled = copy features
   for edit feature in respelled {
     invariant every key, name in spellings { unicode.name_key(name) == key }
-    invariant is_respelled(respelled, features)
 
     for edit option in feature.options {
-      invariant every key, name in spellings { unicode.name_key(name) == key }
       invariant is_respelled(respelled, features)
 
       respell(edit option, edit spellings)

@@ -31,6 +31,7 @@ spec fn is_respelled_option(option: Option, sent: Option) -> Bool {
     }
 }
 
+// The features are those that were sent, except for how an ingredient is spelled.
 pub spec fn is_respelled(features: [Feature], sent: [Feature]) -> Bool {
   features.size == sent.size and every at, feature in features {
     feature.name == sent[at].name
@@ -47,6 +48,7 @@ spec fn is_named(features: [Feature], pick: Pick, feature_name: Str, option_name
     and feature.options.get(pick.option)?.name == option_name
 }
 
+// The combination asks for nothing that the named one doesn't, so it rules out at least as much.
 pub spec fn means(features: [Feature], combination: Combination, named: NamedCombination) -> Bool {
   combination.price_below == named.price_below and every pick in combination.picks {
     any feature, option in named.options { is_named(features, pick, feature, option) }

@@ -31,10 +31,9 @@ pub proof fn pair_is_safe_by_name(
 ) {
   require wording.read_design(features, prices, impossible) returns design
     and design == study.design
-  require wording.read_ingredients(study.design, exclude) returns excluded
-    and excluded == survey.excluded
 
-  // `State.rules` proves this of every saved survey.
+  // `start` proves the first of what it saves, and `State.rules` the second of every saved survey.
+  require wording.covers(study.design, survey.excluded, exclude)
   require survey.is_valid_for(study)
 
   claim if view_of(study, survey) returns view and view.pair is some(pair) {

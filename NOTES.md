@@ -11,6 +11,9 @@
   empty one, for each survey, and a name that the study doesn't have is refused.
 - **Would they buy a lunch at all?** A member always picks one of two, so shares say how respondents
   would divide among a range, and not how many would go elsewhere.
+- **Should totals wait for a minimum number of respondents?** Here they don't. An analyst who asks
+  before and after one survey is completed can work out much of what it said, including exclusions.
+  The service never says whose it was, but she may know who just took it.
 
 ## Rules that must always hold
 1. I'm never shown a lunch that can't be made.
@@ -31,8 +34,9 @@
 - Changing exclusions keeps her answers, and replaces the pair with one that has a new number. She
   can't change them once the survey is complete.
 - An answer to any pair but the current one gets 409 and changes nothing. Answers can't be undone.
-- She isn't told which pairs are tests, and only sees her worths at the end. Each is relative to the
-  average option of its feature, and options that she excluded are left out.
+- A test pair isn't marked, though any member can see how many of each kind a study has.
+- She only sees her worths at the end. Each is relative to the average option of its feature, and
+  options that she excluded are left out.
 - If her menu runs out of new pairs, they repeat, so that she can still complete the survey. A pair
   differs only in price when no other is possible.
 - A test that repeats a learning pair, or differs only in price, is counted as `skipped`. In the hit

@@ -88,15 +88,55 @@ how far off they've been for simulated members, with prices from 398 to 698, so 
 | The same, with tastes nearly four times as strong | 600 | 120 | 16 points, and 3 ranges had the wrong leader | Measured on 30 ranges |
 
 ## What's proved, and what's only tested
-| Rule | How it's checked |
-|-|-|
-| No pair has an impossible lunch or an excluded ingredient | Proved: a menu is drawn with neither, and every pair comes from the survey's menu. That the route passes on the right menu isn't proved, so each pair is also checked as it's saved. Reading and showing names is only tested |
-| Tests never feed the scores | Proved for every route: tests are only recorded after her last learning answer, and her scores never change after that. Also proved: each learning answer sets her scores from the learning answers alone. That share estimates leave out the tests is by construction, and isn't proved |
-| A completed survey earns its points exactly once | Proved for every route: completing it saves the study's points, no other change gives or edits any, and a completed survey never changes. Also proved: either choice moves her on, and the last completes it. That a survey is only deleted with its account is checked on every save. Crashes, races and the total shown are tested |
-| Only she can answer or read her survey | Proved for every route: only she can change it. Who can read it is only tested |
-| Shares count each respondent once, and never for a lunch that she excluded | Proved for one respondent with any scores. Adding the respondents up is only tested |
-| Only a planner publishes a study, and it doesn't change | Proved for every route: it can only be closed. The role is checked on every save |
+**No pair has an impossible lunch or an excluded ingredient.**
+- Proved for every route: a saved survey's menu and pair fit its study and her exclusions. Each pair
+  is also checked as it's saved.
+- Proved by name (src/proofs/names.stet): a lunch that she reads matches no combination that the
+  planner sent, and has no option for which the planner listed an ingredient that she named. Her
+  route is proved to pass on every exclusion that she sends.
+- Only tested: that publishing saves the design that it read, the list of `ingredients` beside a
+  lunch, and that a pair is found whenever two lunches are possible. Drawn studies go through the
+  server for these. That a retried request isn't sent an older pair is tested too.
 
-The proofs trust the store and sign-in. The statistics are only tested, on simulated members: that
-contests get closer, that scores predict choices, and that shares are near the truth. So is finding
-a pair whenever two lunches are possible.
+**Tests never feed the scores.**
+- Proved for every route: tests are only recorded after her last learning answer, and her scores
+  never change after that.
+- Proved: each learning answer sets her scores from the learning answers alone, and the reply about
+  shares depends on nothing in a completed survey but its exclusions and learning answers.
+- Only tested: how results count the tests as right, wrong, tied or skipped.
+
+**A completed survey earns its points exactly once.**
+- Proved for every route: a survey is complete just when all of its pairs are answered. Completing
+  it saves the study's points, no other change gives or edits any, and a completed survey never
+  changes.
+- Proved: an answer to the current pair isn't refused, whichever side it picks. It's recorded as she
+  gave it, and moves her on. Her list of awards has each of hers once, and nobody else's.
+- Checked on every save: a survey is only deleted with its account.
+- Only tested: crashes, races, the total that's shown, and that learning from an answer never panics.
+
+**Only she can answer or read her survey, and staff see only totals.**
+- Proved for every route: only she can change it.
+- Proved (src/proofs/privacy.stet): when a member starts, reads or answers a survey, her reply or
+  refusal doesn't depend on anyone else's. That trusts the three handlers to pass on the real caller,
+  and says nothing of timing.
+- Only tested, in pairs of worlds: no route tells another member what she excluded or answered, or
+  her worths. Staff learn nothing from an unfinished survey except that one was started, and can't
+  tell whose a completed one is. Totals have no minimum size, though (NOTES.md).
+
+**Shares count each respondent once, and never for a lunch that she excluded.**
+- Proved: each of the study's completed surveys is one respondent, and each respondent adds the same
+  weight. The shares add up to 1. To within 0.0001, no lunch gets more than the fraction who excluded
+  nothing in it, and `unserved` is the fraction who excluded something in every lunch. A proposed
+  lunch is read as the options that were named.
+- Only tested: which of the remaining lunches she's counted for.
+
+**Only a planner publishes a study, and it doesn't change.**
+- Proved for every route: only a planner or an admin can change the studies, and a published one can
+  only be closed.
+- Only tested: who can give someone a role.
+
+The proofs trust the store, sign-in, and `unicode.name_key` to say which spellings are one
+ingredient. They cover calls that return, and end where a reply is turned into JSON. The rules on
+menus and on the number of answers are proved of data that this program saved, starting from an
+empty store. The statistics are only tested, on simulated members: that contests get closer, that
+scores predict choices, and that shares are as near the truth as the table above says.

@@ -101,18 +101,19 @@ how far off they've been for simulated members, with prices from 398 to 698, so 
 **Tests never feed the scores.**
 - Proved for every route: tests are only recorded after her last learning answer, and her scores
   never change after that.
-- Proved: each learning answer sets her scores from the learning answers alone, and the reply about
-  shares depends on nothing in a completed survey but its exclusions and learning answers.
-- Only tested: how results count the tests as right, wrong, tied or skipped.
+- Proved: each learning answer sets her scores from the learning answers alone. Shares are worked
+  out from a list that has just each completed survey's exclusions and learning answers.
+- Only tested: that the order of that list gives nothing else away, and how results count the tests
+  as right, wrong, tied or skipped.
 
 **A completed survey earns its points exactly once.**
 - Proved for every route: a survey is complete just when all of its pairs are answered. Completing
   it saves the study's points, no other change gives or edits any, and a completed survey never
   changes.
 - Proved: an answer to the current pair isn't refused, whichever side it picks. It's recorded as she
-  gave it, and moves her on. Her list of awards has each of hers once, and nobody else's.
+  gave it, and moves her on. Looking up her awards finds each of hers once, and nobody else's.
 - Checked on every save: a survey is only deleted with its account.
-- Only tested: crashes, races, the total that's shown, and that learning from an answer never panics.
+- Only tested: crashes, races, the awards and total that are shown, and that learning from an answer never panics.
 
 **Only she can answer or read her survey, and staff see only totals.**
 - Proved for every route: only she can change it.

@@ -36,6 +36,27 @@ test "an exclusion covers every spelling of its ingredient" {
   })
 }
 
+test "an exclusion covers a spelling that differs in width, spacing or what can't be seen" {
+  (excluded, other) = each(
+    ("エビ", "ｴﾋﾞ"),
+    ("egg", "ｅｇｇ"),
+    ("egg", "egg\u{200b}"),
+    ("soy sauce", "soy\u{a0}sauce"),
+    ("soy sauce", "soy  sauce"),
+  )
+
+  with_server(() => {
+    study = new_study(bento.replace("Shrimp", excluded).replace("shrimp", other))
+    ann = sign_up("ann")
+    expect ann.put("{study}/survey", json.object().put("exclude", [excluded]).finish()).status()
+      == 200
+    _ = finish(ann, study, reply => {
+      expect not shows(reply, "tempura") and not shows(reply, "shumai")
+      "a"
+    })
+  })
+}
+
 test "exclusions that are missing or misspelled are refused" {
   with_server(() => {
     (ann, path) = (sign_up("ann"), "{new_study()}/survey")

@@ -30,7 +30,8 @@
 - An impossible combination rules out every lunch that has all of its options. With `price_below`,
   it only rules out those that cost less than that.
 - A study is refused unless two lunches can be made, or if it repeats a name or a price.
-- Ingredients match whatever their case and surrounding spaces. Features and options match exactly.
+- Ingredients match whatever their case, spacing, width (ｴﾋﾞ is エビ) and invisible characters.
+  Features and options match exactly.
 - Changing exclusions keeps her answers, and replaces the pair with one that has a new number. She
   can't change them once the survey is complete.
 - An answer to any pair but the current one gets 409 and changes nothing. Answers can't be undone.

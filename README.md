@@ -96,7 +96,8 @@ how far off they've been for simulated members, with prices from 398 to 698, so 
   route is proved to pass on every exclusion that she sends.
 - Only tested: that publishing saves the design that it read, the list of `ingredients` beside a
   lunch, and that a pair is found whenever two lunches are possible. Drawn studies go through the
-  server for these. That a retried request isn't sent an older pair is tested too.
+  server for these. That a retried request isn't sent an older pair is tested too, and so is which
+  spellings are one ingredient (`ingredient_key`), which the proofs take for granted.
 
 **Tests never feed the scores.**
 - Proved for every route: tests are only recorded after her last learning answer, and her scores
@@ -136,8 +137,7 @@ how far off they've been for simulated members, with prices from 398 to 698, so 
   only be closed.
 - Only tested: who can give someone a role.
 
-The proofs trust the store, sign-in, and `unicode.name_key` to say which spellings are one
-ingredient. They cover calls that return, and end where a reply is turned into JSON. The rules on
+The proofs trust the store and sign-in. They cover calls that return, and end where a reply is turned into JSON. The rules on
 menus and on the number of answers are proved of data that this program saved, starting from an
 empty store. The statistics are only tested, on simulated members: that contests get closer, that
 scores predict choices, and that shares are as near the truth as the table above says.

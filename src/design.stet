@@ -5,6 +5,18 @@ import unicode
 pub type Name = Text
   where not unicode.trim(it).is_empty() and it.char_count() <= 80, "must have 1 to 80 characters"
 
+// Two names with the same key are one ingredient. It ignores case, spacing, characters that can't
+// be seen, and forms such as the half-width ｴﾋﾞ for エビ.
+pub fn ingredient_key(name: Str) -> Text {
+  var visible = ""
+  for letter in unicode.name_key(name).chars {
+    if not unicode.is_default_ignorable(letter) { visible.push_char(letter) }
+  }
+
+  // A plain form can be a capital, as for ℍ, so case is dropped again.
+  unicode.words(unicode.name_key(unicode.nfkc(visible))).join(" ")
+}
+
 // In the currency's smallest unit, such as yen or cents.
 pub type Price = Int where 1 <= it <= 1_000_000
 

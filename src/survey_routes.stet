@@ -4,11 +4,10 @@ part proofs/names, proofs/privacy
 import error
 import json { Json }
 import random { Rng }
-import unicode
 import server/http { Request, Response, SignedIn }
 import server/saved_state { Tx }
 import server/verbs { Verbs }
-import ./design { Combination, Design, Feature, Features, Lunch, Price, Prices }
+import ./design { Combination, Design, Feature, Features, Lunch, Price, Prices, ingredient_key }
 import ./menu { Menu }
 import ./pairs { Pair }
 import ./scores { Money }

@@ -4,7 +4,9 @@ import error
 import json { Json }
 import unicode
 import server/http
-import ./design { Combination, Design, Feature, Features, Lunch, Name, Option, Pick, Price, Prices }
+import ./design {
+  Combination, Design, Feature, Features, Lunch, Name, Option, Pick, Price, Prices, ingredient_key,
+}
 
 // `options` has an option's name under its feature's, as in {"filling": "wagyu"}.
 pub data NamedCombination is Json { options: Map<Text, Text>, price_below: Price? = none }
@@ -27,7 +29,7 @@ spec fn is_respelled_option(option: Option, sent: Option) -> Bool {
   option.name == sent.name
     and option.ingredients.size == sent.ingredients.size
     and every at, name in option.ingredients {
-      unicode.name_key(name) == unicode.name_key(sent.ingredients[at])
+      ingredient_key(name) == ingredient_key(sent.ingredients[at])
     }
 }
 
@@ -89,7 +91,7 @@ fn with_one_spelling(features: Features) -> Features {
 
   var spellings = Map<Text, Name>(), respelled = copy features
   for edit feature in respelled {
-    invariant every key, name in spellings { unicode.name_key(name) == key }
+    invariant every key, name in spellings { ingredient_key(name) == key }
 
     for edit option in feature.options {
       invariant is_respelled(respelled, features)
@@ -102,13 +104,11 @@ fn with_one_spelling(features: Features) -> Features {
 }
 
 fn respell(edit option: Option, edit spellings: Map<Text, Name>) {
-  proved require every key, name in spellings { unicode.name_key(name) == key }
-  claim every key, name in spellings { unicode.name_key(name) == key }
+  proved require every key, name in spellings { ingredient_key(name) == key }
+  claim every key, name in spellings { ingredient_key(name) == key }
   claim is_respelled_option(option, old option)
 
-  for edit name in option.ingredients {
-    name = spellings.get_or_insert(unicode.name_key(name), name)
-  }
+  for edit name in option.ingredients { name = spellings.get_or_insert(ingredient_key(name), name) }
 }
 
 fn are_distinct(names: [Name]) -> Bool {
@@ -174,7 +174,7 @@ pub spec fn covers(design: Design, excluded: Set<Text>, names: [Text]) -> Bool {
     every option in feature.options {
       every listed in option.ingredients {
         excluded.has(listed)
-          or every name in names { unicode.name_key(name) != unicode.name_key(listed) }
+          or every name in names { ingredient_key(name) != ingredient_key(listed) }
       }
     }
   }
@@ -186,16 +186,16 @@ pub fn read_ingredients(design: Design, names: [Text]) -> Set<Text> {
   claim if succeeds { covers(design, result, names) }
 
   listed = design.ingredients()
-  spellings = listed.keys().group_by(name => unicode.name_key(name))
+  spellings = listed.keys().group_by(name => ingredient_key(name))
   var found = Set<Text>()
   for done, name in names {
     invariant every earlier in names[..done] {
       every spelling in listed {
-        if unicode.name_key(spelling) == unicode.name_key(earlier) { found.has(spelling) }
+        if ingredient_key(spelling) == ingredient_key(earlier) { found.has(spelling) }
       }
     }
 
-    found.extend(spellings.get(unicode.name_key(name)) else fail unknown("ingredient", name))
+    found.extend(spellings.get(ingredient_key(name)) else fail unknown("ingredient", name))
   }
 
   found

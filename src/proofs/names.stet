@@ -16,7 +16,7 @@ spec fn LunchView.contains(self, features: [Feature], name: Text) -> Bool {
   any feature in features {
     any option in feature.options {
       @options.get(feature.name) == option.name
-        and any listed in option.ingredients { unicode.name_key(listed) == unicode.name_key(name) }
+        and any listed in option.ingredients { ingredient_key(listed) == ingredient_key(name) }
     }
   }
 }

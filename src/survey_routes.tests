@@ -48,8 +48,7 @@ test "an exclusion covers a spelling that differs in width, spacing or what can'
   with_server(() => {
     study = new_study(bento.replace("Shrimp", excluded).replace("shrimp", other))
     ann = sign_up("ann")
-    expect ann.put("{study}/survey", json.object().put("exclude", [excluded]).finish()).status()
-      == 200
+    expect ann.put("{study}/survey", excluding([excluded])).status() == 200
     _ = finish(ann, study, reply => {
       expect not shows(reply, "tempura") and not shows(reply, "shumai")
       "a"
@@ -64,6 +63,20 @@ test "exclusions that are missing or misspelled are refused" {
     reply = ann.put(path, `{"exclude":["egg","prawn"]}`)
     expect reply.status() == 400 and reply.text_at("field") == "prawn"
     expect ann.get(path).status() == 404
+  })
+}
+
+fn excluding(names: List<Text>) -> Text { json.object().put("exclude", names).finish() }
+
+test "exclusions that are longer than any study's are refused before they're matched" {
+  with_server(() => {
+    (ann, path) = (sign_up("ann"), "{new_study()}/survey")
+    for names in [["a" + "\u{301}\u{323}".repeat(990_000)], List.filled(6_001, Text("egg"))] {
+      reply = ann.put(path, excluding(names))
+      expect reply.status() == 400 and reply.text_at("error") == "bad_request"
+    }
+
+    expect ann.put(path, excluding(List.filled(6_000, "egg".pad_end(80)))).status() == 200
   })
 }
 

@@ -7,7 +7,7 @@ pub type Name = Text
 
 // Two names with the same key are one ingredient. It ignores case, spacing, characters that can't
 // be seen, and forms such as the half-width ｴﾋﾞ for エビ.
-pub fn ingredient_key(name: Str) -> Text {
+pub fn ingredient_key(name: Name) -> Text {
   var visible = ""
   for letter in unicode.name_key(name).chars {
     if not unicode.is_default_ignorable(letter) { visible.push_char(letter) }

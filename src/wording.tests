@@ -185,3 +185,27 @@ test "in any study, what people read agrees with the names that were sent" (seed
     for _ in 0..8 { try_study(random_study(edit rng), boss, ann, edit rng) }
   })
 }
+
+// Some letters take far longer to match than others. The last stands for 18.
+test "a study with the most ingredients, in any script, can be published and all excluded" {
+  set_time_limit(120s)
+  letter = each("e", "\u{c9}", "ｴ", "\u{fdfa}")
+  features = List.filled_by(10, feature => SentFeature {
+    name: "{feature}",
+    options: List.filled_by([20, 20, 20, 20, 6].get(feature) else 1, option => SentOption {
+      name: "{option}",
+      ingredients: List.filled_by(30, at => {
+        "{feature}{option.zero_pad(2)}{at.zero_pad(2)}{letter.repeat(75)}"
+      }),
+    }),
+  })
+
+  sent = SentStudy { features, prices: [500], impossible: [] }
+  with_server(() => {
+    published = admin().post("/studies", json.encode(sent))
+    expect published.status() == 201
+    everything = `{"exclude":NAMES}`.replace("NAMES", published.json_at("ingredients"))
+    reply = sign_up("ann").put("/studies/{published.text_at("id")}/survey", everything)
+    expect reply.status() == 200 and reply.int_at("exclude.size") == 2_730
+  })
+}

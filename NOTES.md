@@ -26,7 +26,7 @@
 
 ## Other rules
 - Prices are whole numbers from 1 to 1,000,000, in the smallest unit, such as yen. A study gives 0 to
-  1,000,000 points. Names have up to 80 characters.
+  1,000,000 points. Names have up to 80 characters, and she may send 6,000 to exclude.
 - An impossible combination rules out every lunch that has all of its options. With `price_below`,
   it only rules out those that cost less than that.
 - A study is refused unless two lunches can be made, or if it repeats a name or a price.

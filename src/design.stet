@@ -101,14 +101,14 @@ pub fn Design.ingredients_in(self, lunch: Lunch) -> Set<Text> {
   found
 }
 
-pub fn Design.ingredients(self) -> Set<Text> {
+pub fn Design.ingredients(self) -> Set<Name> {
   claim every feature in @features {
     every option in feature.options {
       every name in option.ingredients { result.has(name) }
     }
   }
 
-  var found = Set<Text>()
+  var found = Set<Name>()
   for feature in @features {
     for option in feature.options {
       for ingredient in option.ingredients { found.add(ingredient) }

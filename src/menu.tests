@@ -38,7 +38,8 @@ test "a short menu has every lunch that she may be shown" {
   menu = draw_menu(bento_design(), Set.of(["Shrimp", "soy"]), edit rng)
   expected = every_bento().filter(lunch => lunch.options[0] is 0 | 2 and lunch.options[2] != 2)
   expect menu.size == expected.size and Set.of(menu) == Set.of(expected)
-  expect draw_menu(bento_design(), bento_design().ingredients(), edit rng).is_empty()
+  everything = Set.of(bento_design().ingredients().map(name => Text(name)))
+  expect draw_menu(bento_design(), everything, edit rng).is_empty()
 }
 
 test "a menu that was drawn ahead is only used for the same design and exclusions" {

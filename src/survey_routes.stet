@@ -7,7 +7,9 @@ import random { Rng }
 import server/http { Request, Response, SignedIn }
 import server/saved_state { Tx }
 import server/verbs { Verbs }
-import ./design { Combination, Design, Feature, Features, Lunch, Price, Prices, ingredient_key }
+import ./design {
+  Combination, Design, Feature, Features, Lunch, Name, Price, Prices, ingredient_key,
+}
 import ./menu { Menu }
 import ./pairs { Pair }
 import ./scores { Money }
@@ -94,8 +96,11 @@ fn worths_view(design: Design, survey: Survey) -> Map<Text, Map<Text, Money>> {
 
 fn fresh_rng() -> Rng { random.new(Random.bytes(8).load_le64(0)) }
 
+// No study can list more: 30 for each of 20 options of 10 features.
+type IngredientNames = List<Name> where it.size <= 6_000
+
 // `exclude` has no default, so that a client can't lose a member's exclusions by leaving it out.
-data Exclusions is Json { exclude: List<Text> }
+data Exclusions is Json { exclude: IngredientNames }
 
 // Starts the survey, or changes the exclusions of one that's under way.
 fn start(caller: SignedIn<Text>, request: Request, id: Str, sent: Exclusions) -> Response {

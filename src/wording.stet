@@ -14,8 +14,9 @@ pub type NamedCombinations = List<NamedCombination> where it.size <= 200
 
 pub data NamedLunch is Json { options: Map<Text, Text>, price: Price }
 
-// For routes whose bodies may name everything in a study.
-pub const many_names = http.Options { max_body: 4_000_000 }
+// For routes whose bodies may name everything in a study. Matching the most ingredients that a
+// study can have may take longer than the usual 250 ms.
+pub const many_names = http.Options { max_body: 4_000_000, cpu: 2s }
 
 // Drawing a menu may have to look at every lunch, so this bounds its time.
 const max_lunches = 1_000_000
@@ -169,7 +170,7 @@ fn read_pick(features: [Feature], feature_name: Str, option_name: Str) -> Pick {
 }
 
 // `excluded` has every spelling that the design has for any of these names.
-pub spec fn covers(design: Design, excluded: Set<Text>, names: [Text]) -> Bool {
+pub spec fn covers(design: Design, excluded: Set<Text>, names: [Name]) -> Bool {
   every feature in design.features {
     every option in feature.options {
       every listed in option.ingredients {
@@ -182,7 +183,7 @@ pub spec fn covers(design: Design, excluded: Set<Text>, names: [Text]) -> Bool {
 
 // Returns the design's spellings. A name that it doesn't have is refused, since the member may have
 // meant one that it does.
-pub fn read_ingredients(design: Design, names: [Text]) -> Set<Text> {
+pub fn read_ingredients(design: Design, names: [Name]) -> Set<Text> {
   claim if succeeds { covers(design, result, names) }
 
   listed = design.ingredients()

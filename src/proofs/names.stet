@@ -12,7 +12,7 @@ spec fn LunchView.is_ruled_out_by(self, named: NamedCombination) -> Bool {
 }
 
 // Whether the planner listed this ingredient, in any spelling, for one of the lunch's options.
-spec fn LunchView.contains(self, features: [Feature], name: Text) -> Bool {
+spec fn LunchView.contains(self, features: [Feature], name: Name) -> Bool {
   any feature in features {
     any option in feature.options {
       @options.get(feature.name) == option.name
@@ -25,7 +25,7 @@ pub proof fn pair_is_safe_by_name(
   features: Features,
   prices: Prices,
   impossible: [NamedCombination],
-  exclude: [Text],
+  exclude: [Name],
   study: Study,
   survey: Survey,
 ) {
@@ -55,7 +55,7 @@ pub proof fn pair_is_safe_by_name(
 proof fn is_safe_by_name(
   features: [Feature],
   impossible: [NamedCombination],
-  exclude: [Text],
+  exclude: [Name],
   design: Design,
   excluded: Set<Text>,
   lunch: Lunch,

@@ -134,3 +134,45 @@ test "an old session needs the password to delete the account" {
     expect ann.call("DELETE", "/me", `{"password":"ann password"}`).status() == 204
   })
 }
+
+// The server, with a thousandth of the usual memory for an analyst's request.
+fn serve_cramped() {
+  with saved_state.Store = database.open() {
+    members.add_admin_from_env("ADMIN_NAME", "ADMIN_PASSWORD", database, role: roles.admin)
+    http_config = http.Config { staff_role: roles.admin }
+    http.serve("127.0.0.1", 8090, http_config, sign_in, http.coded_errors, router => {
+      accounts.add_routes(edit router)
+      study_routes.add_routes(edit router)
+      survey_routes.add_routes(edit router)
+      router.with(
+        http.Options { memory: 256 << 10 },
+        group => analysis_routes.add_routes(edit group),
+      )
+    }, store: database.upkeep())
+  }
+}
+
+fn with_cramped_server(scene: fn()) {
+  settings: List<Text> = ["ADMIN_NAME=boss", "ADMIN_PASSWORD=boss password"]
+  scenarios.run(() => {
+    serve_cramped() catch _ { return 1 }
+    0
+  }, settings: settings, scene)
+}
+
+test "an estimate needs no more memory when its respondents gave more answers" {
+  set_time_limit(120s)
+  with_cramped_server(() => {
+    learning_pairs = each(1, 40)
+    study = new_study(
+      three_fillings.replace(`"learning_pairs": 1`, "\"learning_pairs\": {learning_pairs}")
+    )
+    for number in 0..80 {
+      member = sign_up("member{number}")
+      _ = member.put("{study}/survey", `{"exclude":[]}`)
+      _ = finish(member, study, _ => "a")
+    }
+
+    expect admin().post("{study}/shares", salmon_or_wagyu).status() == 200
+  })
+}

@@ -1,4 +1,5 @@
 // Tests that find every route by themselves.
+import json
 import server/access_test { Customer }
 import server/request_search
 import server/scenarios { Reply, TestClient, anonymous, day, wait }
@@ -160,19 +161,25 @@ fn with_cramped_server(scene: fn()) {
   }, settings: settings, scene)
 }
 
-test "an estimate needs no more memory when its respondents gave more answers" {
+// The surveys are too large to fit all at once, whether by their answers or by their exclusions.
+test "what analysts ask for needs no more memory when the respondents said more" {
   set_time_limit(120s)
+  (learning_pairs, test_pairs, soy_count) = each((1, 1, 1), (40, 10, 1), (1, 1, 30))
+  soys = json.encode(List.filled_by(soy_count, at => "soy {at}".pad_end(80, '.')))
+  sent = three_fillings
+    .replace(`"learning_pairs": 1`, "\"learning_pairs\": {learning_pairs}")
+    .replace(`"test_pairs": 1`, "\"test_pairs\": {test_pairs}")
+    .replace(`["soy"]`, soys)
+
   with_cramped_server(() => {
-    learning_pairs = each(1, 40)
-    study = new_study(
-      three_fillings.replace(`"learning_pairs": 1`, "\"learning_pairs\": {learning_pairs}")
-    )
+    study = new_study(sent)
     for number in 0..80 {
       member = sign_up("member{number}")
-      _ = member.put("{study}/survey", `{"exclude":[]}`)
+      _ = member.put("{study}/survey", "\{\"exclude\":{soys}}")
       _ = finish(member, study, _ => "a")
     }
 
-    expect admin().post("{study}/shares", salmon_or_wagyu).status() == 200
+    expect admin().get("{study}/results").int_at("completed") == 80
+    expect admin().post("{study}/shares", salmon_or_wagyu).int_at("respondents") == 80
   })
 }

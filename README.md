@@ -74,6 +74,10 @@ pair is the closest contest on her menu that she hasn't seen. Test pairs are dra
 For shares, respondents are pooled (src/crowd.stet), and each takes her best lunch among those that
 she hasn't excluded. The model assumes that a choice has noise of a tenth of the highest price.
 
+The time for an estimate grows with its respondents, and it may take 10 minutes. On four cores, a study
+of four features took 15 s for a million and 25 s for two million, and the largest study took 60 s for
+250,000. Each completed survey keeps about 3 KB in memory, or more with many answers or exclusions.
+
 **Shares have no guaranteed margin of error,** and haven't been compared with real people. This is
 how far off they've been for simulated members, with prices from 398 to 698, so an assumed noise of 70.
 

@@ -12,7 +12,11 @@ import ./wording { NamedLunch }
 
 pub fn add_routes(edit router: http.Router<Text>) {
   router.read("GET /studies/:id/results", results)
-  router.with(wording.many_names, group => group.read("POST /studies/:id/shares", estimate_shares))
+
+  // An estimate takes longer with each respondent, and the usual 30 s would end a large one.
+  router.with(http.Options { ..wording.many_names, time_limit: 10m }, group => {
+    group.read("POST /studies/:id/shares", estimate_shares)
+  })
 }
 
 data Results { started: Int, completed: Int, tests: Accuracy, hit_rate: Fraction? }

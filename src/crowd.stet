@@ -11,7 +11,7 @@ pub const sample_size = 1_000
 const rounds = 30
 
 // `sample` has the lessons of each respondent, and never her tests.
-pub fn fit_prior(design: Design, sample: [List<Answer>]) -> Prior {
+pub fn fit_prior(design: Design, sample: [Frozen<List<Answer>>]) -> Prior {
   first_guess = scores.first_guess(design)
   var prior = copy first_guess
   for _ in 0..rounds {

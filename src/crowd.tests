@@ -21,5 +21,7 @@ test "what everyone likes is valued in full, though each gave few answers" {
   // That's 150 more than the average filling. Their own scores find under half of it.
   alone = sample.sum(lessons => scores.learn(bento_design(), lessons).scores().worths[0][2])
   expect alone.div(sample.size, :half_even) < 75
-  expect 125 <= fit_prior(bento_design(), sample).typical.worths[0][2] <= 175
+  expect 125
+    <= fit_prior(bento_design(), sample.map(lessons => Frozen.of(lessons))).typical.worths[0][2]
+    <= 175
 }

@@ -8,7 +8,7 @@ import ./scores { Answer, Money, Scores }
 pub type Range = List<Lunch> where 1 <= it.size <= 20
 
 // All that an estimate is told about a completed survey. It has none of her tests.
-pub data Respondent { excluded: Set<Text>, lessons: List<Answer> }
+pub data Respondent { excluded: Frozen<Set<Text>>, lessons: Frozen<List<Answer>> }
 
 // An order that only depends on what they said.
 pub fn Respondent.is_before(self, other: Respondent) -> Bool {
@@ -95,7 +95,7 @@ spec fn Division.is_fair(
     }
 }
 
-fn even_sample(respondents: [Respondent]) -> List<List<Answer>> {
+fn even_sample(respondents: [Respondent]) -> List<Frozen<List<Answer>>> {
   size = min(respondents.size, crowd.sample_size)
   List.filled_by(size, at => respondents[at * respondents.size / size].lessons)
 }

@@ -33,7 +33,11 @@ test "lunches that tie share her equally" {
 }
 
 fn excluding(ingredients: [Text]) -> Respondent {
-  Respondent { excluded: Set.of(ingredients), lessons: [] }
+  Respondent { excluded: Frozen.of(Set.of(ingredients)), lessons: Frozen.of([]) }
+}
+
+fn answering(lessons: List<Answer>) -> Respondent {
+  Respondent { excluded: Frozen.of(Set()), lessons: Frozen.of(lessons) }
 }
 
 test "each respondent has the same weight" {
@@ -60,8 +64,7 @@ test "contrary answers at the extremes of price still give an estimate" {
     }
   })
 
-  division =
-    estimate(design, [dear, cheap], List.filled(5, Respondent { excluded: Set(), lessons }))
+  division = estimate(design, [dear, cheap], List.filled(5, answering(lessons)))
   expect division.by_lunch.sum() == whole * least_draws
 }
 
@@ -72,7 +75,7 @@ test "any answers at all give an estimate" (picks: List<(u8, u8)>) {
   })
 
   var rng = random.new(1)
-  prior = crowd.fit_prior(design, [lessons, lessons.reversed()])
+  prior = crowd.fit_prior(design, [Frozen.of(lessons), Frozen.of(lessons.reversed())])
   expect scores.learn_from(prior, design, lessons).draw(1, edit rng).size == 1
 }
 
@@ -99,7 +102,7 @@ fn estimated_and_true(
       survey.answer(study, if (lead > 0.0) != slips { :a } else { :b }, edit rng)
     }
 
-    respondents.push(Respondent { excluded: Set(), lessons: survey.lessons })
+    respondents.push(answering(survey.lessons))
     takers[range.find_max_by(lunch => true_value(tastes, lunch)) else panic("it has three")] += 1
   }
 
@@ -158,7 +161,7 @@ test "with four features and the assumed noise, one estimate is within five poin
       survey.answer(study, if (lead > 0.0) != rng.chance(0.02) { :a } else { :b }, edit rng)
     }
 
-    respondents.push(Respondent { excluded: Set(), lessons: survey.lessons })
+    respondents.push(answering(survey.lessons))
     takers[range.find_max_by(lunch => whole_value(tastes, lunch)) else panic("it has three")] += 1
   }
 
@@ -182,8 +185,8 @@ test "respondents only tie in their order if they said the same" {
     excluding(["egg"]),
     excluding(["egg", "soy"]),
     excluding(["soy", "egg"]),
-    Respondent { excluded: Set(), lessons: [liked, disliked] },
-    Respondent { excluded: Set(), lessons: [disliked, liked] },
+    answering([liked, disliked]),
+    answering([disliked, liked]),
   ]
 
   (a, b) = (everyone[each(0..6)], everyone[each(0..6)])

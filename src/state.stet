@@ -115,7 +115,7 @@ pub fn State.exclude(
 
   (study, saved) = (@study(study_id), @surveys.get((tx.user_id, study_id)))
   if saved is some(started) {
-    if started.excluded == excluded { return started }
+    if started.excluded.value == excluded { return started }
     if started.is_complete() { fail already_complete() }
 
     // A stored reply may show a pair with an ingredient that she's now excluding.

@@ -12,12 +12,13 @@ pub type Stage = asking(Pair) | too_few_lunches | complete
 
 pub type Side = a | b
 
+// `excluded` and `lessons` are Frozen so that an estimate can hold everyone's without copying them.
 pub type Survey {
-  pub readonly excluded: Set<Text> = Set(),
+  pub readonly excluded: Frozen<Set<Text>> = Frozen.of(Set()),
   pub readonly menu: List<Lunch> = [],
   pub readonly stage: Stage = :too_few_lunches,
   pub readonly pair_number: Int = 0,  // Each pair gets a new one, even if it replaces another.
-  pub readonly lessons: List<Answer> = [],  // the answers that her scores are learned from
+  pub readonly lessons: Frozen<List<Answer>> = Frozen.of([]),  // what her scores are learned from
   pub readonly scores: Scores,
   pub readonly tests: List<Answer> = [],  // the answers that are withheld from them
 }
@@ -50,7 +51,7 @@ pub fn Survey.exclude(edit self, study: Study, excluded: Set<Text>, menu: [Lunch
   claim @lessons == old @lessons and @tests == old @tests and @scores == old @scores
 
   @stage = :too_few_lunches
-  @excluded = excluded
+  @excluded = Frozen.of(excluded)
   @menu = copy menu
   @ask_next(study, edit rng)
 }
@@ -92,7 +93,7 @@ pub fn Survey.answer(edit self, study: Study, side: Side, edit rng: Rng) {
   }
 
   if @is_learning(study) {
-    @lessons.push(answer)
+    @lessons.edit_value(lessons => lessons.push(answer))
     @scores = scores.learn(study.design, @lessons).scores()
   } else {
     @tests.push(answer)
@@ -110,7 +111,7 @@ fn Survey.ask_next(edit self, study: Study, edit rng: Rng) {
   next = if @is_learning(study) {
     pairs.closest_pair(@menu, @lessons, scores.learn(study.design, @lessons))
   } else {
-    pairs.random_pair(@menu, @lessons + @tests, edit rng)
+    pairs.random_pair(@menu, @lessons.value + @tests, edit rng)
   }
 
   @stage = if next is some(pair) { :asking(pair) } else { :too_few_lunches }

@@ -61,8 +61,9 @@ test "however she answers the tests, her scores are those of her other answers" 
   expect survey.is_complete() and survey.tests.size == 3
   expect survey.scores == scores.learn(study.design, lessons).scores()
   for tested in survey.tests {
-    expect (lessons + survey.tests).count(answer => answer.is_about(tested.chosen, tested.rejected))
-      == 1
+    expect (lessons.value + survey.tests).count(
+      answer => answer.is_about(tested.chosen, tested.rejected)
+    ) == 1
   }
 }
 

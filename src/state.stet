@@ -148,6 +148,9 @@ pub fn State.answer(
       and saved.stage is :asking(_)
       and saved.pair_number == pair_number)
   claim if succeeds { identical(@surveys.row(key), some(result)) }
+  claim if succeeds {
+    old @surveys.row(key) is some(saved) and result.adds_choice(saved, side)
+  }
 
   study = @study(study_id)
   var survey = error.found(@surveys.get((tx.user_id, study_id)))

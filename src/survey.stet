@@ -44,6 +44,15 @@ pub spec fn Survey.is_valid_for(self, study: Study) -> Bool {
     }
 }
 
+// She has the answers that she had `earlier`, and then this choice from the pair that was asked.
+pub spec fn Survey.adds_choice(self, earlier: Survey, side: Side) -> Bool {
+  :asking(pair) = earlier.stage else return false
+  (chosen, rejected) = if side == :a { (pair.a, pair.b) } else { (pair.b, pair.a) }
+  answer = Answer { chosen, rejected }
+  (@lessons == earlier.lessons.value + [answer] and @tests == earlier.tests)
+    or (@lessons == earlier.lessons and @tests == earlier.tests + [answer])
+}
+
 // Takes a menu that was drawn for these exclusions, and replaces the pair with one from it.
 pub fn Survey.exclude(edit self, study: Study, excluded: Set<Text>, menu: [Lunch], edit rng: Rng) {
   require not @is_complete()

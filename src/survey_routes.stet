@@ -50,6 +50,14 @@ fn lunch_view(design: Design, lunch: Lunch) -> LunchView {
 }
 
 fn view_of(study: Study, survey: Survey) -> SurveyView {
+  // She's shown the number and the sides that her answer will be taken for.
+  claim if survey.stage is :asking(asked) {
+    result.pair is some(shown)
+      and shown.number == survey.pair_number
+      and shown.a == lunch_view(study.design, asked.a)
+      and shown.b == lunch_view(study.design, asked.b)
+  }
+
   design = study.design
   var view = SurveyView {
     status: :too_few_lunches,
@@ -151,6 +159,11 @@ fn survey_reply(state: State, caller: SignedIn<Text>, id: Str) -> SurveyView {
 data Choice is Json { pair: Int, choice: Side }
 
 fn answer(caller: SignedIn<Text>, request: Request, id: Str, sent: Choice) -> Response {
+  // What's saved is the choice that she sent, for the study and the pair that she named.
+  claim before State.answer(_, _, study_id, pair_number, side, _) {
+    study_id == id and pair_number == sent.pair and side == sent.choice
+  }
+
   database.write(request, caller, (state, tx) => {
     http.json_of(200, answer_reply(edit state, tx, id, sent, fresh_rng()))
   })

@@ -108,6 +108,12 @@ fn shares_among(respondents: [Respondent], design: Design, proposal: Proposal) -
 }
 
 fn read_range(design: Design, proposal: Proposal) -> Range {
+  // The claims above call this too, so it needs its own: each lunch is the one named in its place.
+  claim if succeeds {
+    result.size == proposal.lunches.size
+      and every at, named in proposal.lunches { wording.is_read_from(design, result[at], named) }
+  }
+
   proposal.lunches.map(named => wording.read_lunch(design, named))
 }
 

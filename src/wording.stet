@@ -125,14 +125,15 @@ fn read_combination(features: [Feature], named: NamedCombination) -> Combination
   Combination { picks: read_picks(features, named.options), price_below: named.price_below }
 }
 
+pub spec fn is_read_from(design: Design, lunch: Lunch, named: NamedLunch) -> Bool {
+  lunch.price == named.price and design.is_whole(lunch) and every at, feature in design.features {
+    named.options.get(feature.name) == feature.options[lunch.options[at]].name
+  }
+}
+
 // The price may be any between the study's lowest and highest, since the scores were learned there.
 pub fn read_lunch(design: Design, named: NamedLunch) -> Lunch {
-  claim if succeeds { result.price == named.price and design.is_whole(result) }
-  claim if succeeds {
-    every at, feature in design.features {
-      named.options.get(feature.name) == feature.options[result.options[at]].name
-    }
-  }
+  claim if succeeds { is_read_from(design, result, named) }
 
   picks = read_picks(design.features, named.options)
   options = List.filled_by(design.features.size, at => {

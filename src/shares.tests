@@ -1,5 +1,6 @@
-import ./design { Feature, Option }
+import ./design { Feature, Option, Price }
 import ./menu
+import ./pairs { Pair }
 import ./samples { bento_design, bento_study, every_bento }
 import ./study { LearningPairs, Study }
 import ./survey { Survey }
@@ -191,4 +192,45 @@ test "respondents only tie in their order if they said the same" {
 
   (a, b) = (everyone[each(0..6)], everyone[each(0..6)])
   expect [a == b, a.is_before(b), b.is_before(a)].count(is_so => is_so) == 1
+}
+
+// Nothing proves that the arithmetic stays finite, and a panic there would cost her the points.
+test "in any design, any way of answering completes the survey and gives an estimate" (seed: u32) {
+  set_time_limit(120s)
+  var rng = random.new(seed)
+  features = List.filled_by(rng.between(1, 4), feature => Feature {
+    name: "{feature}",
+    options: List.filled_by(rng.between(2, 5), at => Option { name: "{at}", ingredients: [] }),
+  })
+
+  extremes: List<Price> = [1, 2, 500, 999_999, 1_000_000]
+  design = Design { features, prices: rng.sample(extremes, rng.between(1, 5)) }
+  (study, lunches) =
+    (Study { ..bento_study(), design, learning_pairs: 40 }, menu.draw_menu(design, Set(), edit rng))
+  habit = rng.below(5)
+  respondents = List.filled_by(rng.between(1, 3), _ => {
+    var survey = Survey(study)
+    survey.exclude(study, Set(), lunches.first_items(rng.between(2, 8)), edit rng)
+    while survey.stage is :asking(Pair { a, b }) {
+      is_favored = survey.scores.value_of(a) > survey.scores.value_of(b)
+      takes_a = match habit {
+        0 => a.price > b.price
+        1 => a.options > b.options
+        2 => not is_favored
+        3 => is_favored == (survey.answer_count() < 20)
+        else => rng.chance(0.5)
+      }
+
+      survey.answer(study, if takes_a { :a } else { :b }, edit rng)
+    }
+
+    expect survey.is_complete()
+    answering(survey.lessons)
+  })
+
+  // A large crowd that's all alike pulls the prior furthest.
+  crowd_of_them = List.filled(rng.between(1, 20), respondents).join([])
+  division = estimate(design, lunches.first_items(2), crowd_of_them)
+  expect division.unserved == 0
+    and division.by_lunch.sum() == whole * least_draws.round_up(crowd_of_them.size)
 }

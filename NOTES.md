@@ -13,7 +13,21 @@
   would divide among a range, and not how many would go elsewhere.
 - **Should totals wait for a minimum number of respondents?** Here they don't. An analyst who asks
   before and after one survey is completed can work out much of what it said, including exclusions.
-  The service never says whose it was, but she may know who just took it.
+  The service never says whose it was, but she may know who just took it. That works among 200
+  respondents too, so a minimum alone wouldn't stop it. Totals would have to move in batches.
+- **Should one food have only one name?** Only spellings are matched, so "shrimp" and "prawn", or えび
+  and エビ, are two ingredients, and she has to exclude both. A list of allergens that planners must
+  pick from would close that.
+- **How steady do shares have to be?** One more respondent can move a share by 2 points (README.md).
+  Fitting the prior to more than 1,000 should steady them, and each estimate would take longer.
+- **Should a study with one price give worths?** Here it does, though she never traded anything for
+  money. Their order comes from her answers, but their size only from the model's assumed noise.
+- **Should a repeated test count again?** With very few lunches, a test can repeat an earlier test.
+  Here each answer counts, so two comparisons may be reported as six.
+- **Should a study be refused if almost none of its lunches can be made?** With 20 in a million,
+  each request to start it can take over a second of CPU, even after it closes. Many at once get
+  503, and a member may keep sending them. Other studies' surveys weren't slowed when that was
+  tried.
 
 ## Rules that must always hold
 1. I'm never shown a lunch that can't be made.
@@ -50,3 +64,4 @@
   who excluded something in every lunch are `unserved`, and ties are split. The shares add up to 1.
 - Deleting an account deletes its surveys and points, so they leave the results too.
 - Staff can take surveys like any member.
+- The only admin can delete her own account. To get another, restart with a new `ADMIN_NAME`.

@@ -74,9 +74,10 @@ pair is the closest contest on her menu that she hasn't seen. Test pairs are dra
 For shares, respondents are pooled (src/crowd.stet), and each takes her best lunch among those that
 she hasn't excluded. The model assumes that a choice has noise of a tenth of the highest price.
 
-The time for an estimate grows with its respondents, and it may take 10 minutes. On four cores, a study
-of four features took 15 s for a million and 25 s for two million, and the largest study took 60 s for
-250,000. Each completed survey keeps about 3 KB in memory, or more with many answers or exclusions.
+The time for an estimate grows with its respondents, and it may take 10 minutes. On four cores, a
+study of four features took 15 s for a million and 25 s for two million, and the largest study took
+60 s for 250,000. Each completed survey keeps about 3 KB in memory, or more with many answers or
+exclusions.
 
 **Shares have no guaranteed margin of error,** and haven't been compared with real people. This is
 how far off they've been for simulated members, with prices from 398 to 698, so an assumed noise of 70.
@@ -88,8 +89,12 @@ how far off they've been for simulated members, with prices from 398 to 698, so 
 | The same, with 4 learning pairs | 400 | 50 | 8 points | Measured. Only the ranking is tested |
 | Four features of 6, 3, 3 and 4 options, 12 learning pairs | 2,000 | 70 | Under 5 points | Tested on one range, and measured on 30 |
 | The same | 400 | 70 | 7 points | Measured on one range, with 12 crowds |
+| The same | 20,000 | 70 | 3 points | Measured on one range, 13 times, each with one more member |
 | The same | 2,000 | 120 | 7 points | Measured on 30 ranges |
 | The same, with tastes nearly four times as strong | 600 | 120 | 16 points, and 3 ranges had the wrong leader | Measured on 30 ranges |
+
+What respondents have in common is fitted to 1,000 of them, and each newcomer changes which. So
+however many there are, one more can move a share by 2 points.
 
 ## What's proved, and what's only tested
 **No pair has an impossible lunch or an excluded ingredient.**
@@ -116,9 +121,11 @@ how far off they've been for simulated members, with prices from 398 to 698, so 
   it saves the study's points, no other change gives or edits any, and a completed survey never
   changes.
 - Proved: an answer to the current pair isn't refused, whichever side it picks. It's recorded as she
-  gave it, and moves her on. Looking up her awards finds each of hers once, and nobody else's.
+  sent it, for the lunch that she was shown on that side, and moves her on. Looking up her awards
+  finds each of hers once, and nobody else's.
 - Checked on every save: a survey is only deleted with its account.
-- Only tested: crashes, races, the awards and total that are shown, and that learning from an answer never panics.
+- Only tested: crashes, races, the awards and total that are shown, and that learning from an answer
+  never panics.
 
 **Only she can answer or read her survey, and staff see only totals.**
 - Proved for every route: only she can change it.
@@ -131,9 +138,9 @@ how far off they've been for simulated members, with prices from 398 to 698, so 
 
 **Shares count each respondent once, and never for a lunch that she excluded.**
 - Proved: each of the study's completed surveys is one respondent, and each respondent adds the same
-  weight. The shares add up to 1. To within 0.0001, no lunch gets more than the fraction who excluded
-  nothing in it, and `unserved` is the fraction who excluded something in every lunch. A proposed
-  lunch is read as the options that were named.
+  weight. The shares add up to 1. To within 0.0001, no lunch gets more than the fraction who
+  excluded nothing in it, and `unserved` is the fraction who excluded something in every lunch. Each
+  share is for the options and price that are named beside it.
 - Only tested: which of the remaining lunches she's counted for.
 
 **Only a planner publishes a study, and it doesn't change.**
@@ -141,7 +148,8 @@ how far off they've been for simulated members, with prices from 398 to 698, so 
   only be closed.
 - Only tested: who can give someone a role.
 
-The proofs trust the store and sign-in. They cover calls that return, and end where a reply is turned into JSON. The rules on
-menus and on the number of answers are proved of data that this program saved, starting from an
-empty store. The statistics are only tested, on simulated members: that contests get closer, that
-scores predict choices, and that shares are as near the truth as the table above says.
+The proofs trust the store and sign-in. They cover calls that return, and end where a reply is
+turned into JSON. The rules on menus and on the number of answers are proved of data that this
+program saved, starting from an empty store. The statistics are only tested, on simulated members:
+that contests get closer, that scores predict choices, and that shares are as near the truth as the
+table above says.

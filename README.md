@@ -66,6 +66,15 @@ A study has up to 10 features, 20 options for each, 30 ingredients for each of t
 200 impossible combinations. Its options and prices may multiply to a million lunches. A survey has
 `learning_pairs` (12, and at most 40) and then `test_pairs` (3, and at most 10).
 
+**Planners: give each food one name.** "shrimp" and "prawn", or えび and エビ, are two ingredients, so a
+member who excludes one is still shown the other.
+
+A study with one price still gives worths, but only their order means anything, since she never
+traded an option for money.
+
+Anyone may sign up, and points are by account. So a second account, or leaving and rejoining, earns
+a study's points again.
+
 ## How it learns
 A lunch's value to a member is the sum of its options' worths, less its price. She gets a random menu
 of 64 lunches that she may be shown. Each answer updates her worths (src/scores.stet), and the next

@@ -1,7 +1,7 @@
 import server/scenarios { TestClient }
 import ./scenes {
-  admin, choose, choose_fillings, finish, hire, loving, new_study, salmon_or_wagyu, sign_up,
-  three_fillings, two_lunches, with_server,
+  admin, choose, choose_fillings, complete_as, complete_many, finish, hire, loving, new_study,
+  salmon_or_wagyu, sign_up, three_fillings, two_lunches, with_server,
 }
 
 with scenarios
@@ -99,5 +99,18 @@ test "respondents who differ only in their tests give the same shares" {
 
     // One answer is enough to move them, if it's a learning answer.
     expect analysis_after(members, lesson: "tofu", tested: "salmon").1 != shares
+  })
+}
+
+const only_salmon = `{"lunches": [{"options": {"filling": "salmon"}, "price": 500}]}`
+
+test "asking before and after one survey doesn't show what she excluded" {
+  earlier = each(0, 10)
+  with_server(() => {
+    study = new_study(three_fillings)
+    _ = complete_many(earlier, "earlier", study)
+    before = admin().post("{study}/shares", only_salmon)
+    _ = complete_as("ann", study, ["salmon"])
+    expect admin().post("{study}/shares", only_salmon).body == before.body
   })
 }

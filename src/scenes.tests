@@ -123,3 +123,21 @@ pub fn choose_fillings(member: TestClient, study: Str, lesson: Str, tested: Str)
   expect last.text_at("status") == "complete"
   last
 }
+
+// Signs someone up, and completes her survey by always choosing the first lunch.
+pub fn complete_as(name: Str, study: Str, excluded: [Text] = []) -> TestClient {
+  member = sign_up(name)
+  _ = member.put("{study}/survey", json.object().put("exclude", excluded).finish())
+  expect finish(member, study, _ => "a").text_at("status") == "complete"
+  member
+}
+
+// This many new members, whose names begin with `group`, complete the study one after another.
+pub fn complete_many(
+  count: Size,
+  group: Str,
+  study: Str,
+  excluded: [Text] = [],
+) -> List<TestClient> {
+  List.filled_by(count, number => complete_as("{group}{number}", study, excluded))
+}

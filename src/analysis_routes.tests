@@ -1,4 +1,5 @@
-import server/scenarios { TestClient }
+import json
+import server/scenarios { Reply, TestClient, kill, move_clock, start, wait }
 import ./scenes {
   admin, choose, choose_fillings, complete_as, complete_many, finish, hire, loving, new_study,
   salmon_or_wagyu, sign_up, three_fillings, two_lunches, with_server,
@@ -113,4 +114,98 @@ test "asking before and after one survey doesn't show what she excluded" {
     _ = complete_as("ann", study, ["salmon"])
     expect admin().post("{study}/shares", only_salmon).body == before.body
   })
+}
+
+type GroupSize = Int where 1 <= it <= 9
+
+// Those who `linger` start a survey, and `catch_up` has the first of them complete it.
+type Step =
+  | complete(GroupSize, avoids_salmon: Bool)
+  | linger(avoids_salmon: Bool)
+  | catch_up
+  | leave(u8)
+  | set_clock_back(far: Bool)
+  | restart
+
+type Steps = List<Step> where it.size <= 8
+data Person { client: TestClient, name: Text, avoids_salmon: Bool }
+
+// All that staff are told about a study, apart from how many have started and completed it.
+fn totals_of(staff: TestClient, study: Str) -> List<Text> {
+  results = json.parse(staff.get("{study}/results").body)
+    .root()
+    .entries()
+    .filter(field => field.name != "started" and field.name != "completed")
+  results.map(field => Text(field.value.json()))
+    + [staff.post("{study}/shares", salmon_or_wagyu).body]
+}
+
+fn start_as(name: Str, study: Str, avoids_salmon: Bool) -> Person {
+  client = sign_up(name)
+  _ = client.put(
+    "{study}/survey",
+    if avoids_salmon { `{"exclude":["salmon"]}` } else { `{"exclude":[]}` },
+  )
+  Person { client, name, avoids_salmon }
+}
+
+test "totals are those of the earliest completed surveys, in whole tens" (steps: Steps) {
+  set_time_limit(5m)
+  with_server(() => {
+    (study, boss) = (new_study(three_fillings), admin())
+    var lingering = List<Person>(), completed = List<Person>(), counted = List<Text>()
+    var totals = totals_of(boss, study)
+    for at, step in [Step.complete(9, avoids_salmon: false)] + steps {
+      var finishing = List<Person>()
+      match step {
+        :complete(count, avoids_salmon) => {
+          finishing = List.filled_by(count, n => start_as("member{at}x{n}", study, avoids_salmon))
+        }
+        :linger(avoids_salmon) => lingering.push(start_as("member{at}", study, avoids_salmon))
+        :catch_up => if not lingering.is_empty() { finishing.push(lingering.remove(0)) }
+        :leave(which) => if not completed.is_empty() {
+          expect completed.remove(which % completed.size).client.delete("/me").status() == 204
+          wait(1s)
+        }
+        :set_clock_back(far) => move_clock(if far { -1h } else { -30s })
+        :restart => {
+          kill()
+          start([])
+        }
+      }
+
+      // The last to start is the first to complete, and her points don't wait for the others.
+      for person in finishing.reversed() {
+        _ = finish(person.client, study, _ => "a")
+        expect person.client.get("/points").int_at("total") == 1
+        completed.push(person)
+      }
+
+      earliest = completed[..completed.size - completed.size % 10]
+      now = totals_of(boss, study)
+      if earliest.map(person => person.name) == counted { expect now == totals }
+      (counted, totals) = (earliest.map(person => person.name), now)
+
+      results = boss.get("{study}/results")
+      expect results.int_at("started") == completed.size + lingering.size
+      expect results.int_at("completed") == completed.size
+      expect results.int_at("counted") == earliest.size
+      expect tests_in(results) == earliest.size
+
+      shares = boss.post("{study}/shares", only_salmon)
+      if earliest.is_empty() {
+        expect shares.status() == 409 and results.json_at("hit_rate") == "null"
+      } else {
+        unserved = earliest.count(person => person.avoids_salmon)
+        expect shares.int_at("respondents") == earliest.size
+        expect (
+          json.decode<F64>(shares.json_at("unserved")) - F64(unserved) / F64(earliest.size)
+        ).abs() < 0.0001
+      }
+    }
+  })
+}
+
+fn tests_in(results: Reply) -> Int {
+  ["right", "wrong", "tied", "skipped"].sum(verdict => results.int_at("tests.{verdict}"))
 }

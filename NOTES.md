@@ -11,6 +11,8 @@ None.
 5. Nobody else can answer for me, or read my survey. Staff see only totals.
 6. A share estimate counts each respondent once, and never for a lunch that she excluded.
 7. Only a planner can publish a study, and it doesn't change under the people who are answering it.
+8. Unless it makes up a ten, completing my survey changes nothing that staff see but `completed`.
+9. My points never wait for anyone else.
 
 ## Other rules
 - Anyone may sign up, and points are by account.
@@ -38,8 +40,10 @@ None.
 - A test that repeats a learning pair, or differs only in price, is counted as `skipped`. In the hit
   rate, a tie is half right.
 - A survey that was started before its study closed can still be completed, and earns its points.
-- Results and shares only use completed surveys. With none, shares get 409. With very few, they say
-  a lot about those few, though never who they are.
+- With no surveys counted, the test counts are 0 and `hit_rate` is null. `started` and `completed`
+  are always up to the minute.
+- Surveys that were saved before totals moved in tens come first, in the order of their awards'
+  times. Within one millisecond, they go by member id.
 - The same answers and exclusions give the same shares, whichever members gave them.
 - A proposed lunch has to be one that can be made, at a price within the study's range. Respondents
   who excluded something in every lunch are `unserved`, and ties are split. The shares add up to 1.

@@ -10,14 +10,13 @@ predictions, and analysts can estimate how respondents would divide among a prop
     ADMIN_NAME=boss ADMIN_PASSWORD='a long password' tmp/main
 
 It listens on `HOST` and `PORT` (127.0.0.1:8080), and keeps its data in the folder `DATA` (data/).
-In another shell, publish a study, answer it as a member, and ask about a range:
+In another shell, publish a study, answer it as ten members, and ask about a range:
 
 ```sh
 field() { python3 -c 'import json, sys; print(json.load(sys.stdin)[sys.argv[1]])' "$1"; }
 api() { token=$1 path=$2; shift 2; curl -s "127.0.0.1:8080$path" -H "Authorization: Bearer $token" "$@"; echo; }
 
 boss=$(curl -s 127.0.0.1:8080/login --json '{"name": "boss", "password": "a long password"}' | field token)
-ann=$(curl -s 127.0.0.1:8080/join --json '{"name": "ann", "password": "another long one"}' | field token)
 
 study=/studies/$(api $boss /studies --json '{
   "title": "Spring bento", "points": 50, "prices": [398, 498, 598, 698],
@@ -33,9 +32,12 @@ study=/studies/$(api $boss /studies --json '{
     {"options": {"filling": "tempura", "portion": "small"}},
     {"options": {"filling": "wagyu"}, "price_below": 598}]}' | field id)
 
-api $ann $study/survey -X PUT --json '{"exclude": ["shrimp"]}'
-for n in $(seq 15); do api $ann $study/survey/answers --json "{\"pair\": $n, \"choice\": \"a\"}"; done
-api $ann /points
+for name in ann bo cy di ed flo gus hal ida jo; do
+  member=$(curl -s 127.0.0.1:8080/join --json "{\"name\": \"$name\", \"password\": \"another long one\"}" | field token)
+  api $member $study/survey -X PUT --json '{"exclude": ["shrimp"]}'
+  for n in $(seq 15); do api $member $study/survey/answers --json "{\"pair\": $n, \"choice\": \"a\"}"; done
+  api $member /points
+done
 
 api $boss $study/results
 api $boss $study/shares --json '{"lunches": [
@@ -56,8 +58,8 @@ and a `message`.
 | `GET /studies/:id/survey` | member | Its `status` is `asking` with a `pair`, `too_few_lunches`, or `complete` with her `worths` and `points` |
 | `POST /studies/:id/survey/answers` | member | Takes the `pair`'s number and a `choice` of `a` or `b`, and returns the survey |
 | `GET /points` | member | Her total, and each award |
-| `GET /studies/:id/results` | analyst | How many started and completed it, and how well their tests were predicted |
-| `POST /studies/:id/shares` | analyst | Divides the respondents among 1 to 20 `lunches` |
+| `GET /studies/:id/results` | analyst | How many surveys are `started`, `completed` and `counted`, and how well the counted ones' tests were predicted |
+| `POST /studies/:id/shares` | analyst | Divides the counted respondents among 1 to 20 `lunches` |
 | `POST /studies`, `POST /studies/:id/close` | planner | Publishes a study, or closes it to newcomers |
 | `PUT /members/:id/role` | admin | Sets the `role` to `member`, `analyst` or `planner` |
 | `GET /healthz` | anyone | Says that the server is up |
@@ -74,6 +76,16 @@ traded an option for money.
 
 Anyone may sign up, and points are by account. So a second account, or leaving and rejoining, earns
 a study's points again.
+
+## Totals move ten surveys at a time
+Shares, `respondents`, `tests` and `hit_rate` use the earliest surveys to be completed, in whole tens:
+of 27, the first 20 are `counted`. Until there are ten, shares get 409 `no_respondents`. Closing a
+study releases nothing, so up to nine surveys may never count. A member still gets her points and
+worths with her last answer.
+
+That keeps an analyst from reading one member's exclusions by asking before and after her survey.
+**It can't stop an analyst who fills a ten with her own accounts, or who compares totals around a
+deletion.** And if all ten excluded something, the totals show that each of them did.
 
 ## How it learns
 A lunch's value to a member is the sum of its options' worths, less its price. She gets a random menu
@@ -121,14 +133,14 @@ however many there are, one more can move a share by 2 points.
 - Proved for every route: tests are only recorded after her last learning answer, and her scores
   never change after that.
 - Proved: each learning answer sets her scores from the learning answers alone. Shares are worked
-  out from a list that has just each completed survey's exclusions and learning answers.
+  out from a list that has just each counted survey's exclusions and learning answers.
 - Only tested: that the order of that list gives nothing else away, and how results count the tests
   as right, wrong, tied or skipped.
 
 **A completed survey earns its points exactly once.**
 - Proved for every route: a survey is complete just when all of its pairs are answered. Completing
   it saves the study's points, no other change gives or edits any, and a completed survey never
-  changes.
+  changes. So her points wait for nobody else.
 - Proved: an answer to the current pair isn't refused, whichever side it picks. It's recorded as she
   sent it, for the lunch that she was shown on that side, and moves her on. Looking up her awards
   finds each of hers once, and nobody else's.
@@ -143,13 +155,19 @@ however many there are, one more can move a share by 2 points.
   and says nothing of timing.
 - Only tested, in pairs of worlds: no route tells another member what she excluded or answered, or
   her worths. Staff learn nothing from an unfinished survey except that one was started, and can't
-  tell whose a completed one is. Totals have no minimum size, though (NOTES.md).
+  tell whose a counted one is.
+
+**Unless it makes up a ten, a completed survey changes nothing that staff see but `completed`.**
+- Proved for every route: a survey that's completed is put after all the others, whatever the clock
+  says. Proved: fewer than ten surveys wait, and none of them is earlier than one that counts.
+- Only tested, on drawn histories and in pairs of worlds: that those that count make whole tens, that
+  results use just those, and that a waiting survey shows nowhere else.
 
 **Shares count each respondent once, and never for a lunch that she excluded.**
-- Proved: each of the study's completed surveys is one respondent, and each respondent adds the same
-  weight. The shares add up to 1. To within 0.0001, no lunch gets more than the fraction who
-  excluded nothing in it, and `unserved` is the fraction who excluded something in every lunch. Each
-  share is for the options and price that are named beside it.
+- Proved: each of the study's completed surveys is one respondent unless it's waiting, and each
+  respondent adds the same weight. The shares add up to 1. To within 0.0001, no lunch gets more than
+  the fraction who excluded nothing in it, and `unserved` is the fraction who excluded something in
+  every lunch. Each share is for the options and price that are named beside it.
 - Only tested: which of the remaining lunches she's counted for.
 
 **Only a planner publishes a study, and it doesn't change.**

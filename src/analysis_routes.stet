@@ -19,21 +19,22 @@ pub fn add_routes(edit router: http.Router<Text>) {
   })
 }
 
-data Results { started: Int, completed: Int, tests: Accuracy, hit_rate: Fraction? }
+data Results { started: Int, completed: Int, counted: Int, tests: Accuracy, hit_rate: Fraction? }
 Results is Json { writes_null = true }
 
 fn results(analyst: Analyst, request: Request, id: Str) -> Results {
   database.read(request, state => {
     _ = state.study(id)
-    var completed = 0, tests = Accuracy {}
-    state.visit_completed(analyst, id, survey => {
-      completed += 1
+    var counted = 0, tests = Accuracy {}
+    state.visit_counted(analyst, id, survey => {
+      counted += 1
       tests.add(survey)
     })
 
     Results {
       started: state.count_started(analyst, id),
-      completed,
+      completed: state.count_completed(analyst, id),
+      counted,
       tests,
       hit_rate: tests.hit_rate(),
     }
@@ -92,7 +93,7 @@ fn shares_among(respondents: [Respondent], design: Design, proposal: Proposal) -
 
   range = read_range(design, proposal)
   if respondents.is_empty() {
-    fail error.conflict("nobody has completed a survey yet", code: "no_respondents")
+    fail error.conflict("fewer than ten surveys have been completed", code: "no_respondents")
   }
 
   division = shares.estimate(design, range, respondents)

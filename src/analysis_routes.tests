@@ -11,8 +11,8 @@ test "an analyst sees how well the completed surveys were predicted" {
   with_server(() => {
     (study, other, analyst) = (new_study(), new_study(), hire("al", "analyst"))
     expect analyst.get("{study}/results").json_at("hit_rate") == "null"
-    for name in ["ann", "bo", "cy"] {
-      member = sign_up(name)
+    for number in 0..10 {
+      member = sign_up("member{number}")
       _ = member.put("{study}/survey", `{"exclude":[]}`)
       _ = finish(member, study, reply => loving("salmon", reply))
     }
@@ -23,8 +23,8 @@ test "an analyst sees how well the completed surveys were predicted" {
     for pair in 1..=14 { _ = choose(di, study, pair, "a") }
 
     reply = analyst.get("{study}/results")
-    expect reply.int_at("started") == 4 and reply.int_at("completed") == 3
-    expect ["right", "wrong", "tied"].sum(verdict => reply.int_at("tests.{verdict}")) == 9
+    expect reply.int_at("started") == 11 and reply.int_at("completed") == 10
+    expect ["right", "wrong", "tied"].sum(verdict => reply.int_at("tests.{verdict}")) == 30
     expect reply.int_at("tests.right") > reply.int_at("tests.wrong")
     expect analyst.get("{other}/results").int_at("started") == 0
     expect analyst.get("/studies/missing/results").status() == 404
@@ -40,23 +40,25 @@ test "respondents divide among a range by their tastes and exclusions" {
 
     // Only the fillings of the range are left on these menus, except for Di's.
     people = [
-      ("ann", "salmon", `{"exclude":["shrimp","beef"]}`),
-      ("bo", "tofu", `{"exclude":["shrimp","beef"]}`),
-      ("cy", "salmon", `{"exclude":["shrimp","beef","salmon"]}`),
-      ("di", "wagyu", `{"exclude":["salmon","soy"]}`),
+      ("ann", 3, "salmon", `{"exclude":["shrimp","beef"]}`),
+      ("bo", 3, "tofu", `{"exclude":["shrimp","beef"]}`),
+      ("cy", 2, "salmon", `{"exclude":["shrimp","beef","salmon"]}`),
+      ("di", 2, "wagyu", `{"exclude":["salmon","soy"]}`),
     ]
 
-    for (name, favorite, exclusions) in people {
-      member = sign_up(name)
-      _ = member.put("{study}/survey", exclusions)
-      _ = finish(member, study, reply => loving(favorite, reply))
-      expect member.post("{study}/shares", two_lunches).status() == 403
+    for (name, count, favorite, exclusions) in people {
+      for number in 0..count {
+        member = sign_up("{name}{number}")
+        _ = member.put("{study}/survey", exclusions)
+        _ = finish(member, study, reply => loving(favorite, reply))
+        expect member.post("{study}/shares", two_lunches).status() == 403
+      }
     }
 
     reply = analyst.post("{study}/shares", two_lunches)
-    expect reply.int_at("respondents") == 4
+    expect reply.int_at("respondents") == 10
     expect ["lunches.0.share", "lunches.1.share", "unserved"].map(path => reply.json_at(path))
-      == ["0.2500", "0.5000", "0.2500"]
+      == ["0.3000", "0.5000", "0.2000"]
   })
 }
 
@@ -92,7 +94,7 @@ fn analysis_after(members: [TestClient], lesson: Str, tested: Str) -> (Text, Tex
 
 test "respondents who differ only in their tests give the same shares" {
   with_server(() => {
-    members = [sign_up("ann"), sign_up("bo")]
+    members = List.filled_by(10, number => sign_up("member{number}"))
     (high_rate, shares) = analysis_after(members, lesson: "salmon", tested: "salmon")
     (low_rate, same_shares) = analysis_after(members, lesson: "salmon", tested: "wagyu")
     expect high_rate == "1.0000" and low_rate == "0.0000"

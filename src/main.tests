@@ -5,8 +5,8 @@ import server/request_search
 import server/scenarios { Reply, TestClient, anonymous, day, wait }
 import server/two_worlds
 import ./scenes {
-  admin, choose, choose_fillings, finish, hire, log_in, salmon_or_wagyu, short_bento, new_study,
-  sign_up, three_fillings, two_lunches, with_server,
+  admin, choose, choose_fillings, complete_many, finish, hire, log_in, salmon_or_wagyu, short_bento,
+  new_study, sign_up, three_fillings, two_lunches, with_server,
 }
 
 with scenarios
@@ -19,6 +19,7 @@ fn set_up_customer(name: Str) -> Customer {
   completed = new_study(short_bento())
   _ = member.put("{completed}/survey", `{"exclude":[]}`)
   _ = finish(member, completed, _ => "b")
+  _ = complete_many(9, "beside_{name}", completed)
   _ = admin().post("{completed}/shares", two_lunches)
   Customer {
     people: [member],
@@ -82,8 +83,9 @@ test "neither members nor staff can tell what Ann has excluded or answered so fa
 
     _ = start_and_choose(bo, study, `{"exclude":[]}`, "a")
     _ = choose(bo, study, 2, "a")
+    _ = complete_many(9, "other", study)
     for staff in [analyst, boss] {
-      expect staff.post("{study}/shares", two_lunches).int_at("respondents") == 1
+      expect staff.post("{study}/shares", two_lunches).int_at("respondents") == 10
     }
   })
 }
@@ -102,12 +104,39 @@ test "no member can tell what Ann's worths are" {
   })
 }
 
-// Completed surveys are meant to move the totals, so these worlds have the same two.
+test "staff can't tell what Ann's completed survey says, while it waits to make up a ten" {
+  set_time_limit(5m)
+  two_worlds.run(with_server, worlds => {
+    (ann, boss, study) = (sign_up("ann"), admin(), new_study(short_bento()))
+    analyst = hire("al", "analyst")
+    _ = start_and_choose(ann, study, `{"exclude":[]}`, "a")
+    _ = complete_many(10, "other", study)
+    _ = worlds.secretly_either(
+      owner: ann,
+      outsiders: [analyst, boss],
+      () => exclude_and_finish(ann, study, `{"exclude":["salmon"]}`, "a"),
+      () => exclude_and_finish(ann, study, `{"exclude":["soy"]}`, "b"),
+    )
+
+    for staff in [analyst, boss] {
+      expect staff.get("{study}/results").int_at("completed") == 11
+      expect staff.post("{study}/shares", two_lunches).int_at("respondents") == 10
+    }
+  })
+}
+
+fn exclude_and_finish(member: TestClient, study: Str, exclusions: Str, side: Str) -> Reply {
+  _ = member.put("{study}/survey", exclusions)
+  finish(member, study, _ => side)
+}
+
+// A whole ten is meant to move the totals, so these worlds have the same ten surveys.
 test "staff can't tell which of two completed surveys is Ann's" {
   set_time_limit(5m)
   two_worlds.run(with_server, worlds => {
     (ann, bo, boss, study) = (sign_up("ann"), sign_up("bo"), admin(), new_study(three_fillings))
     analyst = hire("al", "analyst")
+    _ = complete_many(8, "other", study)
     _ = worlds.secretly_either(
       owner: ann,
       outsiders: [analyst, boss],
@@ -122,7 +151,7 @@ test "staff can't tell which of two completed surveys is Ann's" {
     )
 
     for staff in [analyst, boss] {
-      expect staff.post("{study}/shares", salmon_or_wagyu).int_at("respondents") == 2
+      expect staff.post("{study}/shares", salmon_or_wagyu).int_at("respondents") == 10
     }
   })
 }

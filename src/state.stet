@@ -10,7 +10,18 @@ import ./shares { Respondent }
 import ./study { Points, Study }
 import ./survey { Side, Survey }
 
-pub data Award { points: Points, earned_at: Moment }
+// `number` is higher than any earlier award's, since a clock can stand still or go back. It's 0 in
+// awards from before they were numbered.
+pub data Award { points: Points, earned_at: Moment, number: Int = 0 }
+
+// Each completed survey has one award, so this has a study's in the order they were completed.
+pub data AwardIndexes { completion: store.Index<(Text, Int, Moment)> }
+
+pub AwardIndexes is store.Indexes<(Text, Text), Award> {
+  fn add_keys(edit self, key: (Text, Text), award: Award) {
+    @completion.add((key.1, award.number, award.earned_at))
+  }
+}
 
 pub data SurveyIndexes { study: store.Index<Text> }
 
@@ -23,7 +34,8 @@ pub SurveyIndexes is store.Indexes<(Text, Text), Survey> {
 pub type State {
   pub studies: store.Table<Text, Study> = store.Table(),
   surveys: store.Table<(Text, Text), Survey, store.InMemory, SurveyIndexes> = store.Table(),
-  awards: store.Table<(Text, Text), Award> = store.Table(),
+  awards: store.Table<(Text, Text), Award, store.InMemory, AwardIndexes> = store.Table(),
+  last_award_number: Int = 0,
 }
 
 pub State is store.Tables
@@ -60,28 +72,53 @@ pub fn State.count_started(self, _analyst: Analyst, study_id: Str) -> Int {
   @surveys.count_by(it => it.study, study_id)
 }
 
+pub fn State.count_completed(self, _analyst: Analyst, study_id: Str) -> Int {
+  @awards.all_by(it => it.completion).under(study_id).count()
+}
+
+// The latest completed surveys, which wait to make up a ten before they count toward any total.
+// If each counted at once, an analyst could read it from the change.
+fn State.waiting_keys(self, analyst: Analyst, study_id: Str) -> List<(Text, Text)> {
+  claim result.size < 10
+  claim every key in result {
+    every other: (Text, Text) {
+      if other.1 == study_id and not result.has(other) and @awards.row(other) is some(counted) {
+        @awards.row(key) is some(award)
+          and (counted.number, counted.earned_at) <= (award.number, award.earned_at)
+      }
+    }
+  }
+
+  latest_first = @awards.all_by(it => it.completion).under(study_id).reversed()
+  latest_first.limit(@count_completed(analyst, study_id) % 10).keys()
+}
+
 // A survey doesn't say whose it is.
-pub fn State.visit_completed(self, _analyst: Analyst, study_id: Str, visit: fn(Survey)) {
+pub fn State.visit_counted(self, analyst: Analyst, study_id: Str, visit: fn(Survey)) {
+  waiting = @waiting_keys(analyst, study_id)
   for row in @surveys.all_with_key(it => it.study, study_id) {
     survey = row.value()
-    if survey.is_complete() { visit(survey) }
+    if survey.is_complete() and not waiting.has(row.key()) { visit(survey) }
   }
 }
 
 // All that a share estimate is told about a study's surveys.
-pub fn State.respondents(self, _analyst: Analyst, study_id: Str) -> List<Respondent> {
-  // Each completed survey gives one, with her exclusions and her lessons, and none of her tests.
+pub fn State.respondents(self, analyst: Analyst, study_id: Str) -> List<Respondent> {
+  // Each survey that counts gives one, with her exclusions and her lessons, and none of her tests.
   claim is_permutation(result, @survey_keys(study_id).filter_map(key => {
-    if @surveys.row(key) is some(survey) and survey.stage is :complete {
+    if @surveys.row(key) is some(survey)
+        and survey.stage is :complete
+        and not @waiting_keys(analyst, study_id).has(key) {
       some(Respondent { excluded: survey.excluded, lessons: survey.lessons })
     } else {
       none
     }
   }))
 
+  waiting = @waiting_keys(analyst, study_id)
   var respondents = @survey_keys(study_id).filter_map(key => {
     survey = try @surveys.get(key)
-    if not survey.is_complete() { return none }
+    if not survey.is_complete() or waiting.has(key) { return none }
     some(Respondent { excluded: survey.excluded, lessons: survey.lessons })
   })
 
@@ -162,7 +199,9 @@ pub fn State.answer(
   survey.answer(study, side, edit rng)
   @surveys.put((tx.user_id, study_id), survey)
   if survey.is_complete() {
-    @awards.insert((tx.user_id, study_id), Award { points: study.points, earned_at: tx.now })
+    @last_award_number += 1
+    award = Award { points: study.points, earned_at: tx.now, number: @last_award_number }
+    @awards.insert((tx.user_id, study_id), award)
   }
 
   survey
@@ -173,18 +212,24 @@ fn already_complete() -> error.Error { error.conflict("this survey is complete",
 // The library calls this as the member who has been removed.
 pub fn State.remove_member(edit self, edit tx: Tx, _member_id: Str) {
   // A new table won't compile until it's listed here.
-  State { studies: _, surveys: _, awards: _ } = self
+  State { studies: _, surveys: _, awards: _, last_award_number: _ } = self
   _ = @surveys.remove_range(:under(tx.user_id))
   _ = @awards.remove_range(:under(tx.user_id))
 }
 
 // A new server starts out valid, and the rules below prove that every change keeps it so.
 spec fn State.is_valid(self) -> Bool {
-  every key: (Text, Text) {
+  (every key: (Text, Text) {
     if @surveys.row(key) is some(survey) {
       @studies.row(key.1) is some(study) and survey.is_valid_for(study)
     }
-  }
+  })
+    and (every key: (Text, Text) {
+      (@awards.row(key) is not none) == (@surveys.row(key)?.stage is some(:complete))
+    })
+    and every key: (Text, Text) {
+      if @awards.row(key) is some(award) { award.number <= @last_award_number }
+    }
 }
 
 pub proof fn new_state_is_valid() { claim State {}.is_valid() }
@@ -193,7 +238,8 @@ pub State is saved_state.Stored {
   keeps_members = true
 
   fn rules(before: State, after: State, edit tx: Tx) {
-    State { studies, surveys, awards } = after  // A new table won't compile until it's listed here.
+    // A new table won't compile until it's listed here.
+    State { studies, surveys, awards, last_award_number } = after
 
     by_planner = studies.all_changes(before.studies, (_, _, _) => tx.role >= roles.planner)
     kept_by_planner = tx.keeps_rule("only a planner can change the studies", by_planner)
@@ -253,6 +299,16 @@ pub State is saved_state.Stored {
     kept_earned =
       tx.keeps_rule("points are only given with the last answer, and never change", is_earned)
     proved require kept_earned
+
+    // So a newcomer can't take the place of a survey that already counts.
+    comes_last = last_award_number >= before.last_award_number
+      and awards.all_changes(before.awards, (_, _, now) => {
+        award = now else return true
+        before.last_award_number < award.number <= last_award_number
+      })
+
+    kept_last = tx.keeps_rule("a survey that's completed comes after all the others", comes_last)
+    proved require kept_last
 
     is_final = surveys.all_changes(before.surveys, (_, was, now) => {
       was?.stage is not some(:complete) or now is none

@@ -93,11 +93,14 @@ test "tests never feed the scores" {
   expect rule_against(with_survey(survey_after(11)), "ann", tested_early) == rule
 }
 
-fn award(points: Points) -> Award { Award { points, earned_at: Moment.epoch() } }
+fn award(points: Points, number: Int = 1) -> Award {
+  Award { points, earned_at: Moment.epoch(), number }
+}
 
 fn complete(edit state: State, member: Str, points: Points) {
   state.surveys.put((member, "s"), survey_after(15))
-  state.awards.put((member, "s"), award(points))
+  state.last_award_number += 1
+  state.awards.put((member, "s"), award(points, state.last_award_number))
 }
 
 test "a completed survey earns its study's points" {
@@ -114,6 +117,22 @@ test "points are only given with the last answer, and never change" {
   complete(edit saved, "ann", 50)
   expect broken_rule(saved, "ann", 0, state => state.awards.put(("ann", "s"), award(100))) == rule
   expect broken_rule(saved, "ann", 0, state => state.awards.remove(("ann", "s"))) == rule
+}
+
+test "a survey that's completed comes after all the others" {
+  var nearly = with_survey(survey_after(14))
+  complete(edit nearly, "bo", 50)
+  (number, last) = (each(1, 2, 3), each(0, 2))
+  expect broken_rule(nearly, "ann", 0, state => {
+    complete(edit state, "ann", 50)
+    state.awards.put(("ann", "s"), award(50, number))
+    state.last_award_number = last
+  })
+    == if number == 2 and last == 2 {
+      ""
+    } else {
+      "a survey that's completed comes after all the others"
+    }
 }
 
 test "a completed survey never changes" {

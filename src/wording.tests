@@ -3,7 +3,7 @@
 import json { Json }
 import random { Rng }
 import server/scenarios { Reply, TestClient }
-import ./scenes { admin, choose, sign_up, with_server }
+import ./scenes { admin, choose, finish, sign_up, with_server }
 
 with scenarios
 
@@ -128,7 +128,7 @@ fn expect_right_pair(sent: SentStudy, excluded: Set<Int>, reply: Reply) {
 
 data SentRange is Json { lunches: List<ReadLunch> }
 
-// The only respondent excluded these foods.
+// Every respondent excluded these foods.
 fn expect_right_shares(sent: SentStudy, excluded: Set<Int>, ask: fn(Text) -> Reply, edit rng: Rng) {
   // An analyst may name the features in any order.
   proposals =
@@ -147,8 +147,15 @@ fn expect_right_shares(sent: SentStudy, excluded: Set<Int>, ask: fn(Text) -> Rep
   }
 }
 
-// Ann takes the survey, and changes her exclusions as she goes. Then a range is proposed for her.
-fn try_study(sent: SentStudy, boss: TestClient, ann: TestClient, edit rng: Rng) {
+// Ann takes the survey, and changes her exclusions as she goes. Nine others make up her ten, with
+// the exclusions that she ended on, and then a range is proposed for them.
+fn try_study(
+  sent: SentStudy,
+  boss: TestClient,
+  ann: TestClient,
+  others: [TestClient],
+  edit rng: Rng,
+) {
   published = boss.post("/studies", json.encode(sent))
   expect published.status() == if sent.lunches_without(Set()).size < 2 { 400 } else { 201 }
   if published.status() == 400 { return }
@@ -174,6 +181,11 @@ fn try_study(sent: SentStudy, boss: TestClient, ann: TestClient, edit rng: Rng) 
     reply = ann.get("{study}/survey")
   }
 
+  for other in others {
+    _ = other.put("{study}/survey", `{"exclude":NAMES}`.replace("NAMES", reply.json_at("exclude")))
+    _ = finish(other, study, _ => "a")
+  }
+
   expect_right_shares(sent, excluded, lunches => boss.post("{study}/shares", lunches), edit rng)
 }
 
@@ -181,8 +193,11 @@ test "in any study, what people read agrees with the names that were sent" (seed
   set_time_limit(120s)
   with_server(() => {
     (boss, ann) = (admin(), sign_up("ann"))
+    others = List.filled_by(9, number => sign_up("other{number}"))
     var rng = random.new(seed)
-    for _ in 0..8 { try_study(random_study(edit rng), boss, ann, edit rng) }
+    for _ in 0..8 {
+      try_study(random_study(edit rng), boss, ann, others, edit rng)
+    }
   })
 }
 

@@ -104,7 +104,7 @@ def run_study(boss, members, is_sparse):
     assert all(end["status"] == "complete" for end in ends)
 
     results = call(boss, "GET", f"{study}/results")
-    assert results["completed"] == len(members)
+    assert results["completed"] == results["counted"] == len(members)
     assert sum(results["tests"].values()) == 10 * len(members)
 
     lunches = [
@@ -120,7 +120,7 @@ try:
     boss = call(None, "POST", "/login", {"name": "boss", "password": "boss password"})["token"]
     members = [
         call(None, "POST", "/join", {"name": f"member{n}", "password": "a long password"})["token"]
-        for n in range(4)
+        for n in range(10)
     ]
     run_study(boss, members, is_sparse=False)
     run_study(boss, members, is_sparse=True)

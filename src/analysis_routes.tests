@@ -167,7 +167,6 @@ test "totals are those of the earliest completed surveys, in whole tens" (steps:
         :catch_up => if not lingering.is_empty() { finishing.push(lingering.remove(0)) }
         :leave(which) => if not completed.is_empty() {
           expect completed.remove(which % completed.size).client.delete("/me").status() == 204
-          wait(1s)
         }
         :set_clock_back(far) => move_clock(if far { -1h } else { -30s })
         :restart => {
@@ -210,4 +209,17 @@ test "totals are those of the earliest completed surveys, in whole tens" (steps:
 
 fn tests_in(results: Reply) -> Int {
   ["right", "wrong", "tied", "skipped"].sum(verdict => results.int_at("tests.{verdict}"))
+}
+
+test "a deleted account's survey has left the totals by the time that she's told" {
+  with_server(() => {
+    (study, boss) = (new_study(three_fillings), admin())
+    members = complete_many(10, "member", study)
+    results = simulate(only: [], () => {
+      expect members[0].delete("/me").status() == 204
+      boss.get("{study}/results")
+    })
+
+    expect ["started", "completed", "counted"].map(path => results.int_at(path)) == [9, 9, 0]
+  })
 }

@@ -47,6 +47,7 @@ None.
 - The same answers and exclusions give the same shares, whichever members gave them.
 - A proposed lunch has to be one that can be made, at a price within the study's range. Respondents
   who excluded something in every lunch are `unserved`, and ties are split. The shares add up to 1.
-- Deleting an account deletes its surveys and points, so they leave the results too.
+- Deleting an account deletes its surveys and points, so they leave the results at once. The tens
+  are then made from the surveys that remain.
 - Staff can take surveys like any member.
 - The only admin can delete her own account. To get another, restart with a new `ADMIN_NAME`.

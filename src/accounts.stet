@@ -37,7 +37,15 @@ fn log_out(caller: SignedIn<Text>, request: Request) -> Response {
 // Ten minutes after logging in, a member has to send their password to do this.
 fn leave(caller: SignedIn<Text>, request: Request) -> Response {
   password = account.password_if_sent(request)
-  members.delete_account(request, caller, password, database, password_grace: 600s)
+  members.confirm_caller(request, caller, password, database, grace: 600s)
+
+  // `on_removed` only runs later, and her surveys have to leave the totals with her account.
+  database.write(request, caller, (state, tx) => {
+    tx.allow_when_full()
+    members.remove_account(edit tx, caller.id, members.as_self(), database)
+    state.remove_member(edit tx, caller.id)
+    http.empty(204)
+  })
 }
 
 data NewRole is Json { role: Role }

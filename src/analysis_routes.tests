@@ -1,4 +1,5 @@
 import json
+import tasks
 import server/scenarios { Reply, TestClient, kill, move_clock, start, wait }
 import ./scenes {
   admin, choose, choose_fillings, complete_as, complete_many, finish, hire, loving, new_study,
@@ -133,13 +134,12 @@ type Steps = List<Step> where it.size <= 8
 data Person { client: TestClient, name: Text, avoids_salmon: Bool }
 
 // All that staff are told about a study, apart from how many have started and completed it.
-fn totals_of(staff: TestClient, study: Str) -> List<Text> {
+fn totals_of(staff: TestClient, study: Str, range: Str = salmon_or_wagyu) -> List<Text> {
   results = json.parse(staff.get("{study}/results").body)
     .root()
     .entries()
     .filter(field => field.name != "started" and field.name != "completed")
-  results.map(field => Text(field.value.json()))
-    + [staff.post("{study}/shares", salmon_or_wagyu).body]
+  results.map(field => Text(field.value.json())) + [staff.post("{study}/shares", range).body]
 }
 
 fn start_as(name: Str, study: Str, avoids_salmon: Bool) -> Person {
@@ -221,5 +221,108 @@ test "a deleted account's survey has left the totals by the time that she's told
     })
 
     expect ["started", "completed", "counted"].map(path => results.int_at(path)) == [9, 9, 0]
+  })
+}
+
+const spring_bento = `
+  {
+    "title": "Spring bento", "points": 50, "prices": [398, 498, 598, 698],
+    "features": [
+      {"name": "filling", "options": [
+        {"name": "salmon", "ingredients": ["salmon"]},
+        {"name": "tempura", "ingredients": ["shrimp", "wheat"]},
+        {"name": "wagyu", "ingredients": ["beef"]}]},
+      {"name": "portion", "options": [
+        {"name": "small", "ingredients": []},
+        {"name": "large", "ingredients": []}]}],
+    "impossible": [
+      {"options": {"filling": "tempura", "portion": "small"}},
+      {"options": {"filling": "wagyu"}, "price_below": 598}]
+  }
+  `
+
+const tempura =
+  `{"lunches": [{"options": {"filling": "tempura", "portion": "large"}, "price": 498}]}`
+
+// Started, completed, counted, and the tests in all.
+fn counts_of(staff: TestClient, study: Str) -> List<Int> {
+  results = staff.get("{study}/results")
+  ["started", "completed", "counted"].map(path => results.int_at(path)) + [tests_in(results)]
+}
+
+// The respondents, the share and the unserved, if there's only tempura.
+fn tempura_shares(staff: TestClient, study: Str) -> Text {
+  reply = staff.post("{study}/shares", tempura)
+  ["respondents", "lunches.0.share", "unserved"].map(path => reply.json_at(path)).join(" ")
+}
+
+test "Spring bento's totals move at 10 and at 20, and go back when a member leaves" {
+  set_time_limit(120s)
+  range = tempura.replace(
+    "]}",
+    `, {"options": {"filling": "salmon", "portion": "small"}, "price": 450}]}`,
+  )
+  with_server(() => {
+    (study, analyst, ann) = (new_study(spring_bento), hire("al", "analyst"), sign_up("ann"))
+    _ = ann.put("{study}/survey", `{"exclude":["shrimp"]}`)
+    for pair in 1..=14 { _ = choose(ann, study, pair, "a") }
+
+    nine = [complete_as("bo", study, ["shrimp"])] + complete_many(8, "early", study)
+    expect counts_of(analyst, study) == [10, 9, 0, 0]
+    expect analyst.get("{study}/results").json_at("hit_rate") == "null"
+    refusal = analyst.post("{study}/shares", tempura)
+    expect refusal.status() == 409 and refusal.text_at("error") == "no_respondents"
+    for member in nine {
+      expect member.get("{study}/survey").json_at("worths.portion").contains("large")
+      expect member.get("/points").int_at("total") == 50
+    }
+
+    _ = complete_as("tenth", study)
+    expect counts_of(analyst, study) == [11, 10, 10, 30]
+    expect tempura_shares(analyst, study) == "10 0.9000 0.1000"
+    at_ten = totals_of(analyst, study, range)
+
+    expect choose(ann, study, 15, "a").int_at("points") == 50
+    expect ann.get("/points").int_at("total") == 50
+    expect counts_of(analyst, study) == [11, 11, 10, 30]
+    expect totals_of(analyst, study, range) == at_ten
+    kill()
+    start([])
+    expect totals_of(analyst, study, range) == at_ten
+
+    for number in 1..=8 {
+      _ = complete_as("late{number}", study, if number <= 3 { ["shrimp"] } else { [] })
+      expect counts_of(analyst, study) == [11 + number, 11 + number, 10, 30]
+      expect totals_of(analyst, study, range) == at_ten
+    }
+
+    _ = complete_as("twentieth", study)
+    expect counts_of(analyst, study) == [20, 20, 20, 60]
+    expect tempura_shares(analyst, study) == "20 0.7500 0.2500"
+
+    expect nine[4].delete("/me").status() == 204
+    expect counts_of(analyst, study) == [19, 19, 10, 30]
+    expect tempura_shares(analyst, study) == "10 0.8000 0.2000"
+    expect admin().post("{study}/close", "").status() == 204
+    expect counts_of(analyst, study) == [19, 19, 10, 30]
+    expect tempura_shares(analyst, study) == "10 0.8000 0.2000"
+  })
+}
+
+test "when members complete at the same time, the first ten to be saved are the ones that count" {
+  with_server(() => {
+    (study, boss) = (new_study(three_fillings), admin())
+    _ = complete_many(9, "early", study)
+    racers = List.filled_by(3, number => start_as("racer{number}", study, number == 0).client)
+    for racer in racers { _ = choose(racer, study, 1, "a") }
+
+    // Each is followed by an analyst's question, and all three come after the tenth.
+    seen = simulate(only: [], () => tasks.map_index(3, at => {
+      expect choose(racers[at], study, 2, "a").int_at("points") == 1
+      boss.post("{study}/shares", only_salmon).body
+    }))
+
+    last = boss.post("{study}/shares", only_salmon)
+    expect last.int_at("respondents") == 10 and seen.all(body => body == last.body)
   })
 }

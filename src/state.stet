@@ -209,7 +209,7 @@ pub fn State.answer(
 
 fn already_complete() -> error.Error { error.conflict("this survey is complete", code: "complete") }
 
-// The library calls this as the member who has been removed.
+// Call this as the member who has been removed.
 pub fn State.remove_member(edit self, edit tx: Tx, _member_id: Str) {
   // A new table won't compile until it's listed here.
   State { studies: _, surveys: _, awards: _, last_award_number: _ } = self

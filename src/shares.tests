@@ -1,3 +1,4 @@
+import random { Rng }
 import ./design { Feature, Option, Price }
 import ./menu
 import ./pairs { Pair }
@@ -129,45 +130,80 @@ fn whole_value(tastes: [List<F64>], lunch: Lunch) -> F64 {
   value
 }
 
-// This is one crowd and one range, and README.md says how far off others have been. It takes this
-// many members: with 400, chance alone puts about one crowd in three over five points.
-test "with four features and the assumed noise, one estimate is within five points" {
-  set_time_limit(5m)
-  usual: List<List<F64>> = [
-    [0.0, 60.0, -40.0, 20.0, 90.0, -70.0],
-    [-60.0, 0.0, 70.0],
-    [0.0, 50.0, -30.0],
-    [0.0, -50.0, 30.0, 80.0],
-  ]
-  features = usual.map(row => Feature {
+// What the options of four features are worth to a typical member.
+const usual_tastes: List<List<F64>> = [
+  [0.0, 60.0, -40.0, 20.0, 90.0, -70.0],
+  [-60.0, 0.0, 70.0],
+  [0.0, 50.0, -30.0],
+  [0.0, -50.0, 30.0, 80.0],
+]
+
+fn four_features() -> Design {
+  features = usual_tastes.map(row => Feature {
     name: "{row}",
     options: row.map(worth => Option { name: "{worth}", ingredients: [] }),
   })
 
-  design = Design { features, prices: [398, 458, 518, 578, 638, 698] }
-  range: Range = [
-    Lunch { options: [0, 0, 0, 0], price: 398 },
-    Lunch { options: [0, 2, 0, 3], price: 578 },
-    Lunch { options: [4, 1, 1, 1], price: 518 },
-  ]
+  Design { features, prices: [398, 458, 518, 578, 638, 698] }
+}
 
-  (study, count) = (Study { ..bento_study(), design, test_pairs: 1 }, 2_000)
-  var rng = random.new(1), respondents = List<Respondent>(), takers = [0, 0, 0]
-  for _ in 0..count {
-    tastes = usual.map(row => row.map(worth => worth + 80.0 * rng.normal()))
-    var survey = Survey(study)
-    survey.exclude(study, Set(), menu.draw_menu(design, Set(), edit rng), edit rng)
-    while survey.stage is :asking(pair) {
-      lead = whole_value(tastes, pair.a) - whole_value(tastes, pair.b) + 69.8 * rng.normal()
-      survey.answer(study, if (lead > 0.0) != rng.chance(0.02) { :a } else { :b }, edit rng)
-    }
-
-    respondents.push(answering(survey.lessons))
-    takers[range.find_max_by(lunch => whole_value(tastes, lunch)) else panic("it has three")] += 1
+// Surveys an imaginary member about `four_features`, and returns what she said and her true tastes.
+fn survey_someone(edit rng: Rng) -> (Respondent, List<List<F64>>) {
+  study = Study { ..bento_study(), design: four_features(), test_pairs: 1 }
+  tastes = usual_tastes.map(row => row.map(worth => worth + 80.0 * rng.normal()))
+  var survey = Survey(study)
+  survey.exclude(study, Set(), menu.draw_menu(study.design, Set(), edit rng), edit rng)
+  while survey.stage is :asking(pair) {
+    lead = whole_value(tastes, pair.a) - whole_value(tastes, pair.b) + 69.8 * rng.normal()
+    survey.answer(study, if (lead > 0.0) != rng.chance(0.02) { :a } else { :b }, edit rng)
   }
 
-  for at, parts in estimate(design, range, respondents).by_lunch {
-    expect (F64(parts) / F64(whole * least_draws) - F64(takers[at]) / F64(count)).abs() < 0.05
+  (answering(survey.lessons), tastes)
+}
+
+const three_lunches: Range = [
+  Lunch { options: [0, 0, 0, 0], price: 398 },
+  Lunch { options: [0, 2, 0, 3], price: 578 },
+  Lunch { options: [4, 1, 1, 1], price: 518 },
+]
+
+// Each lunch's share, with the respondents in the order that the server would put them in.
+fn shares_of(design: Design, range: Range, respondents: [Respondent]) -> List<F64> {
+  var sorted = copy respondents
+  sorted.sort_with((a, b) => a.is_before(b))
+  division = estimate(design, range, sorted)
+  division.by_lunch.map(parts => F64(parts) / F64(division.by_lunch.sum() + division.unserved))
+}
+
+// This is one crowd and one range, and README.md says how far off others have been. It takes this
+// many members: with 400, chance alone puts about one crowd in three over five points.
+test "with four features and the assumed noise, one estimate is within five points" {
+  set_time_limit(5m)
+  count = 2_000
+  var rng = random.new(1), respondents = List<Respondent>(), takers = [0, 0, 0]
+  for _ in 0..count {
+    (respondent, tastes) = survey_someone(edit rng)
+    respondents.push(respondent)
+    takers[
+      three_lunches.find_max_by(lunch => whole_value(tastes, lunch)) else panic("it has three")
+    ] += 1
+  }
+
+  for at, share in shares_of(four_features(), three_lunches, respondents) {
+    expect (share - F64(takers[at]) / F64(count)).abs() < 0.05
+  }
+}
+
+test "from 5,000 respondents to 5,100, no ten move a share by over half a point" {
+  set_time_limit(10m)
+  range: Range = three_lunches + [Lunch { options: [1, 2, 1, 2], price: 638 }]
+  var rng = random.new(2)
+  respondents = List.filled_by(5_100, _ => survey_someone(edit rng).0)
+  var before = shares_of(four_features(), range, respondents[..5_000])
+  for count in 5_010..=5_100 by 10 {
+    after = shares_of(four_features(), range, respondents[..count])
+    for at, share in after { expect (share - before[at]).abs() <= 0.005 }
+    before = after
   }
 }
 

@@ -96,6 +96,12 @@ spec fn Division.is_fair(
 }
 
 fn even_sample(respondents: [Respondent]) -> List<Frozen<List<Answer>>> {
+  // Up to 20,000, every respondent informs what they're found to have in common.
+  claim result.size == min(respondents.size, 20_000)
+  claim if respondents.size <= 20_000 {
+    is_permutation(result, respondents.map(respondent => respondent.lessons))
+  }
+
   size = min(respondents.size, crowd.sample_size)
   List.filled_by(size, at => respondents[at * respondents.size / size].lessons)
 }

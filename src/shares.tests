@@ -207,6 +207,54 @@ test "from 5,000 respondents to 5,100, no ten move a share by over half a point"
   }
 }
 
+// Members who each chose four times between random lunches, which is quicker than surveying them.
+// With so few lunches, some say just the same.
+fn quick_crowd(count: Size, design: Design, edit rng: Rng) -> List<Respondent> {
+  lunches = menu.draw_menu(design, Set(), edit rng)
+  typical = [0.0; 4].map(_ => 50.0 * rng.normal())
+  List.filled_by(count, _ => {
+    tastes = typical.map(worth => worth + 80.0 * rng.normal())
+    lessons = List.filled_by(4, _ => {
+      two = rng.sample(lunches, 2)
+      lead = true_value(tastes, two[0]) - true_value(tastes, two[1]) + 60.0 * rng.normal()
+      best = if lead > 0.0 { 0 } else { 1 }
+      Answer { chosen: two[best], rejected: two[1 - best] }
+    })
+
+    Respondent {
+      ..answering(lessons),
+      excluded: Frozen.of(Set.of(rng.sample(["soy", "beef"], rng.below(2)))),
+    }
+  })
+}
+
+fn only_fillings() -> Design {
+  Design { features: [bento_design().features[0]], prices: [450, 600] }
+}
+
+const four_fillings: Range =
+  List.filled_by(4, filling => Lunch { options: [u8(filling)], price: 500 })
+
+fn expect_steady(count: Size, seed: u32) {
+  var rng = random.new(seed)
+  everyone = quick_crowd(count + 10, only_fillings(), edit rng)
+  before = shares_of(only_fillings(), four_fillings, everyone[..count])
+  for at, share in shares_of(only_fillings(), four_fillings, everyone) {
+    expect (share - before[at]).abs() <= 0.005
+  }
+}
+
+test "in any crowd of 5,000, ten more move no share by over half a point" (seed: u32) {
+  set_time_limit(10m)
+  expect_steady(5_000, seed)
+}
+
+// These are where an estimate might take fewer draws of each respondent, or leave some out.
+test "shares stay steady as a crowd grows larger" {
+  set_time_limit(10m)
+  expect_steady(each(6_660, 9_990, 19_990, 20_000, 40_000), seed: 1)
+}
+
 // Four answers can't tell steady members from strong tastes, so the leader's share is too high.
 test "a very short survey of steadier members still ranks the range rightly" {
   set_time_limit(120s)

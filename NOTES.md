@@ -45,6 +45,8 @@ None.
 - Surveys that were saved before totals moved in tens come first, in the order of their awards'
   times. Within one millisecond, they go by member id.
 - The same answers and exclusions give the same shares, whichever members gave them.
+- On an ordinary study with 5,000 or more respondents, ten more move no share by over half a point.
+  Up to 20,000, every respondent informs what they're found to have in common.
 - A proposed lunch has to be one that can be made, at a price within the study's range. Respondents
   who excluded something in every lunch are `unserved`, and ties are split. The shares add up to 1.
 - Deleting an account deletes its surveys and points, so they leave the results at once. The tens

@@ -7,7 +7,8 @@
 import ./design { Design }
 import ./scores { Answer, Prior, Scores }
 
-pub const sample_size = 1_000
+// The fit reads its sample in every round, so a larger crowd is cut down to this many.
+pub const sample_size = 20_000
 const rounds = 30
 
 // `sample` has the lessons of each respondent, and never her tests.

@@ -31,7 +31,6 @@ pub data Feature is Json { name: Name, options: Options }
 
 // `options` has the position of one option for each feature, in the design's order.
 pub data Lunch { options: List<u8>, price: Price }
-pub Lunch is Ordered
 
 // The position of a feature, and of one of its options.
 pub data Pick { feature: u8, option: u8 }

@@ -12,7 +12,6 @@ import ./design { Design, Lunch }
 pub type Money = Decimal(2)
 
 pub data Answer { chosen: Lunch, rejected: Lunch }
-pub Answer is Ordered
 
 pub fn Answer.is_about(self, a: Lunch, b: Lunch) -> Bool {
   (@chosen == a and @rejected == b) or (@chosen == b and @rejected == a)

@@ -1,6 +1,8 @@
 // Estimates how respondents would divide among a proposed range. Each takes the lunch with the most
 // value to her, among those that have nothing she excluded.
 import random
+import splitmix
+import xxh
 import ./crowd
 import ./design { Design, Lunch }
 import ./scores { Answer, Money, Scores }
@@ -10,15 +12,29 @@ pub type Range = List<Lunch> where 1 <= it.size <= 20
 // All that an estimate is told about a completed survey. It has none of her tests.
 pub data Respondent { excluded: Frozen<Set<Text>>, lessons: Frozen<List<Answer>> }
 
-// An order that only depends on what they said.
-pub fn Respondent.is_before(self, other: Respondent) -> Bool {
-  if @lessons != other.lessons { return @lessons < other.lessons }
-  @excluded.keys().sorted() < other.excluded.keys().sorted()
+// A hash of what she said, whatever the order of her exclusions.
+fn Respondent.fingerprint(self) -> u64 {
+  var hash: u64 = 0
+  for ingredient in @excluded { hash = hash +% xxh.xxh64(ingredient) }
+  for Answer { chosen, rejected } in @lessons {
+    hash = xxh.xxh64(chosen.options, seed: hash +% u64(chosen.price))
+    hash = xxh.xxh64(rejected.options, seed: hash +% u64(rejected.price))
+  }
+
+  hash
 }
 
 // Treating scores as exact would exaggerate the leader, so an estimate draws each respondent's from
 // what we believe about her. This many draws in all leave an error of under half a percent.
 const least_draws = 20_000
+
+// In a large crowd each gets this many, so that the error shrinks as the crowd grows, and nobody
+// loses a draw to a newcomer.
+const least_draws_each = 8
+
+fn draws_each(respondents: Size) -> Size {
+  max(least_draws.ceil_div(respondents), least_draws_each)
+}
 
 // A respondent counts as this many parts, which any number from 1 to 20 divides. So she can be
 // split exactly among lunches that tie, and their order doesn't matter.
@@ -38,12 +54,12 @@ pub spec fn count_unserved(design: Design, range: Range, respondents: [Responden
   )
 }
 
-// The same respondents, in the same order, always give the same estimate.
+// The same respondents, in any order, always give the same estimate.
 pub fn estimate(design: Design, range: Range, respondents: [Respondent]) -> Division {
   require not respondents.is_empty()
 
   // Each respondent adds the same weight, and none of it to a lunch that she excluded.
-  spec weight = whole * least_draws.ceil_div(respondents.size)
+  spec weight = whole * draws_each(respondents.size)
   claim result.by_lunch.size == range.size
   claim result.by_lunch.sum() + result.unserved == weight * respondents.size
   claim result.unserved == weight * count_unserved(design, range, respondents)
@@ -51,9 +67,10 @@ pub fn estimate(design: Design, range: Range, respondents: [Respondent]) -> Divi
     0 <= result.by_lunch[at] <= weight * count_served_by(design, range[at], respondents)
   }
 
-  prior = crowd.fit_prior(design, even_sample(respondents))
-  draws = least_draws.ceil_div(respondents.size)
-  var division = Division(range), rng = random.new(0)
+  seeds = seeds_for(respondents)
+  prior = crowd.fit_prior(design, steady_sample(respondents, seeds))
+  draws = draws_each(respondents.size)
+  var division = Division(range)
   for done, respondent in respondents {
     invariant division.by_lunch.sum() + division.unserved == weight * done
     invariant division.unserved == weight * count_unserved(design, range, respondents[..done])
@@ -61,6 +78,7 @@ pub fn estimate(design: Design, range: Range, respondents: [Respondent]) -> Divi
       0 <= division.by_lunch[at] <= weight * count_served_by(design, range[at], respondents[..done])
     }
 
+    var rng = random.new(seeds[done])
     drawn = scores.learn_from(prior, design, respondent.lessons).draw(draws, edit rng)
     division.add(divide_each(design, range, respondent.excluded, drawn))
   }
@@ -95,15 +113,29 @@ spec fn Division.is_fair(
     }
 }
 
-fn even_sample(respondents: [Respondent]) -> List<Frozen<List<Answer>>> {
+// All that's random about a respondent comes from her own seed, which newcomers don't change. Those
+// who said the same get different ones, or their errors would add up instead of canceling.
+fn seeds_for(respondents: [Respondent]) -> List<u64> {
+  var copies = Map<u64, Int>()
+  respondents.map(respondent => {
+    said = respondent.fingerprint()
+    edit seen = copies.get_or_insert(said, 0)
+    seen += 1
+    splitmix.mix(said +% u64(seen))
+  })
+}
+
+// Those with the lowest seeds, so that a newcomer takes the place of one at most.
+fn steady_sample(respondents: [Respondent], seeds: [u64]) -> List<Frozen<List<Answer>>> {
   // Up to 20,000, every respondent informs what they're found to have in common.
   claim result.size == min(respondents.size, 20_000)
   claim if respondents.size <= 20_000 {
     is_permutation(result, respondents.map(respondent => respondent.lessons))
   }
 
-  size = min(respondents.size, crowd.sample_size)
-  List.filled_by(size, at => respondents[at * respondents.size / size].lessons)
+  var order = List.filled_by(respondents.size, at => at)
+  order.sort_by(at => seeds[at])
+  order.first_items(crowd.sample_size).map(at => respondents[at].lessons)
 }
 
 fn Division.new(range: Range) -> Division { Division { by_lunch: List.filled(range.size, 0) } }

@@ -167,11 +167,8 @@ const three_lunches: Range = [
   Lunch { options: [4, 1, 1, 1], price: 518 },
 ]
 
-// Each lunch's share, with the respondents in the order that the server would put them in.
 fn shares_of(design: Design, range: Range, respondents: [Respondent]) -> List<F64> {
-  var sorted = copy respondents
-  sorted.sort_with((a, b) => a.is_before(b))
-  division = estimate(design, range, sorted)
+  division = estimate(design, range, respondents)
   division.by_lunch.map(parts => F64(parts) / F64(division.by_lunch.sum() + division.unserved))
 }
 
@@ -262,20 +259,37 @@ test "a very short survey of steadier members still ranks the range rightly" {
   expect found.sorted_by(((estimated, _)) => estimated) == found.sorted_by(((_, actual)) => actual)
 }
 
-test "respondents only tie in their order if they said the same" {
-  (liked, disliked) =
-    (Answer { chosen: salmon, rejected: tofu }, Answer { chosen: tofu, rejected: salmon })
-  everyone = [
-    excluding([]),
-    excluding(["egg"]),
-    excluding(["egg", "soy"]),
-    excluding(["soy", "egg"]),
-    answering([liked, disliked]),
-    answering([disliked, liked]),
-  ]
+// The server lists them by member id, so a difference would give away who said what.
+test "the order of respondents, and of their exclusions, makes no difference" (seed: u32) {
+  set_time_limit(120s)
+  var rng = random.new(seed)
+  everyone = List.filled(3, quick_crowd(rng.between(1, 20), only_fillings(), edit rng)).join([])
+    + [excluding([]), excluding(["salmon", "soy"]), excluding(["beef", "salmon"])]
+  reordered = rng.sample(everyone, everyone.size).map(respondent => {
+    Respondent { ..respondent, excluded: Frozen.of(Set.of(respondent.excluded.keys().reversed())) }
+  })
 
-  (a, b) = (everyone[each(0..6)], everyone[each(0..6)])
-  expect [a == b, a.is_before(b), b.is_before(a)].count(is_so => is_so) == 1
+  expect estimate(only_fillings(), four_fillings, reordered)
+    == estimate(only_fillings(), four_fillings, everyone)
+}
+
+test "thousands who said the same don't share one error" {
+  shares = shares_of(only_fillings(), four_fillings, List.filled(5_000, excluding([])))
+  expect shares.all(share => (share - 0.25).abs() < 0.01)
+}
+
+test "in a crowd that's too large to fit the prior to, ten more replace ten at most" {
+  set_time_limit(120s)
+  var rng = random.new(1)
+  everyone = quick_crowd(30_010, only_fillings(), edit rng)
+  var unmatched = Map<List<Answer>, Int>()
+  for (crowd_then, sign) in [(everyone[10..], 1), (everyone[..], -1)] {
+    for lessons in steady_sample(crowd_then, seeds_for(crowd_then)) {
+      unmatched.get_or_insert(lessons.value, 0) += sign
+    }
+  }
+
+  expect unmatched.values().sum(count => count.abs()) <= 20
 }
 
 // Nothing proves that the arithmetic stays finite, and a panic there would cost her the points.

@@ -105,7 +105,7 @@ pub fn State.visit_counted(self, analyst: Analyst, study_id: Str, visit: fn(Surv
 // All that a share estimate is told about a study's surveys.
 pub fn State.respondents(self, analyst: Analyst, study_id: Str) -> List<Respondent> {
   // Each survey that counts gives one, with her exclusions and her lessons, and none of her tests.
-  claim is_permutation(result, @survey_keys(study_id).filter_map(key => {
+  claim result == @survey_keys(study_id).filter_map(key => {
     if @surveys.row(key) is some(survey)
         and survey.stage is :complete
         and not @waiting_keys(analyst, study_id).has(key) {
@@ -113,19 +113,14 @@ pub fn State.respondents(self, analyst: Analyst, study_id: Str) -> List<Responde
     } else {
       none
     }
-  }))
+  })
 
   waiting = @waiting_keys(analyst, study_id)
-  var respondents = @survey_keys(study_id).filter_map(key => {
+  @survey_keys(study_id).filter_map(key => {
     survey = try @surveys.get(key)
     if not survey.is_complete() or waiting.has(key) { return none }
     some(Respondent { excluded: survey.excluded, lessons: survey.lessons })
   })
-
-  // An estimate's random draws follow the order, so the order of members' ids would give away who
-  // said what.
-  respondents.sort_with((a, b) => a.is_before(b))
-  respondents
 }
 
 fn State.survey_keys(self, study_id: Str) -> List<(Text, Text)> {

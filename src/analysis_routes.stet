@@ -14,7 +14,7 @@ pub fn add_routes(edit router: http.Router<Text>) {
   router.read("GET /studies/:id/results", results)
 
   // An estimate takes longer with each respondent, and the usual 30 s would end a large one.
-  router.with(http.Options { ..wording.many_names, time_limit: 10m }, group => {
+  router.with(http.Options { ..wording.many_names, time_limit: 30m }, group => {
     group.read("POST /studies/:id/shares", estimate_shares)
   })
 }

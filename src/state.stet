@@ -105,31 +105,56 @@ pub fn State.visit_counted(self, analyst: Analyst, study_id: Str, visit: fn(Surv
 // All that a share estimate is told about a study's surveys.
 pub fn State.respondents(self, analyst: Analyst, study_id: Str) -> List<Respondent> {
   // Each survey that counts gives one, with her exclusions and her lessons, and none of her tests.
-  claim result == @survey_keys(study_id).filter_map(key => {
-    if @surveys.row(key) is some(survey)
-        and survey.stage is :complete
-        and not @waiting_keys(analyst, study_id).has(key) {
-      some(Respondent { excluded: survey.excluded, lessons: survey.lessons })
-    } else {
-      none
-    }
-  })
+  claim is_permutation(
+    result.map(given => some(given)),
+    @counted_keys(study_id, @waiting_keys(analyst, study_id)).map(key => @respondent_at(key)),
+  )
 
+  // This walks the rows, since a list of two million keys wouldn't fit in a request's memory.
   waiting = @waiting_keys(analyst, study_id)
-  @survey_keys(study_id).filter_map(key => {
-    survey = try @surveys.get(key)
-    if not survey.is_complete() or waiting.has(key) { return none }
-    some(Respondent { excluded: survey.excluded, lessons: survey.lessons })
-  })
-}
+  spec counted = @counted_keys(study_id, waiting)
+  var respondents = List<Respondent>()
+  spec var seen: [(Text, Text)] = []
+  for row in @surveys.all_with_key(it => it.study, study_id) {
+    invariant seen.all_distinct(key => key)
+    invariant every key: (Text, Text) {
+      seen.has(key) == (counted.has(key) and not _rest.rows_left().has(key))
+    }
 
-fn State.survey_keys(self, study_id: Str) -> List<(Text, Text)> {
-  claim result.all_distinct(key => key)
-  claim every key: (Text, Text) {
-    result.has(key) == (key.1 == study_id and @surveys.row(key) is not none)
+    invariant identical(respondents.map(given => some(given)), seen.map(key => @respondent_at(key)))
+
+    survey = row.value()
+    if not survey.is_complete() or waiting.has(row.key()) { continue }
+    respondents.push(Respondent { excluded: survey.excluded, lessons: survey.lessons })
+    spec seen += [row.key()]
   }
 
-  @surveys.all_with_key(it => it.study, study_id).keys()
+  prove is_permutation(seen, counted)
+  proof permutation_map(seen, counted, key => @respondent_at(key))
+  respondents
+}
+
+spec fn State.respondent_at(self, key: (Text, Text)) -> Respondent? {
+  survey = try @surveys.row(key)
+  some(Respondent { excluded: survey.excluded, lessons: survey.lessons })
+}
+
+spec fn State.counted_keys(self, study_id: Str, waiting: [(Text, Text)]) -> [(Text, Text)] {
+  claim result.all_distinct(key => key)
+  claim every key: (Text, Text) {
+    result.has(key)
+      == (key.1 == study_id
+        and @surveys.row(key)?.stage is some(:complete)
+        and not waiting.has(key))
+  }
+
+  @surveys.contents()
+    .keys()
+    .filter(
+      key => key.1 == study_id
+        and @surveys.row(key)?.stage is some(:complete)
+        and not waiting.has(key)
+    )
 }
 
 // Starts the caller's survey, or changes its exclusions.

@@ -95,10 +95,10 @@ pair is the closest contest on her menu that she hasn't seen. Test pairs are dra
 For shares, respondents are pooled (src/crowd.stet), and each takes her best lunch among those that
 she hasn't excluded. The model assumes that a choice has noise of a tenth of the highest price.
 
-The time for an estimate grows with its respondents, and it may take 10 minutes. On four cores, a
-study of four features took 15 s for a million and 25 s for two million, and the largest study took
-60 s for 250,000. Each completed survey keeps about 3 KB in memory, or more with many answers or
-exclusions.
+The time for an estimate grows with its respondents, and it may take 30 minutes. On four cores, a
+study of four features took 1 s for 5,000, 5 s for 20,000 and 45 s for two million. For 250,000, the
+largest studies took from 3 to 8 minutes. Each completed survey keeps about 3 KB in memory, or more
+with many answers or exclusions.
 
 **Shares have no guaranteed margin of error,** and haven't been compared with real people. This is
 how far off they've been for simulated members, with prices from 398 to 698, so an assumed noise of 70.
@@ -110,12 +110,13 @@ how far off they've been for simulated members, with prices from 398 to 698, so 
 | The same, with 4 learning pairs | 400 | 50 | 8 points | Measured. Only the ranking is tested |
 | Four features of 6, 3, 3 and 4 options, 12 learning pairs | 2,000 | 70 | Under 5 points | Tested on one range, and measured on 30 |
 | The same | 400 | 70 | 7 points | Measured on one range, with 12 crowds |
-| The same | 20,000 | 70 | 3 points | Measured on one range, 13 times, each with one more member |
-| The same | 2,000 | 120 | 7 points | Measured on 30 ranges |
+| The same | 20,000 | 70 | 2 points | Measured on one range with 4 crowds, and on 30 ranges with another |
+| The same | 2,000 | 120 | 4 points, and 1 range had the wrong leader | Measured on 30 ranges |
 | The same, with tastes nearly four times as strong | 600 | 120 | 16 points, and 3 ranges had the wrong leader | Measured on 30 ranges |
 
-What respondents have in common is fitted to 1,000 of them, and each newcomer changes which. So
-however many there are, one more can move a share by 2 points.
+What respondents have in common is fitted to all of them, or in a larger crowd to 20,000 who are
+picked by a hash of what they said. On the study of four features, ten more respondents moved a share
+by at most 0.12 points among 5,000 (150 times, in 15 crowds), and 0.02 among 20,000 (12 times).
 
 ## What's proved, and what's only tested
 **No pair has an impossible lunch or an excluded ingredient.**
@@ -134,7 +135,7 @@ however many there are, one more can move a share by 2 points.
   never change after that.
 - Proved: each learning answer sets her scores from the learning answers alone. Shares are worked
   out from a list that has just each counted survey's exclusions and learning answers.
-- Only tested: that the order of that list gives nothing else away, and how results count the tests
+- Only tested: that the order of that list makes no difference, and how results count the tests
   as right, wrong, tied or skipped.
 
 **A completed survey earns its points exactly once.**
@@ -168,7 +169,9 @@ however many there are, one more can move a share by 2 points.
   respondent adds the same weight. The shares add up to 1. To within 0.0001, no lunch gets more than
   the fraction who excluded nothing in it, and `unserved` is the fraction who excluded something in
   every lunch. Each share is for the options and price that are named beside it.
-- Only tested: which of the remaining lunches she's counted for.
+- Proved: the sample for finding what respondents have in common has each of them, up to 20,000.
+- Only tested: which of the remaining lunches she's counted for, and that among 5,000 or more, ten
+  more move no share by over half a point.
 
 **Only a planner publishes a study, and it doesn't change.**
 - Proved for every route: only a planner or an admin can change the studies, and a published one can

@@ -326,3 +326,18 @@ test "when members complete at the same time, the first ten to be saved are the 
     expect last.int_at("respondents") == 10 and seen.all(body => body == last.body)
   })
 }
+
+test "with three lunches and six tests, each member has two comparisons to be judged on" {
+  with_server(() => {
+    study = new_study(three_fillings.replace(`"test_pairs": 1`, `"test_pairs": 6`))
+    for number in 0..10 {
+      member = sign_up("member{number}")
+      _ = member.put("{study}/survey", `{"exclude":[]}`)
+      _ = finish(member, study, reply => ["a", "b"][(number >> (reply.int_at("answered") / 2)) % 2])
+    }
+
+    results = admin().get("{study}/results")
+    expect ["right", "wrong", "tied"].sum(verdict => results.int_at("tests.{verdict}")) == 20
+    expect results.int_at("tests.skipped") == 40
+  })
+}

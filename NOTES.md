@@ -13,6 +13,7 @@ None.
 7. Only a planner can publish a study, and it doesn't change under the people who are answering it.
 8. Unless it makes up a ten, completing my survey changes nothing that staff see but `completed`.
 9. My points never wait for anyone else.
+10. None of my comparisons counts twice in the hit rate.
 
 ## Other rules
 - Anyone may sign up, and points are by account.
@@ -37,8 +38,8 @@ None.
   options that she excluded are left out. A study with one price still gives worths.
 - If her menu runs out of new pairs, they repeat, so that she can still complete the survey. A pair
   differs only in price when no other is possible.
-- A test that repeats a learning pair, or differs only in price, is counted as `skipped`. In the hit
-  rate, a tie is half right.
+- A test is counted as `skipped` if it differs only in price, or repeats one of her learning pairs or
+  earlier tests, whichever way round and whatever she chose. In the hit rate, a tie is half right.
 - A survey that was started before its study closed can still be completed, and earns its points.
 - With no surveys counted, the test counts are 0 and `hit_rate` is null. `started` and `completed`
   are always up to the minute.

@@ -136,7 +136,7 @@ by at most 0.12 points among 5,000 (150 times, in 15 crowds), and 0.02 among 20,
 - Proved: each learning answer sets her scores from the learning answers alone. Shares are worked
   out from a list that has just each counted survey's exclusions and learning answers.
 - Only tested: that the order of that list makes no difference, and how results count the tests
-  as right, wrong, tied or skipped.
+  as right, wrong, tied or skipped, with no comparison judged twice.
 
 **A completed survey earns its points exactly once.**
 - Proved for every route: a survey is complete just when all of its pairs are answered. Completing

@@ -7,10 +7,10 @@ pub type Fraction = Decimal(4)
 pub data Accuracy { right: Int = 0, wrong: Int = 0, tied: Int = 0, skipped: Int = 0 }
 
 pub fn Accuracy.add(edit self, survey: Survey) {
-  for answer in survey.tests {
+  for at, answer in survey.tests {
     chosen = survey.scores.value_of(answer.chosen)
     rejected = survey.scores.value_of(answer.rejected)
-    if not is_fair_test(survey, answer) {
+    if not is_fair_test(answer, survey.lessons, survey.tests[..at]) {
       @skipped += 1
     } else if chosen > rejected {
       @right += 1
@@ -23,10 +23,11 @@ pub fn Accuracy.add(edit self, survey: Survey) {
 }
 
 // A short menu can force a pair that her scores were learned from, or one lunch at two prices.
-// Counting those would flatter the scores.
-fn is_fair_test(survey: Survey, answer: Answer) -> Bool {
+// Counting those would flatter the scores. It can also repeat a test, which only counts once.
+fn is_fair_test(answer: Answer, lessons: [Answer], earlier_tests: [Answer]) -> Bool {
   answer.chosen.options != answer.rejected.options
-    and not survey.lessons.any(lesson => lesson.is_about(answer.chosen, answer.rejected))
+    and not lessons.any(lesson => lesson.is_about(answer.chosen, answer.rejected))
+    and not earlier_tests.any(earlier => earlier.is_about(answer.chosen, answer.rejected))
 }
 
 // A tie counts as half right, so that guessing scores 0.5. Returns none if nothing was tested.

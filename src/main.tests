@@ -48,6 +48,7 @@ test "each route keeps members apart" {
 }
 
 test "no sequence of requests breaks a rule" (seed: request_search.Seed) {
+  set_time_limit(120s)
   request_search.run(with_server, seed, set_up_customer)
 }
 

@@ -6,14 +6,19 @@ None.
 ## Rules that must always hold
 1. I'm never shown a lunch that can't be made.
 2. I'm never shown a lunch with an ingredient that I excluded.
-3. My answers to the test comparisons never feed the scores that they test.
-4. Completing a survey earns me its points exactly once, whatever I chose.
-5. Nobody else can answer for me, or read my survey. Staff see only totals.
+3. My answers to the test comparisons, and what I say there about buying, never feed my scores or
+   any share.
+4. Completing a survey earns me its points exactly once, whatever I chose. Saying that I wouldn't
+   buy never costs me points.
+5. Nobody else can answer for me, or read my survey, including what I said about buying. Staff see
+   only totals.
 6. A share estimate counts each respondent once, and never for a lunch that she excluded.
 7. Only a planner can publish a study, and it doesn't change under the people who are answering it.
 8. Unless it makes up a ten, completing my survey changes nothing that staff see but `completed`.
 9. My points never wait for anyone else.
 10. None of my comparisons counts twice in the hit rate.
+11. Raising a lunch's price never raises its share, or lowers `no_purchase`, beyond 0.0001 of
+    rounding.
 
 ## Other rules
 - Anyone may sign up, and points are by account.
@@ -29,27 +34,43 @@ None.
 - Exclusions belong to one survey. She sends a list for each, even an empty one, and a name that the
   study doesn't have is refused.
 - A member whose exclusions leave fewer than two lunches earns nothing. Her survey waits, incomplete.
-- Changing exclusions keeps her answers, and replaces the pair with one that has a new number. She
-  can't change them once the survey is complete.
-- She always picks one of the two lunches, so shares don't say how many would buy none.
+- Changing exclusions keeps her answers, with what she said about buying, and replaces the pair with
+  one that has a new number. She can't change them once the survey is complete.
+- She always picks one of the two lunches. Unless the study has `ask_to_buy`, shares don't say how
+  many would buy none, and no reply has `would_pay`, `buy_tests`, `buy_hit_rate` or `no_purchase`.
+- `ask_to_buy` is false by default and for saved studies. It's shown with the study, but not in the
+  list of studies.
+- With `ask_to_buy`, every answer needs `would_buy`, true or false, and without it none may have it,
+  even as null. Otherwise the answer gets 400 and changes nothing, whichever pair it's for.
 - An answer to any pair but the current one gets 409 and changes nothing. Answers can't be undone.
 - A test pair isn't marked, though any member can see how many of each kind a study has.
 - She only sees her worths at the end. Each is relative to the average option of its feature, and
   options that she excluded are left out. A study with one price still gives worths.
+- With `ask_to_buy`, she then sees `would_pay` too: the most that she'd pay for a lunch of average
+  options, which may be negative. What she says about buying also informs her worths, and so her next
+  pair. A lunch's surplus is `would_pay`, plus its worths, less its price, and she's predicted to buy
+  it if that's above zero.
 - If her menu runs out of new pairs, they repeat, so that she can still complete the survey. A pair
   differs only in price when no other is possible.
 - A test is counted as `skipped` if it differs only in price, or repeats one of her learning pairs or
   earlier tests, whichever way round and whatever she chose. In the hit rate, a tie is half right.
+- Each test adds one to `buy_tests`, by the surplus of the lunch that she chose, from the figures that
+  she's shown. Zero is `tied`, and half right. It's `skipped` just if she chose that lunch, at that
+  price, in an earlier pair of either kind.
 - A survey that was started before its study closed can still be completed, and earns its points.
-- With no surveys counted, the test counts are 0 and `hit_rate` is null. `started` and `completed`
-  are always up to the minute.
+- With no surveys counted, the test counts are 0 and the hit rates are null. `started` and
+  `completed` are always up to the minute.
 - Surveys that were saved before totals moved in tens come first, in the order of their awards'
   times. Within one millisecond, they go by member id.
 - The same answers and exclusions give the same shares, whichever members gave them.
-- On an ordinary study with 5,000 or more respondents, ten more move no share by over half a point.
-  Up to 20,000, every respondent informs what they're found to have in common.
+- On an ordinary study with 5,000 or more respondents, ten more move no share, nor `no_purchase`, by
+  over half a point. Up to 20,000, every respondent informs what they're found to have in common.
+- On an ordinary study, shares for 20,000 take at most 15 s. With `ask_to_buy` and 2,000 respondents,
+  each share and `no_purchase` is within five points of the truth.
 - A proposed lunch has to be one that can be made, at a price within the study's range. Respondents
-  who excluded something in every lunch are `unserved`, and ties are split. The shares add up to 1.
+  who excluded something in every lunch are `unserved`, and ties are split. With `ask_to_buy`, any
+  other respondent is in `no_purchase` unless a lunch that she can eat has a surplus above zero. The
+  shares, `unserved` and `no_purchase` add up to exactly 1.
 - Deleting an account deletes its surveys and points, so they leave the results at once. The tens
   are then made from the surveys that remain.
 - Staff can take surveys like any member.

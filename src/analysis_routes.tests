@@ -3,7 +3,7 @@ import tasks
 import server/scenarios { Reply, TestClient, kill, move_clock, start, wait }
 import ./scenes {
   admin, choose, choose_fillings, complete_as, complete_many, finish, hire, loving, new_study,
-  salmon_or_wagyu, sign_up, three_fillings, two_lunches, with_server,
+  salmon_or_wagyu, sign_up, spring_bento, three_fillings, two_lunches, with_server,
 }
 
 with scenarios
@@ -223,23 +223,6 @@ test "a deleted account's survey has left the totals by the time that she's told
     expect ["started", "completed", "counted"].map(path => results.int_at(path)) == [9, 9, 0]
   })
 }
-
-const spring_bento = `
-  {
-    "title": "Spring bento", "points": 50, "prices": [398, 498, 598, 698],
-    "features": [
-      {"name": "filling", "options": [
-        {"name": "salmon", "ingredients": ["salmon"]},
-        {"name": "tempura", "ingredients": ["shrimp", "wheat"]},
-        {"name": "wagyu", "ingredients": ["beef"]}]},
-      {"name": "portion", "options": [
-        {"name": "small", "ingredients": []},
-        {"name": "large", "ingredients": []}]}],
-    "impossible": [
-      {"options": {"filling": "tempura", "portion": "small"}},
-      {"options": {"filling": "wagyu"}, "price_below": 598}]
-  }
-  `
 
 const tempura =
   `{"lunches": [{"options": {"filling": "tempura", "portion": "large"}, "price": 498}]}`

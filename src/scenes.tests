@@ -1,6 +1,6 @@
 // What the tests of the routes share. They run the real server on a simulated network, disk and
 // clock.
-import json
+import json { Json }
 import server/scenarios { Reply, TestClient, anonymous, as_user }
 import ./main
 
@@ -47,6 +47,24 @@ pub const bento = `
   }
   `
 
+// README.md's example.
+pub const spring_bento = `
+  {
+    "title": "Spring bento", "points": 50, "prices": [398, 498, 598, 698],
+    "features": [
+      {"name": "filling", "options": [
+        {"name": "salmon", "ingredients": ["salmon"]},
+        {"name": "tempura", "ingredients": ["shrimp", "wheat"]},
+        {"name": "wagyu", "ingredients": ["beef"]}]},
+      {"name": "portion", "options": [
+        {"name": "small", "ingredients": []},
+        {"name": "large", "ingredients": []}]}],
+    "impossible": [
+      {"options": {"filling": "tempura", "portion": "small"}},
+      {"options": {"filling": "wagyu"}, "price_below": 598}]
+  }
+  `
+
 pub const two_lunches = `
   {"lunches": [
     {"options": {"filling": "salmon", "portion": "large", "extra": "nothing"}, "price": 500},
@@ -56,6 +74,9 @@ pub const two_lunches = `
 
 // `bento`, with one learning pair and one test pair.
 pub fn short_bento() -> Text { bento.replace(`: 12,`, `: 1,`).replace(`: 3,`, `: 1,`) }
+
+// The same study, with `ask_to_buy`.
+pub fn asking(study: Str) -> Text { study.replace(`"title"`, `"ask_to_buy": true, "title"`) }
 
 // Returns the new study's path.
 pub fn new_study(study: Str = bento) -> Text {
@@ -72,18 +93,28 @@ pub fn hire(name: Str, role: Str) -> TestClient {
   as_user(name).with_login(joined)
 }
 
-pub fn choose(member: TestClient, study: Str, pair: Int, side: Str) -> Reply {
-  member.post(
-    "{study}/survey/answers",
-    json.object().put("pair", pair).put("choice", side).finish(),
-  )
+data SentAnswer is Json { pair: Int, choice: Text, would_buy: Bool? }
+
+pub fn choose(
+  member: TestClient,
+  study: Str,
+  pair: Int,
+  side: Str,
+  would_buy: Bool? = none,
+) -> Reply {
+  member.post("{study}/survey/answers", json.encode(SentAnswer { pair, choice: side, would_buy }))
 }
 
 // Answers every remaining pair with the side that `pick` returns, and returns the last reply.
-pub fn finish(member: TestClient, study: Str, pick: fn(Reply) -> Text) -> Reply {
+pub fn finish(
+  member: TestClient,
+  study: Str,
+  pick: fn(Reply) -> Text,
+  would_buy: Bool? = none,
+) -> Reply {
   var reply = member.get("{study}/survey")
   while reply.text_at("status") == "asking" {
-    reply = choose(member, study, reply.int_at("pair.number"), pick(reply))
+    reply = choose(member, study, reply.int_at("pair.number"), pick(reply), would_buy)
   }
 
   reply

@@ -11,7 +11,8 @@ import ./design { Design, Lunch }
 // In the same unit as a price.
 pub type Money = Decimal(2)
 
-pub data Answer { chosen: Lunch, rejected: Lunch }
+// `would_buy` is about the chosen lunch, and is none in a study that doesn't ask.
+pub data Answer { chosen: Lunch, rejected: Lunch, would_buy: Bool? = none }
 
 pub fn Answer.is_about(self, a: Lunch, b: Lunch) -> Bool {
   (@chosen == a and @rejected == b) or (@chosen == b and @rejected == a)
@@ -120,7 +121,7 @@ pub fn Beliefs.doubt(self, a: Lunch, b: Lunch) -> F64 {
 }
 
 fn Beliefs.update(edit self, answer: Answer) {
-  Answer { chosen, rejected } = answer
+  Answer { chosen, rejected, .. } = answer
   spread = (@doubt(chosen, rejected) + @noise.powi(2)).sqrt()
   z = @lead(chosen, rejected) / spread
   likelihood = slip_rate + (1.0 - 2.0 * slip_rate) * normal_below(z)

@@ -16,7 +16,7 @@ pub data Respondent { excluded: Frozen<Set<Text>>, lessons: Frozen<List<Answer>>
 fn Respondent.fingerprint(self) -> u64 {
   var hash: u64 = 0
   for ingredient in @excluded { hash = hash +% xxh.xxh64(ingredient) }
-  for Answer { chosen, rejected } in @lessons {
+  for Answer { chosen, rejected, .. } in @lessons {
     hash = xxh.xxh64(chosen.options, seed: hash +% u64(chosen.price))
     hash = xxh.xxh64(rejected.options, seed: hash +% u64(rejected.price))
   }

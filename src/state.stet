@@ -195,28 +195,32 @@ pub fn State.answer(
   study_id: Str,
   pair_number: Int,
   side: Side,
+  would_buy: Bool?,
   edit rng: Rng,
 ) -> Survey {
-  // An answer to the current pair is never refused, whichever side it picks.
+  // An answer to the current pair is never refused, whichever side it picks and whether or not she
+  // would buy, so long as it says that just when the study asks.
   spec key = (tx.user_id, study_id)
   claim succeeds
-    == (old @studies.row(study_id) is not none
+    == (old @studies.row(study_id) is some(published)
+      and (would_buy is not none) == published.ask_to_buy
       and old @surveys.row(key) is some(saved)
       and saved.stage is :asking(_)
       and saved.pair_number == pair_number)
   claim if succeeds { identical(@surveys.row(key), some(result)) }
   claim if succeeds {
-    old @surveys.row(key) is some(saved) and result.adds_choice(saved, side)
+    old @surveys.row(key) is some(saved) and result.adds_choice(saved, side, would_buy)
   }
 
   study = @study(study_id)
+  check_would_buy(study, would_buy)
   var survey = error.found(@surveys.get((tx.user_id, study_id)))
   if survey.is_complete() { fail already_complete() }
   if survey.stage is not :asking(_) or survey.pair_number != pair_number {
     fail error.conflict("that isn't the pair that's being asked about", code: "wrong_pair")
   }
 
-  survey.answer(study, side, edit rng)
+  survey.answer(study, side, edit rng, would_buy)
   @surveys.put((tx.user_id, study_id), survey)
   if survey.is_complete() {
     @last_award_number += 1
@@ -225,6 +229,16 @@ pub fn State.answer(
   }
 
   survey
+}
+
+// These are worded like the refusals of any other field that's missing or unknown.
+fn check_would_buy(study: Study, would_buy: Bool?) {
+  if study.ask_to_buy {
+    _ = error.check_field("would_buy", would_buy, "is needed")
+  } else if would_buy is not none {
+    unknown = error.bad_request("isn't a known field", code: "unknown_name")
+    fail error.with_field(unknown, "would_buy")
+  }
 }
 
 fn already_complete() -> error.Error { error.conflict("this survey is complete", code: "complete") }

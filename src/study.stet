@@ -13,6 +13,7 @@ pub data Study {
   test_pairs: TestPairs,
   points: Points,
   is_open: Bool = true,
+  ask_to_buy: Bool = false,  // whether each answer also says if she'd buy the lunch that she chose
 }
 
 pub fn Study.pair_count(self) -> Int { @learning_pairs + @test_pairs }

@@ -27,6 +27,7 @@ data NewStudy is Json {
   learning_pairs: LearningPairs = 12,
   test_pairs: TestPairs = 3,
   points: Points,
+  ask_to_buy: Bool = false,
 }
 
 data StudyView is Json {
@@ -40,6 +41,7 @@ data StudyView is Json {
   learning_pairs: Int,
   test_pairs: Int,
   points: Int,
+  ask_to_buy: Bool,
 }
 
 fn view_of(id: Str, study: Study) -> StudyView {
@@ -55,6 +57,7 @@ fn view_of(id: Str, study: Study) -> StudyView {
     learning_pairs: study.learning_pairs,
     test_pairs: study.test_pairs,
     points: study.points,
+    ask_to_buy: study.ask_to_buy,
   }
 }
 
@@ -77,6 +80,7 @@ fn publish(planner: Planner, request: Request, new: NewStudy) -> Response {
     learning_pairs: new.learning_pairs,
     test_pairs: new.test_pairs,
     points: new.points,
+    ask_to_buy: new.ask_to_buy,
   }
 
   database.write(request, planner.caller, (state, tx) => {

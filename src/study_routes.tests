@@ -32,6 +32,7 @@ test "a study with a mistake in it is refused" {
       (`{"filling": "wagyu"}`, `{"filling": "wagyu", "filling": "tofu"}`),
       (`{"filling": "wagyu"}`, `{}`),
       (`"impossible"`, `"imposible"`),
+      (`"title"`, `"ask_to_buy": "yes", "title"`),
     ]
 
     for (right, wrong) in mistakes {

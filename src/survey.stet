@@ -45,10 +45,10 @@ pub spec fn Survey.is_valid_for(self, study: Study) -> Bool {
 }
 
 // She has the answers that she had `earlier`, and then this choice from the pair that was asked.
-pub spec fn Survey.adds_choice(self, earlier: Survey, side: Side) -> Bool {
+pub spec fn Survey.adds_choice(self, earlier: Survey, side: Side, would_buy: Bool?) -> Bool {
   :asking(pair) = earlier.stage else return false
   (chosen, rejected) = if side == :a { (pair.a, pair.b) } else { (pair.b, pair.a) }
-  answer = Answer { chosen, rejected }
+  answer = Answer { chosen, rejected, would_buy }
   (@lessons == earlier.lessons.value + [answer] and @tests == earlier.tests)
     or (@lessons == earlier.lessons and @tests == earlier.tests + [answer])
 }
@@ -66,7 +66,9 @@ pub fn Survey.exclude(edit self, study: Study, excluded: Set<Text>, menu: [Lunch
 }
 
 // Records her choice from the pair that she's being asked about, and moves on.
-pub fn Survey.answer(edit self, study: Study, side: Side, edit rng: Rng) {
+pub fn Survey.answer(edit self, study: Study, side: Side, edit rng: Rng, would_buy: Bool? = none) {
+  require (would_buy is not none) == study.ask_to_buy
+
   // An answer to a test is kept apart, and leaves her scores alone.
   claim if (old @lessons).size >= study.learning_pairs {
     @tests.size == (old @tests).size + 1 and @lessons == old @lessons and @scores == old @scores
@@ -76,13 +78,13 @@ pub fn Survey.answer(edit self, study: Study, side: Side, edit rng: Rng) {
       and @scores == scores.learn(study.design, @lessons).scores()
   }
 
-  // What's recorded is the choice that she made, and her earlier answers stay as they were.
+  // What's recorded is what she said, and her earlier answers stay as they were.
   claim if old @stage is :asking(pair) {
     (chosen, rejected) = if side == :a { (pair.a, pair.b) } else { (pair.b, pair.a) }
     if (old @lessons).size >= study.learning_pairs {
-      @tests == old @tests + [Answer { chosen, rejected }]
+      @tests == old @tests + [Answer { chosen, rejected, would_buy }]
     } else {
-      @lessons == old @lessons + [Answer { chosen, rejected }]
+      @lessons == old @lessons + [Answer { chosen, rejected, would_buy }]
     }
   }
 
@@ -97,8 +99,8 @@ pub fn Survey.answer(edit self, study: Study, side: Side, edit rng: Rng) {
 
   :asking(pair) = @stage else panic("no pair is being asked about")
   answer = match side {
-    :a => Answer { chosen: pair.a, rejected: pair.b }
-    :b => Answer { chosen: pair.b, rejected: pair.a }
+    :a => Answer { chosen: pair.a, rejected: pair.b, would_buy }
+    :b => Answer { chosen: pair.b, rejected: pair.a, would_buy }
   }
 
   if @is_learning(study) {

@@ -156,12 +156,16 @@ fn survey_reply(state: State, caller: SignedIn<Text>, id: Str) -> SurveyView {
   view_of(state.study(id), error.found(state.own_survey(caller, id)))
 }
 
-data Choice is Json { pair: Int, choice: Side }
+data Choice { pair: Int, choice: Side, would_buy: Bool? }
+Choice is Json { null_is_none = false }
 
 fn answer(caller: SignedIn<Text>, request: Request, id: Str, sent: Choice) -> Response {
-  // What's saved is the choice that she sent, for the study and the pair that she named.
-  claim before State.answer(_, _, study_id, pair_number, side, _) {
-    study_id == id and pair_number == sent.pair and side == sent.choice
+  // What's saved is what she sent, for the study and the pair that she named.
+  claim before State.answer(_, _, study_id, pair_number, side, would_buy, _) {
+    study_id == id
+      and pair_number == sent.pair
+      and side == sent.choice
+      and would_buy == sent.would_buy
   }
 
   database.write(request, caller, (state, tx) => {
@@ -171,7 +175,7 @@ fn answer(caller: SignedIn<Text>, request: Request, id: Str, sent: Choice) -> Re
 
 fn answer_reply(edit state: State, tx: Tx, id: Str, sent: Choice, seed: Rng) -> SurveyView {
   var rng = copy seed
-  survey = state.answer(tx, id, sent.pair, sent.choice, edit rng)
+  survey = state.answer(tx, id, sent.pair, sent.choice, sent.would_buy, edit rng)
   view_of(state.study(id), survey)
 }
 

@@ -1,7 +1,8 @@
 import tasks
 import server/scenarios { Reply, TestClient, kill, stored_rows, wait }
 import ./scenes {
-  admin, bento, choose, finish, loving, new_study, short_bento, sign_up, with_server,
+  admin, asking, bento, choose, finish, loving, new_study, short_bento, sign_up, spring_bento,
+  with_server,
 }
 
 with scenarios
@@ -241,5 +242,55 @@ test "a member who leaves takes her surveys and points with her" {
     expect ann.delete("/me").status() == 204
     wait(1m)
     expect stored_rows("surveys").is_empty() and stored_rows("awards").is_empty()
+  })
+}
+
+// Chooses the first lunch of pair 1, and sends this JSON as `would_buy`.
+fn say(member: TestClient, study: Str, would_buy: Str) -> Reply {
+  member.post("{study}/survey/answers", "\{\"pair\":1,\"choice\":\"a\",\"would_buy\":{would_buy}}")
+}
+
+test "in a study that asks, an answer has to say whether she would buy" {
+  with_server(() => {
+    (ann, study) = (sign_up("ann"), new_study(asking(spring_bento)))
+    expect ann.get(study).json_at("ask_to_buy") == "true"
+    started = ann.put("{study}/survey", `{"exclude":[]}`)
+    for pair in [1, 2] {
+      missing = choose(ann, study, pair, "a")
+      expect missing.status() == 400 and missing.text_at("field") == "would_buy"
+    }
+
+    for unfit in [`"yes"`, `"true"`, "1", "null"] { expect say(ann, study, unfit).status() == 400 }
+    expect ann.get("{study}/survey").body == started.body
+    expect started.int_at("pair.number") == 1 and started.int_at("answered") == 0
+
+    reply = say(ann, study, "false")
+    expect reply.int_at("pair.number") == 2 and not reply.contains("would_pay")
+
+    // A test needs it too.
+    for pair in 2..=12 { _ = choose(ann, study, pair, "a", would_buy: true) }
+    expect choose(ann, study, 13, "a").status() == 400
+    expect choose(ann, study, 13, "a", would_buy: true).int_at("answered") == 13
+  })
+}
+
+test "in a study that doesn't ask, an answer can't say whether she would buy" {
+  with_server(() => {
+    (ann, study) = (sign_up("ann"), new_study(spring_bento))
+    expect ann.get(study).json_at("ask_to_buy") == "false"
+    started = ann.put("{study}/survey", `{"exclude":[]}`)
+    for sent in ["true", "false", "null"] { expect say(ann, study, sent).status() == 400 }
+    expect choose(ann, study, 2, "a", would_buy: true).text_at("error") == "unknown_name"
+    expect ann.get("{study}/survey").body == started.body
+    expect not finish(ann, study, _ => "a").contains("would_pay")
+  })
+}
+
+test "she earns the same points whether or not she would buy" {
+  would_buy = each(false, true)
+  with_server(() => {
+    (ann, study) = (sign_up("ann"), new_study(asking(spring_bento)))
+    _ = ann.put("{study}/survey", `{"exclude":[]}`)
+    expect finish(ann, study, _ => "a", would_buy).int_at("points") == 50 and balance(ann) == 50
   })
 }

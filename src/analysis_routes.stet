@@ -8,6 +8,7 @@ import ./design { Design, Price }
 import ./roles { Analyst }
 import ./shares { Range, Respondent }
 import ./state { database, State }
+import ./study { Study }
 import ./wording { NamedLunch }
 
 pub fn add_routes(edit router: http.Router<Text>) {
@@ -54,13 +55,13 @@ fn estimate_shares(analyst: Analyst, request: Request, id: Str, proposal: Propos
 fn shares_reply(state: State, analyst: Analyst, id: Str, proposal: Proposal) -> Shares {
   // Nothing else about a survey, such as its tests, can make a difference.
   claim if succeeds {
-    result == shares_among(state.respondents(analyst, id), state.study(id).design, proposal)
+    result == shares_among(state.respondents(analyst, id), state.study(id), proposal)
   }
 
-  shares_among(state.respondents(analyst, id), state.study(id).design, proposal)
+  shares_among(state.respondents(analyst, id), state.study(id), proposal)
 }
 
-fn shares_among(respondents: [Respondent], design: Design, proposal: Proposal) -> Shares {
+fn shares_among(respondents: [Respondent], study: Study, proposal: Proposal) -> Shares {
   claim if succeeds {
     result.respondents == respondents.size
       and result.lunches.map(lunch => NamedLunch { options: lunch.options, price: lunch.price })
@@ -74,29 +75,29 @@ fn shares_among(respondents: [Respondent], design: Design, proposal: Proposal) -
   // Apart from rounding, no lunch gets more than the fraction who could eat it, and `unserved` is
   // the fraction who could eat none.
   claim if succeeds {
-    range = read_range(design, proposal)
+    range = read_range(study.design, proposal)
     every at, lunch in result.lunches {
       lunch.share >= 0
         and is_at_most(
           lunch.share,
-          shares.count_served_by(design, range[at], respondents),
+          shares.count_served_by(study.design, range[at], respondents),
           respondents.size,
         )
     }
   }
 
   claim if succeeds {
-    count = shares.count_unserved(design, read_range(design, proposal), respondents)
+    count = shares.count_unserved(study.design, read_range(study.design, proposal), respondents)
     is_at_most(result.unserved, count, respondents.size)
       and is_at_least(result.unserved, count, respondents.size)
   }
 
-  range = read_range(design, proposal)
+  range = read_range(study.design, proposal)
   if respondents.is_empty() {
     fail error.conflict("fewer than ten surveys have been completed", code: "no_respondents")
   }
 
-  division = shares.estimate(design, range, respondents)
+  division = shares.estimate(study, range, respondents)
   everyone: Fraction = 1
   fractions = everyone.split_by_weights(division.by_lunch + [division.unserved])
     else panic("each respondent adds some parts")

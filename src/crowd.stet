@@ -4,16 +4,16 @@
 // while prices count in full. Added up, that underrates a dearer lunch that most people like. So
 // for shares, each respondent starts from a prior that's fitted to them all, by expectation
 // maximization. Its variance uses MacKay's update, since the plain one takes hundreds of rounds.
-import ./design { Design }
 import ./scores { Answer, Prior, Scores }
+import ./study { Study }
 
 // The fit reads its sample in every round, so a larger crowd is cut down to this many.
 pub const sample_size = 20_000
 const rounds = 30
 
 // `sample` has the lessons of each respondent, and never her tests.
-pub fn fit_prior(design: Design, sample: [Frozen<List<Answer>>]) -> Prior {
-  first_guess = scores.first_guess(design)
+pub fn fit_prior(study: Study, sample: [Frozen<List<Answer>>]) -> Prior {
+  (design, first_guess) = (study.design, scores.first_guess(study))
   var prior = copy first_guess
   for _ in 0..rounds {
     // The first guess counts as one more respondent, so that a few can't run away with the fit.
@@ -33,7 +33,7 @@ pub fn fit_prior(design: Design, sample: [Frozen<List<Answer>>]) -> Prior {
     // If respondents ignore prices, nothing says how large their worths are, and each round would
     // widen them. So their spread stops at the highest price.
     variance = min(movement / settled, scores.top_price(design).powi(2))
-    prior = Prior { typical: Scores { worths }, variance }
+    prior = Prior { ..prior, typical: Scores { ..prior.typical, worths }, variance }
   }
 
   prior

@@ -1,7 +1,7 @@
 import random
-import ./samples { bento_design, every_bento }
+import ./samples { bento_study, every_bento }
 
-expect fit_prior(bento_design(), []) == scores.first_guess(bento_design())
+expect fit_prior(bento_study(), []) == scores.first_guess(bento_study())
 
 test "what everyone likes is valued in full, though each gave few answers" {
   // To each of them, wagyu is worth about 200 more than any other filling.
@@ -19,9 +19,9 @@ test "what everyone likes is valued in full, though each gave few answers" {
   })
 
   // That's 150 more than the average filling. Their own scores find under half of it.
-  alone = sample.sum(lessons => scores.learn(bento_design(), lessons).scores().worths[0][2])
+  alone = sample.sum(lessons => scores.learn(bento_study(), lessons).scores().worths[0][2])
   expect alone.div(sample.size, :half_even) < 75
   expect 125
-    <= fit_prior(bento_design(), sample.map(lessons => Frozen.of(lessons))).typical.worths[0][2]
+    <= fit_prior(bento_study(), sample.map(lessons => Frozen.of(lessons))).typical.worths[0][2]
     <= 175
 }

@@ -1,11 +1,11 @@
-import ./samples { bento_design }
+import ./samples { bento_study }
 
 const salmon = Lunch { options: [0, 0, 0], price: 498 }
 const tofu = Lunch { options: [3, 0, 0], price: 498 }
 const dear_salmon = Lunch { ..salmon, price: 698 }
 
 fn next_after(menu: [Lunch], asked: [Answer]) -> Pair? {
-  closest_pair(menu, asked, scores.learn(bento_design(), asked))
+  closest_pair(menu, asked, scores.learn(bento_study(), asked))
 }
 
 test "the lunch that she chose comes back at a price that evens the contest" {

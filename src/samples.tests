@@ -53,3 +53,6 @@ pub fn every_bento() -> List<Lunch> {
 pub fn bento_study() -> Study {
   Study { title: "Bento", design: bento_design(), learning_pairs: 12, test_pairs: 3, points: 50 }
 }
+
+pub fn study_of(design: Design) -> Study { Study { ..bento_study(), design } }
+pub fn asking_study() -> Study { Study { ..bento_study(), ask_to_buy: true } }

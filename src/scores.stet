@@ -4,9 +4,14 @@
 // with more value, give or take some noise. So worths are in money. What we believe about them is a
 // normal distribution, which each answer moves and narrows (Bayesian probit regression, by assumed
 // density filtering).
+//
+// If a study asks, she says that she'd buy a lunch when its surplus is above zero, with the same
+// noise. That's its value plus what she would pay for an average lunch, which is learned with the
+// rest.
 import math
 import random { Rng }
 import ./design { Design, Lunch }
+import ./study { Study }
 
 // In the same unit as a price.
 pub type Money = Decimal(2)
@@ -18,12 +23,16 @@ pub fn Answer.is_about(self, a: Lunch, b: Lunch) -> Bool {
   (@chosen == a and @rejected == b) or (@chosen == b and @rejected == a)
 }
 
-// By feature and then by option. Each is relative to the average option of its feature.
-pub data Scores { worths: List<List<Money>> }
+// `worths` go by feature and then by option, and each is relative to the average option of its
+// feature. `would_pay` is for a lunch of average options, and is none in a study that doesn't ask.
+pub data Scores { worths: List<List<Money>>, would_pay: Money? = none }
 
-pub fn neutral(design: Design) -> Scores {
+pub fn neutral(study: Study) -> Scores {
+  Design { features, prices, .. } = study.design
+  average_price = Money.units(100 * prices.sum() / prices.size)
   Scores {
-    worths: design.features.map(feature => List.filled(feature.options.size, Money.units(0))),
+    worths: features.map(feature => List.filled(feature.options.size, Money.units(0))),
+    would_pay: if study.ask_to_buy { average_price } else { none },
   }
 }
 
@@ -33,15 +42,17 @@ pub fn Scores.value_of(self, lunch: Lunch) -> Money {
   value
 }
 
-// These two are standard deviations, as fractions of the study's highest price. The first is of an
-// option's worth before she has answered, and the second is of the noise in one comparison.
+// These are standard deviations, as fractions of the study's highest price: of an option's worth
+// and of what she would pay, before she has answered, and of the noise in one answer.
 const prior_spread = 0.2
+const prior_pay_spread = 0.3
 const noise_spread = 0.1
 
 // How often she taps the wrong lunch. This keeps one surprising answer from wrecking her scores.
 const slip_rate = 0.02
 
-// Every option has a slot in `means`, and a row and a column in `covariance`.
+// Every option has a slot in `means`, and a row and a column in `covariance`. If the study asks
+// about buying, one more slot follows them, for what she would pay.
 pub type Beliefs {
   first_slots: List<Int>,  // by feature, and then one past the last
   means: List<F64>,
@@ -49,11 +60,16 @@ pub type Beliefs {
   pub readonly noise: F64,
 }
 
-// What we expect of a member before she answers. `variance` is that of each worth.
-pub data Prior { typical: Scores, variance: F64 }
+// What we expect of a member before she answers. `variance` is that of each worth, and
+// `pay_variance` that of any `would_pay`.
+pub data Prior { typical: Scores, variance: F64, pay_variance: F64 }
 
-pub fn first_guess(design: Design) -> Prior {
-  Prior { typical: neutral(design), variance: (prior_spread * top_price(design)).powi(2) }
+pub fn first_guess(study: Study) -> Prior {
+  Prior {
+    typical: neutral(study),
+    variance: (prior_spread * top_price(study.design)).powi(2),
+    pay_variance: (prior_pay_spread * top_price(study.design)).powi(2),
+  }
 }
 
 pub fn top_price(design: Design) -> F64 {
@@ -61,8 +77,8 @@ pub fn top_price(design: Design) -> F64 {
 }
 
 // What these answers say about her, with the earliest first.
-pub fn learn(design: Design, answers: [Answer]) -> Beliefs {
-  learn_from(first_guess(design), design, answers)
+pub fn learn(study: Study, answers: [Answer]) -> Beliefs {
+  learn_from(first_guess(study), study.design, answers)
 }
 
 pub fn learn_from(prior: Prior, design: Design, answers: [Answer]) -> Beliefs {
@@ -72,7 +88,15 @@ pub fn learn_from(prior: Prior, design: Design, answers: [Answer]) -> Beliefs {
 }
 
 fn Scores.by_slot(self) -> List<F64> {
-  @worths.flat_map(row => row.map(worth => F64(worth.units) / 100.0))
+  var slots = @worths.flat_map(row => row.map(worth => to_float(worth)))
+  if @would_pay is some(amount) { slots.push(to_float(amount)) }
+  slots
+}
+
+fn to_float(amount: Money) -> F64 { F64(amount.units) / 100.0 }
+
+fn to_money(amount: F64) -> Money {
+  Money.from_float(amount, :half_even) else panic("an answer moves a score by a bounded amount")
 }
 
 fn before_answers(prior: Prior, design: Design) -> Beliefs {
@@ -82,14 +106,13 @@ fn before_answers(prior: Prior, design: Design) -> Beliefs {
     first_slots.push(size)
   }
 
-  var covariance = List.filled(size, List.filled(size, 0.0))
-  for slot in 0..size { covariance[slot][slot] = prior.variance }
-  Beliefs {
-    first_slots,
-    means: prior.typical.by_slot(),
-    covariance,
-    noise: noise_spread * top_price(design),
+  means = prior.typical.by_slot()
+  var covariance = List.filled(means.size, List.filled(means.size, 0.0))
+  for slot in 0..means.size {
+    covariance[slot][slot] = if slot < size { prior.variance } else { prior.pay_variance }
   }
+
+  Beliefs { first_slots, means, covariance, noise: noise_spread * top_price(design) }
 }
 
 // The sum of `amounts` over the slots of `a`'s options, less the same for `b`.
@@ -121,14 +144,43 @@ pub fn Beliefs.doubt(self, a: Lunch, b: Lunch) -> F64 {
 }
 
 fn Beliefs.update(edit self, answer: Answer) {
-  Answer { chosen, rejected, .. } = answer
-  spread = (@doubt(chosen, rejected) + @noise.powi(2)).sqrt()
-  z = @lead(chosen, rejected) / spread
+  Answer { chosen, rejected, would_buy } = answer
+  links = @covariance.map(row => @difference(row, chosen, rejected))
+  @observe_positive(@lead(chosen, rejected), @doubt(chosen, rejected), links)
+  if would_buy is some(buys) { @observe_buying(chosen, buys) }
+}
+
+fn Beliefs.observe_buying(edit self, lunch: Lunch, buys: Bool) {
+  (weights, sign) = (@surplus_weights(lunch), if buys { 1.0 } else { -1.0 })
+  surplus = math.dot(@means, weights) - F64(lunch.price)
+  links = @covariance.map(row => sign * math.dot(row, weights))
+  @observe_positive(sign * surplus, sign * math.dot(links, weights), links)
+}
+
+// How much each slot adds to a lunch's surplus. An option only counts for its lead over its
+// feature's average, so that buying everything raises what she would pay, and not all her worths.
+fn Beliefs.surplus_weights(self, lunch: Lunch) -> List<F64> {
+  var weights = List.filled(@means.size, 1.0)
+  for feature, option in lunch.options {
+    (first, end) = (@first_slots[feature], @first_slots[feature + 1])
+    for slot in first..end { weights[slot] = -1.0 / F64(end - first) }
+    weights[first + option] += 1.0
+  }
+
+  weights
+}
+
+// Takes in that some amount was above zero, give or take the noise. We believed it to have this
+// mean and variance, and `links` has its covariance with each slot.
+fn Beliefs.observe_positive(edit self, mean: F64, variance: F64, take links: List<F64>) {
+  spread = (variance + @noise.powi(2)).sqrt()
+  z = mean / spread
   likelihood = slip_rate + (1.0 - 2.0 * slip_rate) * normal_below(z)
   surprise = (1.0 - 2.0 * slip_rate) * normal_density(z) / likelihood
   narrowing = surprise * (surprise + z)
 
-  pulls = @covariance.map(row => @difference(row, chosen, rejected) / spread)
+  var pulls = links
+  for edit pull in pulls { pull /= spread }
   for slot, pull in pulls {
     @means[slot] += surprise * pull
     for other, other_pull in pulls { @covariance[slot][other] -= narrowing * pull * other_pull }
@@ -140,26 +192,34 @@ fn normal_below(z: F64) -> F64 { (-z / F64(2).sqrt()).erfc() / 2.0 }
 
 pub fn Beliefs.scores(self) -> Scores { @scores_from(@means) }
 
+// This is also the slot for what she would pay, if there is one.
+fn Beliefs.option_count(self) -> Int { @first_slots[@first_slots.size - 1] }
+
 fn Beliefs.scores_from(self, by_slot: [F64]) -> Scores {
+  would_pay = by_slot.get(@option_count()).map(amount => to_money(amount))
   worths = List.filled_by(@first_slots.size - 1, feature => {
-    by_slot[@first_slots[feature]..@first_slots[feature + 1]].map(worth => {
-      Money.from_float(worth, :half_even) else panic("an answer moves a worth by a bounded amount")
-    })
+    amounts = by_slot[@first_slots[feature]..@first_slots[feature + 1]]
+
+    // A draw can shift all of a feature's worths. That changes no choice, but would change a
+    // surplus.
+    shift = if would_pay is none { 0.0 } else { math.sum(amounts) / F64(amounts.size) }
+    amounts.map(amount => to_money(amount - shift))
   })
 
-  Scores { worths }
+  Scores { worths, would_pay }
 }
 
 // How far her answers moved her worths from the prior's, as a sum of squares.
 pub fn Beliefs.movement_from(self, prior: Prior) -> F64 {
-  math.sum_of_pairs(@means, prior.typical.by_slot(), (mean, typical) => (mean - typical).powi(2))
+  (means, expected) = (@means[..@option_count()], prior.typical.by_slot())
+  math.sum_of_pairs(means, expected[..means.size], (mean, typical) => (mean - typical).powi(2))
 }
 
 // How many worths her answers have settled, where one whose variance has halved counts as a half.
 // Contradictory answers can add doubt, and then they've settled none.
 pub fn Beliefs.settled_from(self, prior: Prior) -> F64 {
   var settled = 0.0
-  for slot, row in @covariance { settled += 1.0 - row[slot] / prior.variance }
+  for slot, row in @covariance[..@option_count()] { settled += 1.0 - row[slot] / prior.variance }
   max(settled, 0.0)
 }
 

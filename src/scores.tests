@@ -1,9 +1,10 @@
-import ./samples { bento_design, every_bento }
+import ./design { Price }
+import ./samples { asking_study, bento_design, bento_study, every_bento, study_of }
 
 const salmon = Lunch { options: [0, 0, 0], price: 498 }
 const tofu = Lunch { options: [3, 0, 0], price: 498 }
 
-fn scores_after(answers: [Answer]) -> Scores { learn(bento_design(), answers).scores() }
+fn scores_after(answers: [Answer]) -> Scores { learn(bento_study(), answers).scores() }
 
 test "before any answer, only the price counts" { expect scores_after([]).value_of(salmon) == -498 }
 
@@ -27,7 +28,7 @@ test "one slip doesn't overturn a steady preference" {
 
 test "an answer never counts against the lunch that she chose" (picks: List<(u8, u8)>) {
   lunches = every_bento()
-  var beliefs = learn(bento_design(), [])
+  var beliefs = learn(bento_study(), [])
   for (first, second) in picks {
     (chosen, rejected) = (lunches[first % lunches.size], lunches[second % lunches.size])
     lead = beliefs.lead(chosen, rejected)
@@ -49,12 +50,12 @@ test "contrary answers at the extremes of price leave sane scores" {
     }
   })
 
-  expect learn(design, answers).scores().worths[0].all(worth => worth.abs() < 2_000_000)
+  expect learn(study_of(design), answers).scores().worths[0].all(worth => worth.abs() < 2_000_000)
 }
 
 test "drawn scores have the lead and the doubt that we believe" {
   feast = Lunch { options: [3, 1, 1], price: 598 }
-  beliefs = learn(bento_design(), [
+  beliefs = learn(bento_study(), [
     Answer { chosen: salmon, rejected: tofu },
     Answer { chosen: feast, rejected: salmon },
   ])
@@ -65,4 +66,65 @@ test "drawn scores have the lead and the doubt that we believe" {
   variance = math.sum_of(leads, lead => (lead - mean).powi(2)) / 10_000.0
   expect (mean - beliefs.lead(feast, salmon)).abs() < 6.0
   expect 0.95 < variance / beliefs.doubt(feast, salmon) < 1.05
+}
+
+// She chose salmon over tofu, with both at this price.
+fn saying(would_buy: Bool, price: Price) -> Beliefs {
+  (chosen, rejected) = (Lunch { ..salmon, price }, Lunch { ..tofu, price })
+  learn(asking_study(), [Answer { chosen, rejected, would_buy }])
+}
+
+fn Beliefs.would_pay(self) -> Money { @scores().would_pay else panic("the study asks") }
+
+expect scores_after([Answer { chosen: salmon, rejected: tofu }]).would_pay is none
+
+test "buying at a higher price, or refusing at a lower one, says more about what she would pay" {
+  before = learn(asking_study(), []).would_pay()
+  expect before == 548
+  expect saying(true, 698).would_pay() > saying(true, 398).would_pay() > before
+  expect saying(false, 398).would_pay() < saying(false, 698).would_pay() < before
+}
+
+test "what she would pay can be negative" {
+  study = Study { ..asking_study(), design: Design { ..bento_design(), prices: [1, 100] } }
+  (chosen, rejected) = (Lunch { ..salmon, price: 1 }, Lunch { ..tofu, price: 1 })
+  expect learn(study, List.filled(12, Answer { chosen, rejected, would_buy: false })).would_pay()
+    < 0
+}
+
+test "learned or drawn, each feature's worths add up to zero" (picks: List<(u8, u8, Bool)>) {
+  lunches = every_bento()
+  beliefs = learn(
+    asking_study(),
+    picks.first_items(40).map(((first, second, would_buy)) => {
+      (chosen, rejected) = (lunches[first % lunches.size], lunches[second % lunches.size])
+      Answer { chosen, rejected, would_buy }
+    }),
+  )
+
+  var rng = random.new(1)
+  for hers in [beliefs.scores()] + beliefs.draw(1, edit rng) {
+    // Each is rounded by up to half a unit.
+    for row in hers.worths { expect 2 * row.sum(worth => worth.units).abs() <= row.size }
+  }
+}
+
+// This weighs draws from the prior by how likely they make her answer, and shares none of the
+// algebra.
+test "one answer about buying moves her scores to the posterior's mean" {
+  buys = each(false, true)
+  var beliefs = learn(asking_study(), []), rng = random.new(1)
+  var total = 0.0, pay = 0.0, worth = 0.0
+  for drawn in beliefs.draw(40_000, edit rng) {
+    would_pay = to_float(drawn.would_pay else panic("the study asks"))
+    says_yes = 0.02 + 0.96 * normal_below((would_pay + to_float(drawn.value_of(salmon))) / 69.8)
+    weight = if buys { says_yes } else { 1.0 - says_yes }
+    total += weight
+    pay += weight * would_pay
+    worth += weight * to_float(drawn.worths[0][0])
+  }
+
+  beliefs.observe_buying(salmon, buys)
+  expect (to_float(beliefs.would_pay()) - pay / total).abs() < 4.0
+  expect (to_float(beliefs.scores().worths[0][0]) - worth / total).abs() < 3.0
 }

@@ -6,6 +6,7 @@ import xxh
 import ./crowd
 import ./design { Design, Lunch }
 import ./scores { Answer, Money, Scores }
+import ./study { Study }
 
 pub type Range = List<Lunch> where 1 <= it.size <= 20
 
@@ -55,32 +56,34 @@ pub spec fn count_unserved(design: Design, range: Range, respondents: [Responden
 }
 
 // The same respondents, in any order, always give the same estimate.
-pub fn estimate(design: Design, range: Range, respondents: [Respondent]) -> Division {
+pub fn estimate(study: Study, range: Range, respondents: [Respondent]) -> Division {
   require not respondents.is_empty()
 
   // Each respondent adds the same weight, and none of it to a lunch that she excluded.
   spec weight = whole * draws_each(respondents.size)
   claim result.by_lunch.size == range.size
   claim result.by_lunch.sum() + result.unserved == weight * respondents.size
-  claim result.unserved == weight * count_unserved(design, range, respondents)
+  claim result.unserved == weight * count_unserved(study.design, range, respondents)
   claim every at in 0..range.size {
-    0 <= result.by_lunch[at] <= weight * count_served_by(design, range[at], respondents)
+    0 <= result.by_lunch[at] <= weight * count_served_by(study.design, range[at], respondents)
   }
 
   seeds = seeds_for(respondents)
-  prior = crowd.fit_prior(design, steady_sample(respondents, seeds))
+  prior = crowd.fit_prior(study, steady_sample(respondents, seeds))
   draws = draws_each(respondents.size)
   var division = Division(range)
   for done, respondent in respondents {
     invariant division.by_lunch.sum() + division.unserved == weight * done
-    invariant division.unserved == weight * count_unserved(design, range, respondents[..done])
+    invariant division.unserved == weight * count_unserved(study.design, range, respondents[..done])
     invariant every at in 0..range.size {
-      0 <= division.by_lunch[at] <= weight * count_served_by(design, range[at], respondents[..done])
+      0
+        <= division.by_lunch[at]
+        <= weight * count_served_by(study.design, range[at], respondents[..done])
     }
 
     var rng = random.new(seeds[done])
-    drawn = scores.learn_from(prior, design, respondent.lessons).draw(draws, edit rng)
-    division.add(divide_each(design, range, respondent.excluded, drawn))
+    drawn = scores.learn_from(prior, study.design, respondent.lessons).draw(draws, edit rng)
+    division.add(divide_each(study.design, range, respondent.excluded, drawn))
   }
 
   division

@@ -2,8 +2,8 @@ import random { Rng }
 import ./design { Feature, Option, Price }
 import ./menu
 import ./pairs { Pair }
-import ./samples { bento_design, bento_study, every_bento }
-import ./study { LearningPairs, Study }
+import ./samples { bento_design, bento_study, every_bento, study_of }
+import ./study { LearningPairs }
 import ./survey { Survey }
 
 const salmon = Lunch { options: [0, 0, 0], price: 498 }
@@ -50,7 +50,7 @@ test "each respondent has the same weight" {
     excluding(["salmon", "soy"]),
   ]
   each_has = whole * least_draws / 4
-  expect estimate(bento_design(), [salmon, tofu], respondents)
+  expect estimate(bento_study(), [salmon, tofu], respondents)
     == Division { by_lunch: [2 * each_has, each_has], unserved: each_has }
 }
 
@@ -66,7 +66,7 @@ test "contrary answers at the extremes of price still give an estimate" {
     }
   })
 
-  division = estimate(design, [dear, cheap], List.filled(5, answering(lessons)))
+  division = estimate(study_of(design), [dear, cheap], List.filled(5, answering(lessons)))
   expect division.by_lunch.sum() == whole * least_draws
 }
 
@@ -77,7 +77,7 @@ test "any answers at all give an estimate" (picks: List<(u8, u8)>) {
   })
 
   var rng = random.new(1)
-  prior = crowd.fit_prior(design, [Frozen.of(lessons), Frozen.of(lessons.reversed())])
+  prior = crowd.fit_prior(study_of(design), [Frozen.of(lessons), Frozen.of(lessons.reversed())])
   expect scores.learn_from(prior, design, lessons).draw(1, edit rng).size == 1
 }
 
@@ -108,7 +108,7 @@ fn estimated_and_true(
     takers[range.find_max_by(lunch => true_value(tastes, lunch)) else panic("it has three")] += 1
   }
 
-  parts = estimate(study.design, range, respondents).by_lunch
+  parts = estimate(study, range, respondents).by_lunch
   List.filled_by(3, at => (F64(parts[at]) / F64(whole * least_draws), F64(takers[at]) / F64(count)))
 }
 
@@ -168,7 +168,7 @@ const three_lunches: Range = [
 ]
 
 fn shares_of(design: Design, range: Range, respondents: [Respondent]) -> List<F64> {
-  division = estimate(design, range, respondents)
+  division = estimate(study_of(design), range, respondents)
   division.by_lunch.map(parts => F64(parts) / F64(division.by_lunch.sum() + division.unserved))
 }
 
@@ -269,8 +269,8 @@ test "the order of respondents, and of their exclusions, makes no difference" (s
     Respondent { ..respondent, excluded: Frozen.of(Set.of(respondent.excluded.keys().reversed())) }
   })
 
-  expect estimate(only_fillings(), four_fillings, reordered)
-    == estimate(only_fillings(), four_fillings, everyone)
+  expect estimate(study_of(only_fillings()), four_fillings, reordered)
+    == estimate(study_of(only_fillings()), four_fillings, everyone)
 }
 
 test "thousands who said the same don't share one error" {
@@ -328,7 +328,7 @@ test "in any design, any way of answering completes the survey and gives an esti
 
   // A large crowd that's all alike pulls the prior furthest.
   crowd_of_them = List.filled(rng.between(1, 20), respondents).join([])
-  division = estimate(design, lunches.first_items(2), crowd_of_them)
+  division = estimate(study_of(design), lunches.first_items(2), crowd_of_them)
   expect division.unserved == 0
     and division.by_lunch.sum() == whole * least_draws.round_up(crowd_of_them.size)
 }

@@ -27,7 +27,7 @@ pub type Survey {
 pub Survey is store.Row
 pub Survey is Equal
 
-pub fn Survey.new(study: Study) -> Survey { Survey { scores: scores.neutral(study.design) } }
+pub fn Survey.new(study: Study) -> Survey { Survey { scores: scores.neutral(study) } }
 
 pub fn Survey.is_complete(self) -> Bool { @stage is :complete }
 pub fn Survey.answer_count(self) -> Int { @lessons.size + @tests.size }
@@ -75,7 +75,7 @@ pub fn Survey.answer(edit self, study: Study, side: Side, edit rng: Rng, would_b
   } else {
     @lessons.size == (old @lessons).size + 1
       and @tests == old @tests
-      and @scores == scores.learn(study.design, @lessons).scores()
+      and @scores == scores.learn(study, @lessons).scores()
   }
 
   // What's recorded is what she said, and her earlier answers stay as they were.
@@ -105,7 +105,7 @@ pub fn Survey.answer(edit self, study: Study, side: Side, edit rng: Rng, would_b
 
   if @is_learning(study) {
     @lessons.edit_value(lessons => lessons.push(answer))
-    @scores = scores.learn(study.design, @lessons).scores()
+    @scores = scores.learn(study, @lessons).scores()
   } else {
     @tests.push(answer)
   }
@@ -120,7 +120,7 @@ fn Survey.is_learning(self, study: Study) -> Bool { @lessons.size < study.learni
 
 fn Survey.ask_next(edit self, study: Study, edit rng: Rng) {
   next = if @is_learning(study) {
-    pairs.closest_pair(@menu, @lessons, scores.learn(study.design, @lessons))
+    pairs.closest_pair(@menu, @lessons, scores.learn(study, @lessons))
   } else {
     pairs.random_pair(@menu, @lessons.value + @tests, edit rng)
   }

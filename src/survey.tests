@@ -1,6 +1,7 @@
+import math
 import ./design { Combination, Design, Feature, Option, Pick }
 import ./menu
-import ./samples { bento_study, every_bento }
+import ./samples { asking_study, bento_study, every_bento }
 
 fn started(study: Study, edit rng: Rng) -> Survey {
   var survey = Survey(study)
@@ -19,6 +20,16 @@ fn Taste.lead(self, a: Lunch, b: Lunch) -> F64 {
   var lead = F64(b.price - a.price)
   for at, worths in @worths { lead += worths[a.options[at]] - worths[b.options[at]] }
   lead
+}
+
+// With each worth relative to its feature's average.
+fn Taste.value_of(self, lunch: Lunch) -> F64 {
+  var value = -F64(lunch.price)
+  for at, worths in @worths {
+    value += worths[lunch.options[at]] - math.sum(worths) / F64(worths.size)
+  }
+
+  value
 }
 
 test "over many members, the contests get closer and the scores come to predict their tastes" {
@@ -59,12 +70,56 @@ test "however she answers the tests, her scores are those of her other answers" 
   }
 
   expect survey.is_complete() and survey.tests.size == 3
-  expect survey.scores == scores.learn(study.design, lessons).scores()
+  expect survey.scores == scores.learn(study, lessons).scores()
   for tested in survey.tests {
     expect (lessons.value + survey.tests).count(
       answer => answer.is_about(tested.chosen, tested.rejected)
     ) == 1
   }
+}
+
+test "what she says about buying in a test is kept, and never feeds her scores" (said: [Bool; 7]) {
+  study = Study { ..asking_study(), learning_pairs: 4 }
+  var rng = random.new(1), survey = started(study, edit rng)
+  for would_buy in said[..4] { survey.answer(study, :a, edit rng, would_buy) }
+  learned = copy survey.scores
+
+  // Nor does a change of exclusions lose any of it.
+  for at, would_buy in said[4..] {
+    excluded = Set.of([pantry[at]])
+    survey.exclude(study, excluded, menu.draw_menu(study.design, excluded, edit rng), edit rng)
+    survey.answer(study, :a, edit rng, would_buy)
+  }
+
+  expect survey.is_complete() and survey.scores == learned
+  expect (survey.lessons.value + survey.tests).map(answer => answer.would_buy)
+    == said.map(would_buy => some(would_buy))
+}
+
+test "over many members, what each would pay is learned" {
+  set_time_limit(120s)
+  (study, members) = (asking_study(), 60)
+  var rng = random.new(7), errors = 0.0
+  for _ in 0..members {
+    (taste, would_pay) = (random_taste(edit rng), 450.0 + 150.0 * rng.normal())
+    var survey = started(study, edit rng)
+    while survey.stage is :asking(Pair { a, b }) {
+      takes_a = taste.lead(a, b) + 50.0 * rng.normal() > 0.0
+      surplus = would_pay + taste.value_of(if takes_a { a } else { b })
+      survey.answer(
+        study,
+        if takes_a { :a } else { :b },
+        edit rng,
+        surplus + 50.0 * rng.normal() > 0.0,
+      )
+    }
+
+    learned = survey.scores.would_pay else panic("the study asks")
+    errors += (F64(learned.units) / 100.0 - would_pay).abs()
+  }
+
+  // Guessing the average price for everyone would be off by about 145.
+  expect errors / F64(members) < 60.0
 }
 
 const pantry: List<Text> = ["egg", "soy", "beef", "wheat"]

@@ -38,6 +38,7 @@ data SurveyView is Json {
   total: Int,
   pair: PairView? = none,
   worths: Map<Text, Map<Text, Money>>? = none,
+  would_pay: Money? = none,
   points: Int? = none,
 }
 
@@ -80,6 +81,7 @@ fn view_of(study: Study, survey: Survey) -> SurveyView {
     :complete => {
       view.status = :complete
       view.worths = worths_view(design, survey)
+      view.would_pay = survey.scores.would_pay
       view.points = study.points
     }
   }

@@ -286,6 +286,25 @@ test "in a study that doesn't ask, an answer can't say whether she would buy" {
   })
 }
 
+test "she sees what she would pay at the end, and it's more if she would buy" {
+  with_server(() => {
+    study = new_study(asking(spring_bento))
+    amounts = [false, true].map(would_buy => {
+      member = sign_up("says_{would_buy}")
+      _ = member.put("{study}/survey", `{"exclude":[]}`)
+      last = finish(member, study, reply => {
+        expect not reply.contains("would_pay")
+        loving("", reply)
+      }, would_buy)
+
+      expect member.get("{study}/survey").body == last.body
+      json.decode<Money>(last.json_at("would_pay"))
+    })
+
+    expect amounts[0] < 398 and amounts[1] > 598
+  })
+}
+
 test "she earns the same points whether or not she would buy" {
   would_buy = each(false, true)
   with_server(() => {

@@ -1,4 +1,5 @@
-// How well members' scores predicted the comparisons that were withheld from them.
+// How well members' scores predicted the answers that were withheld from them.
+import ./design { Lunch }
 import ./scores { Answer }
 import ./survey { Survey }
 
@@ -28,6 +29,33 @@ fn is_fair_test(answer: Answer, lessons: [Answer], earlier_tests: [Answer]) -> B
   answer.chosen.options != answer.rejected.options
     and not lessons.any(lesson => lesson.is_about(answer.chosen, answer.rejected))
     and not earlier_tests.any(earlier => earlier.is_about(answer.chosen, answer.rejected))
+}
+
+// Judges what she said about buying in each test, in a study that asks.
+pub fn Accuracy.add_buying(edit self, survey: Survey) {
+  // Each test adds one.
+  claim @right + @wrong + @tied + @skipped
+    == old @right + old @wrong + old @tied + old @skipped + survey.tests.size
+
+  for at, answer in survey.tests {
+    would_buy = answer.would_buy else panic("the study asks about buying")
+    surplus = survey.scores.surplus_of(answer.chosen)
+    if is_chosen_in(survey.lessons, answer.chosen)
+        or is_chosen_in(survey.tests[..at], answer.chosen) {
+      @skipped += 1
+    } else if surplus == 0 {
+      @tied += 1
+    } else if (surplus > 0) == would_buy {
+      @right += 1
+    } else {
+      @wrong += 1
+    }
+  }
+}
+
+// She has then already said whether she would buy it.
+fn is_chosen_in(answers: [Answer], lunch: Lunch) -> Bool {
+  answers.any(answer => answer.chosen == lunch)
 }
 
 // A tie counts as half right, so that guessing scores 0.5. Returns none if nothing was tested.

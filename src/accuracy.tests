@@ -1,6 +1,5 @@
 import random
-import ./design { Lunch }
-import ./samples { bento_study }
+import ./samples { asking_study, bento_study }
 import ./study { Study }
 
 const salmon = Lunch { options: [0, 0, 0], price: 498 }
@@ -68,6 +67,85 @@ test "each comparison is judged once, by her first answer to it" (choices: Choic
   }
 
   expect accuracy_after(tests) == expected
+}
+
+// Completes a survey in which the first of these is her lesson, and the rest are her tests.
+fn asked_to_buy(answers: [Answer]) -> Survey {
+  study = Study { ..asking_study(), learning_pairs: 1, test_pairs: answers.size - 1 }
+  var survey = Survey(study), rng = random.new(1)
+  for answer in answers {
+    survey.exclude(study, Set(), [answer.chosen, answer.rejected], edit rng)
+    survey.answer(study, :a, edit rng, answer.would_buy)
+  }
+
+  survey
+}
+
+fn buying_accuracy(survey: Survey) -> Accuracy {
+  var accuracy = Accuracy {}
+  accuracy.add_buying(survey)
+  accuracy
+}
+
+test "buying is predicted just when the surplus is above zero, and zero is a tie" {
+  // Some lesson at these prices leaves tempura worth a whole price to her.
+  var ties = 0
+  for price in 398..=698 {
+    lesson = Answer { chosen: Lunch { ..salmon, price }, rejected: tofu, would_buy: true }
+    hers = asked_to_buy([lesson, lesson]).scores
+    cents = (hers.would_pay else panic("the study asks")).units
+      + hers.worths[0][1].units
+      + hers.worths[1][0].units
+      + hers.worths[2][0].units
+    if cents % 100 != 0 { continue }
+    ties += 1
+    for (extra, would_buy, expected) in [
+      (-1, true, Accuracy { right: 1 }),
+      (-1, false, Accuracy { wrong: 1 }),
+      (0, true, Accuracy { tied: 1 }),
+      (0, false, Accuracy { tied: 1 }),
+      (1, true, Accuracy { wrong: 1 }),
+      (1, false, Accuracy { right: 1 }),
+    ] {
+      tested = Answer {
+        chosen: Lunch { ..tempura, price: cents / 100 + extra },
+        rejected: tofu,
+        would_buy,
+      }
+
+      expect buying_accuracy(asked_to_buy([lesson, tested])) == expected
+    }
+  }
+
+  expect ties > 0
+}
+
+type Purchases = List<(Position, Position, Bool)> where 2 <= it.size <= 11
+
+test "buying is judged the first time that she chooses a lunch at a price" (said: Purchases) {
+  lunches = [salmon, tempura, tofu, Lunch { ..salmon, price: 698 }, Lunch { ..tofu, price: 398 }]
+  survey = asked_to_buy(said.map(((chosen, rejected, would_buy)) => {
+    Answer { chosen: lunches[chosen], rejected: lunches[rejected], would_buy }
+  }))
+
+  var seen = Set.of([said[0].0]), expected = Accuracy {}
+  for (chosen, _, would_buy) in said[1..] {
+    var surplus = (survey.scores.would_pay else panic("the study asks")).units
+    for feature, option in lunches[chosen].options {
+      surplus += survey.scores.worths[feature][option].units
+    }
+
+    match (seen.has(chosen), (surplus - 100 * lunches[chosen].price).sign(), would_buy) {
+      (true, _, _) => expected.skipped += 1
+      (false, 0, _) => expected.tied += 1
+      (false, 1, true) | (false, -1, false) => expected.right += 1
+      else => expected.wrong += 1
+    }
+
+    seen.add(chosen)
+  }
+
+  expect buying_accuracy(survey) == expected
 }
 
 expect Accuracy { right: 6, wrong: 1, tied: 1, skipped: 9 }.hit_rate() == 0.8125

@@ -20,16 +20,28 @@ pub fn add_routes(edit router: http.Router<Text>) {
   })
 }
 
-data Results { started: Int, completed: Int, counted: Int, tests: Accuracy, hit_rate: Fraction? }
+data Results {
+  started: Int,
+  completed: Int,
+  counted: Int,
+  tests: Accuracy,
+  hit_rate: Fraction?,
+
+  // These are left out unless the study asks. A `T?` would be written as null.
+  buy_tests: Accuracy??,
+  buy_hit_rate: Fraction??,
+}
+
 Results is Json { writes_null = true }
 
 fn results(analyst: Analyst, request: Request, id: Str) -> Results {
   database.read(request, state => {
-    _ = state.study(id)
-    var counted = 0, tests = Accuracy {}
+    asks = state.study(id).ask_to_buy
+    var counted = 0, tests = Accuracy {}, buy_tests = Accuracy {}
     state.visit_counted(analyst, id, survey => {
       counted += 1
       tests.add(survey)
+      if asks { buy_tests.add_buying(survey) }
     })
 
     Results {
@@ -38,6 +50,8 @@ fn results(analyst: Analyst, request: Request, id: Str) -> Results {
       counted,
       tests,
       hit_rate: tests.hit_rate(),
+      buy_tests: if asks { some(some(buy_tests)) } else { none },
+      buy_hit_rate: if asks { some(buy_tests.hit_rate()) } else { none },
     }
   })
 }

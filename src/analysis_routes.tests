@@ -2,8 +2,8 @@ import json
 import tasks
 import server/scenarios { Reply, TestClient, kill, move_clock, start, wait }
 import ./scenes {
-  admin, choose, choose_fillings, complete_as, complete_many, finish, hire, loving, new_study,
-  salmon_or_wagyu, sign_up, spring_bento, three_fillings, two_lunches, with_server,
+  admin, asking, choose, choose_fillings, complete_as, complete_many, finish, hire, loving,
+  new_study, salmon_or_wagyu, sign_up, spring_bento, three_fillings, two_lunches, with_server,
 }
 
 with scenarios
@@ -207,9 +207,11 @@ test "totals are those of the earliest completed surveys, in whole tens" (steps:
   })
 }
 
-fn tests_in(results: Reply) -> Int {
-  ["right", "wrong", "tied", "skipped"].sum(verdict => results.int_at("tests.{verdict}"))
+fn verdicts(results: Reply, kind: Str) -> List<Int> {
+  ["right", "wrong", "tied", "skipped"].map(verdict => results.int_at("{kind}.{verdict}"))
 }
+
+fn tests_in(results: Reply) -> Int { verdicts(results, "tests").sum() }
 
 test "a deleted account's survey has left the totals by the time that she's told" {
   with_server(() => {
@@ -322,5 +324,106 @@ test "with three lunches and six tests, each member has two comparisons to be ju
     results = admin().get("{study}/results")
     expect ["right", "wrong", "tied"].sum(verdict => results.int_at("tests.{verdict}")) == 20
     expect results.int_at("tests.skipped") == 40
+  })
+}
+
+test "a study that doesn't ask has no totals about buying" {
+  with_server(() => {
+    study = new_study(three_fillings)
+    _ = complete_many(10, "member", study)
+    expect not admin().get("{study}/results").contains("buy")
+  })
+}
+
+// Completes a survey by always choosing the cheaper lunch.
+fn economize(name: Str, study: Str, would_buy: Bool, excluded: [Text] = []) {
+  member = sign_up(name)
+  _ = member.put("{study}/survey", json.object().put("exclude", excluded).finish())
+  _ = finish(member, study, reply => loving("", reply), would_buy)
+  expect member.get("/points").int_at("total") == 50
+}
+
+test "totals about buying move at ten, and not at eleven" {
+  with_server(() => {
+    (study, analyst) = (new_study(asking(spring_bento)), hire("al", "analyst"))
+    for number in 0..9 {
+      economize("member{number}", study, would_buy: false, if number < 2 { ["shrimp"] } else { [] })
+    }
+
+    at_nine = analyst.get("{study}/results")
+    expect verdicts(at_nine, "buy_tests") == [0, 0, 0, 0]
+    expect at_nine.json_at("buy_hit_rate") == "null"
+
+    economize("tenth", study, would_buy: false)
+    expect verdicts(analyst.get("{study}/results"), "buy_tests").sum() == 30
+
+    at_ten = totals_of(analyst, study, tempura)
+    economize("eleventh", study, would_buy: true)
+    expect counts_of(analyst, study) == [11, 11, 10, 30]
+    expect totals_of(analyst, study, tempura) == at_ten
+    kill()
+    start([])
+    expect totals_of(analyst, study, tempura) == at_ten
+  })
+}
+
+const two_fillings = `
+  {
+    "title": "Fillings", "prices": [500], "learning_pairs": 4, "test_pairs": 1, "points": 1,
+    "features": [{"name": "filling", "options": [
+      {"name": "salmon", "ingredients": ["salmon"]},
+      {"name": "tofu", "ingredients": ["soy"]}]}]
+  }
+  `
+
+// She chooses salmon and wouldn't buy it, until she chooses tofu in her test.
+fn switch_to_tofu(member: TestClient, study: Str, would_buy: Bool) -> Reply {
+  var reply = member.put("{study}/survey", `{"exclude":[]}`)
+  for pair in 1..=4 {
+    reply = choose(member, study, pair, loving("salmon", reply), false)
+  }
+
+  choose(member, study, 5, loving("tofu", reply), would_buy)
+}
+
+test "what she says about buying in a test is judged, and changes nothing else" {
+  with_server(() => {
+    members = List.filled_by(10, number => sign_up("member{number}"))
+    var ends = List<Reply>()
+    for would_buy in [false, true] {
+      study = new_study(asking(two_fillings))
+      for member in members { ends.push(switch_to_tofu(member, study, would_buy)) }
+
+      results = admin().get("{study}/results")
+      expect verdicts(results, "buy_tests") == if would_buy { [0, 10, 0, 0] } else { [10, 0, 0, 0] }
+      expect results.json_at("buy_hit_rate") == if would_buy { "0.0000" } else { "1.0000" }
+      expect verdicts(results, "tests") == [0, 0, 0, 10]
+    }
+
+    expect ends.all(end => end.body == ends[0].body) and ends[0].contains("would_pay")
+    worths = json.decode<Map<Text, F64>>(ends[0].json_at("worths.filling"))
+    expect worths.values().sum().abs() <= 0.01
+  })
+}
+
+test "with three lunches and six tests, each member has one purchase to be judged on" {
+  with_server(() => {
+    sent = three_fillings.replace("wagyu", "beef").replace(`"test_pairs": 1`, `"test_pairs": 6`)
+    study = new_study(asking(sent))
+    for number in 0..10 {
+      member = sign_up("member{number}")
+      var reply = member.put("{study}/survey", `{"exclude":[]}`)
+      for pair in 1..=7 {
+        is_a_first =
+          reply.text_at("pair.a.options.filling") < reply.text_at("pair.b.options.filling")
+        would_buy = (number >> (pair / 2)) % 2 == 0
+        reply = choose(member, study, pair, if is_a_first { "a" } else { "b" }, would_buy)
+      }
+    }
+
+    results = admin().get("{study}/results")
+    (buying, choosing) = (verdicts(results, "buy_tests"), verdicts(results, "tests"))
+    expect buying[..3].sum() == 10 and buying[3] == 50
+    expect choosing[..3].sum() == 20 and choosing[3] == 40
   })
 }

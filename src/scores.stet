@@ -42,6 +42,11 @@ pub fn Scores.value_of(self, lunch: Lunch) -> Money {
   value
 }
 
+// She's predicted to buy the lunch if this is above zero.
+pub fn Scores.surplus_of(self, lunch: Lunch) -> Money {
+  (@would_pay else panic("the study asks about buying")) + @value_of(lunch)
+}
+
 // These are standard deviations, as fractions of the study's highest price: of an option's worth
 // and of what she would pay, before she has answered, and of the noise in one answer.
 const prior_spread = 0.2

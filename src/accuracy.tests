@@ -93,7 +93,7 @@ test "buying is predicted just when the surplus is above zero, and zero is a tie
   for price in 398..=698 {
     lesson = Answer { chosen: Lunch { ..salmon, price }, rejected: tofu, would_buy: true }
     hers = asked_to_buy([lesson, lesson]).scores
-    cents = (hers.would_pay else panic("the study asks")).units
+    cents = hers.known_would_pay().units
       + hers.worths[0][1].units
       + hers.worths[1][0].units
       + hers.worths[2][0].units
@@ -130,7 +130,7 @@ test "buying is judged the first time that she chooses a lunch at a price" (said
 
   var seen = Set.of([said[0].0]), expected = Accuracy {}
   for (chosen, _, would_buy) in said[1..] {
-    var surplus = (survey.scores.would_pay else panic("the study asks")).units
+    var surplus = survey.scores.known_would_pay().units
     for feature, option in lunches[chosen].options {
       surplus += survey.scores.worths[feature][option].units
     }

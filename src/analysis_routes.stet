@@ -60,7 +60,13 @@ type NamedRange = List<NamedLunch> where 1 <= it.size <= 20
 data Proposal is Json { lunches: NamedRange }
 
 data LunchShare { options: Map<Text, Text>, price: Price, share: Fraction }
-data Shares is Json { respondents: Int, lunches: List<LunchShare>, unserved: Fraction }
+
+data Shares is Json {
+  respondents: Int,
+  lunches: List<LunchShare>,
+  unserved: Fraction,
+  no_purchase: Fraction?,  // left out unless the study asks
+}
 
 fn estimate_shares(analyst: Analyst, request: Request, id: Str, proposal: Proposal) -> Shares {
   database.read(request, state => shares_reply(state, analyst, id, proposal))
@@ -83,7 +89,11 @@ fn shares_among(respondents: [Respondent], study: Study, proposal: Proposal) -> 
   }
 
   claim if succeeds {
-    result.lunches.sum(lunch => lunch.share.units) + result.unserved.units == 10_000
+    no_purchase = result.no_purchase?.units else 0
+    (result.no_purchase is not none) == study.ask_to_buy
+      and no_purchase >= 0
+      and result.lunches.sum(lunch => lunch.share.units) + result.unserved.units + no_purchase
+        == 10_000
   }
 
   // Apart from rounding, no lunch gets more than the fraction who could eat it, and `unserved` is
@@ -113,14 +123,20 @@ fn shares_among(respondents: [Respondent], study: Study, proposal: Proposal) -> 
 
   division = shares.estimate(study, range, respondents)
   everyone: Fraction = 1
-  fractions = everyone.split_by_weights(division.by_lunch + [division.unserved])
-    else panic("each respondent adds some parts")
+  fractions = everyone.split_by_weights(
+    division.by_lunch + [division.unserved, division.no_purchase]
+  ) else panic("each respondent adds some parts")
   lunches = List.filled_by(range.size, at => {
     NamedLunch { options, price } = proposal.lunches[at]
     LunchShare { options, price, share: fractions[at] }
   })
 
-  Shares { respondents: respondents.size, lunches, unserved: fractions[range.size] }
+  Shares {
+    respondents: respondents.size,
+    lunches,
+    unserved: fractions[range.size],
+    no_purchase: if study.ask_to_buy { fractions[range.size + 1] } else { none },
+  }
 }
 
 fn read_range(design: Design, proposal: Proposal) -> Range {

@@ -229,6 +229,10 @@ test "a deleted account's survey has left the totals by the time that she's told
 const tempura =
   `{"lunches": [{"options": {"filling": "tempura", "portion": "large"}, "price": 498}]}`
 
+fn tempura_or_salmon() -> Text {
+  tempura.replace("]}", `, {"options": {"filling": "salmon", "portion": "small"}, "price": 450}]}`)
+}
+
 // Started, completed, counted, and the tests in all.
 fn counts_of(staff: TestClient, study: Str) -> List<Int> {
   results = staff.get("{study}/results")
@@ -243,10 +247,7 @@ fn tempura_shares(staff: TestClient, study: Str) -> Text {
 
 test "Spring bento's totals move at 10 and at 20, and go back when a member leaves" {
   set_time_limit(120s)
-  range = tempura.replace(
-    "]}",
-    `, {"options": {"filling": "salmon", "portion": "small"}, "price": 450}]}`,
-  )
+  range = tempura_or_salmon()
   with_server(() => {
     (study, analyst, ann) = (new_study(spring_bento), hire("al", "analyst"), sign_up("ann"))
     _ = ann.put("{study}/survey", `{"exclude":["shrimp"]}`)
@@ -332,6 +333,7 @@ test "a study that doesn't ask has no totals about buying" {
     study = new_study(three_fillings)
     _ = complete_many(10, "member", study)
     expect not admin().get("{study}/results").contains("buy")
+    expect not admin().post("{study}/shares", only_salmon).contains("no_purchase")
   })
 }
 
@@ -356,14 +358,21 @@ test "totals about buying move at ten, and not at eleven" {
 
     economize("tenth", study, would_buy: false)
     expect verdicts(analyst.get("{study}/results"), "buy_tests").sum() == 30
+    shares = analyst.post("{study}/shares", tempura)
+    [share, no_purchase, unserved] = ["lunches.0.share", "no_purchase", "unserved"].map(path => {
+      json.decode<Fraction>(shares.json_at(path))
+    }) else panic("there are three")
 
-    at_ten = totals_of(analyst, study, tempura)
+    expect unserved == 0.2 and share + no_purchase == 0.8 and no_purchase >= 0.7
+
+    ranges = [tempura, tempura.replace("498", "398"), tempura_or_salmon()]
+    at_ten = ranges.map(range => totals_of(analyst, study, range))
     economize("eleventh", study, would_buy: true)
     expect counts_of(analyst, study) == [11, 11, 10, 30]
-    expect totals_of(analyst, study, tempura) == at_ten
+    expect ranges.map(range => totals_of(analyst, study, range)) == at_ten
     kill()
     start([])
-    expect totals_of(analyst, study, tempura) == at_ten
+    expect ranges.map(range => totals_of(analyst, study, range)) == at_ten
   })
 }
 
@@ -389,7 +398,12 @@ fn switch_to_tofu(member: TestClient, study: Str, would_buy: Bool) -> Reply {
 test "what she says about buying in a test is judged, and changes nothing else" {
   with_server(() => {
     members = List.filled_by(10, number => sign_up("member{number}"))
-    var ends = List<Reply>()
+    ranges = [
+      only_salmon,
+      only_salmon.replace("salmon", "tofu"),
+      salmon_or_wagyu.replace("wagyu", "tofu"),
+    ]
+    var ends = List<Reply>(), estimates = List<List<Text>>()
     for would_buy in [false, true] {
       study = new_study(asking(two_fillings))
       for member in members { ends.push(switch_to_tofu(member, study, would_buy)) }
@@ -398,8 +412,10 @@ test "what she says about buying in a test is judged, and changes nothing else" 
       expect verdicts(results, "buy_tests") == if would_buy { [0, 10, 0, 0] } else { [10, 0, 0, 0] }
       expect results.json_at("buy_hit_rate") == if would_buy { "0.0000" } else { "1.0000" }
       expect verdicts(results, "tests") == [0, 0, 0, 10]
+      estimates.push(ranges.map(range => admin().post("{study}/shares", range).body))
     }
 
+    expect estimates[0] == estimates[1] and estimates[0].all(body => body.contains("no_purchase"))
     expect ends.all(end => end.body == ends[0].body) and ends[0].contains("would_pay")
     worths = json.decode<Map<Text, F64>>(ends[0].json_at("worths.filling"))
     expect worths.values().sum().abs() <= 0.01

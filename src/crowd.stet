@@ -18,22 +18,36 @@ pub fn fit_prior(study: Study, sample: [Frozen<List<Answer>>]) -> Prior {
   for _ in 0..rounds {
     // The first guess counts as one more respondent, so that a few can't run away with the fit.
     var totals = copy first_guess.typical.worths, movement = first_guess.variance, settled = 1.0
+    var pay_total = copy first_guess.typical.would_pay
+    var pay_movement = first_guess.pay_variance, pay_settled = 1.0
     count = sample.size + 1
     for lessons in sample {
       beliefs = scores.learn_from(prior, design, lessons)
       movement += beliefs.movement_from(prior)
       settled += beliefs.settled_from(prior)
-      for feature, worths in beliefs.scores().worths {
+      hers = beliefs.scores()
+      for feature, worths in hers.worths {
         for option, worth in worths { totals[feature][option] += worth }
+      }
+
+      if edit pay_total is some(total) {
+        total += hers.known_would_pay()
+        pay_movement += beliefs.pay_movement_from(prior)
+        pay_settled += beliefs.pay_settled_from(prior)
       }
     }
 
     worths = totals.map(row => row.map(total => total.div(count, :half_even)))
+    would_pay = pay_total.map(total => total.div(count, :half_even))
 
     // If respondents ignore prices, nothing says how large their worths are, and each round would
     // widen them. So their spread stops at the highest price.
-    variance = min(movement / settled, scores.top_price(design).powi(2))
-    prior = Prior { ..prior, typical: Scores { ..prior.typical, worths }, variance }
+    widest = scores.top_price(design).powi(2)
+    prior = Prior {
+      typical: Scores { worths, would_pay },
+      variance: min(movement / settled, widest),
+      pay_variance: min(pay_movement / pay_settled, widest),
+    }
   }
 
   prior

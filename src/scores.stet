@@ -42,10 +42,12 @@ pub fn Scores.value_of(self, lunch: Lunch) -> Money {
   value
 }
 
-// She's predicted to buy the lunch if this is above zero.
-pub fn Scores.surplus_of(self, lunch: Lunch) -> Money {
-  (@would_pay else panic("the study asks about buying")) + @value_of(lunch)
+pub fn Scores.known_would_pay(self) -> Money {
+  @would_pay else panic("the study asks about buying")
 }
+
+// She's predicted to buy the lunch if this is above zero.
+pub fn Scores.surplus_of(self, lunch: Lunch) -> Money { @known_would_pay() + @value_of(lunch) }
 
 // These are standard deviations, as fractions of the study's highest price: of an option's worth
 // and of what she would pay, before she has answered, and of the noise in one answer.
@@ -226,6 +228,15 @@ pub fn Beliefs.settled_from(self, prior: Prior) -> F64 {
   var settled = 0.0
   for slot, row in @covariance[..@option_count()] { settled += 1.0 - row[slot] / prior.variance }
   max(settled, 0.0)
+}
+
+// These two say the same of what she would pay, in a study that asks.
+pub fn Beliefs.pay_movement_from(self, prior: Prior) -> F64 {
+  (@means[@option_count()] - to_float(prior.typical.known_would_pay())).powi(2)
+}
+
+pub fn Beliefs.pay_settled_from(self, prior: Prior) -> F64 {
+  max(1.0 - @covariance[@option_count()][@option_count()] / prior.pay_variance, 0.0)
 }
 
 // Returns scores that she might really have, each as likely as we believe it to be.

@@ -74,7 +74,7 @@ fn saying(would_buy: Bool, price: Price) -> Beliefs {
   learn(asking_study(), [Answer { chosen, rejected, would_buy }])
 }
 
-fn Beliefs.would_pay(self) -> Money { @scores().would_pay else panic("the study asks") }
+fn Beliefs.would_pay(self) -> Money { @scores().known_would_pay() }
 
 expect scores_after([Answer { chosen: salmon, rejected: tofu }]).would_pay is none
 
@@ -116,7 +116,7 @@ test "one answer about buying moves her scores to the posterior's mean" {
   var beliefs = learn(asking_study(), []), rng = random.new(1)
   var total = 0.0, pay = 0.0, worth = 0.0
   for drawn in beliefs.draw(40_000, edit rng) {
-    would_pay = to_float(drawn.would_pay else panic("the study asks"))
+    would_pay = to_float(drawn.known_would_pay())
     says_yes = 0.02 + 0.96 * normal_below((would_pay + to_float(drawn.value_of(salmon))) / 69.8)
     weight = if buys { says_yes } else { 1.0 - says_yes }
     total += weight

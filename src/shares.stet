@@ -1,5 +1,6 @@
 // Estimates how respondents would divide among a proposed range. Each takes the lunch with the most
-// value to her, among those that have nothing she excluded.
+// value to her, among those that have nothing she excluded. In a study that asks about buying,
+// she takes none unless its surplus is above zero.
 import random
 import splitmix
 import xxh
@@ -17,9 +18,12 @@ pub data Respondent { excluded: Frozen<Set<Text>>, lessons: Frozen<List<Answer>>
 fn Respondent.fingerprint(self) -> u64 {
   var hash: u64 = 0
   for ingredient in @excluded { hash = hash +% xxh.xxh64(ingredient) }
-  for Answer { chosen, rejected, .. } in @lessons {
+  for Answer { chosen, rejected, would_buy } in @lessons {
     hash = xxh.xxh64(chosen.options, seed: hash +% u64(chosen.price))
     hash = xxh.xxh64(rejected.options, seed: hash +% u64(rejected.price))
+    if would_buy is some(buys) {
+      hash = xxh.xxh64(if buys { "yes" } else { "no" }, seed: hash)
+    }
   }
 
   hash
@@ -41,8 +45,9 @@ fn draws_each(respondents: Size) -> Size {
 // split exactly among lunches that tie, and their order doesn't matter.
 const whole = 232_792_560
 
-// In parts. `unserved` is for those who excluded something in every lunch.
-pub data Division { by_lunch: List<Int>, unserved: Int = 0 }
+// In parts. `unserved` is for those who excluded something in every lunch, and `no_purchase` for
+// the others who would buy none.
+pub data Division { by_lunch: List<Int>, unserved: Int = 0, no_purchase: Int = 0 }
 
 // How many of them excluded nothing in this lunch.
 pub spec fn count_served_by(design: Design, lunch: Lunch, respondents: [Respondent]) -> Int {
@@ -62,7 +67,8 @@ pub fn estimate(study: Study, range: Range, respondents: [Respondent]) -> Divisi
   // Each respondent adds the same weight, and none of it to a lunch that she excluded.
   spec weight = whole * draws_each(respondents.size)
   claim result.by_lunch.size == range.size
-  claim result.by_lunch.sum() + result.unserved == weight * respondents.size
+  claim result.by_lunch.sum() + result.unserved + result.no_purchase == weight * respondents.size
+  claim result.no_purchase >= 0 and (study.ask_to_buy or result.no_purchase == 0)
   claim result.unserved == weight * count_unserved(study.design, range, respondents)
   claim every at in 0..range.size {
     0 <= result.by_lunch[at] <= weight * count_served_by(study.design, range[at], respondents)
@@ -73,7 +79,8 @@ pub fn estimate(study: Study, range: Range, respondents: [Respondent]) -> Divisi
   draws = draws_each(respondents.size)
   var division = Division(range)
   for done, respondent in respondents {
-    invariant division.by_lunch.sum() + division.unserved == weight * done
+    invariant division.by_lunch.sum() + division.unserved + division.no_purchase == weight * done
+    invariant division.no_purchase >= 0 and (study.ask_to_buy or division.no_purchase == 0)
     invariant division.unserved == weight * count_unserved(study.design, range, respondents[..done])
     invariant every at in 0..range.size {
       0
@@ -83,18 +90,18 @@ pub fn estimate(study: Study, range: Range, respondents: [Respondent]) -> Divisi
 
     var rng = random.new(seeds[done])
     drawn = scores.learn_from(prior, study.design, respondent.lessons).draw(draws, edit rng)
-    division.add(divide_each(study.design, range, respondent.excluded, drawn))
+    division.add(divide_each(study, range, respondent.excluded, drawn))
   }
 
   division
 }
 
 // Divides one respondent once for each of the scores that were drawn for her.
-fn divide_each(design: Design, range: Range, excluded: Set<Text>, drawn: [Scores]) -> Division {
-  claim result.is_fair(design, range, excluded, whole * drawn.size)
+fn divide_each(study: Study, range: Range, excluded: Set<Text>, drawn: [Scores]) -> Division {
+  claim result.is_fair(study, range, excluded, whole * drawn.size)
 
   var division = Division(range)
-  for hers in drawn { division.add(divide(design, range, excluded, hers)) }
+  for hers in drawn { division.add(divide(study, range, excluded, hers)) }
 
   division
 }
@@ -102,13 +109,16 @@ fn divide_each(design: Design, range: Range, excluded: Set<Text>, drawn: [Scores
 // All of one respondent's parts are there, and none goes to a lunch that she excluded.
 spec fn Division.is_fair(
   self,
-  design: Design,
+  study: Study,
   range: Range,
   excluded: Set<Text>,
   parts: Int,
 ) -> Bool {
+  design = study.design
   @by_lunch.size == range.size
-    and @by_lunch.sum() + @unserved == parts
+    and @by_lunch.sum() + @unserved + @no_purchase == parts
+    and @no_purchase >= 0
+    and (study.ask_to_buy or @no_purchase == 0)
     and @unserved
       == (if range.all(lunch => design.has_excluded(lunch, excluded)) { parts } else { 0 })
     and every at in 0..range.size {
@@ -146,31 +156,38 @@ fn Division.new(range: Range) -> Division { Division { by_lunch: List.filled(ran
 fn Division.add(edit self, other: Division) {
   proved require other.by_lunch.size == @by_lunch.size
   claim @by_lunch.size == other.by_lunch.size and @unserved == old @unserved + other.unserved
+  claim @no_purchase == old @no_purchase + other.no_purchase
   claim every at, parts in other.by_lunch { @by_lunch[at] == (old @by_lunch)[at] + parts }
   claim @by_lunch.sum() == (old @by_lunch).sum() + other.by_lunch.sum()
 
   for at, parts in other.by_lunch { @by_lunch[at] += parts }
   @unserved += other.unserved
+  @no_purchase += other.no_purchase
 }
 
 // Divides one respondent, supposing that she has these scores.
-fn divide(design: Design, range: Range, excluded: Set<Text>, hers: Scores) -> Division {
+fn divide(study: Study, range: Range, excluded: Set<Text>, hers: Scores) -> Division {
   claim result.by_lunch.size == range.size
-  claim result.by_lunch.sum() + result.unserved == whole
+  claim result.by_lunch.sum() + result.unserved + result.no_purchase == whole
+  claim result.no_purchase >= 0 and (study.ask_to_buy or result.no_purchase == 0)
   claim every at in 0..range.size {
     result.by_lunch[at] >= 0
-      and if design.has_excluded(range[at], excluded) { result.by_lunch[at] == 0 }
+      and if study.design.has_excluded(range[at], excluded) { result.by_lunch[at] == 0 }
   }
 
   claim result.unserved
-    == if range.all(lunch => design.has_excluded(lunch, excluded)) { whole } else { 0 }
+    == if range.all(lunch => study.design.has_excluded(lunch, excluded)) { whole } else { 0 }
 
   values: List<Money?> = range.map(lunch => {
-    if design.suits(lunch, excluded) { hers.value_of(lunch) } else { none }
+    if study.design.suits(lunch, excluded) { hers.value_of(lunch) } else { none }
   })
 
   best = values.filter_map(value => value).max()
     else return Division { ..Division(range), unserved: whole }
+  if study.ask_to_buy and hers.known_would_pay() + best <= 0 {
+    return Division { ..Division(range), no_purchase: whole }
+  }
+
   each_gets = whole / values.count(value => value == best)
   Division { by_lunch: values.map(value => if value == best { each_gets } else { 0 }) }
 }

@@ -2,7 +2,7 @@ import random { Rng }
 import ./design { Feature, Option, Price }
 import ./menu
 import ./pairs { Pair }
-import ./samples { bento_design, bento_study, every_bento, study_of }
+import ./samples { asking_study, bento_design, bento_study, every_bento, study_of }
 import ./study { LearningPairs }
 import ./survey { Survey }
 
@@ -13,7 +13,7 @@ const tofu = Lunch { options: [3, 0, 0], price: 498 }
 // Divides someone who likes salmon and dislikes tofu.
 fn divided(range: Range, excluded: [Text] = []) -> Division {
   worths: List<List<Money>> = [[71.29, 0, 0, -71.29], [0, 0], [0, 0, 0]]
-  divide(bento_design(), range, Set.of(excluded), Scores { worths })
+  divide(bento_study(), range, Set.of(excluded), Scores { worths })
 }
 
 test "she takes her favorite until it costs more than it's worth" {
@@ -32,6 +32,25 @@ test "lunches that tie share her equally" {
   division = divided(List.filled(ties, salmon) + [tempura])
   expect division.by_lunch == List.filled(ties, whole / ties) + [0]
   expect division.by_lunch.sum() == whole
+}
+
+// The same, for someone who would pay up to 500 for salmon, and 428.71 for tempura.
+fn divided_if_asked(range: Range, excluded: [Text] = []) -> Division {
+  worths: List<List<Money>> = [[71.29, 0, 0, -71.29], [0, 0], [0, 0, 0]]
+  divide(asking_study(), range, Set.of(excluded), Scores { worths, would_pay: 428.71 })
+}
+
+test "she only buys a lunch whose surplus is above zero" {
+  expect divided_if_asked([tempura, Lunch { ..salmon, price: 499 }]).by_lunch == [0, whole]
+  expect divided_if_asked([tempura, Lunch { ..salmon, price: 500 }])
+    == Division { by_lunch: [0, 0], no_purchase: whole }
+  expect divided_if_asked([salmon, tempura, salmon]).by_lunch == [whole / 2, 0, whole / 2]
+}
+
+test "she's only unserved if she excluded something in every lunch" {
+  expect divided_if_asked([tofu, salmon], ["salmon"])
+    == Division { by_lunch: [0, 0], no_purchase: whole }
+  expect divided_if_asked([tofu], ["soy"]) == Division { by_lunch: [0], unserved: whole }
 }
 
 fn excluding(ingredients: [Text]) -> Respondent {
@@ -273,6 +292,24 @@ test "the order of respondents, and of their exclusions, makes no difference" (s
     == estimate(study_of(only_fillings()), four_fillings, everyone)
 }
 
+// Each says at random whether she would buy, so some differ in nothing else.
+fn with_buying(respondents: [Respondent], edit rng: Rng) -> List<Respondent> {
+  respondents.map(respondent => {
+    lessons = respondent.lessons.map(lesson => Answer { ..lesson, would_buy: rng.chance(0.5) })
+    Respondent { ..respondent, lessons: Frozen.of(lessons) }
+  })
+}
+
+test "nor does their order, if they only differ in what they would buy" (seed: u32) {
+  set_time_limit(120s)
+  var rng = random.new(seed)
+  study = Study { ..asking_study(), design: only_fillings() }
+  alike = List.filled(3, quick_crowd(rng.between(1, 20), study.design, edit rng)).join([])
+  everyone = with_buying(alike, edit rng)
+  expect estimate(study, four_fillings, rng.sample(everyone, everyone.size))
+    == estimate(study, four_fillings, everyone)
+}
+
 test "thousands who said the same don't share one error" {
   shares = shares_of(only_fillings(), four_fillings, List.filled(5_000, excluding([])))
   expect shares.all(share => (share - 0.25).abs() < 0.01)
@@ -295,6 +332,7 @@ test "in a crowd that's too large to fit the prior to, ten more replace ten at m
 // Nothing proves that the arithmetic stays finite, and a panic there would cost her the points.
 test "in any design, any way of answering completes the survey and gives an estimate" (seed: u32) {
   set_time_limit(120s)
+  ask_to_buy = each(false, true)
   var rng = random.new(seed)
   features = List.filled_by(rng.between(1, 4), feature => Feature {
     name: "{feature}",
@@ -303,9 +341,9 @@ test "in any design, any way of answering completes the survey and gives an esti
 
   extremes: List<Price> = [1, 2, 500, 999_999, 1_000_000]
   design = Design { features, prices: rng.sample(extremes, rng.between(1, 5)) }
-  (study, lunches) =
-    (Study { ..bento_study(), design, learning_pairs: 40 }, menu.draw_menu(design, Set(), edit rng))
-  habit = rng.below(5)
+  study = Study { ..bento_study(), design, learning_pairs: 40, ask_to_buy }
+  lunches = menu.draw_menu(design, Set(), edit rng)
+  (habit, buying_habit) = (rng.below(5), rng.below(6))
   respondents = List.filled_by(rng.between(1, 3), _ => {
     var survey = Survey(study)
     survey.exclude(study, Set(), lunches.first_items(rng.between(2, 8)), edit rng)
@@ -319,7 +357,18 @@ test "in any design, any way of answering completes the survey and gives an esti
         else => rng.chance(0.5)
       }
 
-      survey.answer(study, if takes_a { :a } else { :b }, edit rng)
+      chosen = if takes_a { a } else { b }
+      would_buy: Bool? = match buying_habit {
+        _ if not ask_to_buy => none
+        0 => true
+        1 => false
+        2 => chosen.price > 500
+        3 => survey.scores.surplus_of(chosen) < 0
+        4 => survey.answer_count() < 20
+        else => rng.chance(0.5)
+      }
+
+      survey.answer(study, if takes_a { :a } else { :b }, edit rng, would_buy)
     }
 
     expect survey.is_complete()
@@ -328,7 +377,8 @@ test "in any design, any way of answering completes the survey and gives an esti
 
   // A large crowd that's all alike pulls the prior furthest.
   crowd_of_them = List.filled(rng.between(1, 20), respondents).join([])
-  division = estimate(study_of(design), lunches.first_items(2), crowd_of_them)
+  division = estimate(study, lunches.first_items(2), crowd_of_them)
   expect division.unserved == 0
-    and division.by_lunch.sum() == whole * least_draws.round_up(crowd_of_them.size)
+    and division.by_lunch.sum() + division.no_purchase
+      == whole * least_draws.round_up(crowd_of_them.size)
 }

@@ -114,7 +114,7 @@ test "over many members, what each would pay is learned" {
       )
     }
 
-    learned = survey.scores.would_pay else panic("the study asks")
+    learned = survey.scores.known_would_pay()
     errors += (F64(learned.units) / 100.0 - would_pay).abs()
   }
 

@@ -4,12 +4,19 @@
 // while prices count in full. Added up, that underrates a dearer lunch that most people like. So
 // for shares, each respondent starts from a prior that's fitted to them all, by expectation
 // maximization. Its variance uses MacKay's update, since the plain one takes hundreds of rounds.
+//
+// If the study asks about buying, the fit also finds what they would pay, and how often such an
+// answer is a slip. Where nearly all say yes, any fixed rate mistakes real refusals for slips, or
+// the reverse.
 import ./scores { Answer, Prior, Scores }
 import ./study { Study }
 
 // The fit reads its sample in every round, so a larger crowd is cut down to this many.
 pub const sample_size = 20_000
 const rounds = 30
+
+// Past a half, a crowd that only buys dear lunches would have each "yes" taken for a "no".
+const highest_slip_rate = 0.25
 
 // `sample` has the lessons of each respondent, and never her tests.
 pub fn fit_prior(study: Study, sample: [Frozen<List<Answer>>]) -> Prior {
@@ -20,6 +27,7 @@ pub fn fit_prior(study: Study, sample: [Frozen<List<Answer>>]) -> Prior {
     var totals = copy first_guess.typical.worths, movement = first_guess.variance, settled = 1.0
     var pay_total = copy first_guess.typical.would_pay
     var pay_movement = first_guess.pay_variance, pay_settled = 1.0
+    var buy_slips = first_guess.buy_slip_rate, buy_answers = 1
     count = sample.size + 1
     for lessons in sample {
       beliefs = scores.learn_from(prior, design, lessons)
@@ -34,6 +42,8 @@ pub fn fit_prior(study: Study, sample: [Frozen<List<Answer>>]) -> Prior {
         total += hers.known_would_pay()
         pay_movement += beliefs.pay_movement_from(prior)
         pay_settled += beliefs.pay_settled_from(prior)
+        buy_slips += beliefs.buy_slips
+        buy_answers += lessons.size
       }
     }
 
@@ -47,6 +57,7 @@ pub fn fit_prior(study: Study, sample: [Frozen<List<Answer>>]) -> Prior {
       typical: Scores { worths, would_pay },
       variance: min(movement / settled, widest),
       pay_variance: min(pay_movement / pay_settled, widest),
+      buy_slip_rate: min(buy_slips / F64(buy_answers), highest_slip_rate),
     }
   }
 

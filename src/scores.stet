@@ -58,6 +58,9 @@ const noise_spread = 0.1
 // How often she taps the wrong lunch. This keeps one surprising answer from wrecking her scores.
 const slip_rate = 0.02
 
+// The same for saying whether she would buy, until a crowd shows what it really is.
+const first_buy_slip_rate = 0.01
+
 // Every option has a slot in `means`, and a row and a column in `covariance`. If the study asks
 // about buying, one more slot follows them, for what she would pay.
 pub type Beliefs {
@@ -65,17 +68,20 @@ pub type Beliefs {
   means: List<F64>,
   covariance: List<List<F64>>,
   pub readonly noise: F64,
+  buy_slip_rate: F64,
+  pub readonly buy_slips: F64 = 0.0,  // how many of her answers about buying were likely slips
 }
 
 // What we expect of a member before she answers. `variance` is that of each worth, and
 // `pay_variance` that of any `would_pay`.
-pub data Prior { typical: Scores, variance: F64, pay_variance: F64 }
+pub data Prior { typical: Scores, variance: F64, pay_variance: F64, buy_slip_rate: F64 }
 
 pub fn first_guess(study: Study) -> Prior {
   Prior {
     typical: neutral(study),
     variance: (prior_spread * top_price(study.design)).powi(2),
     pay_variance: (prior_pay_spread * top_price(study.design)).powi(2),
+    buy_slip_rate: first_buy_slip_rate,
   }
 }
 
@@ -119,7 +125,13 @@ fn before_answers(prior: Prior, design: Design) -> Beliefs {
     covariance[slot][slot] = if slot < size { prior.variance } else { prior.pay_variance }
   }
 
-  Beliefs { first_slots, means, covariance, noise: noise_spread * top_price(design) }
+  Beliefs {
+    first_slots,
+    means,
+    covariance,
+    noise: noise_spread * top_price(design),
+    buy_slip_rate: prior.buy_slip_rate,
+  }
 }
 
 // The sum of `amounts` over the slots of `a`'s options, less the same for `b`.
@@ -153,7 +165,7 @@ pub fn Beliefs.doubt(self, a: Lunch, b: Lunch) -> F64 {
 fn Beliefs.update(edit self, answer: Answer) {
   Answer { chosen, rejected, would_buy } = answer
   links = @covariance.map(row => @difference(row, chosen, rejected))
-  @observe_positive(@lead(chosen, rejected), @doubt(chosen, rejected), links)
+  _ = @observe_positive(@lead(chosen, rejected), @doubt(chosen, rejected), links, slip_rate)
   if would_buy is some(buys) { @observe_buying(chosen, buys) }
 }
 
@@ -161,7 +173,9 @@ fn Beliefs.observe_buying(edit self, lunch: Lunch, buys: Bool) {
   (weights, sign) = (@surplus_weights(lunch), if buys { 1.0 } else { -1.0 })
   surplus = math.dot(@means, weights) - F64(lunch.price)
   links = @covariance.map(row => sign * math.dot(row, weights))
-  @observe_positive(sign * surplus, sign * math.dot(links, weights), links)
+  doubt = sign * math.dot(links, weights)
+  slip_chance = @observe_positive(sign * surplus, doubt, links, @buy_slip_rate)
+  @buy_slips += slip_chance
 }
 
 // How much each slot adds to a lunch's surplus. An option only counts for its lead over its
@@ -178,12 +192,20 @@ fn Beliefs.surplus_weights(self, lunch: Lunch) -> List<F64> {
 }
 
 // Takes in that some amount was above zero, give or take the noise. We believed it to have this
-// mean and variance, and `links` has its covariance with each slot.
-fn Beliefs.observe_positive(edit self, mean: F64, variance: F64, take links: List<F64>) {
+// mean and variance, and `links` has its covariance with each slot. `slips` is how often such an
+// answer is a slip. Returns the chance that this one was.
+fn Beliefs.observe_positive(
+  edit self,
+  mean: F64,
+  variance: F64,
+  take links: List<F64>,
+  slips: F64,
+) -> F64 {
   spread = (variance + @noise.powi(2)).sqrt()
   z = mean / spread
-  likelihood = slip_rate + (1.0 - 2.0 * slip_rate) * normal_below(z)
-  surprise = (1.0 - 2.0 * slip_rate) * normal_density(z) / likelihood
+  chance = normal_below(z)
+  likelihood = slips + (1.0 - 2.0 * slips) * chance
+  surprise = (1.0 - 2.0 * slips) * normal_density(z) / likelihood
   narrowing = surprise * (surprise + z)
 
   var pulls = links
@@ -192,6 +214,8 @@ fn Beliefs.observe_positive(edit self, mean: F64, variance: F64, take links: Lis
     @means[slot] += surprise * pull
     for other, other_pull in pulls { @covariance[slot][other] -= narrowing * pull * other_pull }
   }
+
+  slips * (1.0 - chance) / likelihood
 }
 
 fn normal_density(z: F64) -> F64 { (-z * z / 2.0).exp() / math.tau.sqrt() }

@@ -3,6 +3,10 @@ import ./design { Feature, Option, Price }
 import ./menu
 import ./pairs { Pair }
 import ./samples { asking_study, bento_design, bento_study, every_bento, study_of }
+import ./simulated {
+  Buyer, four_feature_study, four_features, survey_buyers, survey_someone, three_lunches,
+  whole_value,
+}
 import ./study { LearningPairs }
 import ./survey { Survey }
 
@@ -143,49 +147,6 @@ test "when only the filling varies, the estimate is within five points of the tr
   }
 }
 
-fn whole_value(tastes: [List<F64>], lunch: Lunch) -> F64 {
-  var value = -F64(lunch.price)
-  for feature, option in lunch.options { value += tastes[feature][option] }
-  value
-}
-
-// What the options of four features are worth to a typical member.
-const usual_tastes: List<List<F64>> = [
-  [0.0, 60.0, -40.0, 20.0, 90.0, -70.0],
-  [-60.0, 0.0, 70.0],
-  [0.0, 50.0, -30.0],
-  [0.0, -50.0, 30.0, 80.0],
-]
-
-fn four_features() -> Design {
-  features = usual_tastes.map(row => Feature {
-    name: "{row}",
-    options: row.map(worth => Option { name: "{worth}", ingredients: [] }),
-  })
-
-  Design { features, prices: [398, 458, 518, 578, 638, 698] }
-}
-
-// Surveys an imaginary member about `four_features`, and returns what she said and her true tastes.
-fn survey_someone(edit rng: Rng) -> (Respondent, List<List<F64>>) {
-  study = Study { ..bento_study(), design: four_features(), test_pairs: 1 }
-  tastes = usual_tastes.map(row => row.map(worth => worth + 80.0 * rng.normal()))
-  var survey = Survey(study)
-  survey.exclude(study, Set(), menu.draw_menu(study.design, Set(), edit rng), edit rng)
-  while survey.stage is :asking(pair) {
-    lead = whole_value(tastes, pair.a) - whole_value(tastes, pair.b) + 69.8 * rng.normal()
-    survey.answer(study, if (lead > 0.0) != rng.chance(0.02) { :a } else { :b }, edit rng)
-  }
-
-  (answering(survey.lessons), tastes)
-}
-
-const three_lunches: Range = [
-  Lunch { options: [0, 0, 0, 0], price: 398 },
-  Lunch { options: [0, 2, 0, 3], price: 578 },
-  Lunch { options: [4, 1, 1, 1], price: 518 },
-]
-
 fn shares_of(design: Design, range: Range, respondents: [Respondent]) -> List<F64> {
   division = estimate(study_of(design), range, respondents)
   division.by_lunch.map(parts => F64(parts) / F64(division.by_lunch.sum() + division.unserved))
@@ -220,6 +181,41 @@ test "from 5,000 respondents to 5,100, no ten move a share by over half a point"
     after = shares_of(four_features(), range, respondents[..count])
     for at, share in after { expect (share - before[at]).abs() <= 0.005 }
     before = after
+  }
+}
+
+// Each lunch's share, and then the fraction who would buy none.
+fn sales_of(study: Study, range: Range, respondents: [Respondent]) -> List<F64> {
+  division = estimate(study, range, respondents)
+  parts = division.by_lunch + [division.no_purchase]
+  parts.map(part => F64(part) / F64(parts.sum() + division.unserved))
+}
+
+fn true_sales(range: Range, buyers: [Buyer]) -> List<F64> {
+  var counts = List.filled(range.size + 1, 0)
+  for buyer in buyers {
+    best = range.find_max_by(lunch => buyer.surplus_of(lunch)) else panic("a range has a lunch")
+    counts[if buyer.surplus_of(range[best]) > 0.0 { best } else { range.size }] += 1
+  }
+
+  counts.map(count => F64(count) / F64(buyers.size))
+}
+
+// Those who'd pay 800 seldom say no, so their shares depend on telling a refusal from a slip.
+test "among 2,000, each share and no_purchase is within five points of the truth" {
+  set_time_limit(10m)
+  (mean, slip_rate) = each((400.0, 0.0), (550.0, 0.0), (800.0, 0.0), (800.0, 0.02))
+  (respondents, buyers) = survey_buyers(2_000, mean, seed: 1, slip_rate)
+  ranges: List<Range> = [
+    three_lunches,
+    [three_lunches[0]],
+    [Lunch { ..three_lunches[0], price: 698 }],
+  ]
+  for range in ranges {
+    truth = true_sales(range, buyers)
+    for at, share in sales_of(four_feature_study(ask_to_buy: true), range, respondents) {
+      expect (share - truth[at]).abs() < 0.05
+    }
   }
 }
 
@@ -308,6 +304,22 @@ test "nor does their order, if they only differ in what they would buy" (seed: u
   everyone = with_buying(alike, edit rng)
   expect estimate(study, four_fillings, rng.sample(everyone, everyone.size))
     == estimate(study, four_fillings, everyone)
+}
+
+// One answer in ten goes against the crowd, whatever the price, and yet none is a slip.
+test "a few who always or never would buy are counted, though all the rest are the opposite" {
+  set_time_limit(120s)
+  (count, is_few_buying) = (each(10, 500), each(true, false))
+  var rng = random.new(1)
+  study = Study { ..asking_study(), design: only_fillings() }
+  crowd_of_them = quick_crowd(count, study.design, edit rng)
+  everyone = List.filled_by(count, at => {
+    would_buy = (at % 10 == 0) == is_few_buying
+    answering(crowd_of_them[at].lessons.map(lesson => Answer { ..lesson, would_buy }))
+  })
+
+  no_purchase = sales_of(study, four_fillings, everyone)[4]
+  expect (no_purchase - if is_few_buying { 0.9 } else { 0.1 }).abs() < 0.05
 }
 
 test "thousands who said the same don't share one error" {

@@ -1,0 +1,100 @@
+// Imaginary members of README.md's study of four features, whose true tastes are known.
+import math
+import random { Rng }
+import ./design { Design, Feature, Lunch, Option }
+import ./menu
+import ./pairs { Pair }
+import ./samples { bento_study }
+import ./shares { Range, Respondent }
+import ./study { Study }
+import ./survey { Survey }
+
+pub fn whole_value(tastes: [List<F64>], lunch: Lunch) -> F64 {
+  var value = -F64(lunch.price)
+  for feature, option in lunch.options { value += tastes[feature][option] }
+  value
+}
+
+// What the options of four features are worth to a typical member.
+const usual_tastes: List<List<F64>> = [
+  [0.0, 60.0, -40.0, 20.0, 90.0, -70.0],
+  [-60.0, 0.0, 70.0],
+  [0.0, 50.0, -30.0],
+  [0.0, -50.0, 30.0, 80.0],
+]
+
+pub fn four_features() -> Design {
+  features = usual_tastes.map(row => Feature {
+    name: "{row}",
+    options: row.map(worth => Option { name: "{worth}", ingredients: [] }),
+  })
+
+  Design { features, prices: [398, 458, 518, 578, 638, 698] }
+}
+
+pub const three_lunches: Range = [
+  Lunch { options: [0, 0, 0, 0], price: 398 },
+  Lunch { options: [0, 2, 0, 3], price: 578 },
+  Lunch { options: [4, 1, 1, 1], price: 518 },
+]
+
+pub fn four_feature_study(ask_to_buy: Bool) -> Study {
+  Study { ..bento_study(), design: four_features(), test_pairs: 1, ask_to_buy }
+}
+
+fn random_tastes(edit rng: Rng) -> List<List<F64>> {
+  usual_tastes.map(row => row.map(worth => worth + 80.0 * rng.normal()))
+}
+
+// `would_buy` is given each lunch that she chooses.
+fn take_survey(
+  study: Study,
+  tastes: [List<F64>],
+  edit rng: Rng,
+  would_buy: fn(Lunch, edit Rng) -> Bool?,
+) -> Respondent {
+  var survey = Survey(study)
+  survey.exclude(study, Set(), menu.draw_menu(study.design, Set(), edit rng), edit rng)
+  while survey.stage is :asking(Pair { a, b }) {
+    lead = whole_value(tastes, a) - whole_value(tastes, b) + 69.8 * rng.normal()
+    takes_a = (lead > 0.0) != rng.chance(0.02)
+    said = would_buy(if takes_a { a } else { b }, edit rng)
+    survey.answer(study, if takes_a { :a } else { :b }, edit rng, said)
+  }
+
+  Respondent { excluded: survey.excluded, lessons: survey.lessons }
+}
+
+// Surveys one member, and returns what she said and her true tastes.
+pub fn survey_someone(edit rng: Rng) -> (Respondent, List<List<F64>>) {
+  tastes = random_tastes(edit rng)
+  (take_survey(four_feature_study(ask_to_buy: false), tastes, edit rng, (_, _) => none), tastes)
+}
+
+pub data Buyer { tastes: List<List<F64>>, would_pay: F64 }
+
+pub fn Buyer.surplus_of(self, lunch: Lunch) -> F64 {
+  average = math.sum_of(@tastes, row => math.sum(row) / F64(row.size))
+  @would_pay + whole_value(@tastes, lunch) - average
+}
+
+// Surveys members who'd pay `mean` on average, and returns what they said and who they really are.
+// `slip_rate` is how often they say the opposite of what they mean about buying.
+pub fn survey_buyers(
+  count: Size,
+  mean: F64,
+  seed: u32,
+  slip_rate: F64 = 0.0,
+) -> (List<Respondent>, List<Buyer>) {
+  study = four_feature_study(ask_to_buy: true)
+  var rng = random.new(seed)
+  buyers = List.filled_by(count, _ => {
+    Buyer { tastes: random_tastes(edit rng), would_pay: mean + 100.0 * rng.normal() }
+  })
+
+  respondents = buyers.map(buyer => take_survey(study, buyer.tastes, edit rng, (lunch, noise) => {
+    (buyer.surplus_of(lunch) + 70.0 * noise.normal() > 0.0) != noise.chance(slip_rate)
+  }))
+
+  (respondents, buyers)
+}

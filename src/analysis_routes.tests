@@ -1,10 +1,12 @@
 import json
 import tasks
 import server/scenarios { Reply, TestClient, kill, move_clock, start, wait }
+import ./design { Lunch }
 import ./scenes {
   admin, asking, choose, choose_fillings, complete_as, complete_many, finish, hire, loving,
   new_study, salmon_or_wagyu, sign_up, spring_bento, three_fillings, two_lunches, with_server,
 }
+import ./simulated { four_feature_study, survey_buyers, three_lunches }
 
 with scenarios
 
@@ -442,4 +444,29 @@ test "with three lunches and six tests, each member has one purchase to be judge
     expect buying[..3].sum() == 10 and buying[3] == 50
     expect choosing[..3].sum() == 20 and choosing[3] == 40
   })
+}
+
+test "raising a price ten at a time never raises its share, or lowers no_purchase" {
+  set_time_limit(20m)
+  (study, (respondents, _)) =
+    (four_feature_study(ask_to_buy: true), survey_buyers(2_000, 400.0, seed: 1))
+  var shares_seen = List<Fraction>(), refusals = List<Fraction>()
+  for price in 398..=698 by 10 {
+    lunches = ([Lunch { ..three_lunches[0], price }] + three_lunches[1..]).map(lunch => {
+      NamedLunch { options: wording.name_options(study.design, lunch), price: lunch.price }
+    })
+
+    reply = shares_among(respondents, study, Proposal { lunches })
+    no_purchase = reply.no_purchase else panic("the study asks")
+    expect reply.lunches.sum(lunch => lunch.share) + reply.unserved + no_purchase == 1
+    shares_seen.push(reply.lunches[0].share)
+    refusals.push(no_purchase)
+  }
+
+  for step in 1..=30 {
+    expect shares_seen[step] <= shares_seen[step - 1] + 0.0001
+    expect refusals[step] >= refusals[step - 1] - 0.0001
+  }
+
+  expect shares_seen[30] < shares_seen[0] and refusals[30] > refusals[0]
 }

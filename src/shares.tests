@@ -219,6 +219,18 @@ test "among 2,000, each share and no_purchase is within five points of the truth
   }
 }
 
+test "from 5,000 who were asked about buying to 5,100, no ten move a share by over half a point" {
+  set_time_limit(20m)
+  (study, (respondents, _)) =
+    (four_feature_study(ask_to_buy: true), survey_buyers(5_100, 400.0, seed: 2))
+  var before = sales_of(study, three_lunches, respondents[..5_000])
+  for count in 5_010..=5_100 by 10 {
+    after = sales_of(study, three_lunches, respondents[..count])
+    for at, share in after { expect (share - before[at]).abs() <= 0.005 }
+    before = after
+  }
+}
+
 // Members who each chose four times between random lunches, which is quicker than surveying them.
 // With so few lunches, some say just the same.
 fn quick_crowd(count: Size, design: Design, edit rng: Rng) -> List<Respondent> {

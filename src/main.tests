@@ -5,17 +5,20 @@ import server/request_search
 import server/scenarios { Reply, TestClient, anonymous, day, wait }
 import server/two_worlds
 import ./scenes {
-  admin, choose, choose_fillings, complete_many, finish, hire, log_in, salmon_or_wagyu, short_bento,
-  new_study, sign_up, three_fillings, two_lunches, with_server,
+  admin, asking, choose, choose_fillings, complete_many, finish, hire, log_in, loving,
+  salmon_or_wagyu, short_bento, new_study, sign_up, three_fillings, two_lunches, with_server,
 }
 
 with scenarios
 
 fn set_up_customer(name: Str) -> Customer {
   (member, spare) = (sign_up(name), log_in(name))
-  study = new_study(short_bento())
+  study = new_study(asking(short_bento(), ask_to_buy: false))
   _ = member.put("{study}/survey", `{"exclude":["egg"]}`)
   _ = choose(member, study, 1, "a")
+  buying = new_study(asking(short_bento()))
+  _ = member.put("{buying}/survey", `{"exclude":[]}`)
+  _ = choose(member, buying, 1, "a", would_buy: true)
   completed = new_study(short_bento())
   _ = member.put("{completed}/survey", `{"exclude":[]}`)
   _ = finish(member, completed, _ => "b")
@@ -154,6 +157,61 @@ test "staff can't tell which of two completed surveys is Ann's" {
     for staff in [analyst, boss] {
       expect staff.post("{study}/shares", salmon_or_wagyu).int_at("respondents") == 10
     }
+  })
+}
+
+// Completes a survey of `three_fillings` with the same choices as anyone else who calls this.
+fn say_if_buying(member: TestClient, study: Str, would_buy: Bool) -> Reply {
+  _ = member.put("{study}/survey", `{"exclude":["beef"]}`)
+  finish(member, study, reply => loving("salmon", reply), would_buy)
+}
+
+fn others_buy(count: Size, study: Str) {
+  for number in 0..count {
+    _ = say_if_buying(sign_up("other{number}"), study, would_buy: true)
+  }
+}
+
+test "neither members nor staff can tell whether Ann would buy, while her survey waits" {
+  set_time_limit(5m)
+  two_worlds.run(with_server, worlds => {
+    (ann, bo, boss) = (sign_up("ann"), sign_up("bo"), admin())
+    study = new_study(asking(three_fillings))
+    _ = ann.put("{study}/survey", `{"exclude":[]}`)
+    others_buy(10, study)
+    _ = worlds.secretly_either(
+      owner: ann,
+      outsiders: [bo, boss, anonymous()],
+      () => say_if_buying(ann, study, would_buy: true),
+      () => say_if_buying(ann, study, would_buy: false),
+    )
+
+    _ = say_if_buying(bo, study, would_buy: true)
+    expect boss.get("{study}/results").int_at("buy_tests.skipped") == 10
+    expect boss.post("{study}/shares", salmon_or_wagyu).contains("no_purchase")
+  })
+}
+
+test "staff can't tell which of two counted members would buy" {
+  set_time_limit(5m)
+  two_worlds.run(with_server, worlds => {
+    (ann, bo, boss) = (sign_up("ann"), sign_up("bo"), admin())
+    study = new_study(asking(three_fillings))
+    others_buy(8, study)
+    _ = worlds.secretly_either(
+      owner: ann,
+      outsiders: [boss],
+      () => {
+        _ = say_if_buying(bo, study, would_buy: false)
+        say_if_buying(ann, study, would_buy: true)
+      },
+      () => {
+        _ = say_if_buying(bo, study, would_buy: true)
+        say_if_buying(ann, study, would_buy: false)
+      },
+    )
+
+    expect boss.post("{study}/shares", salmon_or_wagyu).int_at("respondents") == 10
   })
 }
 

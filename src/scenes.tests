@@ -76,7 +76,9 @@ pub const two_lunches = `
 pub fn short_bento() -> Text { bento.replace(`: 12,`, `: 1,`).replace(`: 3,`, `: 1,`) }
 
 // The same study, with `ask_to_buy`.
-pub fn asking(study: Str) -> Text { study.replace(`"title"`, `"ask_to_buy": true, "title"`) }
+pub fn asking(study: Str, ask_to_buy: Bool = true) -> Text {
+  study.replace(`"title"`, "\"ask_to_buy\": {ask_to_buy}, \"title\"")
+}
 
 // Returns the new study's path.
 pub fn new_study(study: Str = bento) -> Text {

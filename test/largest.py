@@ -41,7 +41,7 @@ def options(picks):
     return {name("feature", feature): name("option", option) for feature, option in picks}
 
 
-def largest_study(is_sparse):
+def largest_study(is_sparse, ask_to_buy):
     """Has 960,000 lunches. If it's sparse, only 20 can be made, so every one has to be tried."""
     sizes = [1] * 6 + [20, 20, 20, 6]
     features = [
@@ -72,20 +72,23 @@ def largest_study(is_sparse):
         "learning_pairs": 40,
         "test_pairs": 10,
         "points": 1_000_000,
+        "ask_to_buy": ask_to_buy,
     }
 
 
-def answer(token, study, count):
+def answer(token, study, count, ask_to_buy):
     survey = call(token, "GET", f"{study}/survey")
     for _ in range(count):
         choice = {"pair": survey["pair"]["number"], "choice": "ab"[survey["answered"] % 2]}
+        if ask_to_buy:
+            choice["would_buy"] = survey["answered"] % 3 > 0
         survey = call(token, "POST", f"{study}/survey/answers", choice)
     return survey
 
 
-def run_study(boss, members, is_sparse):
+def run_study(boss, members, is_sparse, ask_to_buy=False):
     global server
-    published = call(boss, "POST", "/studies", largest_study(is_sparse))
+    published = call(boss, "POST", "/studies", largest_study(is_sparse, ask_to_buy))
     study = f"/studies/{published['id']}"
 
     # The first member excludes nothing, and the second all but one option of the large features.
@@ -95,24 +98,29 @@ def run_study(boss, members, is_sparse):
         call(member, "PUT", f"{study}/survey", {"exclude": most})
 
     with ThreadPoolExecutor() as pool:
-        halfway = list(pool.map(lambda member: answer(member, study, 25), members))
+        halfway = list(pool.map(lambda member: answer(member, study, 25, ask_to_buy), members))
         server.kill()
         server.wait()
         server = start()
         assert [call(member, "GET", f"{study}/survey") for member in members] == halfway
-        ends = list(pool.map(lambda member: answer(member, study, 25), members))
+        ends = list(pool.map(lambda member: answer(member, study, 25, ask_to_buy), members))
     assert all(end["status"] == "complete" for end in ends)
 
     results = call(boss, "GET", f"{study}/results")
     assert results["completed"] == results["counted"] == len(members)
     assert sum(results["tests"].values()) == 10 * len(members)
+    if ask_to_buy:
+        assert sum(results["buy_tests"].values()) == 10 * len(members)
 
     lunches = [
         {"options": options((f, n if f == 8 else 0) for f in range(10)), "price": 1_000_000}
         for n in range(20)
     ]
     shares = call(boss, "POST", f"{study}/shares", {"lunches": lunches})
-    assert sum(round(lunch["share"] * 10_000) for lunch in shares["lunches"]) == 10_000
+    parts = [lunch["share"] for lunch in shares["lunches"]]
+    if ask_to_buy:
+        parts.append(shares["no_purchase"])
+    assert sum(round(part * 10_000) for part in parts) == 10_000
 
 
 server = start()
@@ -124,7 +132,8 @@ try:
     ]
     run_study(boss, members, is_sparse=False)
     run_study(boss, members, is_sparse=True)
-    assert all(call(member, "GET", "/points")["total"] == 2_000_000 for member in members)
+    run_study(boss, members, is_sparse=False, ask_to_buy=True)
+    assert all(call(member, "GET", "/points")["total"] == 3_000_000 for member in members)
 
     server.terminate()
     assert server.wait(30) == 0, "the server didn't stop cleanly"

@@ -123,14 +123,22 @@ fn shares_among(respondents: [Respondent], study: Study, proposal: Proposal) -> 
 
   division = shares.estimate(study, range, respondents)
   everyone: Fraction = 1
-  fractions = everyone.split_by_weights(
-    division.by_lunch + [division.unserved, division.no_purchase]
-  ) else panic("each respondent adds some parts")
+  spec everyones = division.by_lunch.sum() + division.unserved + division.no_purchase
+  parts = division.by_lunch + [division.unserved, division.no_purchase]
+  prove parts.sum() == everyones
+  fractions = everyone.split_by_weights(parts) else panic("each respondent adds some parts")
+  prove study.ask_to_buy or fractions[range.size + 1].units == 0
+  prove fractions == fractions[..range.size] + [fractions[range.size], fractions[range.size + 1]]
+  prove fractions[..range.size].sum(share => share.units)
+      + fractions[range.size].units
+      + fractions[range.size + 1].units
+    == 10_000
   lunches = List.filled_by(range.size, at => {
     NamedLunch { options, price } = proposal.lunches[at]
     LunchShare { options, price, share: fractions[at] }
   })
 
+  prove lunches.sum(lunch => lunch.share.units) == fractions[..range.size].sum(share => share.units)
   Shares {
     respondents: respondents.size,
     lunches,

@@ -1,4 +1,6 @@
 // What analysts can learn from a study. They only get totals.
+part proofs/rounding
+
 import error
 import json { Json }
 import server/http { Request }
@@ -6,7 +8,7 @@ import server/verbs { Verbs }
 import ./accuracy { Accuracy, Fraction }
 import ./design { Design, Price }
 import ./roles { Analyst }
-import ./shares { Range, Respondent }
+import ./shares { Division, Range, Respondent }
 import ./state { database, State }
 import ./study { Study }
 import ./wording { NamedLunch }
@@ -114,6 +116,11 @@ fn shares_among(respondents: [Respondent], study: Study, proposal: Proposal) -> 
     count = shares.count_unserved(study.design, read_range(study.design, proposal), respondents)
     is_at_most(result.unserved, count, respondents.size)
       and is_at_least(result.unserved, count, respondents.size)
+  }
+
+  // Each figure is the estimate's, rounded.
+  claim if succeeds {
+    result.is_rounded_from(shares.estimate(study, read_range(study.design, proposal), respondents))
   }
 
   range = read_range(study.design, proposal)

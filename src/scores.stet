@@ -36,9 +36,21 @@ pub fn neutral(study: Study) -> Scores {
   }
 }
 
+// The sum of these options' worths, in hundredths.
+pub spec fn Scores.worth_of(self, options: [u8]) -> Int {
+  range_list(0, options.size).sum(at => @worths.get(at)?.get(options[at])?.units else 0)
+}
+
 pub fn Scores.value_of(self, lunch: Lunch) -> Money {
+  claim result.units == @worth_of(lunch.options) - 100 * lunch.price
+
   var value = Money.units(-100 * lunch.price)
-  for feature, option in lunch.options { value += @worths[feature][option] }
+  for feature, option in lunch.options {
+    invariant value.units == @worth_of(lunch.options[..feature]) - 100 * lunch.price
+
+    value += @worths[feature][option]
+  }
+
   value
 }
 

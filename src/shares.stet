@@ -1,12 +1,14 @@
 // Estimates how respondents would divide among a proposed range. Each takes the lunch with the most
 // value to her, among those that have nothing she excluded. In a study that asks about buying,
 // she takes none unless its surplus is above zero.
+part proofs/prices
+
 import random
 import splitmix
 import xxh
 import ./crowd
 import ./design { Design, Lunch }
-import ./scores { Answer, Money, Scores }
+import ./scores { Answer, Money, Prior, Scores }
 import ./study { Study }
 
 pub type Range = List<Lunch> where 1 <= it.size <= 20
@@ -74,6 +76,13 @@ pub fn estimate(study: Study, range: Range, respondents: [Respondent]) -> Divisi
     0 <= result.by_lunch[at] <= weight * count_served_by(study.design, range[at], respondents)
   }
 
+  // It adds up scores that were drawn without looking at the range.
+  claim all_divide(study, range, respondents, respondents.size)
+
+  claim every lunch: Int? {
+    result.sold(lunch) == sold_among(study, range, respondents, respondents.size, lunch)
+  }
+
   seeds = seeds_for(respondents)
   prior = crowd.fit_prior(study, steady_sample(respondents, seeds))
   draws = draws_each(respondents.size)
@@ -88,20 +97,48 @@ pub fn estimate(study: Study, range: Range, respondents: [Respondent]) -> Divisi
         <= weight * count_served_by(study.design, range[at], respondents[..done])
     }
 
-    var rng = random.new(seeds[done])
-    drawn = scores.learn_from(prior, study.design, respondent.lessons).draw(draws, edit rng)
+    invariant all_divide(study, range, respondents, done)
+
+    invariant every lunch: Int? {
+      division.sold(lunch) == sold_among(study, range, respondents, done, lunch)
+    }
+
+    drawn = draw_scores(study.design, prior, respondent, seeds[done], draws)
+    prove drawn_for(study, respondents, done) is some(same) and same == drawn
     division.add(divide_each(study, range, respondent.excluded, drawn))
   }
 
   division
 }
 
+fn draw_scores(
+  design: Design,
+  prior: Prior,
+  respondent: Respondent,
+  seed: u64,
+  count: Size,
+) -> List<Scores> {
+  var rng = random.new(seed)
+  scores.learn_from(prior, design, respondent.lessons).draw(count, edit rng)
+}
+
 // Divides one respondent once for each of the scores that were drawn for her.
 fn divide_each(study: Study, range: Range, excluded: Set<Text>, drawn: [Scores]) -> Division {
   claim result.is_fair(study, range, excluded, whole * drawn.size)
+  claim divides(study, range, excluded, drawn)
+  claim every lunch: Int? {
+    result.sold(lunch) == sold_to(study, range, excluded, drawn, lunch)
+  }
 
   var division = Division(range)
-  for hers in drawn { division.add(divide(study, range, excluded, hers)) }
+  for done, hers in drawn {
+    invariant divides(study, range, excluded, drawn[..done])
+    invariant every lunch: Int? {
+      division.sold(lunch) == sold_to(study, range, excluded, drawn[..done], lunch)
+    }
+
+    division.add(divide(study, range, excluded, hers))
+  }
 
   division
 }
@@ -165,6 +202,16 @@ fn Division.add(edit self, other: Division) {
   @no_purchase += other.no_purchase
 }
 
+// In hundredths.
+spec fn surplus(lunch: Lunch, hers: Scores) -> Int {
+  (hers.would_pay?.units else 0) + hers.worth_of(lunch.options) - 100 * lunch.price
+}
+
+spec fn would_take(study: Study, lunch: Lunch, excluded: Set<Text>, hers: Scores) -> Bool {
+  not study.design.has_excluded(lunch, excluded)
+    and (not study.ask_to_buy or surplus(lunch, hers) > 0)
+}
+
 // Divides one respondent, supposing that she has these scores.
 fn divide(study: Study, range: Range, excluded: Set<Text>, hers: Scores) -> Division {
   claim result.by_lunch.size == range.size
@@ -177,6 +224,17 @@ fn divide(study: Study, range: Range, excluded: Set<Text>, hers: Scores) -> Divi
 
   claim result.unserved
     == if range.all(lunch => study.design.has_excluded(lunch, excluded)) { whole } else { 0 }
+
+  // She takes a lunch if she would take any, and no other that she'd take has more surplus.
+  claim result.unserved + result.no_purchase
+    == if range.any(lunch => would_take(study, lunch, excluded, hers)) { 0 } else { whole }
+  claim every at, lunch in range {
+    if result.by_lunch[at] > 0 {
+      would_take(study, lunch, excluded, hers) and every other in range {
+        if would_take(study, other, excluded, hers) { surplus(other, hers) <= surplus(lunch, hers) }
+      }
+    }
+  }
 
   values: List<Money?> = range.map(lunch => {
     if study.design.suits(lunch, excluded) { hers.value_of(lunch) } else { none }

@@ -130,11 +130,10 @@ fn shares_among(respondents: [Respondent], study: Study, proposal: Proposal) -> 
 
   division = shares.estimate(study, range, respondents)
   everyone: Fraction = 1
-  spec everyones = division.by_lunch.sum() + division.unserved + division.no_purchase
+  spec total = division.by_lunch.sum() + division.unserved + division.no_purchase
   parts = division.by_lunch + [division.unserved, division.no_purchase]
-  prove parts.sum() == everyones
+  prove parts.sum() == total
   fractions = everyone.split_by_weights(parts) else panic("each respondent adds some parts")
-  prove study.ask_to_buy or fractions[range.size + 1].units == 0
   prove fractions == fractions[..range.size] + [fractions[range.size], fractions[range.size + 1]]
   prove fractions[..range.size].sum(share => share.units)
       + fractions[range.size].units

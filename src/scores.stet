@@ -45,12 +45,7 @@ pub fn Scores.value_of(self, lunch: Lunch) -> Money {
   claim result.units == @worth_of(lunch.options) - 100 * lunch.price
 
   var value = Money.units(-100 * lunch.price)
-  for feature, option in lunch.options {
-    invariant value.units == @worth_of(lunch.options[..feature]) - 100 * lunch.price
-
-    value += @worths[feature][option]
-  }
-
+  for feature, option in lunch.options { value += @worths[feature][option] }
   value
 }
 

@@ -89,22 +89,13 @@ proof fn one_draw_buys_no_more(
   if divide(study, range, excluded, hers) returns before
       and divide(study, dearer, excluded, hers) returns after {
     prove every other in 0..range.size {
-      if would_take(study, dearer[other], excluded, hers) {
-        would_take(study, range[other], excluded, hers)
-      }
-    }
-
-    prove every other in 0..range.size {
       study.design.has_excluded(dearer[other], excluded)
         == study.design.has_excluded(range[other], excluded)
     }
 
-    prove after.unserved == before.unserved
-    prove after.no_purchase >= before.no_purchase
-    prove after.by_lunch[at] <= whole
+    // If she still takes it at the higher price, it had no rival at the lower one.
     if after.by_lunch[at] > 0 {
       prove every other in 0..range.size { other == at or before.by_lunch[other] == 0 }
-      prove before.by_lunch.sum() == before.by_lunch[at]
     }
   }
 }

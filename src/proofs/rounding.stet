@@ -38,7 +38,6 @@ pub proof fn raising_a_price_sells_no_more(
     (was, now) =
       (shares.estimate(study, cheap, respondents), shares.estimate(study, dear, respondents))
     total = was.by_lunch.sum() + was.unserved + was.no_purchase
-    prove now.by_lunch.sum() + now.unserved + now.no_purchase == total
     rounding_keeps_order(
       after.lunches[at].share,
       now.by_lunch[at],

@@ -15,21 +15,29 @@ import ./study { Study }
 pub const sample_size = 20_000
 const rounds = 30
 
+// Answers about buying double a round's work. So where they're asked for, the first half of the
+// rounds only read this many respondents, which gets the fit close for the second half.
+const warm_up_size = 2_000
+
 // Past a half, a crowd that only buys dear lunches would have each "yes" taken for a "no".
 const highest_slip_rate = 0.25
 
-// `sample` has the lessons of each respondent, and never her tests.
+// `sample` has the lessons of each respondent, and never her tests. It's in a random order, so that
+// those at the front are a fair sample too.
 pub fn fit_prior(study: Study, sample: [Frozen<List<Answer>>]) -> Prior {
   (design, first_guess) = (study.design, scores.first_guess(study))
   var prior = copy first_guess
-  for _ in 0..rounds {
+  for round in 0..rounds {
+    is_warm_up = study.ask_to_buy and round < rounds / 2
+    heard = if is_warm_up { sample.first_items(warm_up_size) } else { sample }
+
     // The first guess counts as one more respondent, so that a few can't run away with the fit.
     var totals = copy first_guess.typical.worths, movement = first_guess.variance, settled = 1.0
     var pay_total = copy first_guess.typical.would_pay
     var pay_movement = first_guess.pay_variance, pay_settled = 1.0
     var buy_slips = first_guess.buy_slip_rate, buy_answers = 1
-    count = sample.size + 1
-    for lessons in sample {
+    count = heard.size + 1
+    for lessons in heard {
       beliefs = scores.learn_from(prior, design, lessons)
       movement += beliefs.movement_from(prior)
       settled += beliefs.settled_from(prior)

@@ -175,7 +175,7 @@ fn seeds_for(respondents: [Respondent]) -> List<u64> {
   })
 }
 
-// Those with the lowest seeds, so that a newcomer takes the place of one at most.
+// Those with the lowest seeds, lowest first, so that a newcomer takes the place of one at most.
 fn steady_sample(respondents: [Respondent], seeds: [u64]) -> List<Frozen<List<Answer>>> {
   // Up to 20,000, every respondent informs what they're found to have in common.
   claim result.size == min(respondents.size, 20_000)

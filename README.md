@@ -2,7 +2,8 @@
 
 An HTTP service that shows each loyalty member pairs of imaginary lunches, and learns from her
 choices what each filling, portion and extra is worth to her, in money. The last few pairs test its
-predictions, and analysts can estimate how respondents would divide among a proposed range.
+predictions, and analysts can estimate how respondents would divide among a proposed range. A study
+can also ask whether she would buy, and then shows how many would buy nothing.
 
 ## Running it
 
@@ -45,6 +46,48 @@ api $boss $study/shares --json '{"lunches": [
   {"options": {"filling": "wagyu", "portion": "small"}, "price": 650}]}'
 ```
 
+## Asking whether she would buy
+Every choice is forced, so a lunch that's proposed alone gets everyone who can eat it, at any price.
+With `ask_to_buy`, each answer also has `would_buy`: would she buy the lunch that she chose, at its
+price? In the same shell, these ten would buy anything up to 498:
+
+```sh
+study=/studies/$(api $boss /studies --json '{
+  "title": "Summer bento", "points": 50, "prices": [398, 498, 598, 698], "ask_to_buy": true,
+  "features": [
+    {"name": "filling", "options": [
+      {"name": "salmon", "ingredients": ["salmon"]},
+      {"name": "tofu", "ingredients": ["soy"]},
+      {"name": "wagyu", "ingredients": ["beef"]}]}]}' | field id)
+
+reply() { python3 -c 'import json, sys; pair = json.load(sys.stdin)["pair"]
+side = min("ab", key=lambda side: pair[side]["price"])
+print(json.dumps({"pair": pair["number"], "choice": side, "would_buy": pair[side]["price"] <= 498}))'; }
+
+for name in ann bo cy di ed flo gus hal ida jo; do
+  member=$(curl -s 127.0.0.1:8080/login --json "{\"name\": \"$name\", \"password\": \"another long one\"}" | field token)
+  survey=$(api $member $study/survey -X PUT --json '{"exclude": []}')
+  for n in $(seq 15); do survey=$(api $member $study/survey/answers --json "$(echo "$survey" | reply)"); done
+  echo "$survey"
+done
+
+api $boss $study/results
+for price in 398 698; do
+  api $boss $study/shares --json "{\"lunches\": [{\"options\": {\"filling\": \"salmon\"}, \"price\": $price}]}"
+done
+```
+
+| Reply | Gains | Which is |
+|-|-|-|
+| A complete survey | `would_pay` | The most that she'd pay for a lunch of average options. It may be negative. A lunch's *surplus* is this, plus its worths, less its price, and she's predicted to buy it if that's above zero |
+| Results | `buy_tests`, `buy_hit_rate` | How well that predicted what she said in her tests. A test is `skipped` if she chose the same lunch, at the same price, in an earlier pair |
+| Shares | `no_purchase` | Those who could eat a lunch in the range, but would buy none. The shares, `no_purchase` and `unserved` add up to 1 |
+
+**These shares rest on what members say, which may overstate sales.** Saying yes costs her nothing.
+
+**A study with one price can't tell what they'd pay.** It still gives a `would_pay`, but that only
+says whether she'd buy at that price.
+
 ## Routes
 Each role includes those before it: member, analyst, planner and admin. An error has an `error` code
 and a `message`.
@@ -56,7 +99,7 @@ and a `message`.
 | `GET /studies`, `GET /studies/:id` | member | Lists studies (`limit`, and `from` a reply's `next`), or shows one with its `ingredients` |
 | `PUT /studies/:id/survey` | member | Starts her survey, or replaces its `exclude` list |
 | `GET /studies/:id/survey` | member | Its `status` is `asking` with a `pair`, `too_few_lunches`, or `complete` with her `worths` and `points` |
-| `POST /studies/:id/survey/answers` | member | Takes the `pair`'s number and a `choice` of `a` or `b`, and returns the survey |
+| `POST /studies/:id/survey/answers` | member | Takes the `pair`'s number and a `choice` of `a` or `b`, with `would_buy` just if the study asks, and returns the survey |
 | `GET /points` | member | Her total, and each award |
 | `GET /studies/:id/results` | analyst | How many surveys are `started`, `completed` and `counted`, and how well the counted ones' tests were predicted |
 | `POST /studies/:id/shares` | analyst | Divides the counted respondents among 1 to 20 `lunches` |
@@ -78,14 +121,14 @@ Anyone may sign up, and points are by account. So a second account, or leaving a
 a study's points again.
 
 ## Totals move ten surveys at a time
-Shares, `respondents`, `tests` and `hit_rate` use the earliest surveys to be completed, in whole tens:
-of 27, the first 20 are `counted`. Until there are ten, shares get 409 `no_respondents`. Closing a
-study releases nothing, so up to nine surveys may never count. A member still gets her points and
-worths with her last answer.
+Shares, `no_purchase`, `respondents`, both kinds of tests and their hit rates use the earliest
+surveys to be completed, in whole tens: of 27, the first 20 are `counted`. Until there are ten,
+shares get 409 `no_respondents`. Closing a study releases nothing, so up to nine surveys may never
+count. A member still gets her points and worths with her last answer.
 
 That keeps an analyst from reading one member's exclusions by asking before and after her survey.
 **It can't stop an analyst who fills a ten with her own accounts, or who compares totals around a
-deletion.** And if all ten excluded something, the totals show that each of them did.
+deletion.** And if all ten excluded something, or would buy nothing, the totals show that of each.
 
 ## How it learns
 A lunch's value to a member is the sum of its options' worths, less its price. She gets a random menu
@@ -95,10 +138,13 @@ pair is the closest contest on her menu that she hasn't seen. Test pairs are dra
 For shares, respondents are pooled (src/crowd.stet), and each takes her best lunch among those that
 she hasn't excluded. The model assumes that a choice has noise of a tenth of the highest price.
 
+What she says about buying has the same assumed noise. It informs her worths as well as `would_pay`.
+Pooling also finds how often members tap the wrong answer to it.
+
 The time for an estimate grows with its respondents, and it may take 30 minutes. On four cores, a
 study of four features took 1 s for 5,000, 5 s for 20,000 and 45 s for two million. For 250,000, the
-largest studies took from 3 to 8 minutes. Each completed survey keeps about 3 KB in memory, or more
-with many answers or exclusions.
+largest studies took from 3 to 8 minutes. With `ask_to_buy`, those were 2 s, 5 s, 67 s and 8 minutes.
+Each completed survey keeps about 3 KB in memory, or more with many answers or exclusions.
 
 **Shares have no guaranteed margin of error,** and haven't been compared with real people. This is
 how far off they've been for simulated members, with prices from 398 to 698, so an assumed noise of 70.
@@ -114,9 +160,27 @@ how far off they've been for simulated members, with prices from 398 to 698, so 
 | The same | 2,000 | 120 | 4 points, and 1 range had the wrong leader | Measured on 30 ranges |
 | The same, with tastes nearly four times as strong | 600 | 120 | 16 points, and 3 ranges had the wrong leader | Measured on 30 ranges |
 
+With `ask_to_buy`, on that study of four features, what members would really pay had a standard
+deviation of 100. The error is the largest in any share or `no_purchase`. Two in three of the measured
+ranges were one lunch alone.
+
+| Learning pairs | Members | They'd pay, on average | Real noise | Largest error | Source |
+|-|-|-|-|-|-|
+| 12 | 2,000 | 400, 550 or 800 | 70 | Under 5 points | Tested on three ranges |
+| 12 | 2,000 | 400 or 550 | 70 | 3.8 points | Measured on 30 ranges, in each of 8 crowds |
+| 12 | 2,000 | 250 or 800 | 70 | 3.4 points | The same, in 4 crowds |
+| 12 | 2,000 | 400 or 550 | 120 | 3.7 points | The same, in 2 crowds |
+| 4 | 2,000 | 400 or 550 | 70 | 5.4 points | The same, in 2 crowds |
+| 12 | 400 | 400 or 550 | 70 | 5.8 points | The same, in 4 crowds |
+| 12 | 20,000 | 400 to 850 | 70 | 1.3 points | Measured on 3 ranges, in each of 4 crowds |
+
+After 12 learning pairs, one member's own `would_pay` was off by about 60 on average.
+
 What respondents have in common is fitted to all of them, or in a larger crowd to 20,000 who are
-picked by a hash of what they said. On the study of four features, ten more respondents moved a share
-by at most 0.12 points among 5,000 (150 times, in 15 crowds), and 0.02 among 20,000 (12 times).
+picked by a hash of what they said. On the study of four features, ten more respondents moved a
+share by at most 0.12 points among 5,000 (150 times, in 15 crowds), and 0.02 among 20,000 (12
+times). With `ask_to_buy`, no share or `no_purchase` moved by over 0.1 points among 5,000 (40 times,
+in 4 crowds).
 
 ## What's proved, and what's only tested
 **No pair has an impossible lunch or an excluded ingredient.**
@@ -131,20 +195,21 @@ by at most 0.12 points among 5,000 (150 times, in 15 crowds), and 0.02 among 20,
   spellings are one ingredient (`ingredient_key`), which the proofs take for granted.
 
 **Tests never feed the scores.**
-- Proved for every route: tests are only recorded after her last learning answer, and her scores
-  never change after that.
+- Proved for every route: tests are only recorded after her last learning answer, and her scores,
+  including `would_pay`, never change after that.
 - Proved: each learning answer sets her scores from the learning answers alone. Shares are worked
   out from a list that has just each counted survey's exclusions and learning answers.
 - Only tested: that the order of that list makes no difference, and how results count the tests
-  as right, wrong, tied or skipped, with no comparison judged twice.
+  as right, wrong, tied or skipped, with no comparison or purchase judged twice.
 
 **A completed survey earns its points exactly once.**
 - Proved for every route: a survey is complete just when all of its pairs are answered. Completing
   it saves the study's points, no other change gives or edits any, and a completed survey never
   changes. So her points wait for nobody else.
-- Proved: an answer to the current pair isn't refused, whichever side it picks. It's recorded as she
-  sent it, for the lunch that she was shown on that side, and moves her on. Looking up her awards
-  finds each of hers once, and nobody else's.
+- Proved: an answer to the current pair isn't refused, whichever side it picks and whether or not
+  she would buy, so long as it says that just when the study asks. It's recorded as she sent it, for
+  the lunch that she was shown on that side, and moves her on. Looking up her awards finds each
+  of hers once, and nobody else's.
 - Checked on every save: a survey is only deleted with its account.
 - Only tested: crashes, races, the awards and total that are shown, and that learning from an answer
   never panics.
@@ -154,9 +219,9 @@ by at most 0.12 points among 5,000 (150 times, in 15 crowds), and 0.02 among 20,
 - Proved (src/proofs/privacy.stet): when a member starts, reads or answers a survey, her reply or
   refusal doesn't depend on anyone else's. That trusts the three handlers to pass on the real caller,
   and says nothing of timing.
-- Only tested, in pairs of worlds: no route tells another member what she excluded or answered, or
-  her worths. Staff learn nothing from an unfinished survey except that one was started, and can't
-  tell whose a counted one is.
+- Only tested, in pairs of worlds: no route tells another member what she excluded, chose or said
+  about buying, or her worths. Staff learn nothing from an unfinished survey except that one was
+  started, and can't tell whose a counted one is.
 
 **Unless it makes up a ten, a completed survey changes nothing that staff see but `completed`.**
 - Proved for every route: a survey that's completed is put after all the others, whatever the clock
@@ -166,12 +231,19 @@ by at most 0.12 points among 5,000 (150 times, in 15 crowds), and 0.02 among 20,
 
 **Shares count each respondent once, and never for a lunch that she excluded.**
 - Proved: each of the study's completed surveys is one respondent unless it's waiting, and each
-  respondent adds the same weight. The shares add up to 1. To within 0.0001, no lunch gets more than
-  the fraction who excluded nothing in it, and `unserved` is the fraction who excluded something in
-  every lunch. Each share is for the options and price that are named beside it.
+  respondent adds the same weight. The shares, `unserved` and any `no_purchase` add up to 1. To
+  within 0.0001, no lunch gets more than the fraction who excluded nothing in it, and `unserved` is
+  the fraction who excluded something in every lunch. Each share is for the options and price that
+  are named beside it.
 - Proved: the sample for finding what respondents have in common has each of them, up to 20,000.
-- Only tested: which of the remaining lunches she's counted for, and that among 5,000 or more, ten
-  more move no share by over half a point.
+- Proved, for each set of scores that's drawn for her: she's only counted for a lunch with the most
+  surplus of those that she can eat. In a study that asks, she buys just if that's above zero.
+- Only tested: that lunches that tie split her equally, and that among 5,000 or more, ten more move
+  no share, nor `no_purchase`, by over half a point.
+
+**Raising a lunch's price never raises its share, or lowers `no_purchase`, by over 0.0001.**
+- Proved (src/proofs/prices.stet and rounding.stet), for any two replies from the same respondents,
+  whose ranges differ only in that price.
 
 **Only a planner publishes a study, and it doesn't change.**
 - Proved for every route: only a planner or an admin can change the studies, and a published one can

@@ -1,7 +1,9 @@
 # Notes
 
 ## Open questions
-None.
+- What should Back do if she has since excluded an ingredient of the pair that she answered? Asking
+  that pair again would break rule 2. For now the answer is still taken back, and she's asked a new
+  pair in its place. The other way would be to refuse, and leave her slip standing.
 
 ## Rules that must always hold
 1. I'm never shown a lunch that can't be made.
@@ -19,6 +21,8 @@ None.
 10. None of my comparisons counts twice in the hit rate.
 11. Raising a lunch's price never raises its share, or lowers `no_purchase`, beyond 0.0001 of
     rounding.
+12. An answer that I took back counts for nothing, in my worths, my `would_pay` or any total.
+13. Sending the same request twice never takes back two of my answers.
 
 ## Other rules
 - Anyone may sign up, and points are by account.
@@ -42,7 +46,17 @@ None.
   list of studies.
 - With `ask_to_buy`, every answer needs `would_buy`, true or false, and without it none may have it,
   even as null. Otherwise the answer gets 400 and changes nothing, whichever pair it's for.
-- An answer to any pair but the current one gets 409 and changes nothing. Answers can't be undone.
+- An answer to any pair but the current one gets 409 and changes nothing.
+- Until her survey is complete, she can take back her latest answer, with what she said about buying,
+  even once the study has closed. She has to answer again before she can take back another. An
+  answer that was saved before there was an undo can't be taken back.
+- She's then asked that answer's pair again, on the same sides and with the next number. If she has
+  since excluded an ingredient of either lunch, she gets a new pair instead.
+- Changing exclusions doesn't change which answer she can take back. While they leave too few
+  lunches she's being asked no pair, so an undo gets 409 `wrong_pair`.
+- An undo is refused with the first that applies of 400, 404, and 409 `complete`, `wrong_pair` and
+  `nothing_to_undo`, and then changes nothing. Its `pair` is read as an answer's is, so a number
+  that doesn't fit in 64 bits gets 400.
 - A test pair isn't marked, though any member can see how many of each kind a study has.
 - She only sees her worths at the end. Each is relative to the average option of its feature, and
   options that she excluded are left out. A study with one price still gives worths.

@@ -21,8 +21,10 @@ pub type Survey {
   pub readonly lessons: Frozen<List<Answer>> = Frozen.of([]),  // what her scores are learned from
   pub readonly scores: Scores,
   pub readonly tests: List<Answer> = [],  // the answers that are withheld from them
+  pub readonly undoable: Pair? = none,    // her latest answer's pair, while she can take that back
 }
-  claim if @stage is :asking(pair) { @menu.size >= 2 and @menu.has(pair.a) and @menu.has(pair.b) }
+  claim if @stage is :asking(_) { @menu.size >= 2 }
+  claim if @undoable is not none { @lessons.size + @tests.size > 0 }
 
 pub Survey is store.Row
 pub Survey is Equal
@@ -32,9 +34,18 @@ pub fn Survey.new(study: Study) -> Survey { Survey { scores: scores.neutral(stud
 pub fn Survey.is_complete(self) -> Bool { @stage is :complete }
 pub fn Survey.answer_count(self) -> Int { @lessons.size + @tests.size }
 
-// What's true of every saved survey of this study.
+// What's true of every saved survey of this study. A pair that's asked again may be from an earlier
+// menu, and one that's undoable may have an ingredient that she has since excluded.
 pub spec fn Survey.is_valid_for(self, study: Study) -> Bool {
   (every lunch in @menu { study.design.may_show(lunch, @excluded) })
+    and (if @stage is :asking(pair) {
+      every lunch in [pair.a, pair.b] { study.design.may_show(lunch, @excluded) }
+    })
+    and (if @undoable is some(pair) {
+      every lunch in [pair.a, pair.b] {
+        study.design.is_whole(lunch) and not study.design.is_impossible(lunch)
+      }
+    })
     and @lessons.size <= study.learning_pairs
     and (@tests.is_empty() or @lessons.size == study.learning_pairs)
     and if @stage is :complete {
@@ -110,10 +121,35 @@ pub fn Survey.answer(edit self, study: Study, side: Side, edit rng: Rng, would_b
     @tests.push(answer)
   }
 
-  if @answer_count() < study.pair_count() { return @ask_next(study, edit rng) }
+  if @answer_count() < study.pair_count() {
+    @undoable = pair
+    return @ask_next(study, edit rng)
+  }
 
   @stage = :complete
   @menu = []
+  @undoable = none
+}
+
+// Takes back her latest answer, and asks its pair again. If she has since excluded one of that
+// pair's ingredients, she's asked a new one instead.
+pub fn Survey.undo(edit self, study: Study, edit rng: Rng) {
+  require @stage is :asking(_)
+
+  pair = @undoable.take() else panic("she has no answer to take back")
+  if @tests.is_empty() {
+    @lessons.edit_value(lessons => _ = lessons.pop())
+    @scores = scores.learn(study, @lessons).scores()
+  } else {
+    _ = @tests.pop()
+  }
+
+  if not [pair.a, pair.b].all(lunch => study.design.suits(lunch, @excluded)) {
+    return @ask_next(study, edit rng)
+  }
+
+  @stage = :asking(pair)
+  @pair_number += 1
 }
 
 fn Survey.is_learning(self, study: Study) -> Bool { @lessons.size < study.learning_pairs }

@@ -168,7 +168,7 @@ test "in any design, and as her exclusions change, she's only shown what she may
   var rng = random.new(seed)
   study = Study { ..bento_study(), design: random_design(edit rng), learning_pairs: 5 }
   var survey = started(study, edit rng), excluded = Set<Text>()
-  for _ in 0..30 {
+  for _ in 0..45 {
     if survey.stage is :asking(Pair { a, b }) {
       expect a != b
         and may_be_shown(study.design, excluded, a)
@@ -176,11 +176,62 @@ test "in any design, and as her exclusions change, she's only shown what she may
     }
 
     if survey.is_complete() { break }
-    if survey.stage is :asking(_) and rng.chance(0.7) {
+    if survey.stage is :asking(_) and survey.undoable is not none and rng.chance(0.3) {
+      survey.undo(study, edit rng)
+    } else if survey.stage is :asking(_) and rng.chance(0.7) {
       survey.answer(study, if rng.chance(0.5) { :a } else { :b }, edit rng)
     } else {
       excluded = Set.of(rng.sample(pantry, rng.below(3)))
       survey.exclude(study, excluded, menu.draw_menu(study.design, excluded, edit rng), edit rng)
     }
   }
+}
+
+test "with any answers taken back on the way, she ends with the same survey" (
+  slips: [Bool; 6],
+  seed: u32,
+) {
+  study = Study { ..asking_study(), learning_pairs: 4 }
+  var rng = random.new(seed), careful = started(study, edit rng), clumsy = copy careful
+  for slipped in slips[..] + [false] {
+    if slipped {
+      clumsy.answer(study, if rng.chance(0.5) { :a } else { :b }, edit rng, rng.chance(0.5))
+      clumsy.undo(study, edit rng)
+      expect clumsy.undoable is none
+    }
+
+    expect clumsy.stage == careful.stage and clumsy.scores == careful.scores
+    (side, would_buy) = (if rng.chance(0.5) { Side.a } else { Side.b }, rng.chance(0.5))
+    var same_rng = copy rng
+    careful.answer(study, side, edit rng, would_buy)
+    clumsy.answer(study, side, edit same_rng, would_buy)
+  }
+
+  expect clumsy.is_complete()
+  expect clumsy == Survey { ..careful, pair_number: 7 + 2 * slips.count(slipped => slipped) }
+}
+
+test "a pair is asked again unless she has since excluded something in either lunch" {
+  (earlier, excluded) = (each(0, 1), each("salmon", "soy", "beef"))
+  study = Study { ..bento_study(), learning_pairs: 1 }
+  pair = Pair {
+    a: Lunch { options: [0, 0, 0], price: 398 },
+    b: Lunch { options: [3, 1, 0], price: 498 },
+  }
+
+  var rng = random.new(1), survey = Survey(study)
+  survey.exclude(study, Set(), [pair.a, pair.b], edit rng)
+  for _ in 0..=earlier { survey.answer(study, :b, edit rng) }
+
+  // Her new menu has neither lunch.
+  tempura = every_bento().filter(lunch => lunch.options[0] == 1)
+  survey.exclude(study, Set.of([Text(excluded)]), tempura, edit rng)
+  survey.undo(study, edit rng)
+  expect survey.answer_count() == earlier and survey.pair_number == earlier + 4
+  expect survey.stage is :asking(asked)
+    and if excluded == "beef" {
+      asked == pair
+    } else {
+      tempura.has(asked.a) and tempura.has(asked.b)
+    }
 }

@@ -100,6 +100,7 @@ and a `message`.
 | `PUT /studies/:id/survey` | member | Starts her survey, or replaces its `exclude` list |
 | `GET /studies/:id/survey` | member | Its `status` is `asking` with a `pair`, `too_few_lunches`, or `complete` with her `worths` and `points` |
 | `POST /studies/:id/survey/answers` | member | Takes the `pair`'s number and a `choice` of `a` or `b`, with `would_buy` just if the study asks, and returns the survey |
+| `POST /studies/:id/survey/undo` | member | Takes the number of the `pair` that she's being asked now, takes back her latest answer, and returns the survey |
 | `GET /points` | member | Her total, and each award |
 | `GET /studies/:id/results` | analyst | How many surveys are `started`, `completed` and `counted`, and how well the counted ones' tests were predicted |
 | `POST /studies/:id/shares` | analyst | Divides the counted respondents among 1 to 20 `lunches` |

@@ -107,6 +107,10 @@ pub fn choose(
   member.post("{study}/survey/answers", json.encode(SentAnswer { pair, choice: side, would_buy }))
 }
 
+pub fn take_back(member: TestClient, study: Str, pair: Int) -> Reply {
+  member.post("{study}/survey/undo", json.object().put("pair", pair).finish())
+}
+
 // Answers every remaining pair with the side that `pick` returns, and returns the last reply.
 pub fn finish(
   member: TestClient,

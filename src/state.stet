@@ -215,11 +215,7 @@ pub fn State.answer(
   study = @study(study_id)
   check_would_buy(study, would_buy)
   var survey = error.found(@surveys.get((tx.user_id, study_id)))
-  if survey.is_complete() { fail already_complete() }
-  if survey.stage is not :asking(_) or survey.pair_number != pair_number {
-    fail error.conflict("that isn't the pair that's being asked about", code: "wrong_pair")
-  }
-
+  check_is_asking(survey, pair_number)
   survey.answer(study, side, edit rng, would_buy)
   @surveys.put((tx.user_id, study_id), survey)
   if survey.is_complete() {
@@ -229,6 +225,27 @@ pub fn State.answer(
   }
 
   survey
+}
+
+// The pair's number moves on, so a repeated request can't take back a second answer.
+pub fn State.undo(edit self, tx: Tx, study_id: Str, pair_number: Int, edit rng: Rng) -> Survey {
+  study = @study(study_id)
+  var survey = error.found(@surveys.get((tx.user_id, study_id)))
+  check_is_asking(survey, pair_number)
+  if survey.undoable is none {
+    fail error.conflict("there's no answer that can be taken back", code: "nothing_to_undo")
+  }
+
+  survey.undo(study, edit rng)
+  @surveys.put((tx.user_id, study_id), survey)
+  survey
+}
+
+fn check_is_asking(survey: Survey, pair_number: Int) {
+  if survey.is_complete() { fail already_complete() }
+  if survey.stage is not :asking(_) or survey.pair_number != pair_number {
+    fail error.conflict("that isn't the pair that's being asked about", code: "wrong_pair")
+  }
 }
 
 // These are worded like the refusals of any other field that's missing or unknown.
@@ -302,12 +319,17 @@ pub State is saved_state.Stored {
 
     tx.guard_rule("no pair has an impossible lunch or an excluded ingredient", may_be_shown)
 
-    // Her scores are fixed before the first test is asked.
+    // Her scores are fixed before the first test is answered. Until then she can take back her last
+    // lesson, and `one_at_a_time` keeps her from getting to it by first taking back a test.
     tests_are_withheld = surveys.all_changes(before.surveys, ((_, study_id), was, now) => {
       earlier = was else return true
       later = now else return true
       study = studies.get(study_id) else return false
       if earlier.lessons.size < study.learning_pairs { return later.tests == earlier.tests }
+      if later.lessons.size < earlier.lessons.size {
+        return earlier.tests.is_empty() and later.tests.is_empty()
+      }
+
       later.lessons == earlier.lessons and later.scores == earlier.scores
     })
 
@@ -350,6 +372,30 @@ pub State is saved_state.Stored {
 
     kept_final = tx.keeps_rule("a completed survey never changes", is_final)
     proved require kept_final
+
+    one_at_a_time = surveys.all_changes(before.surveys, (_, was, now) => {
+      earlier = was else return true
+      later = now else return true
+      match later.answer_count() - earlier.answer_count() {
+        1 => true
+        0 => later.undoable == earlier.undoable
+        -1 => earlier.undoable is not none and later.undoable is none
+        else => false
+      }
+    })
+
+    kept_one = tx.keeps_rule("she answers again before she takes back another", one_at_a_time)
+    proved require kept_one
+
+    // So the number that a request names never comes round again.
+    numbers_go_up = surveys.all_changes(before.surveys, (_, was, now) => {
+      earlier = was else return true
+      later = now else return true
+      later.pair_number > earlier.pair_number or later.is_complete()
+    })
+
+    kept_numbers = tx.keeps_rule("each pair has a higher number than the last", numbers_go_up)
+    proved require kept_numbers
 
     is_kept = surveys.all_changes(before.surveys, ((member_id, _), _, now) => {
       now is not none or tx.members.get(member_id) is none

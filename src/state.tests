@@ -93,6 +93,51 @@ test "tests never feed the scores" {
   expect rule_against(with_survey(survey_after(11)), "ann", tested_early) == rule
 }
 
+fn undone(survey: Survey) -> Survey {
+  var later = copy survey, rng = random.new(1)
+  later.undo(bento_study(), edit rng)
+  later
+}
+
+test "her last lesson can only be taken back until she answers a test" {
+  for answers in [12, 13] {
+    survey = survey_after(answers)
+    expect rule_against(with_survey(survey), "ann", undone(survey)) == ""
+  }
+
+  rule = "tests never feed the scores"
+  expect rule_against(with_survey(survey_after(13)), "ann", undone(survey_after(12))) == rule
+  swapped_for_test = survey_after(12, Study { ..bento_study(), learning_pairs: 11 })
+  expect rule_against(with_survey(survey_after(12)), "ann", swapped_for_test) == rule
+}
+
+test "she answers again before she takes back another" {
+  (earlier, later) = each(
+    (survey_after(3), undone(survey_after(2))),
+    (survey_after(3), survey_after(2)),
+    (undone(survey_after(3)), undone(survey_after(2))),
+    (undone(survey_after(3)), survey_after(2)),
+    (undone(survey_after(13)), undone(survey_after(12))),
+  )
+
+  expect rule_against(with_survey(earlier), "ann", later)
+    == "she answers again before she takes back another"
+}
+
+test "each pair has a higher number than the last" {
+  (saved, answers) = (undone(survey_after(2)), each(1, 2))
+  var later = survey_after(1), rng = random.new(1)
+  for _ in 0..answers {
+    later.exclude(bento_study(), Set(), [salmon, tofu], edit rng)
+  }
+
+  later.answer(bento_study(), :a, edit rng)
+
+  // The saved one is at pair 4.
+  expect rule_against(with_survey(saved), "ann", later)
+    == if answers == 2 { "" } else { "each pair has a higher number than the last" }
+}
+
 fn award(points: Points, number: Int = 1) -> Award {
   Award { points, earned_at: Moment.epoch(), number }
 }

@@ -22,6 +22,7 @@ pub fn add_routes(edit router: http.Router<Text>) {
   router.with(wording.many_names, group => group.write("PUT /studies/:id/survey", start))
   router.read("GET /studies/:id/survey", show)
   router.write("POST /studies/:id/survey/answers", answer)
+  router.write("POST /studies/:id/survey/undo", undo)
   router.read("GET /points", points)
 }
 
@@ -136,7 +137,7 @@ fn start(caller: SignedIn<Text>, request: Request, id: Str, sent: Exclusions) ->
   })
 }
 
-// proofs/privacy.stet covers this and the other two replies, so put any new logic in them.
+// proofs/privacy.stet covers this and the other three replies, so put any new logic in them.
 fn exclude_reply(
   edit state: State,
   edit tx: Tx,
@@ -178,6 +179,21 @@ fn answer(caller: SignedIn<Text>, request: Request, id: Str, sent: Choice) -> Re
 fn answer_reply(edit state: State, tx: Tx, id: Str, sent: Choice, seed: Rng) -> SurveyView {
   var rng = copy seed
   survey = state.answer(tx, id, sent.pair, sent.choice, sent.would_buy, edit rng)
+  view_of(state.study(id), survey)
+}
+
+// `pair` is the number of the one that she's being asked now.
+data Undo is Json { pair: Int }
+
+fn undo(caller: SignedIn<Text>, request: Request, id: Str, sent: Undo) -> Response {
+  database.write(request, caller, (state, tx) => {
+    http.json_of(200, undo_reply(edit state, tx, id, sent, fresh_rng()))
+  })
+}
+
+fn undo_reply(edit state: State, tx: Tx, id: Str, sent: Undo, seed: Rng) -> SurveyView {
+  var rng = copy seed
+  survey = state.undo(tx, id, sent.pair, edit rng)
   view_of(state.study(id), survey)
 }
 

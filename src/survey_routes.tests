@@ -2,7 +2,7 @@ import tasks
 import server/scenarios { Reply, TestClient, kill, stored_rows, wait }
 import ./scenes {
   admin, asking, bento, choose, finish, loving, new_study, short_bento, sign_up, spring_bento,
-  with_server,
+  take_back, with_server,
 }
 
 with scenarios
@@ -311,5 +311,125 @@ test "she earns the same points whether or not she would buy" {
     (ann, study) = (sign_up("ann"), new_study(asking(spring_bento)))
     _ = ann.put("{study}/survey", `{"exclude":[]}`)
     expect finish(ann, study, _ => "a", would_buy).int_at("points") == 50 and balance(ann) == 50
+  })
+}
+
+// Whether this reply asks the lunches of `earlier`, on the same sides, with these counts.
+fn asks_again(reply: Reply, earlier: Reply, number: Int, answered: Int) -> Bool {
+  reply.status() == 200
+    and reply.int_at("pair.number") == number
+    and reply.int_at("answered") == answered
+    and ["pair.a", "pair.b"].all(side => reply.json_at(side) == earlier.json_at(side))
+}
+
+fn is_conflict(reply: Reply, code: Str) -> Bool {
+  reply.status() == 409 and reply.text_at("error") == code
+}
+
+test "she takes back an answer, and is asked its pair again under a new number" {
+  with_server(() => {
+    (ann, study) = (sign_up("ann"), new_study(spring_bento))
+    first = ann.put("{study}/survey", `{"exclude":[]}`)
+    _ = choose(ann, study, 1, "a")
+    reply = take_back(ann, study, 2)
+    expect asks_again(reply, first, number: 3, answered: 0)
+    expect reply.body == first.body.replace(`"number":1`, `"number":3`)
+    for pair in [1, 2] {
+      expect is_conflict(choose(ann, study, pair, "a"), "wrong_pair")
+    }
+
+    next = choose(ann, study, 3, "b")
+    expect next.int_at("pair.number") == 4 and next.int_at("answered") == 1
+    expect asks_again(take_back(ann, study, 4), first, number: 5, answered: 0)
+  })
+}
+
+test "an undo is refused unless it names her pair, and she has an answer to take back" {
+  with_server(() => {
+    (ann, study) = (sign_up("ann"), new_study(spring_bento))
+    expect ann.post("{study}/survey/undo", `{}`).status() == 400
+    expect take_back(ann, study, 1).status() == 404
+    expect take_back(ann, "/studies/missing", 1).status() == 404
+    _ = ann.put("{study}/survey", `{"exclude":[]}`)
+    expect is_conflict(take_back(ann, study, 1), "nothing_to_undo")
+
+    second = choose(ann, study, 1, "a")
+    third = choose(ann, study, 2, "b")
+    for body in [`{}`, `{"pair":null}`, `{"pair":"3"}`, `{"pair":2.5}`, ""] {
+      expect ann.post("{study}/survey/undo", body).status() == 400
+    }
+
+    for pair in [-1, 0, 2, 4] {
+      expect is_conflict(take_back(ann, study, pair), "wrong_pair")
+    }
+
+    expect take_back(admin(), study, 3).status() == 404
+    expect ann.get("{study}/survey").body == third.body
+
+    reply = take_back(ann, study, 3)
+    expect asks_again(reply, second, number: 4, answered: 1)
+    expect is_conflict(take_back(ann, study, 3), "wrong_pair")
+    expect is_conflict(take_back(ann, study, 4), "nothing_to_undo")
+    expect ann.get("{study}/survey").body == reply.body
+  })
+}
+
+test "she can take back a test after the study closes and the server restarts, and is paid once" {
+  with_server(() => {
+    (ann, study) = (sign_up("ann"), new_study(spring_bento))
+    var asked = ann.put("{study}/survey", `{"exclude":[]}`)
+    for pair in 1..=13 { asked = choose(ann, study, pair, "a") }
+    _ = choose(ann, study, 14, "b")
+    expect admin().post("{study}/close", "").status() == 204
+    kill()
+    scenarios.start([])
+
+    expect asks_again(take_back(ann, study, 15), asked, number: 16, answered: 13)
+    _ = choose(ann, study, 16, "a")
+    last = choose(ann, study, 17, "a")
+    expect last.text_at("status") == "complete" and last.int_at("points") == 50
+    for pair in [17, 1] { expect is_conflict(take_back(ann, study, pair), "complete") }
+    expect ann.get("{study}/survey").body == last.body
+    expect balance(ann) == 50 and ann.get("/points").int_at("awards.size") == 1
+  })
+}
+
+test "an undo never brings back an ingredient that she has since excluded" {
+  (earlier, side) = (each(0, 12), each("a", "b"))
+  with_server(() => {
+    (ann, study) = (sign_up("ann"), new_study())
+    var asked = ann.put("{study}/survey", `{"exclude":[]}`)
+    for pair in 1..=earlier { asked = choose(ann, study, pair, "a") }
+    _ = choose(ann, study, earlier + 1, "a")
+    ingredient = asked.text_at("pair.{side}.ingredients.0")
+    _ = ann.put("{study}/survey", excluding([ingredient]))
+
+    reply = take_back(ann, study, earlier + 3)
+    expect reply.int_at("answered") == earlier and reply.int_at("pair.number") == earlier + 4
+    expect not shows(reply, ingredient)
+    expect is_conflict(take_back(ann, study, earlier + 4), "nothing_to_undo")
+    expect finish(ann, study, _ => "a").int_at("points") == 50
+  })
+}
+
+test "a change of exclusions neither takes away her undo nor gives her another" {
+  with_server(() => {
+    (ann, study) = (sign_up("ann"), new_study())
+    first = ann.put("{study}/survey", `{"exclude":["egg"]}`)
+    _ = choose(ann, study, 1, "a")
+    _ = ann.put("{study}/survey", `{"exclude":["salmon","shrimp","beef","soy"]}`)
+    for pair in [2, 3] {
+      expect is_conflict(take_back(ann, study, pair), "wrong_pair")
+    }
+
+    _ = ann.put("{study}/survey", `{"exclude":[]}`)
+    reply = take_back(ann, study, 4)
+    expect asks_again(reply, first, number: 5, answered: 0)
+    kill()
+    scenarios.start([])
+    expect ann.get("{study}/survey").body == reply.body
+
+    _ = ann.put("{study}/survey", `{"exclude":["egg"]}`)
+    expect is_conflict(take_back(ann, study, 6), "nothing_to_undo")
   })
 }

@@ -6,7 +6,8 @@ import server/scenarios { Reply, TestClient, anonymous, day, wait }
 import server/two_worlds
 import ./scenes {
   admin, asking, choose, choose_fillings, complete_many, finish, hire, log_in, loving,
-  salmon_or_wagyu, short_bento, new_study, sign_up, three_fillings, two_lunches, with_server,
+  salmon_or_wagyu, short_bento, new_study, sign_up, take_back, three_fillings, two_lunches,
+  with_server,
 }
 
 with scenarios
@@ -19,6 +20,10 @@ fn set_up_customer(name: Str) -> Customer {
   buying = new_study(asking(short_bento()))
   _ = member.put("{buying}/survey", `{"exclude":[]}`)
   _ = choose(member, buying, 1, "a", would_buy: true)
+  slipped = new_study(short_bento())
+  _ = member.put("{slipped}/survey", `{"exclude":[]}`)
+  _ = choose(member, slipped, 1, "a")
+  _ = take_back(member, slipped, 2)
   completed = new_study(short_bento())
   _ = member.put("{completed}/survey", `{"exclude":[]}`)
   _ = finish(member, completed, _ => "b")
@@ -57,13 +62,22 @@ test "no sequence of requests breaks a rule" (seed: request_search.Seed) {
 
 test "nobody else can tell what Ann excludes" {
   two_worlds.run(with_server, worlds => {
-    (ann, bo, path) = (sign_up("ann"), sign_up("bo"), "{new_study()}/survey")
+    (ann, bo, study) = (sign_up("ann"), sign_up("bo"), new_study())
     _ = worlds.secretly(
       owner: ann,
       outsiders: [bo, anonymous()],
-      () => ann.put(path, `{"exclude":["pork"]}`),
+      () => ann.put("{study}/survey", `{"exclude":["pork"]}`),
     )
+
+    slip(bo, study)
   })
+}
+
+// Starts the survey, gives one answer and takes it back.
+fn slip(member: TestClient, study: Str, would_buy: Bool? = none) {
+  _ = member.put("{study}/survey", `{"exclude":[]}`)
+  _ = choose(member, study, 1, "a", would_buy)
+  expect take_back(member, study, 2).status() == 200
 }
 
 // Excludes these, and gives one answer, which sets her scores. Her test is still to come.
@@ -85,12 +99,29 @@ test "neither members nor staff can tell what Ann has excluded or answered so fa
       () => start_and_choose(ann, study, `{"exclude":["soy"]}`, "b"),
     )
 
-    _ = start_and_choose(bo, study, `{"exclude":[]}`, "a")
-    _ = choose(bo, study, 2, "a")
+    slip(bo, study)
+    _ = finish(bo, study, _ => "a")
     _ = complete_many(9, "other", study)
     for staff in [analyst, boss] {
       expect staff.post("{study}/shares", two_lunches).int_at("respondents") == 10
     }
+  })
+}
+
+test "neither members nor staff can tell that Ann took an answer back" {
+  set_time_limit(5m)
+  two_worlds.run(with_server, worlds => {
+    (ann, bo, boss, study) = (sign_up("ann"), sign_up("bo"), admin(), new_study(short_bento()))
+    _ = start_and_choose(ann, study, `{"exclude":[]}`, "a")
+    _ = complete_many(10, "other", study)
+    _ = worlds.secretly(
+      owner: ann,
+      outsiders: [bo, boss, anonymous()],
+      () => take_back(ann, study, 2),
+    )
+
+    slip(bo, study)
+    expect boss.post("{study}/shares", two_lunches).int_at("respondents") == 10
   })
 }
 
@@ -104,6 +135,7 @@ test "no member can tell what Ann's worths are" {
       () => choose_fillings(ann, study, lesson: "tofu", tested: "salmon"),
     )
 
+    slip(bo, study)
     _ = choose_fillings(bo, study, lesson: "salmon", tested: "wagyu")
   })
 }
@@ -186,6 +218,7 @@ test "neither members nor staff can tell whether Ann would buy, while her survey
       () => say_if_buying(ann, study, would_buy: false),
     )
 
+    slip(bo, study, would_buy: false)
     _ = say_if_buying(bo, study, would_buy: true)
     expect boss.get("{study}/results").int_at("buy_tests.skipped") == 10
     expect boss.post("{study}/shares", salmon_or_wagyu).contains("no_purchase")

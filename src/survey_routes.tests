@@ -433,3 +433,72 @@ test "a change of exclusions neither takes away her undo nor gives her another" 
     expect is_conflict(take_back(ann, study, 6), "nothing_to_undo")
   })
 }
+
+test "when members send an undo twice at once, each has one answer taken back" {
+  with_server(() => {
+    (members, study) = ([sign_up("ann"), sign_up("bo")], new_study())
+    for member in members {
+      _ = member.put("{study}/survey", `{"exclude":[]}`)
+      for pair in 1..=2 { _ = choose(member, study, pair, "a") }
+    }
+
+    statuses = simulate(only: [], () => {
+      tasks.map_index(4, i => take_back(members[i / 2], study, 3).status())
+    })
+
+    expect statuses[..2].sorted() == [200, 409] and statuses[2..].sorted() == [200, 409]
+    expect members.all(member => member.get("{study}/survey").int_at("answered") == 1)
+  })
+}
+
+test "when an undo races with her last answer, just one of them counts" {
+  with_server(() => {
+    ann = sign_up("ann")
+    study = nearly_complete([ann])
+    (undone, answered) = simulate(only: [], () => {
+      tasks.all(() => take_back(ann, study, 2), () => choose(ann, study, 2, "a"))
+    })
+
+    now = ann.get("{study}/survey")
+    if undone.status() == 200 {
+      expect is_conflict(answered, "wrong_pair") and now.body == undone.body and balance(ann) == 0
+    } else {
+      expect is_conflict(undone, "complete") and now.body == answered.body and balance(ann) == 50
+    }
+  })
+}
+
+test "whatever fails during an undo, a retry takes back just one answer, however late it comes" {
+  with_server(() => {
+    (ann, study) = (sign_up("ann"), new_study(spring_bento))
+    _ = ann.put("{study}/survey", `{"exclude":[]}`)
+    second = choose(ann, study, 1, "a")
+    _ = choose(ann, study, 2, "a")
+    reply = simulate(() => take_back(ann, study, 3))
+
+    is_undone = ann.get("{study}/survey").int_at("answered") == 1
+    if reply.end is :status(200) { expect is_undone }
+    expect take_back(ann, study, 3).status() == if is_undone { 409 } else { 200 }
+    expect asks_again(ann.get("{study}/survey"), second, number: 4, answered: 1)
+
+    next = choose(ann, study, 4, "b")
+    expect is_conflict(take_back(ann, study, 3), "wrong_pair")
+    expect ann.get("{study}/survey").body == next.body
+  })
+}
+
+test "a retried undo isn't done again, or sent a pair from before she changed her exclusions" {
+  with_server(() => {
+    (ann, study) = (sign_up("ann"), new_study())
+    keyed = ann.with_header("idempotency-key", "k")
+    _ = ann.put("{study}/survey", `{"exclude":["salmon","shrimp","beef"]}`)
+    _ = choose(ann, study, 1, "a")
+    first = take_back(keyed, study, 2)
+    _ = choose(ann, study, 3, "a")
+    expect shows(first, "soy") and take_back(keyed, study, 2).body == first.body
+
+    _ = ann.put("{study}/survey", `{"exclude":["soy"]}`)
+    expect take_back(keyed, study, 2).status() == 409
+    expect ann.get("{study}/survey").int_at("answered") == 1
+  })
+}

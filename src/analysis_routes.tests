@@ -4,7 +4,8 @@ import server/scenarios { Reply, TestClient, kill, move_clock, start, wait }
 import ./design { Lunch }
 import ./scenes {
   admin, asking, choose, choose_fillings, complete_as, complete_many, finish, hire, loving,
-  new_study, salmon_or_wagyu, sign_up, spring_bento, three_fillings, two_lunches, with_server,
+  new_study, salmon_or_wagyu, sign_up, spring_bento, take_back, three_fillings, two_lunches,
+  with_server,
 }
 import ./simulated { four_feature_study, survey_buyers, three_lunches }
 
@@ -424,6 +425,11 @@ test "what she says about buying in a test is judged, and changes nothing else" 
   })
 }
 
+fn first_in_alphabet(reply: Reply) -> Text {
+  is_a_first = reply.text_at("pair.a.options.filling") < reply.text_at("pair.b.options.filling")
+  if is_a_first { "a" } else { "b" }
+}
+
 test "with three lunches and six tests, each member has one purchase to be judged on" {
   with_server(() => {
     sent = three_fillings.replace("wagyu", "beef").replace(`"test_pairs": 1`, `"test_pairs": 6`)
@@ -432,10 +438,8 @@ test "with three lunches and six tests, each member has one purchase to be judge
       member = sign_up("member{number}")
       var reply = member.put("{study}/survey", `{"exclude":[]}`)
       for pair in 1..=7 {
-        is_a_first =
-          reply.text_at("pair.a.options.filling") < reply.text_at("pair.b.options.filling")
         would_buy = (number >> (pair / 2)) % 2 == 0
-        reply = choose(member, study, pair, if is_a_first { "a" } else { "b" }, would_buy)
+        reply = choose(member, study, pair, first_in_alphabet(reply), would_buy)
       }
     }
 
@@ -443,6 +447,61 @@ test "with three lunches and six tests, each member has one purchase to be judge
     (buying, choosing) = (verdicts(results, "buy_tests"), verdicts(results, "tests"))
     expect buying[..3].sum() == 10 and buying[3] == 50
     expect choosing[..3].sum() == 20 and choosing[3] == 40
+  })
+}
+
+// Chooses the lunch that isn't on this side, says that she would buy it, and takes that back.
+fn slip_past(member: TestClient, study: Str, asked: Reply, side: Str) -> Reply {
+  pair = asked.int_at("pair.number")
+  _ = choose(member, study, pair, if side == "a" { "b" } else { "a" }, would_buy: true)
+  reply = take_back(member, study, pair + 1)
+  expect reply.status() == 200
+  reply
+}
+
+test "a learning answer that was taken back counts for nothing" {
+  with_server(() => {
+    members = List.filled_by(10, number => sign_up("member{number}"))
+    ranges = [
+      only_salmon,
+      only_salmon.replace("salmon", "tofu"),
+      salmon_or_wagyu.replace("wagyu", "tofu"),
+    ]
+
+    var ends = List<Reply>(), totals = List<List<Text>>()
+    for slips in [false, true] {
+      study = new_study(asking(two_fillings.replace(`: 4,`, `: 1,`)))
+      for member in members {
+        first = member.put("{study}/survey", `{"exclude":[]}`)
+        if slips { _ = slip_past(member, study, first, loving("salmon", first)) }
+        ends.push(finish(member, study, reply => loving("salmon", reply), would_buy: false))
+      }
+
+      expect counts_of(admin(), study) == [10, 10, 10, 10]
+      totals.push(ranges.flat_map(range => totals_of(admin(), study, range)))
+    }
+
+    expect ends.all(end => end.body == ends[0].body) and ends[0].contains("would_pay")
+    expect totals[0] == totals[1] and totals[0].count(total => total.contains("no_purchase")) == 3
+  })
+}
+
+test "a test that was taken back isn't judged, and doesn't make a later one a repeat" {
+  with_server(() => {
+    sent = three_fillings.replace("wagyu", "beef").replace(`"test_pairs": 1`, `"test_pairs": 2`)
+    study = new_study(asking(sent))
+    for number in 0..10 {
+      member = sign_up("member{number}")
+      first = member.put("{study}/survey", `{"exclude":[]}`)
+      tested = choose(member, study, 1, first_in_alphabet(first), would_buy: true)
+      _ = slip_past(member, study, tested, first_in_alphabet(tested))
+      _ = finish(member, study, reply => first_in_alphabet(reply), would_buy: true)
+    }
+
+    results = admin().get("{study}/results")
+    (choosing, buying) = (verdicts(results, "tests"), verdicts(results, "buy_tests"))
+    expect choosing[..3].sum() == 20 and choosing[3] == 0
+    expect buying[..3].sum() == 10 and buying[3] == 10
   })
 }
 

@@ -77,12 +77,19 @@ def largest_study(is_sparse, ask_to_buy):
 
 
 def answer(token, study, count, ask_to_buy):
+    """Gives each answer twice, and takes back the first, unless it completes the survey."""
     survey = call(token, "GET", f"{study}/survey")
     for _ in range(count):
         choice = {"pair": survey["pair"]["number"], "choice": "ab"[survey["answered"] % 2]}
         if ask_to_buy:
             choice["would_buy"] = survey["answered"] % 3 > 0
+        asked = survey
         survey = call(token, "POST", f"{study}/survey/answers", choice)
+        if survey["status"] == "asking":
+            again = dict(choice, pair=choice["pair"] + 2)
+            undone = call(token, "POST", f"{study}/survey/undo", {"pair": survey["pair"]["number"]})
+            assert undone == dict(asked, pair=dict(asked["pair"], number=again["pair"]))
+            survey = call(token, "POST", f"{study}/survey/answers", again)
     return survey
 
 

@@ -229,6 +229,22 @@ pub fn State.answer(
 
 // The pair's number moves on, so a repeated request can't take back a second answer.
 pub fn State.undo(edit self, tx: Tx, study_id: Str, pair_number: Int, edit rng: Rng) -> Survey {
+  // It's refused just if she isn't being asked that pair, or has no answer that she can take back.
+  spec key = (tx.user_id, study_id)
+  claim succeeds
+    == (old @studies.row(study_id) is not none
+      and old @surveys.row(key) is some(saved)
+      and saved.stage is :asking(_)
+      and saved.pair_number == pair_number
+      and saved.undoable is not none)
+  claim if fails { identical(self, old self) }
+  claim if succeeds {
+    identical(@surveys.row(key), some(result))
+      and result.pair_number == pair_number + 1
+      and old @surveys.row(key) is some(saved)
+      and result.drops_latest(saved)
+  }
+
   study = @study(study_id)
   var survey = error.found(@surveys.get((tx.user_id, study_id)))
   check_is_asking(survey, pair_number)
@@ -325,7 +341,10 @@ pub State is saved_state.Stored {
       earlier = was else return true
       later = now else return true
       study = studies.get(study_id) else return false
-      if earlier.lessons.size < study.learning_pairs { return later.tests == earlier.tests }
+      if earlier.lessons.size < study.learning_pairs {
+        return later.tests.size <= earlier.tests.size
+      }
+
       if later.lessons.size < earlier.lessons.size {
         return earlier.tests.is_empty() and later.tests.is_empty()
       }

@@ -1,4 +1,6 @@
 // One member's way through one study.
+part proofs/slips
+
 import random { Rng }
 import server/store
 import ./design { Lunch }
@@ -64,11 +66,18 @@ pub spec fn Survey.adds_choice(self, earlier: Survey, side: Side, would_buy: Boo
     or (@lessons == earlier.lessons and @tests == earlier.tests + [answer])
 }
 
+// She has the answers that she had `earlier`, less the latest, and no other that she can take back.
+pub spec fn Survey.drops_latest(self, earlier: Survey) -> Bool {
+  answers = earlier.lessons.value + earlier.tests
+  answers.size > 0 and @lessons.value + @tests == answers[..answers.size - 1] and @undoable is none
+}
+
 // Takes a menu that was drawn for these exclusions, and replaces the pair with one from it.
 pub fn Survey.exclude(edit self, study: Study, excluded: Set<Text>, menu: [Lunch], edit rng: Rng) {
   require not @is_complete()
   claim @excluded == excluded and @menu == menu
   claim @lessons == old @lessons and @tests == old @tests and @scores == old @scores
+  claim @undoable == old @undoable
 
   @stage = :too_few_lunches
   @excluded = Frozen.of(excluded)
@@ -108,6 +117,9 @@ pub fn Survey.answer(edit self, study: Study, side: Side, edit rng: Rng, would_b
 
   claim @excluded == old @excluded
 
+  // She can take it back, unless it completes the survey.
+  claim if old @stage is :asking(pair) and @stage is not :complete { @undoable == pair }
+
   :asking(pair) = @stage else panic("no pair is being asked about")
   answer = match side {
     :a => Answer { chosen: pair.a, rejected: pair.b, would_buy }
@@ -135,6 +147,21 @@ pub fn Survey.answer(edit self, study: Study, side: Side, edit rng: Rng, would_b
 // pair's ingredients, she's asked a new one instead.
 pub fn Survey.undo(edit self, study: Study, edit rng: Rng) {
   require @stage is :asking(_)
+  claim @drops_latest(old self) and @excluded == old @excluded
+
+  // Her scores are learned again without a lesson, and a test leaves them alone.
+  claim if (old @tests).is_empty() {
+    @tests.is_empty() and @scores == scores.learn(study, @lessons).scores()
+  } else {
+    @lessons == old @lessons and @scores == old @scores
+  }
+
+  claim @stage is :asking(_) and @pair_number == old @pair_number + 1
+  claim if old @undoable is some(pair) {
+    @stage == :asking(pair)
+      or study.design.has_excluded(pair.a, @excluded)
+      or study.design.has_excluded(pair.b, @excluded)
+  }
 
   pair = @undoable.take() else panic("she has no answer to take back")
   if @tests.is_empty() {

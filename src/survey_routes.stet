@@ -186,6 +186,10 @@ fn answer_reply(edit state: State, tx: Tx, id: Str, sent: Choice, seed: Rng) -> 
 data Undo is Json { pair: Int }
 
 fn undo(caller: SignedIn<Text>, request: Request, id: Str, sent: Undo) -> Response {
+  claim before State.undo(_, _, study_id, pair_number, _) {
+    study_id == id and pair_number == sent.pair
+  }
+
   database.write(request, caller, (state, tx) => {
     http.json_of(200, undo_reply(edit state, tx, id, sent, fresh_rng()))
   })

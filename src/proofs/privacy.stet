@@ -39,6 +39,22 @@ pub fn answering_is_private(
   proof_only(identical(first, second))
 }
 
+pub fn undoing_is_private(
+  edit one: State,
+  edit other: State,
+  tx: Tx,
+  id: Str,
+  sent: Undo,
+  seed: Rng,
+) -> ProofOnly<Bool> fails nothing {
+  proved require one.is_the_same_for(tx.user_id, other)
+  claim result
+
+  first = outcome(() => undo_reply(edit one, tx, id, sent, seed))
+  second = outcome(() => undo_reply(edit other, tx, id, sent, seed))
+  proof_only(identical(first, second))
+}
+
 pub fn excluding_is_private(
   edit one: State,
   edit other: State,

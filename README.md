@@ -88,6 +88,20 @@ done
 **A study with one price can't tell what they'd pay.** It still gives a `would_pay`, but that only
 says whether she'd buy at that price.
 
+## Taking back an answer
+For a Back button, send `POST /studies/:id/survey/undo` with `{"pair": N}`, where N is the number of
+the pair that's on her screen. Her latest answer is dropped, with what she said about buying, and
+she's asked its pair again under the next number. **If she has since excluded an ingredient of that
+pair, she gets a new one instead,** so always show the pair in the reply.
+
+| Refusal | When |
+|-|-|
+| 400 | `pair` is missing, or isn't a whole number |
+| 404 | She has no survey in that study |
+| 409 `complete` | Her survey is complete, so the answer that completes it can't be taken back |
+| 409 `wrong_pair` | She isn't being asked pair N, as when the request is sent a second time |
+| 409 `nothing_to_undo` | She hasn't answered since she started or last took one back, or her latest answer was saved before there was an undo |
+
 ## Routes
 Each role includes those before it: member, analyst, planner and admin. An error has an `error` code
 and a `message`.
@@ -197,11 +211,27 @@ in 4 crowds).
 
 **Tests never feed the scores.**
 - Proved for every route: tests are only recorded after her last learning answer, and her scores,
-  including `would_pay`, never change after that.
-- Proved: each learning answer sets her scores from the learning answers alone. Shares are worked
-  out from a list that has just each counted survey's exclusions and learning answers.
+  including `would_pay`, never change once she has answered a test, even if she takes it back.
+- Proved: giving a learning answer, or taking one back, sets her scores from the learning answers
+  alone. Shares are worked out from a list that has just each counted survey's exclusions and
+  learning answers.
 - Only tested: that the order of that list makes no difference, and how results count the tests
   as right, wrong, tied or skipped, with no comparison or purchase judged twice.
+
+**An answer that she took back counts for nothing.**
+- Proved: an undo drops her latest answer and no other, and asks its pair again unless that has an
+  ingredient that she excluded. Her survey is then the same whatever the answer was, even if she
+  changed her exclusions in between (src/proofs/slips.stet).
+- Proved: she can take back any answer that doesn't complete her survey. An undo is refused just if
+  she isn't being asked the pair that it names or has nothing to take back, and then changes nothing.
+- Only tested: which refusal she gets, and that her final worths and the totals are those that she'd
+  have had without the slip.
+
+**Sending the same request twice never takes back two answers.**
+- Proved for every route: each change to an unfinished survey raises its pair's number or completes
+  it, so the number that an undo names never comes round again. She has to answer again before she
+  can take back another.
+- Only tested: crashes, races and retries with an idempotency key.
 
 **A completed survey earns its points exactly once.**
 - Proved for every route: a survey is complete just when all of its pairs are answered. Completing
@@ -217,9 +247,9 @@ in 4 crowds).
 
 **Only she can answer or read her survey, and staff see only totals.**
 - Proved for every route: only she can change it.
-- Proved (src/proofs/privacy.stet): when a member starts, reads or answers a survey, her reply or
-  refusal doesn't depend on anyone else's. That trusts the three handlers to pass on the real caller,
-  and says nothing of timing.
+- Proved (src/proofs/privacy.stet): when a member starts, reads or answers a survey, or takes back an
+  answer, her reply or refusal doesn't depend on anyone else's. That trusts the four handlers to pass
+  on the real caller, and says nothing of timing.
 - Only tested, in pairs of worlds: no route tells another member what she excluded, chose or said
   about buying, or her worths. Staff learn nothing from an unfinished survey except that one was
   started, and can't tell whose a counted one is.

@@ -201,29 +201,29 @@ in 4 crowds).
 **No pair has an impossible lunch or an excluded ingredient.**
 - Proved for every route: a saved survey's menu and pair fit its study and her exclusions. Each pair
   is also checked as it's saved.
-- Proved by name (src/proofs/names.stet): a lunch that she reads matches no combination that the
-  planner sent, and has no option for which the planner listed an ingredient that she named. Her
-  route is proved to pass on every exclusion that she sends.
-- Only tested: that publishing saves the design that it read, the list of `ingredients` beside a
-  lunch, and that a pair is found whenever two lunches are possible. Drawn studies go through the
-  server for these. That a retried request isn't sent an older pair is tested too, and so is which
-  spellings are one ingredient (`ingredient_key`), which the proofs take for granted.
+- Proved (src/proofs/names.stet): this holds in the names that people send and read. A lunch that
+  she's shown matches none of the planner's impossible combinations, and none of its options lists an
+  ingredient that she named. Every exclusion that she sends is passed on to be saved.
+- Only tested: that a study is saved as the planner sent it, the list of `ingredients` beside a
+  lunch, and that a pair is found whenever two lunches are possible.
+- Only tested: that once she changes her exclusions, a retry isn't sent a pair from before. Until
+  then, a retry with an idempotency key gets its first reply again, even if she has moved on.
 
 **Tests never feed the scores.**
 - Proved for every route: tests are only recorded after her last learning answer, and her scores,
   including `would_pay`, never change once she has answered a test, even if she takes it back.
 - Proved: giving a learning answer, or taking one back, sets her scores from the learning answers
-  alone. Shares are worked out from a list that has just each counted survey's exclusions and
-  learning answers.
-- Only tested: that the order of that list makes no difference, and how results count the tests
-  as right, wrong, tied or skipped, with no comparison or purchase judged twice.
+  alone. Shares are worked out from just each counted survey's exclusions and learning answers.
+- Only tested: that the order of the surveys makes no difference to shares, and how results count
+  the tests as right, wrong, tied or skipped, with no comparison or purchase judged twice.
 
 **An answer that she took back counts for nothing.**
 - Proved: an undo drops her latest answer and no other, and asks its pair again unless that has an
   ingredient that she excluded. Her survey is then the same whatever the answer was, even if she
   changed her exclusions in between (src/proofs/slips.stet).
-- Proved: she can take back any answer that doesn't complete her survey. An undo is refused just if
-  she isn't being asked the pair that it names or has nothing to take back, and then changes nothing.
+- Proved: each new answer can be taken back while it's her latest, unless it completes her survey.
+  An undo is refused only if she isn't being asked the pair that it names, or has nothing to take
+  back. A refusal changes nothing.
 - Only tested: which refusal she gets, and that her final worths and the totals are those that she'd
   have had without the slip.
 
@@ -231,44 +231,44 @@ in 4 crowds).
 - Proved for every route: each change to an unfinished survey raises its pair's number or completes
   it, so the number that an undo names never comes round again. She has to answer again before she
   can take back another.
-- Only tested: crashes, races and retries with an idempotency key.
 
 **A completed survey earns its points exactly once.**
 - Proved for every route: a survey is complete just when all of its pairs are answered. Completing
   it saves the study's points, no other change gives or edits any, and a completed survey never
   changes. So her points wait for nobody else.
-- Proved: an answer to the current pair isn't refused, whichever side it picks and whether or not
-  she would buy, so long as it says that just when the study asks. It's recorded as she sent it, for
-  the lunch that she was shown on that side, and moves her on. Looking up her awards finds each
-  of hers once, and nobody else's.
+- Proved: an answer to the current pair is accepted whichever side she picks, and whether or not she
+  would buy. It only has to include `would_buy` if the study asks, and leave it out if not. It's
+  recorded as she sent it, for the lunch that she was shown on that side, and moves her on.
+- Proved: looking up her awards finds each of hers once, and nobody else's.
 - Checked on every save: a survey is only deleted with its account.
-- Only tested: crashes, races, the awards and total that are shown, and that learning from an answer
-  never panics.
+- Only tested: the awards and total that are shown, and that learning from an answer never panics.
 
 **Only she can answer or read her survey, and staff see only totals.**
 - Proved for every route: only she can change it.
 - Proved (src/proofs/privacy.stet): when a member starts, reads or answers a survey, or takes back an
-  answer, her reply or refusal doesn't depend on anyone else's. That trusts the four handlers to pass
-  on the real caller, and says nothing of timing.
-- Only tested, in pairs of worlds: no route tells another member what she excluded, chose or said
-  about buying, or her worths. Staff learn nothing from an unfinished survey except that one was
-  started, and can't tell whose a counted one is.
+  answer, her reply or refusal doesn't depend on anyone else's survey. That trusts those four routes
+  to pass on the real caller, and says nothing of timing.
+- Only tested: that no route tells another member what she excluded, chose or said about buying, or
+  her worths. And that staff learn nothing from an unfinished survey except that one was started, and
+  aren't told whose a counted one is. An analyst may still work that out, as "Totals move ten surveys
+  at a time" explains.
 
 **Unless it makes up a ten, a completed survey changes nothing that staff see but `completed`.**
-- Proved for every route: a survey that's completed is put after all the others, whatever the clock
-  says. Proved: fewer than ten surveys wait, and none of them is earlier than one that counts.
-- Only tested, on drawn histories and in pairs of worlds: that those that count make whole tens, that
-  results use just those, and that a waiting survey shows nowhere else.
+- Only tested: the rule itself. That is, that surveys count in whole tens, that results use just
+  those, and that one that's waiting for its ten shows nowhere else.
+- Proved: fewer than ten surveys wait, and they're the latest to be completed, whatever the clock says.
 
 **Shares count each respondent once, and never for a lunch that she excluded.**
-- Proved: each of the study's completed surveys is one respondent unless it's waiting, and each
-  respondent adds the same weight. The shares, `unserved` and any `no_purchase` add up to 1. To
-  within 0.0001, no lunch gets more than the fraction who excluded nothing in it, and `unserved` is
-  the fraction who excluded something in every lunch. Each share is for the options and price that
-  are named beside it.
-- Proved: the sample for finding what respondents have in common has each of them, up to 20,000.
-- Proved, for each set of scores that's drawn for her: she's only counted for a lunch with the most
-  surplus of those that she can eat. In a study that asks, she buys just if that's above zero.
+- Proved: each completed survey is one respondent, unless it's waiting for its ten, and all have the
+  same weight. The shares, `unserved` and any `no_purchase` add up to 1. Each share is for the options
+  and price that are named beside it.
+- Proved, to within 0.0001: no lunch gets more than the fraction who excluded nothing in it, and
+  `unserved` is the fraction who excluded something in every lunch.
+- Her true scores aren't known, so she's split evenly among several likely sets of them. Proved for
+  each set: she's only counted for the best lunch that she can eat, or one that ties with it. In a
+  study that asks about buying, she buys it just if its surplus is above zero.
+- Proved: in a crowd of up to 20,000, everyone is in the sample that's used to find what they have
+  in common.
 - Only tested: that lunches that tie split her equally, and that among 5,000 or more, ten more move
   no share, nor `no_purchase`, by over half a point.
 
@@ -281,8 +281,14 @@ in 4 crowds).
   only be closed.
 - Only tested: who can give someone a role.
 
-The proofs trust the store and sign-in. They cover calls that return, and end where a reply is
-turned into JSON. The rules on menus and on the number of answers are proved of data that this
-program saved, starting from an empty store. The statistics are only tested, on simulated members:
-that contests get closer, that scores predict choices, and that shares are as near the truth as the
-table above says.
+**Where all of these proofs stop.**
+- They take for granted which spellings are one ingredient. That's only tested, and it misses some:
+  a member who excludes "soy sauce" can still be shown "soysauce" (REVIEWS.md).
+- They trust the store and sign-in. Crashes, races and retries with an idempotency key are only tested.
+- They cover requests that don't panic or run out of time, and end where a reply is turned into JSON.
+- They assume that any surveys that an earlier version saved kept the same rules.
+- They don't say that any score or share is near the truth. It's only tested, on simulated members,
+  that contests get closer, that scores predict choices, and that shares are as near as the tables
+  above say in their "Tested" rows. Those members' tastes vary as much for one feature as for another.
+  Where they agree about portions and differ about fillings, shares have been over 20 points off
+  (REVIEWS.md).

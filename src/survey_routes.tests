@@ -57,6 +57,53 @@ test "an exclusion covers a spelling that differs in width, spacing or what can'
   })
 }
 
+// Namul has the first of these ingredients, and karaage the second.
+fn namul_and_karaage(first: Str, second: Str) -> Text {
+  `
+    {
+      "title": "Fillings", "prices": [500], "points": 1,
+      "features": [{"name": "filling", "options": [
+        {"name": "namul", "ingredients": [FIRST]},
+        {"name": "karaage", "ingredients": [SECOND]},
+        {"name": "plain", "ingredients": []}]}]
+    }
+    `
+    .replace("FIRST", json.quote(first))
+    .replace("SECOND", json.quote(second))
+}
+
+test "names that differ in spaces, control characters, an i or an apostrophe are one ingredient" {
+  (first, second) = each(
+    ("ごま油", "ごま 油"),
+    ("soy sauce", "soysauce"),
+    ("soy sauce", "soy\u{200b}sauce"),
+    ("egg", "egg\u{0}"),
+    ("egg", "egg\u{7f}"),
+    ("FINDIK", "fındık"),
+    ("İNCİR", "incir"),
+    ("cow's milk", "cow’s milk"),
+  )
+
+  with_server(() => {
+    study = new_study(namul_and_karaage(first, second))
+    for at, name in [first, second] {
+      reply = sign_up("member{at}").put("{study}/survey", excluding([name]))
+      expect reply.text_at("status") == "too_few_lunches"
+    }
+
+    expect admin().get(study).int_at("ingredients.size") == 1
+  })
+}
+
+test "a longer name or a synonym is another ingredient" {
+  (first, second) = each(("egg", "eggplant"), ("shrimp", "prawn"))
+  with_server(() => {
+    study = new_study(namul_and_karaage(first, second))
+    reply = sign_up("ann").put("{study}/survey", excluding([first]))
+    expect shows(reply, "karaage") and shows(reply, "plain")
+  })
+}
+
 test "exclusions that are missing or misspelled are refused" {
   with_server(() => {
     (ann, path) = (sign_up("ann"), "{new_study()}/survey")

@@ -7,7 +7,7 @@
 
 ## Rules that must always hold
 1. I'm never shown a lunch that can't be made.
-2. I'm never shown a lunch with an ingredient that I excluded.
+2. I'm never shown a lunch with an ingredient that I excluded, however it's spaced.
 3. My answers to the test comparisons, and what I say there about buying, never feed my scores or
    any share.
 4. Completing a survey earns me its points exactly once, whatever I chose. Saying that I wouldn't
@@ -33,8 +33,9 @@
 - A study is refused unless two lunches can be made, or if it repeats a name or a price.
 - A study with very few possible lunches is accepted, though it's slow to start. With 20 in a
   million, each start can take over a second of CPU, and many at once get 503.
-- Ingredients match whatever their case, spacing, width (ｴﾋﾞ is エビ) and invisible characters.
-  Synonyms are separate ingredients. Features and options match exactly.
+- Ingredients match whatever their case and width (ｴﾋﾞ is エビ), and whatever spaces, control
+  characters or invisible characters they have, anywhere. i, I, ı and İ are one letter, and ' and ’
+  one mark. Synonyms are separate ingredients. Features and options match exactly.
 - Exclusions belong to one survey. She sends a list for each, even an empty one, and a name that the
   study doesn't have is refused.
 - A member whose exclusions leave fewer than two lunches earns nothing. Her survey waits, incomplete.

@@ -282,8 +282,7 @@ in 4 crowds).
 - Only tested: who can give someone a role.
 
 **Where all of these proofs stop.**
-- They take for granted which spellings are one ingredient. That's only tested, and it misses some:
-  a member who excludes "soy sauce" can still be shown "soysauce" (REVIEWS.md).
+- They take for granted which spellings are one ingredient. That's only tested.
 - They trust the store and sign-in. Crashes, races and retries with an idempotency key are only tested.
 - They cover requests that don't panic or run out of time, and end where a reply is turned into JSON.
 - They assume that any surveys that an earlier version saved kept the same rules.

@@ -5,16 +5,36 @@ import unicode
 pub type Name = Text
   where not unicode.trim(it).is_empty() and it.char_count() <= 80, "must have 1 to 80 characters"
 
-// Two names with the same key are one ingredient. It ignores case, spacing, characters that can't
-// be seen, and forms such as the half-width ｴﾋﾞ for エビ.
+// Two names with the same key are one ingredient. It ignores case, spaces, characters that can't
+// be seen, and forms such as the half-width ｴﾋﾞ for エビ. Turkish pairs I with ı and İ with i, so
+// those four are one letter.
 pub fn ingredient_key(name: Name) -> Text {
-  var visible = ""
-  for letter in unicode.name_key(name).chars {
-    if not unicode.is_default_ignorable(letter) { visible.push_char(letter) }
+  // A plain form can be a capital, as for ℍ, or have a space, as for ゛. So both are dropped again.
+  plain = visible(unicode.name_key(unicode.nfkc(visible(unicode.name_key(name)))))
+  var key = "", is_on_i = false
+  for piece in unicode.nfd(plain).chars {
+    if unicode.category(piece) is not :nonspacing_mark { is_on_i = piece is 'i' | 'ı' }
+    match piece {
+      'ı' => key.push('i')
+      '\u{307}' if is_on_i => {}  // the dot of İ
+      '’' => key.push('\'')
+      else => key.push_char(piece)
+    }
   }
 
-  // A plain form can be a capital, as for ℍ, so case is dropped again.
-  unicode.words(unicode.name_key(unicode.nfkc(visible))).join(" ")
+  key
+}
+
+fn visible(text: Str) -> Text {
+  var kept = ""
+  for letter in text.chars {
+    is_blank = letter.is_space()
+      or unicode.is_default_ignorable(letter)
+      or unicode.category(letter) is :control | :format
+    if not is_blank { kept.push_char(letter) }
+  }
+
+  kept
 }
 
 // In the currency's smallest unit, such as yen or cents.

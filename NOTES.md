@@ -7,14 +7,16 @@
 
 ## Rules that must always hold
 1. I'm never shown a lunch that can't be made.
-2. I'm never shown a lunch with an ingredient that I excluded, however it's spaced.
+2. I'm never shown a lunch with an ingredient that I excluded, however it's spaced and whenever I
+   started.
 3. My answers to the test comparisons, and what I say there about buying, never feed my scores or
    any share.
 4. Completing a survey earns me its points exactly once, whatever I chose. Saying that I wouldn't
    buy never costs me points.
 5. Nobody else can answer for me, or read my survey, including what I said about buying. Staff see
    only totals.
-6. A share estimate counts each respondent once, and never for a lunch that she excluded.
+6. A share estimate counts each respondent once, and never for a lunch that she excluded, in any
+   spelling.
 7. Only a planner can publish a study, and it doesn't change under the people who are answering it.
 8. Unless it makes up a ten, completing my survey changes nothing that staff see but `completed`.
 9. My points never wait for anyone else.
@@ -41,6 +43,11 @@
 - A member whose exclusions leave fewer than two lunches earns nothing. Her survey waits, incomplete.
 - Changing exclusions keeps her answers, with what she said about buying, and replaces the pair with
   one that has a new number. She can't change them once the survey is complete.
+- A study that's already published keeps its spellings, even two that now match. Before the server
+  takes requests, each saved list of exclusions grows to cover them all. If that can't be saved, it
+  doesn't start.
+- An unfinished survey whose list grows is as if she had sent it again, once. A complete one only
+  gains the spellings, and keeps its points and its place in the tens.
 - She always picks one of the two lunches. Unless the study has `ask_to_buy`, shares don't say how
   many would buy none, and no reply has `would_pay`, `buy_tests`, `buy_hit_rate` or `no_purchase`.
 - `ask_to_buy` is false by default and for saved studies. It's shown with the study, but not in the

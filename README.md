@@ -206,6 +206,8 @@ in 4 crowds).
   ingredient that she named. Every exclusion that she sends is passed on to be saved.
 - Only tested: that a study is saved as the planner sent it, the list of `ingredients` beside a
   lunch, and that a pair is found whenever two lunches are possible.
+- Proved: when the server reads a saved list of exclusions again as it starts, the new list covers
+  every spelling that the study has for them. Finding the surveys that need that is only tested.
 - Only tested: that once she changes her exclusions, a retry isn't sent a pair from before. Until
   then, a retry with an idempotency key gets its first reply again, even if she has moved on.
 
@@ -234,8 +236,10 @@ in 4 crowds).
 
 **A completed survey earns its points exactly once.**
 - Proved for every route: a survey is complete just when all of its pairs are answered. Completing
-  it saves the study's points, no other change gives or edits any, and a completed survey never
-  changes. So her points wait for nobody else.
+  it saves the study's points, no other change gives or edits any, and no route changes a completed
+  survey. So her points wait for nobody else.
+- Proved: as it starts, the server changes nothing in a completed survey but its exclusions. That it
+  removes none is checked on every save.
 - Proved: an answer to the current pair is accepted whichever side she picks, and whether or not she
   would buy. It only has to include `would_buy` if the study asks, and leave it out if not. It's
   recorded as she sent it, for the lunch that she was shown on that side, and moves her on.
@@ -244,7 +248,8 @@ in 4 crowds).
 - Only tested: the awards and total that are shown, and that learning from an answer never panics.
 
 **Only she can answer or read her survey, and staff see only totals.**
-- Proved for every route: only she can change it.
+- Proved for every route: only she can change it. The server adds any missing spellings to her
+  exclusions as it starts.
 - Proved (src/proofs/privacy.stet): when a member starts, reads or answers a survey, or takes back an
   answer, her reply or refusal doesn't depend on anyone else's survey. That trusts those four routes
   to pass on the real caller, and says nothing of timing.
@@ -285,7 +290,8 @@ in 4 crowds).
 - They take for granted which spellings are one ingredient. That's only tested.
 - They trust the store and sign-in. Crashes, races and retries with an idempotency key are only tested.
 - They cover requests that don't panic or run out of time, and end where a reply is turned into JSON.
-- They assume that any surveys that an earlier version saved kept the same rules.
+- They assume that any surveys that an earlier version saved kept the same rules, apart from which
+  spellings match.
 - They don't say that any score or share is near the truth. It's only tested, on simulated members,
   that contests get closer, that scores predict choices, and that shares are as near as the tables
   above say in their "Tested" rows. Those members' tastes vary as much for one feature as for another.

@@ -11,6 +11,7 @@ import server/members
 import server/saved_state
 import ./accounts
 import ./analysis_routes
+import ./old_exclusions
 import ./roles
 import ./state { database }
 import ./study_routes
@@ -41,7 +42,10 @@ fn main() {
 
   // Check the settings first, since opening the data may upgrade it, and that can't be undone.
   http_config.validate(host)
-  with saved_state.Store = database.open() {
+  opened = database.open()
+  operator = opened.operator()
+  with saved_state.Store = take opened {
+    old_exclusions.update(operator)
     members.add_admin_from_env("ADMIN_NAME", "ADMIN_PASSWORD", database, role: roles.admin)
 
     // Up to four cores serve requests. They share what's provided above, and each has its own

@@ -2,13 +2,14 @@
 import error
 import random { Rng }
 import server/http { SignedIn }
-import server/saved_state { Tx }
+import server/saved_state { Operator, Tx }
 import server/store
 import ./menu { Menu }
 import ./roles { Analyst }
 import ./shares { Respondent }
 import ./study { Points, Study }
 import ./survey { Side, Survey }
+import ./wording
 
 // `number` is higher than any earlier award's, since a clock can stand still or go back. It's 0 in
 // awards from before they were numbered.
@@ -188,6 +189,47 @@ pub fn State.exclude(
   survey
 }
 
+// The keys of the surveys that exclude some of their study's spellings of an ingredient, but not
+// all.
+pub fn State.surveys_missing_a_spelling(self, _operator: Operator) -> List<(Text, Text)> {
+  var found = List<(Text, Text)>()
+  for study in @studies.all() {
+    ingredients = wording.by_ingredient(study.value().design.ingredients()).values()
+    split = ingredients.filter(spellings => spellings.size > 1)
+    if split.is_empty() { continue }
+    for row in @surveys.all_with_key(it => it.study, study.key()) {
+      excluded = row.value().excluded
+      if split.any(spellings => 0 < spellings.count(name => excluded.has(name)) < spellings.size) {
+        found.push(row.key())
+      }
+    }
+  }
+
+  found
+}
+
+// Reads her saved exclusions as if she had sent them today. A completed survey only gains them.
+pub fn State.exclude_again(edit self, edit tx: Tx, study_id: Str, edit rng: Rng) {
+  require tx.caller_id == ""
+  claim if succeeds {
+    old @studies.row(study_id) is some(study)
+      and old @surveys.row((tx.user_id, study_id)) is some(earlier)
+      and @surveys.row((tx.user_id, study_id)) is some(later)
+      and wording.covers(study.design, later.excluded, earlier.excluded_names())
+  }
+
+  design = @study(study_id).design
+  key = (tx.user_id, study_id)
+  saved = error.found(@surveys.get(key))
+  excluded = wording.read_ingredients(design, saved.excluded_names())
+  if saved.is_complete() {
+    tx.withhold_stored_responses(tx.user_id)
+    @surveys.put(key, saved.with_excluded(excluded))
+  } else {
+    _ = @exclude(edit tx, study_id, excluded, Menu(design, excluded, edit rng), edit rng)
+  }
+}
+
 // The pair's number stops a late or repeated answer from being taken for the next pair's.
 pub fn State.answer(
   edit self,
@@ -356,8 +398,8 @@ pub State is saved_state.Stored {
     proved require kept_withheld
 
     // The next four rules together give each completed survey its points exactly once.
-    is_paid = surveys.all_changes(before.surveys, (key, _, now) => {
-      if now?.stage is not some(:complete) { return true }
+    is_paid = surveys.all_changes(before.surveys, (key, was, now) => {
+      if was?.stage is some(:complete) or now?.stage is not some(:complete) { return true }
       studies.get(key.1) is some(study) and awards.get(key)?.points == study.points
     })
 
@@ -385,12 +427,24 @@ pub State is saved_state.Stored {
     kept_last = tx.keeps_rule("a survey that's completed comes after all the others", comes_last)
     proved require kept_last
 
+    // Only the server itself may change one, and only its exclusions (old_exclusions.stet).
     is_final = surveys.all_changes(before.surveys, (_, was, now) => {
-      was?.stage is not some(:complete) or now is none
+      earlier = was else return true
+      later = now else return true
+      not earlier.is_complete()
+        or (tx.caller_id == "" and later == earlier.with_excluded(later.excluded))
     })
 
     kept_final = tx.keeps_rule("a completed survey never changes", is_final)
     proved require kept_final
+
+    keeps_exclusions = surveys.all_changes(before.surveys, (_, was, now) => {
+      earlier = was else return true
+      later = now else return true
+      not earlier.is_complete() or later.excluded.has_all(earlier.excluded)
+    })
+
+    tx.guard_rule("a completed survey never loses an exclusion", keeps_exclusions)
 
     one_at_a_time = surveys.all_changes(before.surveys, (_, was, now) => {
       earlier = was else return true

@@ -186,6 +186,26 @@ test "a completed survey never changes" {
   expect rule_against(saved, "ann", survey_after(14)) == "a completed survey never changes"
 }
 
+test "only the server can change a completed survey's exclusions, and only by adding to them" {
+  var before = with_study()
+  complete(edit before, "ann", 50)
+  saved = survey_after(15).with_excluded(Set.of(["egg"]))
+  before.surveys.put(("ann", "s"), saved)
+  more: Set<Text> = Set.of(["egg", "beef"])
+  (caller, survey, rule) = each(
+    ("", saved.with_excluded(more), ""),
+    ("ann", saved.with_excluded(more), "a completed survey never changes"),
+    ("", survey_after(14), "a completed survey never changes"),
+    ("", saved.with_excluded(Set.of(["beef"])), "a completed survey never loses an exclusion"),
+  )
+
+  var after = copy before, tx = saved_state.fake_tx(caller, Moment.epoch())
+  saved_state.act_as(edit tx, "ann")
+  after.surveys.put(("ann", "s"), survey)
+  saved_state.run_rules(before, after, edit tx)
+  expect (tx.broken_rule.map(broken => Text("{broken.text()}")) else "") == rule
+}
+
 test "a survey is kept until its member leaves" {
   var members_tx = saved_state.fake_tx("", Moment.epoch())
   id = members.add_account(edit members_tx, "ann", members.no_password(), database).id

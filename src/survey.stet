@@ -3,7 +3,7 @@ part proofs/slips
 
 import random { Rng }
 import server/store
-import ./design { Lunch }
+import ./design { Lunch, Name }
 import ./pairs { Pair }
 import ./scores { Answer, Scores }
 import ./study { Study }
@@ -35,6 +35,7 @@ pub fn Survey.new(study: Study) -> Survey { Survey { scores: scores.neutral(stud
 
 pub fn Survey.is_complete(self) -> Bool { @stage is :complete }
 pub fn Survey.answer_count(self) -> Int { @lessons.size + @tests.size }
+pub fn Survey.excluded_names(self) -> List<Name> { @excluded.map(name => Name(name)) }
 
 // What's true of every saved survey of this study. A pair that's asked again may be from an earlier
 // menu, and one that's undoable may have an ingredient that she has since excluded.
@@ -51,7 +52,7 @@ pub spec fn Survey.is_valid_for(self, study: Study) -> Bool {
     and @lessons.size <= study.learning_pairs
     and (@tests.is_empty() or @lessons.size == study.learning_pairs)
     and if @stage is :complete {
-      @tests.size == study.test_pairs
+      @tests.size == study.test_pairs and @menu.is_empty()
     } else {
       @tests.size < study.test_pairs
     }
@@ -85,6 +86,13 @@ pub fn Survey.exclude(edit self, study: Study, excluded: Set<Text>, menu: [Lunch
   @ask_next(study, edit rng)
 }
 
+// For a completed survey, which has no pair to replace.
+pub fn Survey.with_excluded(self, excluded: Set<Text>) -> Survey {
+  require @is_complete()
+
+  Survey { ..self, excluded: Frozen.of(excluded) }
+}
+
 // Records her choice from the pair that she's being asked about, and moves on.
 pub fn Survey.answer(edit self, study: Study, side: Side, edit rng: Rng, would_buy: Bool? = none) {
   require (would_buy is not none) == study.ask_to_buy
@@ -116,6 +124,7 @@ pub fn Survey.answer(edit self, study: Study, side: Side, edit rng: Rng, would_b
   }
 
   claim @excluded == old @excluded
+  claim if (old self).is_valid_for(study) { @is_valid_for(study) }
 
   // She can take it back, unless it completes the survey.
   claim if old @stage is :asking(pair) and @stage is not :complete { @undoable == pair }

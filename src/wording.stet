@@ -182,13 +182,18 @@ pub spec fn covers(design: Design, excluded: Set<Text>, names: [Name]) -> Bool {
   }
 }
 
+// The spellings of each ingredient, by its key.
+pub fn by_ingredient(names: Set<Name>) -> Map<Text, List<Name>> {
+  names.keys().group_by(name => ingredient_key(name))
+}
+
 // Returns the design's spellings. A name that it doesn't have is refused, since the member may have
 // meant one that it does.
 pub fn read_ingredients(design: Design, names: [Name]) -> Set<Text> {
   claim if succeeds { covers(design, result, names) }
 
   listed = design.ingredients()
-  spellings = listed.keys().group_by(name => ingredient_key(name))
+  spellings = by_ingredient(listed)
   var found = Set<Text>()
   for done, name in names {
     invariant every earlier in names[..done] {

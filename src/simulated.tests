@@ -1,13 +1,13 @@
-// Imaginary members of README.md's study of four features, whose true tastes are known.
+// Imaginary members, whose true tastes are known.
 import math
 import random { Rng }
-import ./design { Design, Feature, Lunch, Option }
+import ./design { Design, Feature, Lunch, Option, Prices }
 import ./menu
 import ./pairs { Pair }
 import ./samples { bento_study }
 import ./shares { Range, Respondent }
-import ./study { Study }
-import ./survey { Survey }
+import ./study { LearningPairs, Study }
+import ./survey { Side, Survey }
 
 pub fn whole_value(tastes: [List<F64>], lunch: Lunch) -> F64 {
   var value = -F64(lunch.price)
@@ -53,8 +53,7 @@ fn take_survey(
   edit rng: Rng,
   would_buy: fn(Lunch, edit Rng) -> Bool?,
 ) -> Respondent {
-  var survey = Survey(study)
-  survey.exclude(study, Set(), menu.draw_menu(study.design, Set(), edit rng), edit rng)
+  var survey = start_survey(study, edit rng)
   while survey.stage is :asking(Pair { a, b }) {
     lead = whole_value(tastes, a) - whole_value(tastes, b) + 69.8 * rng.normal()
     takes_a = (lead > 0.0) != rng.chance(0.02)
@@ -97,4 +96,44 @@ pub fn survey_buyers(
   }))
 
   (respondents, buyers)
+}
+
+pub const four_prices: Prices = [398, 498, 598, 698]
+
+// `sizes` says how many options each feature has.
+pub fn plain_study(
+  sizes: [Size],
+  prices: Prices,
+  learning_pairs: LearningPairs = 12,
+  ask_to_buy: Bool = false,
+) -> Study {
+  features = List.filled_by(sizes.size, feature => Feature {
+    name: "{feature}",
+    options: List.filled_by(sizes[feature], at => Option { name: "{at}", ingredients: [] }),
+  })
+
+  Study { ..bento_study(), design: Design { features, prices }, learning_pairs, test_pairs: 1, ask_to_buy }
+}
+
+pub fn start_survey(study: Study, edit rng: Rng) -> Survey {
+  var survey = Survey(study)
+  survey.exclude(study, Set(), menu.draw_menu(study.design, Set(), edit rng), edit rng)
+  survey
+}
+
+// A bargain hunter takes the cheaper lunch, or at one price, the one whose options come earlier.
+pub fn bargain_in(pair: Pair) -> Side {
+  [a, b] = [pair.a, pair.b].map(lunch => (lunch.price, lunch.options.sum(at => Int(at)))) else panic("there are two")
+  if a < b { :a } else { :b }
+}
+
+// If asked, she would only buy at 398.
+pub fn survey_bargain_hunter(study: Study, edit rng: Rng) -> Respondent {
+  var survey = start_survey(study, edit rng)
+  while survey.stage is :asking(pair) {
+    would_buy: Bool? = if study.ask_to_buy { min(pair.a.price, pair.b.price) == 398 } else { none }
+    survey.answer(study, bargain_in(pair), edit rng, would_buy)
+  }
+
+  Respondent { excluded: survey.excluded, lessons: survey.lessons }
 }

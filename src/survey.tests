@@ -2,12 +2,7 @@ import math
 import ./design { Combination, Design, Feature, Option, Pick }
 import ./menu
 import ./samples { asking_study, bento_study, every_bento }
-
-fn started(study: Study, edit rng: Rng) -> Survey {
-  var survey = Survey(study)
-  survey.exclude(study, Set(), menu.draw_menu(study.design, Set(), edit rng), edit rng)
-  survey
-}
+import ./simulated { bargain_in, four_prices, plain_study, start_survey, survey_bargain_hunter }
 
 // An imaginary member's true worths, by feature and option.
 data Taste { worths: List<List<F64>> }
@@ -38,7 +33,7 @@ test "over many members, the contests get closer and the scores come to predict 
   var rng = random.new(7), gaps = List.filled(study.pair_count(), 0.0), hits = 0
   for _ in 0..members {
     taste = random_taste(edit rng)
-    var survey = started(study, edit rng)
+    var survey = start_survey(study, edit rng)
     while survey.stage is :asking(pair) {
       lead = taste.lead(pair.a, pair.b)
       gaps[survey.answer_count()] += lead.abs()
@@ -59,7 +54,7 @@ test "over many members, the contests get closer and the scores come to predict 
 
 test "however she answers the tests, her scores are those of her other answers" (seed: u32) {
   study = Study { ..bento_study(), learning_pairs: 4 }
-  var rng = random.new(seed), survey = started(study, edit rng)
+  var rng = random.new(seed), survey = start_survey(study, edit rng)
   for _ in 0..4 {
     survey.answer(study, if rng.chance(0.5) { :a } else { :b }, edit rng)
   }
@@ -80,7 +75,7 @@ test "however she answers the tests, her scores are those of her other answers" 
 
 test "what she says about buying in a test is kept, and never feeds her scores" (said: [Bool; 7]) {
   study = Study { ..asking_study(), learning_pairs: 4 }
-  var rng = random.new(1), survey = started(study, edit rng)
+  var rng = random.new(1), survey = start_survey(study, edit rng)
   for would_buy in said[..4] { survey.answer(study, :a, edit rng, would_buy) }
   learned = copy survey.scores
 
@@ -102,7 +97,7 @@ test "over many members, what each would pay is learned" {
   var rng = random.new(7), errors = 0.0
   for _ in 0..members {
     (taste, would_pay) = (random_taste(edit rng), 450.0 + 150.0 * rng.normal())
-    var survey = started(study, edit rng)
+    var survey = start_survey(study, edit rng)
     while survey.stage is :asking(Pair { a, b }) {
       takes_a = taste.lead(a, b) + 50.0 * rng.normal() > 0.0
       surplus = would_pay + taste.value_of(if takes_a { a } else { b })
@@ -167,7 +162,7 @@ fn may_be_shown(design: Design, excluded: Set<Text>, lunch: Lunch) -> Bool {
 test "in any design, and as her exclusions change, she's only shown what she may be" (seed: u32) {
   var rng = random.new(seed)
   study = Study { ..bento_study(), design: random_design(edit rng), learning_pairs: 5 }
-  var survey = started(study, edit rng), excluded = Set<Text>()
+  var survey = start_survey(study, edit rng), excluded = Set<Text>()
   for _ in 0..45 {
     if survey.stage is :asking(Pair { a, b }) {
       expect a != b
@@ -192,7 +187,7 @@ test "with any answers taken back on the way, she ends with the same survey" (
   seed: u32,
 ) {
   study = Study { ..asking_study(), learning_pairs: 4 }
-  var rng = random.new(seed), careful = started(study, edit rng), clumsy = copy careful
+  var rng = random.new(seed), careful = start_survey(study, edit rng), clumsy = copy careful
   for slipped in slips[..] + [false] {
     if slipped {
       clumsy.answer(study, if rng.chance(0.5) { :a } else { :b }, edit rng, rng.chance(0.5))
@@ -234,4 +229,40 @@ test "a pair is asked again unless she has since excluded something in either lu
     } else {
       tempura.has(asked.a) and tempura.has(asked.b)
     }
+}
+
+// This shares no code with what it checks.
+fn differ_in_both(a: Lunch, b: Lunch) -> Bool { a.options != b.options and a.price != b.price }
+
+fn trades_in(lessons: [Answer]) -> Int {
+  lessons.count(lesson => differ_in_both(lesson.chosen, lesson.rejected))
+}
+
+test "a bargain hunter is asked to trade options for money in a third of her learning pairs" {
+  set_time_limit(120s)
+  (study, least) = each(
+    (plain_study([20], four_prices), 4),
+    (plain_study([20], four_prices, ask_to_buy: true), 4),
+    (plain_study([6, 3, 3, 4], four_prices, learning_pairs: 4), 2),
+    (plain_study([6, 3, 3, 4], four_prices, learning_pairs: 3), 1),
+    (plain_study([6, 3, 3, 4], four_prices, learning_pairs: 1), 1),
+  )
+
+  var rng = random.new(1)
+  for _ in 0..100 {
+    expect trades_in(survey_bargain_hunter(study, edit rng).lessons) >= least
+  }
+}
+
+test "so is a member who takes back each answer, and gives the other" (seed: u32) {
+  study = plain_study([20], four_prices)
+  var rng = random.new(seed), survey = start_survey(study, edit rng)
+  while survey.stage is :asking(pair) and survey.lessons.size < 12 {
+    slip = bargain_in(pair)
+    survey.answer(study, slip, edit rng)
+    survey.undo(study, edit rng)
+    survey.answer(study, if slip == :a { :b } else { :a }, edit rng)
+  }
+
+  expect trades_in(survey.lessons) >= 4
 }

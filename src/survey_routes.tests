@@ -549,3 +549,21 @@ test "a retried undo isn't done again, or sent a pair from before she changed he
     expect ann.get("{study}/survey").int_at("answered") == 1
   })
 }
+
+test "a member whose lunches all have one price still completes the survey" {
+  with_server(() => {
+    (ann, study) = (sign_up("ann"), new_study(spring_bento.replace("498, 598, 698", "598")))
+    _ = ann.put("{study}/survey", `{"exclude":["salmon","shrimp"]}`)
+    last = finish(ann, study, reply => {
+      expect ["small", "large"].all(portion => shows(reply, portion))
+      for side in ["a", "b"] {
+        expect reply.text_at("pair.{side}.options.filling") == "wagyu"
+        expect reply.int_at("pair.{side}.price") == 598
+      }
+
+      "a"
+    })
+
+    expect last.int_at("answered") == 15 and balance(ann) == 50
+  })
+}

@@ -7,6 +7,13 @@ pub data Pair { a: Lunch, b: Lunch }
 
 pub spec fn Pair.is_from(self, menu: [Lunch]) -> Bool { menu.has(@a) and menu.has(@b) }
 
+// She has to weigh one lunch's options against the other's price.
+spec fn is_trade(a: Lunch, b: Lunch) -> Bool { a.options != b.options and a.price != b.price }
+
+spec fn is_new_trade(a: Lunch, b: Lunch, asked: [Answer]) -> Bool {
+  is_trade(a, b) and not asked.any(answer => answer.is_about(a, b))
+}
+
 // A lead of up to this fraction of the noise counts as a tie. With simulated members, a wider
 // margin made the contests less close, and hardly improved the predictions.
 const tie_margin = 0.03
@@ -16,6 +23,16 @@ const tie_margin = 0.03
 pub fn closest_pair(menu: [Lunch], asked: [Answer], beliefs: Beliefs) -> Pair? {
   claim (result is none) == (menu.size < 2)
   claim if result is some(pair) { pair.is_from(menu) }
+
+  // If any other pair would leave under a third of them trades, it's a new trade, unless her menu
+  // has none.
+  claim if 3 * asked.count(answer => is_trade(answer.chosen, answer.rejected)) < asked.size + 1 {
+    every a in menu {
+      every b in menu {
+        if is_new_trade(a, b, asked) { result is some(pair) and is_new_trade(pair.a, pair.b, asked) }
+      }
+    }
+  }
 
   candidates(menu, asked).min_by(pair => {
     gap = beliefs.lead(pair.a, pair.b).abs()

@@ -266,3 +266,63 @@ test "so is a member who takes back each answer, and gives the other" (seed: u32
 
   expect trades_in(survey.lessons) >= 4
 }
+
+// Some have so many options that she never runs out of pairs at one price. In some, just a few
+// lunches can be made at the lowest price, and in some there are only a few at all.
+fn random_study(edit rng: Rng) -> Study {
+  sizes: List<Size> = List.filled_by(rng.between(1, 2), _ => [1, 2, 3, 20][rng.below(4)])
+  var study = plain_study(sizes, four_prices.first_items(rng.between(1, 4)), rng.between(1, 13))
+  for at, edit feature in study.design.features {
+    is_scarce = rng.chance(0.5)
+    for option in 1..feature.options.size {
+      feature.options[option].ingredients = ["egg"]
+      pick = Pick { feature: u8(at), option: u8(option) }
+      if is_scarce {
+        study.design.impossible.push(Combination { picks: [pick], price_below: 498 })
+      }
+    }
+  }
+
+  study
+}
+
+fn count_possible_trades(design: Design) -> Int {
+  var lunches = design.prices.map(price => Lunch { options: [], price })
+  for feature in design.features {
+    lunches = lunches.flat_map(lunch => {
+      List.filled_by(feature.options.size, at => Lunch {
+        ..lunch,
+        options: lunch.options + [u8(at)],
+      })
+    })
+  }
+
+  lunches.retain(lunch => may_be_shown(design, Set(), lunch))
+  lunches.sum(a => lunches.count(b => differ_in_both(a, b))) / 2
+}
+
+// Goes on until this many answers stand, and takes some back on the way.
+fn answer_at_random(edit survey: Survey, study: Study, count: Int, edit rng: Rng) {
+  while survey.stage is :asking(_) and survey.lessons.size < count {
+    survey.answer(study, if rng.chance(0.5) { :a } else { :b }, edit rng)
+    if rng.chance(0.2) { survey.undo(study, edit rng) }
+  }
+}
+
+// She may start by excluding egg, which leaves her one lunch at each price, and so no trade.
+test "in any study, she trades in a third of her learning pairs if her lunches allow it" (
+  seed: u32,
+) {
+  set_time_limit(120s)
+  var rng = random.new(seed)
+  study = random_study(edit rng)
+  (no_egg, earlier) = (Set<Text>.of(["egg"]), rng.below(2) * rng.below(study.learning_pairs))
+  var survey = Survey(study)
+  survey.exclude(study, no_egg, menu.draw_menu(study.design, no_egg, edit rng), edit rng)
+  answer_at_random(edit survey, study, earlier, edit rng)
+  survey.exclude(study, Set(), menu.draw_menu(study.design, Set(), edit rng), edit rng)
+  answer_at_random(edit survey, study, study.learning_pairs, edit rng)
+
+  possible = min(count_possible_trades(study.design), study.learning_pairs - earlier)
+  expect trades_in(survey.lessons) >= min(study.learning_pairs.ceil_div(3), possible)
+}

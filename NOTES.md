@@ -1,9 +1,7 @@
 # Notes
 
 ## Open questions
-- What should Back do if she has since excluded an ingredient of the pair that she answered? Asking
-  that pair again would break rule 2. For now the answer is still taken back, and she's asked a new
-  pair in its place. The other way would be to refuse, and leave her slip standing.
+None.
 
 ## Rules that must always hold
 1. I'm never shown a lunch that can't be made.
@@ -25,6 +23,7 @@
     rounding.
 12. An answer that I took back counts for nothing, in my worths, my `would_pay` or any total.
 13. Sending the same request twice never takes back two of my answers.
+14. If my lunches allow it, I'm asked to trade options for money.
 
 ## Other rules
 - Anyone may sign up, and points are by account.
@@ -59,7 +58,8 @@
   even once the study has closed. She has to answer again before she can take back another. An
   answer that was saved before there was an undo can't be taken back.
 - She's then asked that answer's pair again, on the same sides and with the next number. If she has
-  since excluded an ingredient of either lunch, she gets a new pair instead.
+  since excluded an ingredient of either lunch, her answer is still taken back, and she gets a new
+  pair instead.
 - Changing exclusions doesn't change which answer she can take back. While they leave too few
   lunches she's being asked no pair, so an undo gets 409 `wrong_pair`.
 - An undo is refused with the first that applies of 400, 404, and 409 `complete`, `wrong_pair` and
@@ -73,7 +73,12 @@
   pair. A lunch's surplus is `would_pay`, plus its worths, less its price, and she's predicted to buy
   it if that's above zero.
 - If her menu runs out of new pairs, they repeat, so that she can still complete the survey. A pair
-  differs only in price when no other is possible.
+  differs only in price when no other is possible, though one that's asked again after an undo may do
+  so when she has since widened her menu.
+- A *trade* is a pair that differs in both options and price. At least a third of her learning pairs
+  so far, rounded up, are trades, for as long as her menu has one that she hasn't answered. So her
+  first pair is one. If she has fallen behind, each new pair is a trade until she catches up, and a
+  survey that was already under way may end short.
 - A test is counted as `skipped` if it differs only in price, or repeats one of her learning pairs or
   earlier tests, whichever way round and whatever she chose. In the hit rate, a tie is half right.
 - Each test adds one to `buy_tests`, by the surplus of the lunch that she chose, from the figures that

@@ -148,7 +148,9 @@ deletion.** And if all ten excluded something, or would buy nothing, the totals 
 ## How it learns
 A lunch's value to a member is the sum of its options' worths, less its price. She gets a random menu
 of 64 lunches that she may be shown. Each answer updates her worths (src/scores.stet), and the next
-pair is the closest contest on her menu that she hasn't seen. Test pairs are drawn at random.
+pair is the closest contest on her menu that she hasn't seen. At least a third of them differ in both
+options and price, if her menu allows, so that she trades one for the other. Test pairs are drawn at
+random.
 
 For shares, respondents are pooled (src/crowd.stet), and each takes her best lunch among those that
 she hasn't excluded. The model assumes that a choice has noise of a tenth of the highest price.
@@ -210,6 +212,11 @@ in 4 crowds).
   every spelling that the study has for them. Finding the surveys that need that is only tested.
 - Only tested: that once she changes her exclusions, a retry isn't sent a pair from before. Until
   then, a retry with an idempotency key gets its first reply again, even if she has moved on.
+
+**She's asked to trade options for money.**
+- Proved: when any other pair would leave under a third of her learning pairs as trades, the one
+  that's chosen is a trade that she hasn't answered, if her menu has one.
+- Only tested: that she ends with a third, with undos and new exclusions on the way.
 
 **Tests never feed the scores.**
 - Proved for every route: tests are only recorded after her last learning answer, and her scores,

@@ -8,7 +8,7 @@ pub data Pair { a: Lunch, b: Lunch }
 pub spec fn Pair.is_from(self, menu: [Lunch]) -> Bool { menu.has(@a) and menu.has(@b) }
 
 // She has to weigh one lunch's options against the other's price.
-spec fn is_trade(a: Lunch, b: Lunch) -> Bool { a.options != b.options and a.price != b.price }
+fn is_trade(a: Lunch, b: Lunch) -> Bool { a.options != b.options and a.price != b.price }
 
 spec fn is_new_trade(a: Lunch, b: Lunch, asked: [Answer]) -> Bool {
   is_trade(a, b) and not asked.any(answer => answer.is_about(a, b))
@@ -19,7 +19,8 @@ spec fn is_new_trade(a: Lunch, b: Lunch, asked: [Answer]) -> Bool {
 const tie_margin = 0.03
 
 // Returns the closest contest by her scores so far. Among near ties, it's the one that we're least
-// sure of, since a tie that we're sure of teaches nothing.
+// sure of, since a tie that we're sure of teaches nothing. Ties at one price say nothing about
+// money and may never run out, so a third of her pairs so far have to be trades.
 pub fn closest_pair(menu: [Lunch], asked: [Answer], beliefs: Beliefs) -> Pair? {
   claim (result is none) == (menu.size < 2)
   claim if result is some(pair) { pair.is_from(menu) }
@@ -29,19 +30,20 @@ pub fn closest_pair(menu: [Lunch], asked: [Answer], beliefs: Beliefs) -> Pair? {
   claim if 3 * asked.count(answer => is_trade(answer.chosen, answer.rejected)) < asked.size + 1 {
     every a in menu {
       every b in menu {
-        if is_new_trade(a, b, asked) { result is some(pair) and is_new_trade(pair.a, pair.b, asked) }
+        if is_new_trade(a, b, asked) {
+          result is some(pair) and is_new_trade(pair.a, pair.b, asked)
+        }
       }
     }
   }
 
-  candidates(menu, asked).min_by(pair => {
-    gap = beliefs.lead(pair.a, pair.b).abs()
-    if gap <= tie_margin * beliefs.noise {
-      (0.0, -beliefs.doubt(pair.a, pair.b))
-    } else {
-      (gap, 0.0)
-    }
-  })
+  trades = asked.count(answer => is_trade(answer.chosen, answer.rejected))
+  is_due = 3 * trades <= asked.size
+  pairs = prefer(candidates(menu, asked), pair => not is_due or is_trade(pair.a, pair.b))
+  gap = try pairs.map(pair => beliefs.lead(pair.a, pair.b).abs()).min()
+  margin = max(gap, tie_margin * beliefs.noise)
+  prefer(pairs, pair => beliefs.lead(pair.a, pair.b).abs() <= margin)
+    .max_by(pair => beliefs.doubt(pair.a, pair.b))
 }
 
 // Returns a pair to test her scores with. It isn't given them, so it can't flatter them.
@@ -57,6 +59,14 @@ pub fn random_pair(menu: [Lunch], asked: [Answer], edit rng: Rng) -> Pair? {
 fn candidates(menu: [Lunch], asked: [Answer]) -> List<Pair> {
   claim result.is_empty() == (menu.size < 2)
   claim every pair in result { pair.is_from(menu) }
+  claim every a in menu {
+    every b in menu {
+      if is_new_trade(a, b, asked) {
+        result.any(pair => is_trade(pair.a, pair.b))
+          and every pair in result { not asked.any(answer => answer.is_about(pair.a, pair.b)) }
+      }
+    }
+  }
 
   all = all_pairs(menu)
   different = prefer(all, pair => pair.a.options != pair.b.options)
@@ -64,19 +74,28 @@ fn candidates(menu: [Lunch], asked: [Answer]) -> List<Pair> {
 }
 
 // Returns the pairs that pass the test, or all of them if none does.
-fn prefer(pairs: [Pair], test: fn(Pair) -> Bool) -> List<Pair> {
-  passed = pairs.filter(test)
-  if passed.is_empty() { copy pairs } else { passed }
+fn prefer(take pairs: List<Pair>, test: fn(Pair) -> Bool) -> List<Pair> {
+  claim result == if pairs.any(test) { pairs.filter(test) } else { pairs }
+
+  var passed = pairs
+  if passed.any(test) { passed.retain(test) }
+  passed
 }
 
 // A menu is in a random order, so neither side is favored.
 fn all_pairs(menu: [Lunch]) -> List<Pair> {
   claim result.is_empty() == (menu.size < 2)
   claim every pair in result { pair.is_from(menu) }
+  claim every i in 0..menu.size {
+    every j in i + 1..menu.size { result.has(Pair { a: menu[i], b: menu[j] }) }
+  }
 
   var pairs = List<Pair>()
   for at, a in menu {
     invariant pairs.is_empty() == (at == 0 or menu.size < 2)
+    invariant every i in 0..at {
+      every j in i + 1..menu.size { pairs.has(Pair { a: menu[i], b: menu[j] }) }
+    }
 
     pairs.append(menu[at + 1..].map(b => Pair { a, b }))
   }

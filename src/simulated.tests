@@ -112,7 +112,13 @@ pub fn plain_study(
     options: List.filled_by(sizes[feature], at => Option { name: "{at}", ingredients: [] }),
   })
 
-  Study { ..bento_study(), design: Design { features, prices }, learning_pairs, test_pairs: 1, ask_to_buy }
+  Study {
+    ..bento_study(),
+    design: Design { features, prices },
+    learning_pairs,
+    test_pairs: 1,
+    ask_to_buy,
+  }
 }
 
 pub fn start_survey(study: Study, edit rng: Rng) -> Survey {
@@ -123,7 +129,8 @@ pub fn start_survey(study: Study, edit rng: Rng) -> Survey {
 
 // A bargain hunter takes the cheaper lunch, or at one price, the one whose options come earlier.
 pub fn bargain_in(pair: Pair) -> Side {
-  [a, b] = [pair.a, pair.b].map(lunch => (lunch.price, lunch.options.sum(at => Int(at)))) else panic("there are two")
+  [a, b] = [pair.a, pair.b].map(lunch => (lunch.price, lunch.options.sum(at => Int(at))))
+    else panic("there are two")
   if a < b { :a } else { :b }
 }
 

@@ -93,7 +93,7 @@ test "what she says about buying in a test is kept, and never feeds her scores" 
 
 test "over many members, what each would pay is learned" {
   set_time_limit(120s)
-  (study, members) = (asking_study(), 60)
+  (study, members) = (asking_study(), 1_000)
   var rng = random.new(7), errors = 0.0
   for _ in 0..members {
     (taste, would_pay) = (random_taste(edit rng), 450.0 + 150.0 * rng.normal())

@@ -52,3 +52,21 @@ test "a menu that was drawn ahead is only used for the same design and exclusion
   expect Set.of(drawn.lunches_for(Design { ..design, prices: [398] }, Set(), edit rng))
     == Set.of(every_bento().filter(lunch => lunch.price == 398))
 }
+
+// Just one lunch can be made at 400.
+test "a menu has two prices if her lunches do, however few have one of them" (seed: u32) {
+  var rng = random.new(seed)
+  options = List.filled_by(rng.between(2, 12), at => Option { name: "{at}", ingredients: [] })
+  features = List.filled_by(rng.between(1, 3), at => Feature { name: "{at}", options })
+  var impossible = List<Combination>()
+  for feature in 0..features.size {
+    for option in 1..options.size {
+      picks: List<Pick> = [Pick { feature: u8(feature), option: u8(option) }]
+      impossible.push(Combination { picks, price_below: 500 })
+    }
+  }
+
+  menu = draw_menu(Design { features, prices: [400, 500], impossible }, Set(), edit rng)
+  expect Set.of(menu).size == menu.size == min(options.size.pow(features.size) + 1, 64)
+  expect menu.count(lunch => lunch.price == 400) == 1
+}

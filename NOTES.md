@@ -33,7 +33,8 @@ None.
   it only rules out those that cost less than that.
 - A study is refused unless two lunches can be made, or if it repeats a name or a price.
 - A study with very few possible lunches is accepted, though it's slow to start. With 20 in a
-  million, each start can take over a second of CPU, and many at once get 503.
+  million, each start can take over a second of CPU, and many at once get 503. So it is if it lists
+  several prices, and nearly all of her lunches have just one of them.
 - Ingredients match whatever their case and width (ｴﾋﾞ is エビ), and whatever spaces, control
   characters or invisible characters they have, anywhere. i, I, ı and İ are one letter, and ' and ’
   one mark. Synonyms are separate ingredients. Features and options match exactly.
@@ -78,7 +79,7 @@ None.
 - A *trade* is a pair that differs in both options and price. At least a third of her learning pairs
   so far, rounded up, are trades, for as long as her menu has one that she hasn't answered. So her
   first pair is one. If she has fallen behind, each new pair is a trade until she catches up, and a
-  survey that was already under way may end short.
+  survey that was already under way may end short. A new menu has a trade whenever her lunches do.
 - A test is counted as `skipped` if it differs only in price, or repeats one of her learning pairs or
   earlier tests, whichever way round and whatever she chose. In the hit rate, a tie is half right.
 - Each test adds one to `buy_tests`, by the surplus of the lunch that she chose, from the figures that

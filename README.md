@@ -216,7 +216,8 @@ in 4 crowds).
 **She's asked to trade options for money.**
 - Proved: when any other pair would leave under a third of her learning pairs as trades, the one
   that's chosen is a trade that she hasn't answered, if her menu has one.
-- Only tested: that she ends with a third, with undos and new exclusions on the way.
+- Only tested: that her menu has a trade whenever her lunches do, and that she ends with a third,
+  with undos and new exclusions on the way.
 
 **Tests never feed the scores.**
 - Proved for every route: tests are only recorded after her last learning answer, and her scores,

@@ -21,7 +21,8 @@ pub fn Menu.lunches_for(self, design: Design, excluded: Set<Text>, edit rng: Rng
   draw_menu(design, excluded, edit rng)
 }
 
-// Every lunch is equally likely to be drawn. The menu is only short if it has them all.
+// Every lunch is equally likely to be drawn, except that a menu gets a second price if there is
+// one, so that she can be asked to trade. The menu is only short if it has them all.
 pub fn draw_menu(design: Design, excluded: Set<Text>, edit rng: Rng) -> List<Lunch> {
   claim every lunch in result { design.is_whole(lunch) and design.prices.has(lunch.price) }
   claim every lunch in result { not design.is_impossible(lunch) }
@@ -36,8 +37,14 @@ pub fn draw_menu(design: Design, excluded: Set<Text>, edit rng: Rng) -> List<Lun
   for drawn in 0..count {
     numbers.swap(drawn, rng.between(drawn, count - 1))
     lunch = lunch_numbered(allowed, design.prices, numbers[drawn])
-    if design.can_make(lunch) { menu.push(lunch) }
-    if menu.size == menu_size { break }
+    if menu.size < menu_size {
+      if design.can_make(lunch) { menu.push(lunch) }
+      if menu.size < menu_size { continue }
+      if design.prices.size == 1 or menu.any(other => other.price != lunch.price) { break }
+    } else if lunch.price != menu[0].price and design.can_make(lunch) {
+      menu[rng.below(menu_size)] = lunch
+      break
+    }
   }
 
   menu

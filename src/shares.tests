@@ -4,8 +4,8 @@ import ./menu
 import ./pairs { Pair }
 import ./samples { asking_study, bento_design, bento_study, every_bento, study_of }
 import ./simulated {
-  Buyer, four_feature_study, four_features, survey_buyers, survey_someone, three_lunches,
-  whole_value,
+  Buyer, Crowd, four_prices, plain_study, spring_bento_study, survey_bargain_hunter, survey_crowd,
+  four_feature_study, four_features, survey_buyers, survey_someone, three_lunches, whole_value,
 }
 import ./study { LearningPairs }
 import ./survey { Survey }
@@ -191,11 +191,12 @@ fn sales_of(study: Study, range: Range, respondents: [Respondent]) -> List<F64> 
   parts.map(part => F64(part) / F64(parts.sum() + division.unserved))
 }
 
-fn true_sales(range: Range, buyers: [Buyer]) -> List<F64> {
+fn true_sales(range: Range, buyers: [Buyer], ask_to_buy: Bool = true) -> List<F64> {
   var counts = List.filled(range.size + 1, 0)
   for buyer in buyers {
     best = range.find_max_by(lunch => buyer.surplus_of(lunch)) else panic("a range has a lunch")
-    counts[if buyer.surplus_of(range[best]) > 0.0 { best } else { range.size }] += 1
+    buys = not ask_to_buy or buyer.surplus_of(range[best]) > 0.0
+    counts[if buys { best } else { range.size }] += 1
   }
 
   counts.map(count => F64(count) / F64(buyers.size))
@@ -217,6 +218,57 @@ test "among 2,000, each share and no_purchase is within five points of the truth
       expect (share - truth[at]).abs() < 0.05
     }
   }
+}
+
+fn expect_within_five_points(study: Study, tastes: Crowd, ranges: [Range], edit rng: Rng) {
+  (respondents, buyers) = survey_crowd(study, tastes, edit rng)
+  for range in ranges {
+    truth = true_sales(range, buyers, study.ask_to_buy)
+    for at, share in sales_of(study, range, respondents) { expect (share - truth[at]).abs() < 0.05 }
+  }
+}
+
+test "shares are within five points when members agree about portions and differ about fillings" {
+  set_time_limit(5m)
+  tastes = Crowd { means: [[0.0, 0.0, 0.0], [-30.0, 30.0]], spreads: [120.0, 20.0] }
+  small = Lunch { options: [0, 0], price: 398 }
+  ranges: List<Range> = [
+    [small, Lunch { options: [0, 1], price: 398 }],
+    [small, Lunch { options: [0, 1], price: 498 }],
+  ]
+
+  var rng = random.new(1)
+  expect_within_five_points(spring_bento_study(each(true, false)), tastes, ranges, edit rng)
+}
+
+// Every feature's first option at the highest price, and every last option at the lowest.
+fn dear_and_cheap(design: Design) -> Range {
+  [
+    Lunch {
+      options: design.features.map(_ => u8(0)),
+      price: design.prices.max() else panic("it has one"),
+    },
+    Lunch {
+      options: design.features.map(it => u8(it.options.size - 1)),
+      price: design.prices.min() else panic("it has one"),
+    },
+  ]
+}
+
+test "2,000 bargain hunters give the cheap lunch at least 90%" {
+  set_time_limit(10m)
+  ask_to_buy = each(true, false)
+  study = each(
+    plain_study([6, 3, 3, 4], [398, 698]),
+    plain_study([6, 3, 3, 4], four_prices),
+    plain_study([6, 3, 3, 4], four_prices, learning_pairs: 4),
+    plain_study([20], four_prices),
+  )
+
+  var rng = random.new(1)
+  asked = Study { ..study, ask_to_buy }
+  respondents = List.filled_by(2_000, _ => survey_bargain_hunter(asked, edit rng))
+  expect sales_of(asked, dear_and_cheap(study.design), respondents)[1] >= 0.9
 }
 
 test "from 5,000 who were asked about buying to 5,100, no ten move a share by over half a point" {

@@ -1,7 +1,7 @@
 // Imaginary members, whose true tastes are known.
 import math
 import random { Rng }
-import ./design { Design, Feature, Lunch, Option, Prices }
+import ./design { Combination, Design, Feature, Lunch, Option, Pick, Prices }
 import ./menu
 import ./pairs { Pair }
 import ./samples { bento_study }
@@ -143,4 +143,49 @@ pub fn survey_bargain_hunter(study: Study, edit rng: Rng) -> Respondent {
   }
 
   Respondent { excluded: survey.excluded, lessons: survey.lessons }
+}
+
+// README.md's example. The fillings are salmon, tempura and wagyu, and the portions small and
+// large.
+pub fn spring_bento_study(ask_to_buy: Bool) -> Study {
+  var study = plain_study([3, 2], four_prices, ask_to_buy: ask_to_buy)
+  study.design.impossible = [
+    Combination { picks: [Pick { feature: 0, option: 1 }, Pick { feature: 1, option: 0 }] },
+    Combination { picks: [Pick { feature: 0, option: 2 }], price_below: 598 },
+  ]
+
+  study
+}
+
+// Worths are normal, with a mean for each option and a standard deviation for each feature.
+pub data Crowd { means: List<List<F64>>, spreads: List<F64>, noise: F64 = 70.0 }
+
+// Surveys 2,000 who never slip and would pay 550 on average. Returns what they said and who they
+// really are.
+pub fn survey_crowd(study: Study, crowd: Crowd, edit rng: Rng) -> (List<Respondent>, List<Buyer>) {
+  buyers = List.filled_by(2_000, _ => {
+    tastes = List.filled_by(crowd.means.size, feature => {
+      crowd.means[feature].map(mean => mean + crowd.spreads[feature] * rng.normal())
+    })
+
+    Buyer { tastes, would_pay: 550.0 + 100.0 * rng.normal() }
+  })
+
+  respondents = buyers.map(buyer => {
+    var survey = start_survey(study, edit rng)
+    while survey.stage is :asking(Pair { a, b }) {
+      takes_a = buyer.surplus_of(a) - buyer.surplus_of(b) + crowd.noise * rng.normal() > 0.0
+      buys = buyer.surplus_of(if takes_a { a } else { b }) + crowd.noise * rng.normal() > 0.0
+      survey.answer(
+        study,
+        if takes_a { :a } else { :b },
+        edit rng,
+        if study.ask_to_buy { buys } else { none },
+      )
+    }
+
+    Respondent { excluded: survey.excluded, lessons: survey.lessons }
+  })
+
+  (respondents, buyers)
 }

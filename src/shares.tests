@@ -241,6 +241,30 @@ test "shares are within five points when members agree about portions and differ
   expect_within_five_points(spring_bento_study(each(true, false)), tastes, ranges, edit rng)
 }
 
+// Each range is two lunches that differ in one feature, so it hangs on that feature's spread. A
+// crowd's tastes and noise may all be much weaker than the model first guesses.
+test "in drawn crowds of 2,000, whatever they agree about, shares are within five points" {
+  set_time_limit(5m)
+  var rng = random.new(each(1..=6))
+  sizes: List<Size> = [rng.between(2, 4), rng.between(2, 3)]
+  study = plain_study(sizes, four_prices, ask_to_buy: rng.chance(0.5))
+  strength = 0.3 + 0.7 * rng.float()
+  tastes = Crowd {
+    means: sizes.map(size => List.filled_by(size, _ => strength * 40.0 * rng.normal())),
+    spreads: rng.sample([30.0, 80.0, 150.0], 2).map(spread => strength * spread),
+    noise: strength * 70.0,
+  }
+
+  var ranges = List<Range>()
+  for options in [[u8(0), 1], [1, 0]] {
+    for price in [398, 448, 498] {
+      ranges.push([Lunch { options: [0, 0], price: 398 }, Lunch { options, price }])
+    }
+  }
+
+  expect_within_five_points(study, tastes, ranges, edit rng)
+}
+
 // Every feature's first option at the highest price, and every last option at the lowest.
 fn dear_and_cheap(design: Design) -> Range {
   [
@@ -269,6 +293,27 @@ test "2,000 bargain hunters give the cheap lunch at least 90%" {
   asked = Study { ..study, ask_to_buy }
   respondents = List.filled_by(2_000, _ => survey_bargain_hunter(asked, edit rng))
   expect sales_of(asked, dear_and_cheap(study.design), respondents)[1] >= 0.9
+}
+
+// They all like the options in their listed order, and never waver. A step down a list is worth so
+// little that price always wins, or so much that it never does.
+test "in any study, a crowd that's of one mind is given the lunch that it would take" (seed: u32) {
+  set_time_limit(5m)
+  var rng = random.new(seed)
+  sizes: List<Size> = List.filled_by(rng.between(1, 4), _ => rng.between(2, 5))
+  prices = rng.sample(four_prices, rng.between(2, 4))
+  study = plain_study(sizes, prices, rng.between(4, 12), ask_to_buy: rng.chance(0.5))
+  step = [0.1, 1.0, 5.0, 1_000.0][rng.below(4)]
+  tastes = Crowd {
+    means: sizes.map(size => List.filled_by(size, at => -step * F64(at))),
+    spreads: sizes.map(_ => 0.0),
+    noise: 0.0,
+  }
+
+  (respondents, buyers) = survey_crowd(study, tastes, edit rng, count: 200)
+  range = dear_and_cheap(study.design)
+  truth = true_sales(range, buyers, study.ask_to_buy)
+  for at, share in sales_of(study, range, respondents) { expect (share - truth[at]).abs() < 0.1 }
 }
 
 test "from 5,000 who were asked about buying to 5,100, no ten move a share by over half a point" {

@@ -160,10 +160,15 @@ pub fn spring_bento_study(ask_to_buy: Bool) -> Study {
 // Worths are normal, with a mean for each option and a standard deviation for each feature.
 pub data Crowd { means: List<List<F64>>, spreads: List<F64>, noise: F64 = 70.0 }
 
-// Surveys 2,000 who never slip and would pay 550 on average. Returns what they said and who they
+// Surveys members who never slip and would pay 550 on average. Returns what they said and who they
 // really are.
-pub fn survey_crowd(study: Study, crowd: Crowd, edit rng: Rng) -> (List<Respondent>, List<Buyer>) {
-  buyers = List.filled_by(2_000, _ => {
+pub fn survey_crowd(
+  study: Study,
+  crowd: Crowd,
+  edit rng: Rng,
+  count: Size = 2_000,
+) -> (List<Respondent>, List<Buyer>) {
+  buyers = List.filled_by(count, _ => {
     tastes = List.filled_by(crowd.means.size, feature => {
       crowd.means[feature].map(mean => mean + crowd.spreads[feature] * rng.normal())
     })

@@ -11,6 +11,7 @@
 import math
 import random { Rng }
 import ./design { Design, Lunch }
+import ./matrix
 import ./study { Study }
 
 // In the same unit as a price.
@@ -274,7 +275,7 @@ pub fn Beliefs.pay_settled_from(self, prior: Prior) -> F64 {
 pub fn Beliefs.draw(self, count: Size, edit rng: Rng) -> List<Scores> {
   claim result.size == count
 
-  factor = cholesky(@covariance)
+  factor = matrix.cholesky(@covariance)
   List.filled_by(count, _ => {
     normals = List.filled_by(@means.size, _ => rng.normal())
     @scores_from(
@@ -284,20 +285,4 @@ pub fn Beliefs.draw(self, count: Size, edit rng: Rng) -> List<Scores> {
       )
     )
   })
-}
-
-// Returns the rows of the lower triangle that gives `matrix` when multiplied by its transpose.
-fn cholesky(matrix: [List<F64>]) -> List<List<F64>> {
-  var rows = List<List<F64>>()
-  for at, entries in matrix {
-    var row = List<F64>()
-    for column, earlier in rows {
-      row.push((entries[column] - math.dot(row, earlier[..column])) / earlier[column])
-    }
-
-    row.push((entries[at] - math.dot(row, row)).sqrt())
-    rows.push(row)
-  }
-
-  rows
 }

@@ -12,6 +12,7 @@ import math
 import random { Rng }
 import ./design { Design, Lunch }
 import ./matrix
+import ./signs { Sign }
 import ./study { Study }
 
 // In the same unit as a price.
@@ -210,11 +211,7 @@ fn Beliefs.observe_positive(
   slips: F64,
 ) -> F64 {
   spread = (variance + @noise.powi(2)).sqrt()
-  z = mean / spread
-  chance = normal_below(z)
-  likelihood = slips + (1.0 - 2.0 * slips) * chance
-  surprise = (1.0 - 2.0 * slips) * normal_density(z) / likelihood
-  narrowing = surprise * (surprise + z)
+  Sign { z, chance, surprise, narrowing, .. } = Sign(mean / spread, slips)
 
   var pulls = links
   for edit pull in pulls { pull /= spread }
@@ -223,11 +220,8 @@ fn Beliefs.observe_positive(
     for other, other_pull in pulls { @covariance[slot][other] -= narrowing * pull * other_pull }
   }
 
-  slips * (1.0 - chance) / likelihood
+  slips * signs.normal_below(-z) / chance
 }
-
-fn normal_density(z: F64) -> F64 { (-z * z / 2.0).exp() / math.tau.sqrt() }
-fn normal_below(z: F64) -> F64 { (-z / F64(2).sqrt()).erfc() / 2.0 }
 
 pub fn Beliefs.scores(self) -> Scores { @scores_from(@means) }
 

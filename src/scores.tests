@@ -117,7 +117,8 @@ test "one answer about buying moves her scores to the posterior's mean" {
   var total = 0.0, pay = 0.0, worth = 0.0
   for drawn in beliefs.draw(40_000, edit rng) {
     would_pay = to_float(drawn.known_would_pay())
-    says_yes = 0.02 + 0.96 * normal_below((would_pay + to_float(drawn.value_of(salmon))) / 69.8)
+    says_yes =
+      0.02 + 0.96 * signs.normal_below((would_pay + to_float(drawn.value_of(salmon))) / 69.8)
     weight = if buys { says_yes } else { 1.0 - says_yes }
     total += weight
     pay += weight * would_pay

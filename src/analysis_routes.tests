@@ -61,8 +61,11 @@ test "respondents divide among a range by their tastes and exclusions" {
 
     reply = analyst.post("{study}/shares", two_lunches)
     expect reply.int_at("respondents") == 10
-    expect ["lunches.0.share", "lunches.1.share", "unserved"].map(path => reply.json_at(path))
-      == ["0.3000", "0.5000", "0.2000"]
+    expect reply.json_at("unserved") == "0.2000"
+
+    // Twelve answers leave a little doubt, so a few of the 20,000 draws may go the other way.
+    shares = [0, 1].map(at => json.decode<F64>(reply.json_at("lunches.{at}.share")).to_fixed(3))
+    expect shares == ["0.300", "0.500"]
   })
 }
 

@@ -2,72 +2,168 @@
 //
 // A dozen answers leave a member's worths well short of the truth, since they start from zero,
 // while prices count in full. Added up, that underrates a dearer lunch that most people like. So
-// for shares, each respondent starts from a prior that's fitted to them all, by expectation
-// maximization. Its variance uses MacKay's update, since the plain one takes hundreds of rounds.
+// for shares, each respondent starts from the prior that makes all of their answers most likely.
 //
-// If the study asks about buying, the fit also finds what they would pay, and how often such an
-// answer is a slip. Where nearly all say yes, any fixed rate mistakes real refusals for slips, or
-// the reverse.
-import ./scores { Answer, Prior, Scores }
+// Every part of that prior is fitted, since one that's fixed at the wrong value distorts the rest.
+// With too much noise, a steady liking is taken for a strong one that outweighs any price. With one
+// spread for all features, those that they agree about look as divisive as the others. And where
+// nearly all would buy, a fixed rate of slips mistakes real refusals for slips, or the reverse.
+import math
+import ./climb { Ground }
+import ./likelihood
+import ./matrix
+import ./scores { Answer, Prior }
 import ./study { Study }
 
-// The fit reads its sample in every round, so a larger crowd is cut down to this many.
+// The fit reads its sample at every step, so a larger crowd is cut down to this many.
 pub const sample_size = 20_000
-const rounds = 30
 
-// Answers about buying double a round's work. So where they're asked for, the first half of the
-// rounds only read this many respondents, which gets the fit close for the second half.
+// It first reads just this many respondents, which gets it close. An ordinary crowd needs well
+// under half of these steps, and the limits bound the time for any other.
 const warm_up_size = 2_000
-
-// Past a half, a crowd that only buys dear lunches would have each "yes" taken for a "no".
-const highest_slip_rate = 0.25
+const warm_up_steps = 60
+const last_steps = 15
 
 // `sample` has the lessons of each respondent, and never her tests. It's in a random order, so that
 // those at the front are a fair sample too.
 pub fn fit_prior(study: Study, sample: [Frozen<List<Answer>>]) -> Prior {
-  (design, first_guess) = (study.design, scores.first_guess(study))
-  var prior = copy first_guess
-  for round in 0..rounds {
-    is_warm_up = study.ask_to_buy and round < rounds / 2
-    heard = if is_warm_up { sample.first_items(warm_up_size) } else { sample }
+  (dials, few) = (Dials(study, starting_scale(sample)), sample.first_items(warm_up_size))
+  var settings = List.filled(dials.count(), 0.0)
+  settings = climb.to_top(settings, warm_up_steps, it => dials.ground_at(it, few))
+  if sample.size > few.size {
+    settings = climb.to_top(settings, last_steps, it => dials.ground_at(it, sample))
+  }
 
-    // The first guess counts as one more respondent, so that a few can't run away with the fit.
-    var totals = copy first_guess.typical.worths, movement = first_guess.variance, settled = 1.0
-    var pay_total = copy first_guess.typical.would_pay
-    var pay_movement = first_guess.pay_variance, pay_settled = 1.0
-    var buy_slips = first_guess.buy_slip_rate, buy_answers = 1
-    count = heard.size + 1
-    for lessons in heard {
-      beliefs = scores.learn_from(prior, design, lessons)
-      movement += beliefs.movement_from(prior)
-      settled += beliefs.settled_from(prior)
-      hers = beliefs.scores()
-      for feature, worths in hers.worths {
-        for option, worth in worths { totals[feature][option] += worth }
-      }
+  dials.prior_at(settings)
+}
 
-      if edit pay_total is some(total) {
-        total += hers.known_would_pay()
-        pay_movement += beliefs.pay_movement_from(prior)
-        pay_settled += beliefs.pay_settled_from(prior)
-        buy_slips += beliefs.buy_slips
-        buy_answers += lessons.size
-      }
-    }
+// If a crowd never pays more for anything, its answers only put a ceiling on its worths, and a fit
+// that came down from above would stop at that ceiling. So where under a tenth of their choices
+// between prices were for the dearer lunch, it starts from smaller worths and less noise.
+fn starting_scale(sample: [Frozen<List<Answer>>]) -> F64 {
+  dearer = 1 + sample.sum(lessons => lessons.count(it => it.chosen.price > it.rejected.price))
+  cheaper = 1 + sample.sum(lessons => lessons.count(it => it.chosen.price < it.rejected.price))
+  (10.0 * F64(dearer) / F64(dearer + cheaper)).powi(2).clamp(0.01, 1.0)
+}
 
-    worths = totals.map(row => row.map(total => total.div(count, :half_even)))
-    would_pay = pay_total.map(total => total.div(count, :half_even))
+// The fit turns a row of dials, and with all of them at zero, the prior is `start`. These come
+// first. Then there's one for each slot's mean, one for each feature's spread, and one for the
+// spread of what they would pay.
+const scale_dial = 0  // for the noise and all worths together, so for how little a price matters
+const buy_noise_dial = 1
+const slip_dial = 2
+const buy_slip_dial = 3
+const first_mean_dial = 4
 
-    // If respondents ignore prices, nothing says how large their worths are, and each round would
-    // widen them. So their spread stops at the highest price.
-    widest = scores.top_price(design).powi(2)
-    prior = Prior {
-      typical: Scores { worths, would_pay },
-      variance: min(movement / settled, widest),
-      pay_variance: min(pay_movement / pay_settled, widest),
-      buy_slip_rate: min(buy_slips / F64(buy_answers), highest_slip_rate),
+data Slot { mean_dial: Size, spread_dial: Size, is_worth: Bool }
+data Dials { study: Study, start: Prior, slots: List<Slot> }
+
+fn Dials.new(study: Study, scale: F64) -> Dials {
+  var start = scores.first_guess(study), groups = List<Size>()
+  features = study.design.features
+  for at, feature in features { groups.grow_by(feature.options.size, at) }
+  for edit spread in start.spreads[..groups.size] { spread *= scale }
+  start.noise *= scale
+  start.buy_noise *= scale
+
+  if study.ask_to_buy { groups.push(features.size) }
+  slots = List.filled_by(groups.size, at => Slot {
+    mean_dial: first_mean_dial + at,
+    spread_dial: first_mean_dial + groups.size + groups[at],
+    is_worth: groups[at] < features.size,
+  })
+
+  Dials { study, start, slots }
+}
+
+fn Dials.count(self) -> Size { @slots[@slots.size - 1].spread_dial + 1 }
+
+// How far one turn of its dial moves this slot's mean.
+fn Dials.unit(self, at: Size, scale: F64) -> F64 {
+  @start.spreads[at] * if @slots[at].is_worth { scale } else { 1.0 }
+}
+
+fn Dials.prior_at(self, settings: [F64]) -> Prior {
+  scale = settings[scale_dial].exp()
+  Prior {
+    means: List.filled_by(@slots.size, at => {
+      @start.means[at] + @unit(at, scale) * settings[@slots[at].mean_dial]
+    }),
+    spreads: List.filled_by(@slots.size, at => {
+      @unit(at, scale) * settings[@slots[at].spread_dial].exp()
+    }),
+    noise: @start.noise * scale,
+    buy_noise: @start.buy_noise * scale * settings[buy_noise_dial].exp(),
+    slip_rate: turned_rate(@start.slip_rate, settings[slip_dial]),
+    buy_slip_rate: turned_rate(@start.buy_slip_rate, settings[buy_slip_dial]),
+  }
+}
+
+// Turns slopes by each of the prior's numbers into slopes by each dial.
+fn Dials.slopes(self, prior: Prior, by: Prior) -> List<F64> {
+  var slopes = List.filled(@count(), 0.0)
+  slopes[buy_noise_dial] = by.buy_noise * prior.buy_noise
+  slopes[scale_dial] = by.noise * prior.noise + slopes[buy_noise_dial]
+  slopes[slip_dial] = by.slip_rate * rate_slope(prior.slip_rate)
+  slopes[buy_slip_dial] = by.buy_slip_rate * rate_slope(prior.buy_slip_rate)
+  for at, slot in @slots {
+    by_spread = by.spreads[at] * prior.spreads[at]
+    slopes[slot.mean_dial] = by.means[at] * @unit(at, prior.noise / @start.noise)
+    slopes[slot.spread_dial] += by_spread
+    if slot.is_worth {
+      slopes[scale_dial] += by.means[at] * prior.means[at] + by_spread
     }
   }
 
-  prior
+  slopes
+}
+
+// Past a half, a crowd that only buys dear lunches would have each "yes" taken for a "no".
+const highest_slip_rate = 0.25
+
+// A logistic curve through `start`, from zero to the highest rate.
+fn turned_rate(start: F64, setting: F64) -> F64 {
+  growth = (2.0 * setting).exp()
+  start * growth / (1.0 + (growth - 1.0) * start / highest_slip_rate)
+}
+
+fn rate_slope(rate: F64) -> F64 { 2.0 * rate * (1.0 - rate / highest_slip_rate) }
+
+// The curvature is estimated from how the respondents' slopes vary (Berndt, Hall, Hall and
+// Hausman).
+fn Dials.ground_at(self, settings: [F64], sample: [Frozen<List<Answer>>]) -> Ground {
+  prior = @prior_at(settings)
+  var ground = springs(settings)
+  for lessons in sample {
+    hers = likelihood.of(prior, @study.design, lessons)
+    slopes = @slopes(prior, hers.slopes)
+    ground.height += hers.log
+    matrix.add_times(edit ground.slopes, 1.0, slopes)
+    matrix.add_square(edit ground.curvature, 1.0, slopes)
+  }
+
+  ground
+}
+
+// Answers hardly tell noise from small differences in taste, and the likelihood's approximation
+// finds too little noise. So the scale is held by a steady force, mostly against turning it down,
+// until the answers push harder. The force fades out within `slack` of zero.
+const force_below = 40.0
+const force_above = 5.0
+const slack = 0.02
+
+// Each dial is drawn back to zero, so that a few respondents can't run away with the fit.
+fn springs(settings: [F64]) -> Ground {
+  var ground = Ground {
+    height: -math.dot(settings, settings) / 2.0,
+    slopes: settings.map(setting => -setting),
+    curvature: List.filled_by(settings.size, row => List.filled(row, 0.0) + [1.0]),
+  }
+
+  setting = settings[scale_dial]
+  (force, distance) = (if setting < 0.0 { force_below } else { force_above }, setting.hypot(slack))
+  ground.height -= force * (distance - slack)
+  ground.slopes[scale_dial] -= force * setting / distance
+  ground.curvature[scale_dial][scale_dial] += force * slack.powi(2) / distance.powi(3)
+  ground
 }

@@ -1,5 +1,5 @@
 import random
-import ./samples { bento_study, every_bento }
+import ./samples { asking_study, bento_study, every_bento }
 
 expect fit_prior(bento_study(), []) == scores.first_guess(bento_study())
 
@@ -21,7 +21,26 @@ test "what everyone likes is valued in full, though each gave few answers" {
   // That's 150 more than the average filling. Their own scores find under half of it.
   alone = sample.sum(lessons => scores.learn(bento_study(), lessons).scores().worths[0][2])
   expect alone.div(sample.size, :half_even) < 75
-  expect 125
-    <= fit_prior(bento_study(), sample.map(lessons => Frozen.of(lessons))).typical.worths[0][2]
-    <= 175
+  prior = fit_prior(bento_study(), sample.map(lessons => Frozen.of(lessons)))
+  expect 125 <= scores.learn_from(prior, bento_study().design, []).scores().worths[0][2] <= 175
+}
+
+test "each dial's slope is what a small turn does to the height" (seed: u32) {
+  var rng = random.new(seed)
+  study = if rng.chance(0.5) { asking_study() } else { bento_study() }
+  sample = List.filled_by(2, _ => Frozen.of(List.filled_by(5, _ => {
+    two = rng.sample(every_bento(), 2)
+    would_buy: Bool? = if study.ask_to_buy { rng.chance(0.5) } else { none }
+    Answer { chosen: two[0], rejected: two[1], would_buy }
+  })))
+
+  dials = Dials(study, 0.1 + rng.float())
+  settings = List.filled_by(dials.count(), _ => 0.5 * rng.normal())
+  before = dials.ground_at(settings, sample)
+  for dial, slope in before.slopes {
+    var turned = copy settings
+    turned[dial] += 1e-7
+    found = (dials.ground_at(turned, sample).height - before.height) / 1e-7
+    expect (found - slope).abs() < 1e-3 * (1.0 + slope.abs())
+  }
 }

@@ -33,7 +33,10 @@ pub fn cholesky(matrix: [List<F64>]) -> List<List<F64>> {
 pub fn solve(matrix: [List<F64>], products: [F64]) -> List<F64> {
   factor = cholesky(matrix)
   var amounts = List<F64>()
-  for at, row in factor { amounts.push((products[at] - math.dot(row[..at], amounts)) / row[at]) }
+  for at, row in factor {
+    amounts.push((products[at] - math.dot(row[..at], amounts)) / row[at])
+  }
+
   for at, row in reverse factor {
     amounts[at] /= row[at]
     solved = amounts[at]

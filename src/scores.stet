@@ -5,7 +5,7 @@
 // normal distribution, which each answer moves and narrows (Bayesian probit regression, by assumed
 // density filtering).
 //
-// If a study asks, she says that she'd buy a lunch when its surplus is above zero, with the same
+// If a study asks, she says that she'd buy a lunch when its surplus is above zero, again with some
 // noise. That's its value plus what she would pay for an average lunch, which is learned with the
 // rest.
 import math
@@ -64,10 +64,9 @@ const prior_spread = 0.2
 const prior_pay_spread = 0.3
 const noise_spread = 0.1
 
-// How often she taps the wrong lunch. This keeps one surprising answer from wrecking her scores.
-const slip_rate = 0.02
-
-// The same for saying whether she would buy, until a crowd shows what it really is.
+// How often she taps the wrong lunch, and the wrong answer about buying. This keeps one surprising
+// answer from wrecking her scores.
+const first_slip_rate = 0.02
 const first_buy_slip_rate = 0.01
 
 // Every option has a slot in `means`, and a row and a column in `covariance`. If the study asks
@@ -77,25 +76,35 @@ pub type Beliefs {
   means: List<F64>,
   covariance: List<List<F64>>,
   pub readonly noise: F64,
+  buy_noise: F64,
+  slip_rate: F64,
   buy_slip_rate: F64,
-  pub readonly buy_slips: F64 = 0.0,  // how many of her answers about buying were likely slips
 }
 
-// What we expect of a member before she answers. `variance` is that of each worth, and
-// `pay_variance` that of any `would_pay`.
-pub data Prior { typical: Scores, variance: F64, pay_variance: F64, buy_slip_rate: F64 }
+// What we expect of a member before she answers. `means` and `spreads` go by slot, and spreads and
+// noises are standard deviations.
+pub data Prior {
+  means: List<F64>,
+  spreads: List<F64>,
+  noise: F64,
+  buy_noise: F64,
+  slip_rate: F64,
+  buy_slip_rate: F64,
+}
 
 pub fn first_guess(study: Study) -> Prior {
+  top_price = F64(study.design.prices.max() else panic("a design has a price"))
+  option_count = study.design.features.sum(feature => feature.options.size)
+  var spreads = List.filled(option_count, prior_spread * top_price)
+  if study.ask_to_buy { spreads.push(prior_pay_spread * top_price) }
   Prior {
-    typical: neutral(study),
-    variance: (prior_spread * top_price(study.design)).powi(2),
-    pay_variance: (prior_pay_spread * top_price(study.design)).powi(2),
+    means: neutral(study).by_slot(),
+    spreads,
+    noise: noise_spread * top_price,
+    buy_noise: noise_spread * top_price,
+    slip_rate: first_slip_rate,
     buy_slip_rate: first_buy_slip_rate,
   }
-}
-
-pub fn top_price(design: Design) -> F64 {
-  F64(design.prices.max() else panic("a design has a price"))
 }
 
 // What these answers say about her, with the earliest first.
@@ -121,26 +130,22 @@ fn to_money(amount: F64) -> Money {
   Money.from_float(amount, :half_even) else panic("an answer moves a score by a bounded amount")
 }
 
-fn before_answers(prior: Prior, design: Design) -> Beliefs {
+fn first_slots_of(design: Design) -> List<Int> {
   var first_slots: List<Int> = [0], size = 0
   for feature in design.features {
     size += feature.options.size
     first_slots.push(size)
   }
 
-  means = prior.typical.by_slot()
-  var covariance = List.filled(means.size, List.filled(means.size, 0.0))
-  for slot in 0..means.size {
-    covariance[slot][slot] = if slot < size { prior.variance } else { prior.pay_variance }
-  }
+  first_slots
+}
 
-  Beliefs {
-    first_slots,
-    means,
-    covariance,
-    noise: noise_spread * top_price(design),
-    buy_slip_rate: prior.buy_slip_rate,
-  }
+fn before_answers(prior: Prior, design: Design) -> Beliefs {
+  Prior { means, spreads, noise, buy_noise, slip_rate, buy_slip_rate } = prior
+  var covariance = List.filled(means.size, List.filled(means.size, 0.0))
+  for slot, spread in spreads { covariance[slot][slot] = spread.powi(2) }
+  first_slots = first_slots_of(design)
+  Beliefs { first_slots, means, covariance, noise, buy_noise, slip_rate, buy_slip_rate }
 }
 
 // The sum of `amounts` over the slots of `a`'s options, less the same for `b`.
@@ -174,44 +179,66 @@ pub fn Beliefs.doubt(self, a: Lunch, b: Lunch) -> F64 {
 fn Beliefs.update(edit self, answer: Answer) {
   Answer { chosen, rejected, would_buy } = answer
   links = @covariance.map(row => @difference(row, chosen, rejected))
-  _ = @observe_positive(@lead(chosen, rejected), @doubt(chosen, rejected), links, slip_rate)
+  @observe_positive(@lead(chosen, rejected), @doubt(chosen, rejected), links, @noise, @slip_rate)
   if would_buy is some(buys) { @observe_buying(chosen, buys) }
 }
 
 fn Beliefs.observe_buying(edit self, lunch: Lunch, buys: Bool) {
-  (weights, sign) = (@surplus_weights(lunch), if buys { 1.0 } else { -1.0 })
-  surplus = math.dot(@means, weights) - F64(lunch.price)
-  links = @covariance.map(row => sign * math.dot(row, weights))
-  doubt = sign * math.dot(links, weights)
-  slip_chance = @observe_positive(sign * surplus, doubt, links, @buy_slip_rate)
-  @buy_slips += slip_chance
+  Margin { weights, cost, .. } = buying_margin(@first_slots, @means.size, lunch, buys)
+  links = @covariance.map(row => math.dot(row, weights))
+  (mean, doubt) = (math.dot(@means, weights) - cost, math.dot(links, weights))
+  @observe_positive(mean, doubt, links, @buy_noise, @buy_slip_rate)
 }
 
-// How much each slot adds to a lunch's surplus. An option only counts for its lead over its
-// feature's average, so that buying everything raises what she would pay, and not all her worths.
-fn Beliefs.surplus_weights(self, lunch: Lunch) -> List<F64> {
-  var weights = List.filled(@means.size, 1.0)
-  for feature, option in lunch.options {
-    (first, end) = (@first_slots[feature], @first_slots[feature + 1])
-    for slot in first..end { weights[slot] = -1.0 / F64(end - first) }
-    weights[first + option] += 1.0
+// An amount that she said was above zero. It's the sum of her slots times `weights`, less `cost`.
+pub data Margin { weights: List<F64>, cost: F64, is_about_buying: Bool }
+
+// All that these answers say, in the order that she said it.
+pub fn margins(design: Design, slots: Size, answers: [Answer]) -> List<Margin> {
+  first_slots = first_slots_of(design)
+  var found = List<Margin>()
+  for Answer { chosen, rejected, would_buy } in answers {
+    var weights = List.filled(slots, 0.0)
+    for feature, option in chosen.options {
+      weights[first_slots[feature] + option] += 1.0
+      weights[first_slots[feature] + rejected.options[feature]] -= 1.0
+    }
+
+    found.push(Margin { weights, cost: F64(chosen.price - rejected.price), is_about_buying: false })
+    if would_buy is some(buys) { found.push(buying_margin(first_slots, slots, chosen, buys)) }
   }
 
-  weights
+  found
+}
+
+// The lunch's surplus, or the opposite if she wouldn't buy it. An option only counts for its lead
+// over its feature's average, so that buying everything raises what she would pay, and not all her
+// worths.
+fn buying_margin(first_slots: [Int], slots: Size, lunch: Lunch, buys: Bool) -> Margin {
+  sign = if buys { 1.0 } else { -1.0 }
+  var weights = List.filled(slots, sign)
+  for feature, option in lunch.options {
+    (first, end) = (first_slots[feature], first_slots[feature + 1])
+    weights[first..end].fill(-sign / F64(end - first))
+    weights[first + option] += sign
+  }
+
+  Margin { weights, cost: sign * F64(lunch.price), is_about_buying: true }
 }
 
 // Takes in that some amount was above zero, give or take the noise. We believed it to have this
-// mean and variance, and `links` has its covariance with each slot. `slips` is how often such an
-// answer is a slip. Returns the chance that this one was.
+// mean and variance, and `links` has its covariance with each slot. `slip_rate` is how often such
+// an answer is a slip.
 fn Beliefs.observe_positive(
   edit self,
   mean: F64,
   variance: F64,
   take links: List<F64>,
-  slips: F64,
-) -> F64 {
-  spread = (variance + @noise.powi(2)).sqrt()
-  Sign { z, chance, surprise, narrowing, .. } = Sign(mean / spread, slips)
+  noise: F64,
+  slip_rate: F64,
+) {
+  spread = (variance + noise.powi(2)).sqrt()
+  Sign { surprise, narrowing, .. } = Sign(mean / spread, slip_rate)
 
   var pulls = links
   for edit pull in pulls { pull /= spread }
@@ -219,8 +246,6 @@ fn Beliefs.observe_positive(
     @means[slot] += surprise * pull
     for other, other_pull in pulls { @covariance[slot][other] -= narrowing * pull * other_pull }
   }
-
-  slips * signs.normal_below(-z) / chance
 }
 
 pub fn Beliefs.scores(self) -> Scores { @scores_from(@means) }
@@ -240,29 +265,6 @@ fn Beliefs.scores_from(self, by_slot: [F64]) -> Scores {
   })
 
   Scores { worths, would_pay }
-}
-
-// How far her answers moved her worths from the prior's, as a sum of squares.
-pub fn Beliefs.movement_from(self, prior: Prior) -> F64 {
-  (means, expected) = (@means[..@option_count()], prior.typical.by_slot())
-  math.sum_of_pairs(means, expected[..means.size], (mean, typical) => (mean - typical).powi(2))
-}
-
-// How many worths her answers have settled, where one whose variance has halved counts as a half.
-// Contradictory answers can add doubt, and then they've settled none.
-pub fn Beliefs.settled_from(self, prior: Prior) -> F64 {
-  var settled = 0.0
-  for slot, row in @covariance[..@option_count()] { settled += 1.0 - row[slot] / prior.variance }
-  max(settled, 0.0)
-}
-
-// These two say the same of what she would pay, in a study that asks.
-pub fn Beliefs.pay_movement_from(self, prior: Prior) -> F64 {
-  (@means[@option_count()] - to_float(prior.typical.known_would_pay())).powi(2)
-}
-
-pub fn Beliefs.pay_settled_from(self, prior: Prior) -> F64 {
-  max(1.0 - @covariance[@option_count()][@option_count()] / prior.pay_variance, 0.0)
 }
 
 // Returns scores that she might really have, each as likely as we believe it to be.

@@ -1,0 +1,59 @@
+// How likely one respondent's lessons are under a prior, and how that changes with the prior.
+import math
+import ./design { Design }
+import ./matrix
+import ./scores { Answer, Prior }
+import ./signs
+
+// `slopes` has, in the place of each of the prior's numbers, the slope of `log` by that number.
+pub data Likelihood { log: F64, slopes: Prior }
+
+pub fn of(prior: Prior, design: Design, lessons: [Answer]) -> Likelihood {
+  slots = prior.means.size
+  margins = scores.margins(design, slots, lessons)
+  noises = margins.map(it => if it.is_about_buying { prior.buy_noise } else { prior.noise })
+
+  // How much each margin varies with each slot. Two margins are linked by the slots that they
+  // share.
+  loadings = margins.map(it => List.filled_by(slots, at => it.weights[at] * prior.spreads[at]))
+  var covariance = List.filled_by(margins.size, row => {
+    loadings[..row + 1].map(other => math.dot(loadings[row], other))
+  })
+
+  for at, noise in noises { covariance[at][at] += noise.powi(2) }
+  chance = signs.all_positive(
+    margins.map(it => math.dot(it.weights, prior.means) - it.cost),
+    covariance,
+    margins.map(it => if it.is_about_buying { prior.buy_slip_rate } else { prior.slip_rate }),
+  )
+
+  zeros = List.filled(slots, 0.0)
+  var slopes = Prior {
+    means: zeros,
+    spreads: zeros,
+    noise: 0.0,
+    buy_noise: 0.0,
+    slip_rate: 0.0,
+    buy_slip_rate: 0.0,
+  }
+
+  for at, margin in margins {
+    matrix.add_times(edit slopes.means, chance.by_mean[at], margin.weights)
+    var links = copy zeros
+    for other, slope in chance.by_covariance[at] {
+      matrix.add_times(edit links, slope, loadings[other])
+    }
+
+    for slot, weight in margin.weights { slopes.spreads[slot] += 2.0 * weight * links[slot] }
+    by_noise = 2.0 * noises[at] * chance.by_covariance[at][at]
+    if margin.is_about_buying {
+      slopes.buy_noise += by_noise
+      slopes.buy_slip_rate += chance.by_slip_rate[at]
+    } else {
+      slopes.noise += by_noise
+      slopes.slip_rate += chance.by_slip_rate[at]
+    }
+  }
+
+  Likelihood { log: chance.log, slopes }
+}

@@ -265,6 +265,15 @@ test "in drawn crowds of 2,000, whatever they agree about, shares are within fiv
   expect_within_five_points(study, tastes, ranges, edit rng)
 }
 
+// Hardly any of them would pay 300 more for a filling, and yet many would pay 50.
+test "a crowd isn't taken for bargain hunters because its study's prices are far apart" {
+  set_time_limit(5m)
+  tastes = Crowd { means: [[0.0, 30.0, -30.0]], spreads: [50.0] }
+  range: Range = [Lunch { options: [0], price: 500 }, Lunch { options: [1], price: 550 }]
+  var rng = random.new(1)
+  expect_within_five_points(plain_study([3], [398, 698]), tastes, [range], edit rng)
+}
+
 // Every feature's first option at the highest price, and every last option at the lowest.
 fn dear_and_cheap(design: Design) -> Range {
   [

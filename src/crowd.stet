@@ -18,18 +18,33 @@ import ./study { Study }
 // The fit reads its sample at every step, so a larger crowd is cut down to this many.
 pub const sample_size = 20_000
 
-// It first reads just this many respondents, which gets it close. An ordinary crowd needs well
-// under half of these steps, and the limits bound the time for any other.
+// It first reads just this many respondents, which gets it close. An ordinary crowd needs about
+// half of these steps at most, and the limits bound the time for any other.
 const warm_up_size = 2_000
 const warm_up_steps = 60
-const last_steps = 15
+const last_steps = 12
+
+// As a fraction of the first guess. Below this, worths would be lost in rounding to hundredths.
+const lowest_start: F64 = 0.01
 
 // `sample` has the lessons of each respondent, and never her tests. It's in a random order, so that
 // those at the front are a fair sample too.
 pub fn fit_prior(study: Study, sample: [Frozen<List<Answer>>]) -> Prior {
-  (dials, few) = (Dials(study, starting_scale(sample)), sample.first_items(warm_up_size))
-  var settings = List.filled(dials.count(), 0.0)
+  few = sample.first_items(warm_up_size)
+  var dials = Dials(study, 1.0), settings = List.filled(dials.count(), 0.0)
   settings = climb.to_top(settings, warm_up_steps, it => dials.ground_at(it, few))
+
+  // If a crowd never pays more for anything, its answers only put a ceiling on its worths. A fit
+  // that was pushed down to that ceiling has them nearly outweigh a price, so it starts again from
+  // well below.
+  (thrift, log_ceiling) = (thrift_of(sample), settings[scale_dial])
+  if thrift > 0.0 and log_ceiling < 0.0 {
+    log_scale = max(3.0 * thrift * log_ceiling, lowest_start.ln())
+    dials = Dials(study, log_scale.exp())
+    settings[scale_dial] = min(log_ceiling - log_scale, 0.0)
+    settings = climb.to_top(settings, warm_up_steps, it => dials.ground_at(it, few))
+  }
+
   if sample.size > few.size {
     settings = climb.to_top(settings, last_steps, it => dials.ground_at(it, sample))
   }
@@ -37,13 +52,13 @@ pub fn fit_prior(study: Study, sample: [Frozen<List<Answer>>]) -> Prior {
   dials.prior_at(settings)
 }
 
-// If a crowd never pays more for anything, its answers only put a ceiling on its worths, and a fit
-// that came down from above would stop at that ceiling. So where under a tenth of their choices
-// between prices were for the dearer lunch, it starts from smaller worths and less noise.
-fn starting_scale(sample: [Frozen<List<Answer>>]) -> F64 {
-  dearer = 1 + sample.sum(lessons => lessons.count(it => it.chosen.price > it.rejected.price))
-  cheaper = 1 + sample.sum(lessons => lessons.count(it => it.chosen.price < it.rejected.price))
-  (10.0 * F64(dearer) / F64(dearer + cheaper)).powi(2).clamp(0.01, 1.0)
+// This is 1 if they never chose the dearer lunch. It falls to 0 if they did so a tenth of the time,
+// and does so smoothly, so that ten more respondents can't tip it.
+fn thrift_of(sample: [Frozen<List<Answer>>]) -> F64 {
+  dearer = sample.sum(lessons => lessons.count(it => it.chosen.price > it.rejected.price))
+  cheaper = sample.sum(lessons => lessons.count(it => it.chosen.price < it.rejected.price))
+  if 9 * dearer >= cheaper { return 0.0 }
+  1.0 - 10.0 * F64(dearer) / F64(dearer + cheaper)
 }
 
 // The fit turns a row of dials, and with all of them at zero, the prior is `start`. These come
@@ -133,7 +148,7 @@ fn rate_slope(rate: F64) -> F64 { 2.0 * rate * (1.0 - rate / highest_slip_rate) 
 // Hausman).
 fn Dials.ground_at(self, settings: [F64], sample: [Frozen<List<Answer>>]) -> Ground {
   prior = @prior_at(settings)
-  var ground = springs(settings)
+  var ground = springs(settings, sample.size)
   for lessons in sample {
     hers = likelihood.of(prior, @study.design, lessons)
     slopes = @slopes(prior, hers.slopes)
@@ -147,13 +162,15 @@ fn Dials.ground_at(self, settings: [F64], sample: [Frozen<List<Answer>>]) -> Gro
 
 // Answers hardly tell noise from small differences in taste, and the likelihood's approximation
 // finds too little noise. So the scale is held by a steady force, mostly against turning it down,
-// until the answers push harder. The force fades out within `slack` of zero.
-const force_below = 40.0
-const force_above = 5.0
+// until the answers push harder. The force is for each respondent, up to `full_force_at` of them,
+// and fades out within `slack` of zero.
+const force_below = 0.02
+const force_above = 0.0025
+const full_force_at = 2_000
 const slack = 0.02
 
 // Each dial is drawn back to zero, so that a few respondents can't run away with the fit.
-fn springs(settings: [F64]) -> Ground {
+fn springs(settings: [F64], respondents: Size) -> Ground {
   var ground = Ground {
     height: -math.dot(settings, settings) / 2.0,
     slopes: settings.map(setting => -setting),
@@ -161,7 +178,9 @@ fn springs(settings: [F64]) -> Ground {
   }
 
   setting = settings[scale_dial]
-  (force, distance) = (if setting < 0.0 { force_below } else { force_above }, setting.hypot(slack))
+  force = F64(min(respondents, full_force_at))
+    * if setting < 0.0 { force_below } else { force_above }
+  distance = setting.hypot(slack)
   ground.height -= force * (distance - slack)
   ground.slopes[scale_dial] -= force * setting / distance
   ground.curvature[scale_dial][scale_dial] += force * slack.powi(2) / distance.powi(3)

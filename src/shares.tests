@@ -274,6 +274,26 @@ test "a crowd isn't taken for bargain hunters because its study's prices are far
   expect_within_five_points(plain_study([3], [398, 698]), tastes, [range], edit rng)
 }
 
+// Their answers hardly show how small the second feature's spread is, and these shares hang on it.
+test "ten more among 5,000 move no near tie by over half a point, though they nearly all agree" {
+  set_time_limit(10m)
+  study = plain_study([6, 3, 3, 4], four_prices)
+  tastes = Crowd {
+    means: [6, 3, 3, 4].map(size => List.filled(size, 0.0)),
+    spreads: [120.0, 5.0, 80.0, 80.0],
+  }
+
+  var rng = random.new(2)
+  (respondents, _) = survey_crowd(study, tastes, edit rng, count: 5_100)
+  range: Range = List.filled_by(3, at => Lunch { options: [0, u8(at), 0, 0], price: 500 + 5 * at })
+  var before = sales_of(study, range, respondents[..5_000])
+  for count in 5_010..=5_100 by 10 {
+    after = sales_of(study, range, respondents[..count])
+    for at, share in after { expect (share - before[at]).abs() <= 0.005 }
+    before = after
+  }
+}
+
 // Every feature's first option at the highest price, and every last option at the lowest.
 fn dear_and_cheap(design: Design) -> Range {
   [

@@ -10,7 +10,7 @@ pub data Ground { height: F64, slopes: List<F64>, curvature: List<List<F64>> }
 // A step's promise is twice the height that it should gain. At the last, it's far less than one
 // more respondent would change.
 const far_promise = 200.0
-const last_promise = 0.001
+const last_promise = 0.0001
 
 // No coordinate moves further than this in one step.
 const longest_step = 1.0

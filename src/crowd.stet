@@ -70,7 +70,8 @@ const slip_dial = 2
 const buy_slip_dial = 3
 const first_mean_dial = 4
 
-data Slot { mean_dial: Size, spread_dial: Size, is_worth: Bool }
+// `least` is the smallest that its variance can be turned to, as a fraction of where it starts.
+data Slot { mean_dial: Size, spread_dial: Size, is_worth: Bool, least: F64 }
 data Dials { study: Study, start: Prior, slots: List<Slot> }
 
 fn Dials.new(study: Study, scale: F64) -> Dials {
@@ -81,14 +82,23 @@ fn Dials.new(study: Study, scale: F64) -> Dials {
   start.noise *= scale
   start.buy_noise *= scale
 
+  least = (least_spread(study, groups.size) * start.noise / start.spreads[0]).powi(2)
   if study.ask_to_buy { groups.push(features.size) }
   slots = List.filled_by(groups.size, at => Slot {
     mean_dial: first_mean_dial + at,
     spread_dial: first_mean_dial + groups.size + groups[at],
     is_worth: groups[at] < features.size,
+    least: if groups[at] < features.size { least } else { 0.0 },
   })
 
   Dials { study, start, slots }
+}
+
+// As a fraction of the noise. The fewer answers there are for each option, the less they can tell a
+// small spread from none, and the more a near tie would swing with each newcomer if it were none.
+fn least_spread(study: Study, options: Size) -> F64 {
+  answers = study.learning_pairs * if study.ask_to_buy { 2 } else { 1 }
+  min(0.25 * (F64(options) / F64(answers)).sqrt(), 0.5)
 }
 
 fn Dials.count(self) -> Size { @slots[@slots.size - 1].spread_dial + 1 }
@@ -105,7 +115,8 @@ fn Dials.prior_at(self, settings: [F64]) -> Prior {
       @start.means[at] + @unit(at, scale) * settings[@slots[at].mean_dial]
     }),
     spreads: List.filled_by(@slots.size, at => {
-      @unit(at, scale) * settings[@slots[at].spread_dial].exp()
+      Slot { spread_dial, least, .. } = @slots[at]
+      @unit(at, scale) * (least + (1.0 - least) * (2.0 * settings[spread_dial]).exp()).sqrt()
     }),
     noise: @start.noise * scale,
     buy_noise: @start.buy_noise * scale * settings[buy_noise_dial].exp(),
@@ -123,8 +134,9 @@ fn Dials.slopes(self, prior: Prior, by: Prior) -> List<F64> {
   slopes[buy_slip_dial] = by.buy_slip_rate * rate_slope(prior.buy_slip_rate)
   for at, slot in @slots {
     by_spread = by.spreads[at] * prior.spreads[at]
-    slopes[slot.mean_dial] = by.means[at] * @unit(at, prior.noise / @start.noise)
-    slopes[slot.spread_dial] += by_spread
+    unit = @unit(at, prior.noise / @start.noise)
+    slopes[slot.mean_dial] = by.means[at] * unit
+    slopes[slot.spread_dial] += by_spread * (1.0 - slot.least * (unit / prior.spreads[at]).powi(2))
     if slot.is_worth {
       slopes[scale_dial] += by.means[at] * prior.means[at] + by_spread
     }

@@ -35,11 +35,11 @@ pub fn fit_prior(study: Study, sample: [Frozen<List<Answer>>]) -> Prior {
   settings = climb.to_top(settings, warm_up_steps, it => dials.ground_at(it, few))
 
   // If a crowd never pays more for anything, its answers only put a ceiling on its worths. A fit
-  // that was pushed down to that ceiling has them nearly outweigh a price, so it starts again from
-  // well below.
+  // that was pushed down to that ceiling has them nearly outweigh a price, so it starts again as
+  // far below the ceiling as that is below the first guess.
   (thrift, log_ceiling) = (thrift_of(sample), settings[scale_dial])
   if thrift > 0.0 and log_ceiling < 0.0 {
-    log_scale = max(3.0 * thrift * log_ceiling, lowest_start.ln())
+    log_scale = max(2.0 * thrift * log_ceiling, lowest_start.ln())
     dials = Dials(study, log_scale.exp())
     settings[scale_dial] = min(log_ceiling - log_scale, 0.0)
     settings = climb.to_top(settings, warm_up_steps, it => dials.ground_at(it, few))

@@ -93,8 +93,17 @@ None.
 - The same answers and exclusions give the same shares, whichever members gave them.
 - On an ordinary study with 5,000 or more respondents, ten more move no share, nor `no_purchase`, by
   over half a point. Up to 20,000, every respondent informs what they're found to have in common.
-- On an ordinary study, shares for 20,000 take at most 15 s. With `ask_to_buy` and 2,000 respondents,
-  each share and `no_purchase` is within five points of the truth.
+- On an ordinary study, shares for 20,000 take at most 15 s. An *ordinary* study has up to four
+  features and 20 options in all, 12 learning pairs, and prices like 398, 498, 598 and 698.
+- On an ordinary study with 2,000 respondents, each share and `no_purchase` is within five points of
+  the truth, with or without `ask_to_buy`, though about one crowd in 300 may just miss by chance.
+  That covers crowds whose worths, and what they'd pay, are normally distributed, with noise of
+  about 70 and a standard deviation of 80 to 120 for each feature's worths.
+- The five points also cover a feature that they agree about, with a deviation of 20, as on Spring
+  bento where fillings have 120 and portions 20. On a larger study, a near tie in such a feature is
+  only covered with `ask_to_buy`. README.md says where shares aren't to be trusted.
+- If 2,000 respondents always took the cheaper lunch, the cheapest gets at least 90% beside the
+  dearest, so long as they said that they'd buy it. That holds with 4 learning pairs too.
 - A proposed lunch has to be one that can be made, at a price within the study's range. Respondents
   who excluded something in every lunch are `unserved`, and ties are split. With `ask_to_buy`, any
   other respondent is in `no_purchase` unless a lunch that she can eat has a surplus above zero. The

@@ -152,52 +152,79 @@ pair is the closest contest on her menu that she hasn't seen. At least a third o
 options and price, if her menu allows, so that she trades one for the other. Test pairs are drawn at
 random.
 
+What she says about buying informs her worths as well as `would_pay`. Her own scores assume that each
+answer has noise of a tenth of the highest price.
+
 For shares, respondents are pooled (src/crowd.stet), and each takes her best lunch among those that
-she hasn't excluded. The model assumes that a choice has noise of a tenth of the highest price.
+she hasn't excluded. Pooling finds what each option is worth to them on average, how much they differ
+about each feature, how noisy their answers are, and how often they tap the wrong one.
 
-What she says about buying has the same assumed noise. It informs her worths as well as `would_pay`.
-Pooling also finds how often members tap the wrong answer to it.
-
-The time for an estimate grows with its respondents, and it may take 30 minutes. On four cores, a
-study of four features took 1 s for 5,000, 5 s for 20,000 and 45 s for two million. For 250,000, the
-largest studies took from 3 to 8 minutes. With `ask_to_buy`, those were 2 s, 5 s, 67 s and 8 minutes.
+The time for an estimate grows with its respondents, and it may take 30 minutes. A study of four
+features took 0.3 s for 5,000, 1.2 s for 20,000 and 22 s for two million, not counting the time to
+gather their surveys. For 250,000, the largest study took 44 s. With `ask_to_buy`, those were 1 s,
+2.4 s, 34 s and 94 s. A crowd that never wavers takes longer, such as 5 s for 20,000.
 Each completed survey keeps about 3 KB in memory, or more with many answers or exclusions.
 
+A start took 5 s when 20,000 saved surveys needed more spellings added to their exclusions.
+
+## How far to trust the shares
 **Shares have no guaranteed margin of error,** and haven't been compared with real people. This is
-how far off they've been for simulated members, with prices from 398 to 698, so an assumed noise of 70.
+how far off they've been for simulated members. Each figure is the largest error in any share or
+`no_purchase`, in points, over about 30 ranges in each of 4 to 20 crowds.
 
-| Study | Members | Real noise | Largest error in a share | Source |
-|-|-|-|-|-|
-| Only the filling varies, 12 learning pairs | 400 | 50, 70 or 120 | Under 5 points | Tested, on one range |
-| The same, with 4 learning pairs | 400 | 70 | Under 5 points | Tested, on one range |
-| The same, with 4 learning pairs | 400 | 50 | 8 points | Measured. Only the ranking is tested |
-| Four features of 6, 3, 3 and 4 options, 12 learning pairs | 2,000 | 70 | Under 5 points | Tested on one range, and measured on 30 |
-| The same | 400 | 70 | 7 points | Measured on one range, with 12 crowds |
-| The same | 20,000 | 70 | 2 points | Measured on one range with 4 crowds, and on 30 ranges with another |
-| The same | 2,000 | 120 | 4 points, and 1 range had the wrong leader | Measured on 30 ranges |
-| The same, with tastes nearly four times as strong | 600 | 120 | 16 points, and 3 ranges had the wrong leader | Measured on 30 ranges |
+Unless a row says otherwise, there are 2,000 members, 12 learning pairs, and prices from 398 to 698.
+Tastes are normal, with a standard deviation of 80 for each option. What they'd pay averages 550, with
+a deviation of 100, and each answer has noise of 70. In some crowds, 2% of choices are slips.
 
-With `ask_to_buy`, on that study of four features, what members would really pay had a standard
-deviation of 100. The error is the largest in any share or `no_purchase`. Two in three of the measured
-ranges were one lunch alone.
+| Study | Crowd | Without `ask_to_buy` | With it |
+|-|-|-|-|
+| Spring bento | Deviations of 120 for fillings and 20 for portions, in 300 and 150 crowds | 5.0 | 3.8 |
+| | The same, with no noise | 1.3 | 2.2 |
+| | The same, with noise of 120 | 11 | 5.8 |
+| Features of 6, 3, 3 and 4 options | The usual | 4.3 | 3.8 |
+| | They'd pay 250, 400 or 800 | | 3.6 |
+| | No noise | 4.8 | 2.4 |
+| | Noise of 120 | 4.4 | 2.8 |
+| | Deviations of 120, 20, 80 and 80 | 3.6 | 4.3 |
+| | The same, on near ties that differ in one feature | 6.8 | 3.0 |
+| | Tastes that are 0.4 times as strong | 6.2 | |
+| | 600, with noise of 120 and tastes nearly four times as strong | 6.8 | |
+| | 20,000 | 1.1 | 1.0 |
+| | 400 | 10 | 7.9 |
+| | 100 | 11 | |
+| | 10 | 47 | |
+| The same, with 4 learning pairs | The usual | 6.6 | 5.2 |
+| | Deviations of 120, 20, 80 and 80, on near ties | 19 | |
+| The same, with 1 learning pair | The usual | 15 | 13 |
+| 4 fillings | 400, with noise of 50 or 120 | 6.1 | |
+| The same, with 4 learning pairs | 400 | 8.9 | |
+| 20 fillings | The usual | 4.5 | 4.0 |
+| Features of 20, 10, 10, 5 and 5 options | The usual | 7.2 | 5.1 |
+| Four features of 20 options | The usual | 7.9 | 6.5 |
 
-| Learning pairs | Members | They'd pay, on average | Real noise | Largest error | Source |
-|-|-|-|-|-|-|
-| 12 | 2,000 | 400, 550 or 800 | 70 | Under 5 points | Tested on three ranges |
-| 12 | 2,000 | 400 or 550 | 70 | 3.8 points | Measured on 30 ranges, in each of 8 crowds |
-| 12 | 2,000 | 250 or 800 | 70 | 3.4 points | The same, in 4 crowds |
-| 12 | 2,000 | 400 or 550 | 120 | 3.7 points | The same, in 2 crowds |
-| 4 | 2,000 | 400 or 550 | 70 | 5.4 points | The same, in 2 crowds |
-| 12 | 400 | 400 or 550 | 70 | 5.8 points | The same, in 4 crowds |
-| 12 | 20,000 | 400 to 850 | 70 | 1.3 points | Measured on 3 ranges, in each of 4 crowds |
+Where 2,000 members always took the cheaper lunch, it got over 99% beside a dear one whose options
+they all preferred. That was with 20 fillings or the four features, and with or without `ask_to_buy`.
+
+**Don't trust shares in these cases.**
+- **Very few learning pairs, very many options, or few respondents,** as the table shows.
+- **A near tie on a feature that they nearly all agree about.** Answers can't tell a small difference
+  in taste from none, so shares assume some, and come out too even. Where they agree exactly, a
+  lunch that everyone narrowly prefers may get only half.
+- **A price in a gap that's too wide for their tastes.** If hardly anyone chose a dearer lunch, their
+  answers don't say how much less than the gap an option is worth. With just 398 and 698, mild tastes
+  and no `ask_to_buy`, a lunch at a price in between was up to 37 points off. List closer prices.
+- **Surveys from before members were asked to trade options for money.** In a large or short study,
+  none of their pairs may differ in price, and shares then only guess at how much price matters.
+- **A crowd of distinct camps,** such as a few who love tofu while the rest dislike it. The model
+  takes them for one crowd with a bell curve of tastes.
 
 After 12 learning pairs, one member's own `would_pay` was off by about 60 on average.
 
 What respondents have in common is fitted to all of them, or in a larger crowd to 20,000 who are
 picked by a hash of what they said. On the study of four features, ten more respondents moved a
-share by at most 0.12 points among 5,000 (150 times, in 15 crowds), and 0.02 among 20,000 (12
-times). With `ask_to_buy`, no share or `no_purchase` moved by over 0.1 points among 5,000 (40 times,
-in 4 crowds).
+share or `no_purchase` by at most 0.12 points among 5,000 (100 times, in 10 crowds), and 0.03 among
+20,000 (20 times). On near ties in crowds that nearly agree, it was 0.3 among 5,000, or 0.46 with 4
+learning pairs.
 
 ## What's proved, and what's only tested
 **No pair has an impossible lunch or an excluded ingredient.**
@@ -301,7 +328,5 @@ in 4 crowds).
 - They assume that any surveys that an earlier version saved kept the same rules, apart from which
   spellings match.
 - They don't say that any score or share is near the truth. It's only tested, on simulated members,
-  that contests get closer, that scores predict choices, and that shares are as near as the tables
-  above say in their "Tested" rows. Those members' tastes vary as much for one feature as for another.
-  Where they agree about portions and differ about fillings, shares have been over 20 points off
-  (REVIEWS.md).
+  that contests get closer, that scores predict choices, and that shares are within five points in
+  some of the crowds that NOTES.md's five points cover. The table above was measured.

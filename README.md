@@ -170,7 +170,8 @@ A start took 5 s when 20,000 saved surveys needed more spellings added to their 
 ## How far to trust the shares
 **Shares have no guaranteed margin of error,** and haven't been compared with real people. This is
 how far off they've been for simulated members. Each figure is the largest error in any share or
-`no_purchase`, in points, over about 30 ranges in each of 4 to 20 crowds.
+`no_purchase`, in points, over 4 to 20 crowds, with about 30 ranges for each, or fewer for near
+ties.
 
 Unless a row says otherwise, there are 2,000 members, 12 learning pairs, and prices from 398 to 698.
 Tastes are normal, with a standard deviation of 80 for each option. What they'd pay averages 550, with

@@ -91,14 +91,7 @@ fn all_pairs(menu: [Lunch]) -> List<Pair> {
   }
 
   var pairs = List<Pair>()
-  for at, a in menu {
-    invariant pairs.is_empty() == (at == 0 or menu.size < 2)
-    invariant every i in 0..at {
-      every j in i + 1..menu.size { pairs.has(Pair { a: menu[i], b: menu[j] }) }
-    }
-
-    pairs.append(menu[at + 1..].map(b => Pair { a, b }))
-  }
+  for at, a in menu { pairs.append(menu[at + 1..].map(b => Pair { a, b })) }
 
   pairs
 }

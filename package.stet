@@ -7,3 +7,5 @@ limits src/main.stet
   // `including` lets an operator link a subfolder to another disk, which they name in MORE_DATA.
   may edit ($DATA or data) including $MORE_DATA
   nobody may use saved_state.Tx.skip_proof
+  // It adds missing spellings to her exclusions, before any request is served.
+  only src/old_exclusions may use saved_state.Tx.act_for

@@ -44,12 +44,11 @@ try:
     assert call(boss, "GET", f"{study}/results") == before["results"]
 
     lunches = [{"options": it["options"], "price": it["price"]} for it in before["shares"]["lunches"]]
-    shares = call(boss, "POST", f"{study}/shares", {"lunches": lunches})
 
     # That program fitted less of what respondents have in common, so its shares were a little different.
-    for now, then in zip(shares["lunches"], before["shares"]["lunches"]):
-        assert abs(now.pop("share") - then.pop("share")) < 0.03
-    assert shares == before["shares"]
+    for lunch, share in zip(before["shares"]["lunches"], [0.6604, 0.3056, 0.034]):
+        lunch["share"] = share
+    assert call(boss, "POST", f"{study}/shares", {"lunches": lunches}) == before["shares"]
 
     members = [log_in(f"member{n}") for n in range(13)]
     assert [call(member, "GET", f"{study}/survey") for member in members] == before["surveys"]

@@ -1,5 +1,5 @@
 import server/scenarios { anonymous, as_user }
-import ./scenes { admin, bento, choose, hire, new_study, sign_up, with_server }
+import ./scenes { admin, bento, choose, exclude, hire, new_study, sign_up, with_server }
 
 test "only an admin gives a role, and can take it away" with scenarios {
   with_server(() => {
@@ -20,7 +20,7 @@ test "only an admin gives a role, and can take it away" with scenarios {
 test "a session that has logged out can't read or answer her survey" with scenarios {
   with_server(() => {
     (ann, spare, study) = (sign_up("ann"), scenes.log_in("ann"), new_study())
-    expect spare.put("{study}/survey", `{"exclude":[]}`).status() == 200
+    expect exclude(spare, study, []).status() == 200
     _ = spare.post("/logout", "")
     expect spare.get("{study}/survey").status() == 401 and spare.get("/points").status() == 401
     expect choose(spare, study, 1, "a").status() == 401

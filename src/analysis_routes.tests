@@ -3,9 +3,9 @@ import tasks
 import server/scenarios { Reply, TestClient, kill, move_clock, start, wait }
 import ./design { Lunch }
 import ./scenes {
-  admin, asking, choose, choose_fillings, complete_as, complete_many, finish, hire, loving,
-  new_study, salmon_or_wagyu, sign_up, spring_bento, take_back, three_fillings, two_lunches,
-  with_server,
+  admin, asking, choose, choose_fillings, complete_as, complete_many, exclude, finish, hire, loving,
+  new_study, salmon_or_wagyu, sign_up, spring_bento, start_as, take_back, three_fillings,
+  two_lunches, with_server,
 }
 import ./simulated { four_feature_study, survey_buyers, three_lunches }
 
@@ -16,14 +16,12 @@ test "an analyst sees how well the completed surveys were predicted" {
     (study, other, analyst) = (new_study(), new_study(), hire("al", "analyst"))
     expect analyst.get("{study}/results").json_at("hit_rate") == "null"
     for number in 0..10 {
-      member = sign_up("member{number}")
-      _ = member.put("{study}/survey", `{"exclude":[]}`)
+      member = start_as("member{number}", study)
       _ = finish(member, study, reply => loving("salmon", reply))
     }
 
     // Di stops partway through her tests.
-    di = sign_up("di")
-    _ = di.put("{study}/survey", `{"exclude":[]}`)
+    di = start_as("di", study)
     for pair in 1..=14 { _ = choose(di, study, pair, "a") }
 
     reply = analyst.get("{study}/results")
@@ -39,21 +37,20 @@ test "an analyst sees how well the completed surveys were predicted" {
 test "respondents divide among a range by their tastes and exclusions" {
   with_server(() => {
     (study, analyst) = (new_study(), hire("al", "analyst"))
-    _ = sign_up("idle").put("{study}/survey", `{"exclude":[]}`)
+    _ = start_as("idle", study)
     expect analyst.post("{study}/shares", two_lunches).text_at("error") == "no_respondents"
 
     // Only the fillings of the range are left on these menus, except for Di's.
-    people = [
-      ("ann", 3, "salmon", `{"exclude":["shrimp","beef"]}`),
-      ("bo", 3, "tofu", `{"exclude":["shrimp","beef"]}`),
-      ("cy", 2, "salmon", `{"exclude":["shrimp","beef","salmon"]}`),
-      ("di", 2, "wagyu", `{"exclude":["salmon","soy"]}`),
+    people: List<(Text, Int, Text, List<Text>)> = [
+      ("ann", 3, "salmon", ["shrimp", "beef"]),
+      ("bo", 3, "tofu", ["shrimp", "beef"]),
+      ("cy", 2, "salmon", ["shrimp", "beef", "salmon"]),
+      ("di", 2, "wagyu", ["salmon", "soy"]),
     ]
 
-    for (name, count, favorite, exclusions) in people {
+    for (name, count, favorite, excluded) in people {
       for number in 0..count {
-        member = sign_up("{name}{number}")
-        _ = member.put("{study}/survey", exclusions)
+        member = start_as("{name}{number}", study, excluded)
         _ = finish(member, study, reply => loving(favorite, reply))
         expect member.post("{study}/shares", two_lunches).status() == 403
       }
@@ -139,6 +136,11 @@ type Step =
 type Steps = List<Step> where it.size <= 8
 data Person { client: TestClient, name: Text, avoids_salmon: Bool }
 
+fn Person.new(name: Str, study: Str, avoids_salmon: Bool) -> Person {
+  client = start_as(name, study, if avoids_salmon { ["salmon"] } else { [] })
+  Person { client, name, avoids_salmon }
+}
+
 // All that staff are told about a study, apart from how many have started and completed it.
 fn totals_of(staff: TestClient, study: Str, range: Str = salmon_or_wagyu) -> List<Text> {
   results = json.parse(staff.get("{study}/results").body)
@@ -146,15 +148,6 @@ fn totals_of(staff: TestClient, study: Str, range: Str = salmon_or_wagyu) -> Lis
     .entries()
     .filter(field => field.name != "started" and field.name != "completed")
   results.map(field => Text(field.value.json())) + [staff.post("{study}/shares", range).body]
-}
-
-fn start_as(name: Str, study: Str, avoids_salmon: Bool) -> Person {
-  client = sign_up(name)
-  _ = client.put(
-    "{study}/survey",
-    if avoids_salmon { `{"exclude":["salmon"]}` } else { `{"exclude":[]}` },
-  )
-  Person { client, name, avoids_salmon }
 }
 
 test "totals are those of the earliest completed surveys, in whole tens" (steps: Steps) {
@@ -167,9 +160,9 @@ test "totals are those of the earliest completed surveys, in whole tens" (steps:
       var finishing = List<Person>()
       match step {
         :complete(count, avoids_salmon) => {
-          finishing = List.filled_by(count, n => start_as("member{at}x{n}", study, avoids_salmon))
+          finishing = List.filled_by(count, n => Person("member{at}x{n}", study, avoids_salmon))
         }
-        :linger(avoids_salmon) => lingering.push(start_as("member{at}", study, avoids_salmon))
+        :linger(avoids_salmon) => lingering.push(Person("member{at}", study, avoids_salmon))
         :catch_up => if not lingering.is_empty() { finishing.push(lingering.remove(0)) }
         :leave(which) => if not completed.is_empty() {
           expect completed.remove(which % completed.size).client.delete("/me").status() == 204
@@ -256,7 +249,7 @@ test "Spring bento's totals move at 10 and at 20, and go back when a member leav
   range = tempura_or_salmon()
   with_server(() => {
     (study, analyst, ann) = (new_study(spring_bento), hire("al", "analyst"), sign_up("ann"))
-    _ = ann.put("{study}/survey", `{"exclude":["shrimp"]}`)
+    _ = exclude(ann, study, ["shrimp"])
     for pair in 1..=14 { _ = choose(ann, study, pair, "a") }
 
     nine = [complete_as("bo", study, ["shrimp"])] + complete_many(8, "early", study)
@@ -305,7 +298,10 @@ test "when members complete at the same time, the first ten to be saved are the 
   with_server(() => {
     (study, boss) = (new_study(three_fillings), admin())
     _ = complete_many(9, "early", study)
-    racers = List.filled_by(3, number => start_as("racer{number}", study, number == 0).client)
+    racers = List.filled_by(3, number => {
+      start_as("racer{number}", study, if number == 0 { ["salmon"] } else { [] })
+    })
+
     for racer in racers { _ = choose(racer, study, 1, "a") }
 
     // Each is followed by an analyst's question, and all three come after the tenth.
@@ -323,8 +319,7 @@ test "with three lunches and six tests, each member has two comparisons to be ju
   with_server(() => {
     study = new_study(three_fillings.replace(`"test_pairs": 1`, `"test_pairs": 6`))
     for number in 0..10 {
-      member = sign_up("member{number}")
-      _ = member.put("{study}/survey", `{"exclude":[]}`)
+      member = start_as("member{number}", study)
       _ = finish(member, study, reply => ["a", "b"][(number >> (reply.int_at("answered") / 2)) % 2])
     }
 
@@ -345,8 +340,7 @@ test "a study that doesn't ask has no totals about buying" {
 
 // Completes a survey by always choosing the cheaper lunch.
 fn economize(name: Str, study: Str, would_buy: Bool, excluded: [Text] = []) {
-  member = sign_up(name)
-  _ = member.put("{study}/survey", json.object().put("exclude", excluded).finish())
+  member = start_as(name, study, excluded)
   _ = finish(member, study, reply => loving("", reply), would_buy)
   expect member.get("/points").int_at("total") == 50
 }
@@ -393,7 +387,7 @@ const two_fillings = `
 
 // She chooses salmon and wouldn't buy it, until she chooses tofu in her test.
 fn switch_to_tofu(member: TestClient, study: Str, would_buy: Bool) -> Reply {
-  var reply = member.put("{study}/survey", `{"exclude":[]}`)
+  var reply = exclude(member, study, [])
   for pair in 1..=4 {
     reply = choose(member, study, pair, loving("salmon", reply), false)
   }
@@ -439,7 +433,7 @@ test "with three lunches and six tests, each member has one purchase to be judge
     study = new_study(asking(sent))
     for number in 0..10 {
       member = sign_up("member{number}")
-      var reply = member.put("{study}/survey", `{"exclude":[]}`)
+      var reply = exclude(member, study, [])
       for pair in 1..=7 {
         would_buy = (number >> (pair / 2)) % 2 == 0
         reply = choose(member, study, pair, first_in_alphabet(reply), would_buy)
@@ -475,7 +469,7 @@ test "a learning answer that was taken back counts for nothing" {
     for slips in [false, true] {
       study = new_study(asking(two_fillings.replace(`: 4,`, `: 1,`)))
       for member in members {
-        first = member.put("{study}/survey", `{"exclude":[]}`)
+        first = exclude(member, study, [])
         if slips { _ = slip_past(member, study, first, loving("salmon", first)) }
         ends.push(finish(member, study, reply => loving("salmon", reply), would_buy: false))
       }
@@ -495,7 +489,7 @@ test "a test that was taken back isn't judged, and doesn't make a later one a re
     study = new_study(asking(sent))
     for number in 0..10 {
       member = sign_up("member{number}")
-      first = member.put("{study}/survey", `{"exclude":[]}`)
+      first = exclude(member, study, [])
       tested = choose(member, study, 1, first_in_alphabet(first), would_buy: true)
       _ = slip_past(member, study, tested, first_in_alphabet(tested))
       _ = finish(member, study, reply => first_in_alphabet(reply), would_buy: true)

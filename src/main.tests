@@ -5,9 +5,9 @@ import server/request_search
 import server/scenarios { Reply, TestClient, anonymous, day, wait }
 import server/two_worlds
 import ./scenes {
-  admin, asking, choose, choose_fillings, complete_many, finish, hire, log_in, loving,
-  salmon_or_wagyu, short_bento, new_study, sign_up, take_back, three_fillings, two_lunches,
-  with_server,
+  admin, asking, choose, choose_fillings, complete_many, exclude, finish, hire, log_in, loving,
+  new_study, salmon_or_wagyu, short_bento, sign_up, take_back, take_survey, three_fillings,
+  two_lunches, with_server,
 }
 
 with scenarios
@@ -15,18 +15,17 @@ with scenarios
 fn set_up_customer(name: Str) -> Customer {
   (member, spare) = (sign_up(name), log_in(name))
   study = new_study(asking(short_bento(), ask_to_buy: false))
-  _ = member.put("{study}/survey", `{"exclude":["egg"]}`)
+  _ = exclude(member, study, ["egg"])
   _ = choose(member, study, 1, "a")
   buying = new_study(asking(short_bento()))
-  _ = member.put("{buying}/survey", `{"exclude":[]}`)
+  _ = exclude(member, buying, [])
   _ = choose(member, buying, 1, "a", would_buy: true)
   slipped = new_study(short_bento())
-  _ = member.put("{slipped}/survey", `{"exclude":[]}`)
+  _ = exclude(member, slipped, [])
   _ = choose(member, slipped, 1, "a")
   _ = take_back(member, slipped, 2)
   completed = new_study(short_bento())
-  _ = member.put("{completed}/survey", `{"exclude":[]}`)
-  _ = finish(member, completed, _ => "b")
+  _ = take_survey(member, completed, [], _ => "b")
   _ = complete_many(9, "beside_{name}", completed)
   _ = admin().post("{completed}/shares", two_lunches)
   Customer {
@@ -63,11 +62,9 @@ test "no sequence of requests breaks a rule" (seed: request_search.Seed) {
 test "nobody else can tell what Ann excludes" {
   two_worlds.run(with_server, worlds => {
     (ann, bo, study) = (sign_up("ann"), sign_up("bo"), new_study())
-    _ = worlds.secretly(
-      owner: ann,
-      outsiders: [bo, anonymous()],
-      () => ann.put("{study}/survey", `{"exclude":["pork"]}`),
-    )
+    _ = worlds.secretly(owner: ann, outsiders: [bo, anonymous()], () => {
+      exclude(ann, study, ["pork"])
+    })
 
     slip(bo, study)
   })
@@ -75,14 +72,14 @@ test "nobody else can tell what Ann excludes" {
 
 // Starts the survey, gives one answer and takes it back.
 fn slip(member: TestClient, study: Str, would_buy: Bool? = none) {
-  _ = member.put("{study}/survey", `{"exclude":[]}`)
+  _ = exclude(member, study, [])
   _ = choose(member, study, 1, "a", would_buy)
   expect take_back(member, study, 2).status() == 200
 }
 
 // Excludes these, and gives one answer, which sets her scores. Her test is still to come.
-fn start_and_choose(member: TestClient, study: Str, exclusions: Str, side: Str) -> Reply {
-  _ = member.put("{study}/survey", exclusions)
+fn start_and_choose(member: TestClient, study: Str, excluded: [Text], side: Str) -> Reply {
+  _ = exclude(member, study, excluded)
   choose(member, study, 1, side)
 }
 
@@ -95,8 +92,8 @@ test "neither members nor staff can tell what Ann has excluded or answered so fa
     _ = worlds.secretly_either(
       owner: ann,
       outsiders: [bo, analyst, boss, anonymous()],
-      () => start_and_choose(ann, study, `{"exclude":["pork"]}`, "a"),
-      () => start_and_choose(ann, study, `{"exclude":["soy"]}`, "b"),
+      () => start_and_choose(ann, study, ["pork"], "a"),
+      () => start_and_choose(ann, study, ["soy"], "b"),
     )
 
     slip(bo, study)
@@ -112,7 +109,7 @@ test "neither members nor staff can tell that Ann took an answer back" {
   set_time_limit(5m)
   two_worlds.run(with_server, worlds => {
     (ann, bo, boss, study) = (sign_up("ann"), sign_up("bo"), admin(), new_study(short_bento()))
-    _ = start_and_choose(ann, study, `{"exclude":[]}`, "a")
+    _ = start_and_choose(ann, study, [], "a")
     _ = complete_many(10, "other", study)
     _ = worlds.secretly(
       owner: ann,
@@ -145,13 +142,13 @@ test "staff can't tell what Ann's completed survey says, while it waits to make 
   two_worlds.run(with_server, worlds => {
     (ann, boss, study) = (sign_up("ann"), admin(), new_study(short_bento()))
     analyst = hire("al", "analyst")
-    _ = start_and_choose(ann, study, `{"exclude":[]}`, "a")
+    _ = start_and_choose(ann, study, [], "a")
     _ = complete_many(10, "other", study)
     _ = worlds.secretly_either(
       owner: ann,
       outsiders: [analyst, boss],
-      () => exclude_and_finish(ann, study, `{"exclude":["salmon"]}`, "a"),
-      () => exclude_and_finish(ann, study, `{"exclude":["soy"]}`, "b"),
+      () => take_survey(ann, study, ["salmon"], _ => "a"),
+      () => take_survey(ann, study, ["soy"], _ => "b"),
     )
 
     for staff in [analyst, boss] {
@@ -159,11 +156,6 @@ test "staff can't tell what Ann's completed survey says, while it waits to make 
       expect staff.post("{study}/shares", two_lunches).int_at("respondents") == 10
     }
   })
-}
-
-fn exclude_and_finish(member: TestClient, study: Str, exclusions: Str, side: Str) -> Reply {
-  _ = member.put("{study}/survey", exclusions)
-  finish(member, study, _ => side)
 }
 
 // A whole ten is meant to move the totals, so these worlds have the same ten surveys.
@@ -194,8 +186,7 @@ test "staff can't tell which of two completed surveys is Ann's" {
 
 // Completes a survey of `three_fillings` with the same choices as anyone else who calls this.
 fn say_if_buying(member: TestClient, study: Str, would_buy: Bool) -> Reply {
-  _ = member.put("{study}/survey", `{"exclude":["beef"]}`)
-  finish(member, study, reply => loving("salmon", reply), would_buy)
+  take_survey(member, study, ["beef"], reply => loving("salmon", reply), would_buy)
 }
 
 fn others_buy(count: Size, study: Str) {
@@ -209,7 +200,7 @@ test "neither members nor staff can tell whether Ann would buy, while her survey
   two_worlds.run(with_server, worlds => {
     (ann, bo, boss) = (sign_up("ann"), sign_up("bo"), admin())
     study = new_study(asking(three_fillings))
-    _ = ann.put("{study}/survey", `{"exclude":[]}`)
+    _ = exclude(ann, study, [])
     others_buy(10, study)
     _ = worlds.secretly_either(
       owner: ann,
@@ -286,20 +277,15 @@ fn with_cramped_server(scene: fn()) {
 test "what analysts ask for needs no more memory when the respondents said more" {
   set_time_limit(120s)
   (learning_pairs, test_pairs, soy_count) = each((1, 1, 1), (40, 10, 1), (1, 1, 30))
-  soys = json.encode(List.filled_by(soy_count, at => "soy {at}".pad_end(80, '.')))
+  soys = List.filled_by(soy_count, at => "soy {at}".pad_end(80, '.'))
   sent = three_fillings
     .replace(`"learning_pairs": 1`, "\"learning_pairs\": {learning_pairs}")
     .replace(`"test_pairs": 1`, "\"test_pairs\": {test_pairs}")
-    .replace(`["soy"]`, soys)
+    .replace(`["soy"]`, json.encode(soys))
 
   with_cramped_server(() => {
     study = new_study(sent)
-    for number in 0..80 {
-      member = sign_up("member{number}")
-      _ = member.put("{study}/survey", "\{\"exclude\":{soys}}")
-      _ = finish(member, study, _ => "a")
-    }
-
+    _ = complete_many(80, "member", study, soys)
     expect admin().get("{study}/results").int_at("completed") == 80
     expect admin().post("{study}/shares", salmon_or_wagyu).int_at("respondents") == 80
   })

@@ -95,6 +95,18 @@ pub fn hire(name: Str, role: Str) -> TestClient {
   as_user(name).with_login(joined)
 }
 
+// Starts her survey, or replaces its exclusions.
+pub fn exclude(member: TestClient, study: Str, names: [Text]) -> Reply {
+  member.put("{study}/survey", json.object().put("exclude", names).finish())
+}
+
+// Signs someone up, and starts her survey.
+pub fn start_as(name: Str, study: Str, excluded: [Text] = []) -> TestClient {
+  member = sign_up(name)
+  expect exclude(member, study, excluded).status() == 200
+  member
+}
+
 data SentAnswer is Json { pair: Int, choice: Text, would_buy: Bool? }
 
 pub fn choose(
@@ -126,6 +138,18 @@ pub fn finish(
   reply
 }
 
+// Sends her exclusions, and then finishes.
+pub fn take_survey(
+  member: TestClient,
+  study: Str,
+  excluded: [Text],
+  pick: fn(Reply) -> Text,
+  would_buy: Bool? = none,
+) -> Reply {
+  _ = exclude(member, study, excluded)
+  finish(member, study, pick, would_buy)
+}
+
 // Picks the lunch with this filling, and otherwise the cheaper one.
 pub fn loving(filling: Str, reply: Reply) -> Text {
   ["a", "b"].min_by(side => {
@@ -153,9 +177,9 @@ pub const salmon_or_wagyu = `
 // Completes a survey of `three_fillings`. Her exclusions leave one pair at a time, so her lesson is
 // salmon or tofu, and her test is salmon or wagyu.
 pub fn choose_fillings(member: TestClient, study: Str, lesson: Str, tested: Str) -> Reply {
-  first = member.put("{study}/survey", `{"exclude":["beef"]}`)
+  first = exclude(member, study, ["beef"])
   _ = choose(member, study, first.int_at("pair.number"), loving(lesson, first))
-  second = member.put("{study}/survey", `{"exclude":["soy"]}`)
+  second = exclude(member, study, ["soy"])
   last = choose(member, study, second.int_at("pair.number"), loving(tested, second))
   expect last.text_at("status") == "complete"
   last
@@ -163,8 +187,7 @@ pub fn choose_fillings(member: TestClient, study: Str, lesson: Str, tested: Str)
 
 // Signs someone up, and completes her survey by always choosing the first lunch.
 pub fn complete_as(name: Str, study: Str, excluded: [Text] = []) -> TestClient {
-  member = sign_up(name)
-  _ = member.put("{study}/survey", json.object().put("exclude", excluded).finish())
+  member = start_as(name, study, excluded)
   expect finish(member, study, _ => "a").text_at("status") == "complete"
   member
 }

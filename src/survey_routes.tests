@@ -1,8 +1,8 @@
 import tasks
 import server/scenarios { Reply, TestClient, kill, stored_rows, wait }
 import ./scenes {
-  admin, asking, bento, choose, finish, loving, new_study, short_bento, sign_up, spring_bento,
-  take_back, with_server,
+  admin, asking, bento, choose, exclude, finish, loving, new_study, short_bento, sign_up,
+  spring_bento, start_as, take_back, take_survey, with_server,
 }
 
 with scenarios
@@ -11,15 +11,15 @@ fn shows(reply: Reply, word: Str) -> Bool { reply.json_at("pair").contains(word)
 
 test "a member starts a survey, and sees the same pair until she answers" {
   with_server(() => {
-    (ann, path) = (sign_up("ann"), "{new_study()}/survey")
-    expect ann.get(path).status() == 404
-    started = ann.put(path, `{"exclude":[]}`)
+    (ann, study) = (sign_up("ann"), new_study())
+    expect ann.get("{study}/survey").status() == 404
+    started = exclude(ann, study, [])
     expect started.text_at("status") == "asking" and started.int_at("pair.number") == 1
-    expect ann.get(path).body == started.body
-    expect ann.put(path, `{"exclude":[]}`).body == started.body
-    expect sign_up("bo").get(path).status() == 404
-    expect admin().get(path).status() == 404
-    expect ann.put("/studies/missing/survey", `{"exclude":[]}`).status() == 404
+    expect ann.get("{study}/survey").body == started.body
+    expect exclude(ann, study, []).body == started.body
+    expect sign_up("bo").get("{study}/survey").status() == 404
+    expect admin().get("{study}/survey").status() == 404
+    expect exclude(ann, "/studies/missing", []).status() == 404
   })
 }
 
@@ -29,8 +29,8 @@ test "an exclusion covers every spelling of its ingredient" {
     expect ann.get(study).json_at("ingredients")
       == `["salmon","Shrimp","wheat","beef","soy","egg","pork"]`
     for _ in 0..10 {
-      _ = ann.put("{study}/survey", `{"exclude":[]}`)
-      reply = ann.put("{study}/survey", `{"exclude":[" SHRIMP"]}`)
+      _ = exclude(ann, study, [])
+      reply = exclude(ann, study, [" SHRIMP"])
       expect reply.json_at("exclude") == `["Shrimp"]`
       expect not shows(reply, "tempura") and not shows(reply, "shumai")
     }
@@ -49,7 +49,7 @@ test "an exclusion covers a spelling that differs in width, spacing or what can'
   with_server(() => {
     study = new_study(bento.replace("Shrimp", excluded).replace("shrimp", other))
     ann = sign_up("ann")
-    expect ann.put("{study}/survey", excluding([excluded])).status() == 200
+    expect exclude(ann, study, [excluded]).status() == 200
     _ = finish(ann, study, reply => {
       expect not shows(reply, "tempura") and not shows(reply, "shumai")
       "a"
@@ -87,7 +87,7 @@ test "names that differ in spaces, control characters, an i or an apostrophe are
   with_server(() => {
     study = new_study(namul_and_karaage(first, second))
     for at, name in [first, second] {
-      reply = sign_up("member{at}").put("{study}/survey", excluding([name]))
+      reply = exclude(sign_up("member{at}"), study, [name])
       expect reply.text_at("status") == "too_few_lunches"
     }
 
@@ -99,44 +99,42 @@ test "a longer name or a synonym is another ingredient" {
   (first, second) = each(("egg", "eggplant"), ("shrimp", "prawn"))
   with_server(() => {
     study = new_study(namul_and_karaage(first, second))
-    reply = sign_up("ann").put("{study}/survey", excluding([first]))
+    reply = exclude(sign_up("ann"), study, [first])
     expect shows(reply, "karaage") and shows(reply, "plain")
   })
 }
 
 test "exclusions that are missing or misspelled are refused" {
   with_server(() => {
-    (ann, path) = (sign_up("ann"), "{new_study()}/survey")
-    expect ann.put(path, `{}`).status() == 400
-    reply = ann.put(path, `{"exclude":["egg","prawn"]}`)
+    (ann, study) = (sign_up("ann"), new_study())
+    expect ann.put("{study}/survey", `{}`).status() == 400
+    reply = exclude(ann, study, ["egg", "prawn"])
     expect reply.status() == 400 and reply.text_at("field") == "prawn"
-    expect ann.get(path).status() == 404
+    expect ann.get("{study}/survey").status() == 404
   })
 }
 
-fn excluding(names: List<Text>) -> Text { json.object().put("exclude", names).finish() }
-
 test "exclusions that are longer than any study's are refused before they're matched" {
   with_server(() => {
-    (ann, path) = (sign_up("ann"), "{new_study()}/survey")
+    (ann, study) = (sign_up("ann"), new_study())
     for names in [["a" + "\u{301}\u{323}".repeat(990_000)], List.filled(6_001, Text("egg"))] {
-      reply = ann.put(path, excluding(names))
+      reply = exclude(ann, study, names)
       expect reply.status() == 400 and reply.text_at("error") == "bad_request"
     }
 
-    expect ann.put(path, excluding(List.filled(6_000, "egg".pad_end(80)))).status() == 200
+    expect exclude(ann, study, List.filled(6_000, "egg".pad_end(80))).status() == 200
   })
 }
 
 test "exclusions that leave no pair are kept, and the survey waits" {
   with_server(() => {
-    (ann, path) = (sign_up("ann"), "{new_study()}/survey")
-    _ = ann.put(path, `{"exclude":[]}`)
-    _ = ann.put(path, `{"exclude":["salmon","shrimp","beef","soy"]}`)
-    expect ann.get(path).text_at("status") == "too_few_lunches"
-    expect not ann.get(path).contains(`"pair"`)
+    (ann, study) = (sign_up("ann"), new_study())
+    _ = exclude(ann, study, [])
+    _ = exclude(ann, study, ["salmon", "shrimp", "beef", "soy"])
+    expect ann.get("{study}/survey").text_at("status") == "too_few_lunches"
+    expect not ann.get("{study}/survey").contains(`"pair"`)
 
-    reply = ann.put(path, `{"exclude":["salmon","shrimp","beef"]}`)
+    reply = exclude(ann, study, ["salmon", "shrimp", "beef"])
     expect reply.text_at("pair.a.options.filling") == "tofu"
     expect reply.text_at("pair.b.options.filling") == "tofu"
   })
@@ -144,22 +142,23 @@ test "exclusions that leave no pair are kept, and the survey waits" {
 
 test "a retry isn't sent a pair from before she changed her exclusions" {
   with_server(() => {
-    (ann, path) = (sign_up("ann"), "{new_study()}/survey")
-    only_tofu = `{"exclude":["salmon","shrimp","beef"]}`
-    expect shows(ann.with_header("idempotency-key", "k").put(path, only_tofu), "soy")
-    _ = ann.put(path, `{"exclude":["soy"]}`)
-    expect ann.with_header("idempotency-key", "k").put(path, only_tofu).status() == 409
-    expect ann.get(path).json_at("exclude") == `["soy"]`
+    (ann, study) = (sign_up("ann"), new_study())
+    keyed = ann.with_header("idempotency-key", "k")
+    all_but_tofu: List<Text> = ["salmon", "shrimp", "beef"]
+    expect shows(exclude(keyed, study, all_but_tofu), "soy")
+    _ = exclude(ann, study, ["soy"])
+    expect exclude(keyed, study, all_but_tofu).status() == 409
+    expect ann.get("{study}/survey").json_at("exclude") == `["soy"]`
   })
 }
 
 test "a closed study takes no new members" {
   with_server(() => {
     (ann, study) = (sign_up("ann"), new_study())
-    _ = ann.put("{study}/survey", `{"exclude":[]}`)
+    _ = exclude(ann, study, [])
     _ = admin().post("{study}/close", "")
-    expect sign_up("bo").put("{study}/survey", `{"exclude":[]}`).text_at("error") == "closed"
-    expect ann.put("{study}/survey", `{"exclude":["egg"]}`).status() == 200
+    expect exclude(sign_up("bo"), study, []).text_at("error") == "closed"
+    expect exclude(ann, study, ["egg"]).status() == 200
     expect finish(ann, study, _ => "a").text_at("status") == "complete"
   })
 }
@@ -167,7 +166,7 @@ test "a closed study takes no new members" {
 test "a member answers to the end, and then sees what each option is worth to her" {
   with_server(() => {
     (ann, study) = (sign_up("ann"), new_study())
-    expect not ann.put("{study}/survey", `{"exclude":["beef"]}`).contains("worths")
+    expect not exclude(ann, study, ["beef"]).contains("worths")
     last = finish(ann, study, reply => loving("tofu", reply))
     expect last.int_at("answered") == 15 and last.int_at("total") == 15
     worths = json.decode<Map<Text, Money>>(last.json_at("worths.filling"))
@@ -175,7 +174,7 @@ test "a member answers to the end, and then sees what each option is worth to he
     expect worths.entry_list().max_by(entry => entry.value)?.key == "tofu"
 
     expect choose(ann, study, 15, "a").text_at("error") == "complete"
-    expect ann.put("{study}/survey", `{"exclude":[]}`).text_at("error") == "complete"
+    expect exclude(ann, study, []).text_at("error") == "complete"
     expect ann.get("{study}/survey").body == last.body
   })
 }
@@ -184,18 +183,18 @@ test "an answer only counts for the pair that's being asked about" {
   with_server(() => {
     (ann, study) = (sign_up("ann"), new_study())
     expect choose(ann, study, 1, "a").status() == 404
-    _ = ann.put("{study}/survey", `{"exclude":[]}`)
+    _ = exclude(ann, study, [])
     expect choose(ann, study, 1, "neither").status() == 400
     expect choose(ann, study, 2, "a").text_at("error") == "wrong_pair"
     expect choose(ann, study, 1, "a").int_at("answered") == 1
     expect choose(ann, study, 1, "b").text_at("error") == "wrong_pair"
 
     // A change of exclusions replaces pair 2, and keeps her answer.
-    expect ann.put("{study}/survey", `{"exclude":["egg"]}`).int_at("answered") == 1
+    expect exclude(ann, study, ["egg"]).int_at("answered") == 1
     expect choose(ann, study, 2, "a").text_at("error") == "wrong_pair"
     expect choose(ann, study, 3, "a").int_at("answered") == 2
 
-    _ = ann.put("{study}/survey", `{"exclude":["salmon","shrimp","beef","soy"]}`)
+    _ = exclude(ann, study, ["salmon", "shrimp", "beef", "soy"])
     expect choose(ann, study, 5, "a").text_at("error") == "wrong_pair"
   })
 }
@@ -203,12 +202,12 @@ test "an answer only counts for the pair that's being asked about" {
 test "an answer that races with an exclusion never brings the ingredient back" {
   with_server(() => {
     (ann, study) = (sign_up("ann"), new_study())
-    _ = ann.put("{study}/survey", `{"exclude":[]}`)
+    _ = exclude(ann, study, [])
     _ = simulate(
       only: [],
       () => tasks.all(
         () => choose(ann, study, 1, "a"),
-        () => ann.put("{study}/survey", `{"exclude":["salmon","shrimp","beef"]}`),
+        () => exclude(ann, study, ["salmon", "shrimp", "beef"]),
       ),
     )
 
@@ -223,20 +222,17 @@ fn balance(member: TestClient) -> Int { member.get("/points").int_at("total") }
 test "every completed survey earns its points, whatever she chose" {
   with_server(() => {
     (study, ann, bo, cy) = (new_study(), sign_up("ann"), sign_up("bo"), sign_up("cy"))
-    _ = ann.put("{study}/survey", `{"exclude":[]}`)
+    _ = exclude(ann, study, [])
     expect choose(ann, study, 1, "a").status() == 200 and balance(ann) == 0
     expect finish(ann, study, _ => "a").int_at("points") == 50 and balance(bo) == 0
 
     // Bo always pays more, and Cy has so few lunches that her pairs repeat.
-    _ = bo.put("{study}/survey", `{"exclude":[]}`)
-    _ = finish(bo, study, reply => if loving("", reply) == "a" { "b" } else { "a" })
-    _ = cy.put("{study}/survey", `{"exclude":["salmon","shrimp","soy","egg"]}`)
-    _ = finish(cy, study, _ => "b")
+    _ = take_survey(bo, study, [], reply => if loving("", reply) == "a" { "b" } else { "a" })
+    _ = take_survey(cy, study, ["salmon", "shrimp", "soy", "egg"], _ => "b")
     expect [ann, bo, cy].map(member => balance(member)) == [50, 50, 50]
 
     second = new_study(bento.replace(`"points": 50`, `"points": 7`))
-    _ = ann.put("{second}/survey", `{"exclude":[]}`)
-    _ = finish(ann, second, _ => "b")
+    _ = take_survey(ann, second, [], _ => "b")
     kill()
     scenarios.start([])
     expect balance(ann) == 57 and ann.get("/points").int_at("awards.size") == 2
@@ -247,7 +243,7 @@ test "every completed survey earns its points, whatever she chose" {
 fn nearly_complete(members: [TestClient]) -> Text {
   study = new_study(short_bento())
   for member in members {
-    _ = member.put("{study}/survey", `{"exclude":["soy"]}`)
+    _ = exclude(member, study, ["soy"])
     expect choose(member, study, 1, "a").status() == 200
   }
 
@@ -301,7 +297,7 @@ test "in a study that asks, an answer has to say whether she would buy" {
   with_server(() => {
     (ann, study) = (sign_up("ann"), new_study(asking(spring_bento)))
     expect ann.get(study).json_at("ask_to_buy") == "true"
-    started = ann.put("{study}/survey", `{"exclude":[]}`)
+    started = exclude(ann, study, [])
     for pair in [1, 2] {
       missing = choose(ann, study, pair, "a")
       expect missing.status() == 400 and missing.text_at("field") == "would_buy"
@@ -325,7 +321,7 @@ test "in a study that doesn't ask, an answer can't say whether she would buy" {
   with_server(() => {
     (ann, study) = (sign_up("ann"), new_study(spring_bento))
     expect ann.get(study).json_at("ask_to_buy") == "false"
-    started = ann.put("{study}/survey", `{"exclude":[]}`)
+    started = exclude(ann, study, [])
     for sent in ["true", "false", "null"] { expect say(ann, study, sent).status() == 400 }
     expect choose(ann, study, 2, "a", would_buy: true).text_at("error") == "unknown_name"
     expect ann.get("{study}/survey").body == started.body
@@ -337,8 +333,7 @@ test "she sees what she would pay at the end, and it's more if she would buy" {
   with_server(() => {
     study = new_study(asking(spring_bento))
     amounts = [false, true].map(would_buy => {
-      member = sign_up("says_{would_buy}")
-      _ = member.put("{study}/survey", `{"exclude":[]}`)
+      member = start_as("says_{would_buy}", study)
       last = finish(member, study, reply => {
         expect not reply.contains("would_pay")
         loving("", reply)
@@ -356,7 +351,7 @@ test "she earns the same points whether or not she would buy" {
   would_buy = each(false, true)
   with_server(() => {
     (ann, study) = (sign_up("ann"), new_study(asking(spring_bento)))
-    _ = ann.put("{study}/survey", `{"exclude":[]}`)
+    _ = exclude(ann, study, [])
     expect finish(ann, study, _ => "a", would_buy).int_at("points") == 50 and balance(ann) == 50
   })
 }
@@ -376,7 +371,7 @@ fn is_conflict(reply: Reply, code: Str) -> Bool {
 test "she takes back an answer, and is asked its pair again under a new number" {
   with_server(() => {
     (ann, study) = (sign_up("ann"), new_study(spring_bento))
-    first = ann.put("{study}/survey", `{"exclude":[]}`)
+    first = exclude(ann, study, [])
     _ = choose(ann, study, 1, "a")
     reply = take_back(ann, study, 2)
     expect asks_again(reply, first, number: 3, answered: 0)
@@ -397,7 +392,7 @@ test "an undo is refused unless it names her pair, and she has an answer to take
     expect ann.post("{study}/survey/undo", `{}`).status() == 400
     expect take_back(ann, study, 1).status() == 404
     expect take_back(ann, "/studies/missing", 1).status() == 404
-    _ = ann.put("{study}/survey", `{"exclude":[]}`)
+    _ = exclude(ann, study, [])
     expect is_conflict(take_back(ann, study, 1), "nothing_to_undo")
 
     second = choose(ann, study, 1, "a")
@@ -424,7 +419,7 @@ test "an undo is refused unless it names her pair, and she has an answer to take
 test "she can take back a test after the study closes and the server restarts, and is paid once" {
   with_server(() => {
     (ann, study) = (sign_up("ann"), new_study(spring_bento))
-    var asked = ann.put("{study}/survey", `{"exclude":[]}`)
+    var asked = exclude(ann, study, [])
     for pair in 1..=13 { asked = choose(ann, study, pair, "a") }
     _ = choose(ann, study, 14, "b")
     expect admin().post("{study}/close", "").status() == 204
@@ -445,11 +440,11 @@ test "an undo never brings back an ingredient that she has since excluded" {
   (earlier, side) = (each(0, 12), each("a", "b"))
   with_server(() => {
     (ann, study) = (sign_up("ann"), new_study())
-    var asked = ann.put("{study}/survey", `{"exclude":[]}`)
+    var asked = exclude(ann, study, [])
     for pair in 1..=earlier { asked = choose(ann, study, pair, "a") }
     _ = choose(ann, study, earlier + 1, "a")
     ingredient = asked.text_at("pair.{side}.ingredients.0")
-    _ = ann.put("{study}/survey", excluding([ingredient]))
+    _ = exclude(ann, study, [ingredient])
 
     reply = take_back(ann, study, earlier + 3)
     expect reply.int_at("answered") == earlier and reply.int_at("pair.number") == earlier + 4
@@ -462,21 +457,21 @@ test "an undo never brings back an ingredient that she has since excluded" {
 test "a change of exclusions neither takes away her undo nor gives her another" {
   with_server(() => {
     (ann, study) = (sign_up("ann"), new_study())
-    first = ann.put("{study}/survey", `{"exclude":["egg"]}`)
+    first = exclude(ann, study, ["egg"])
     _ = choose(ann, study, 1, "a")
-    _ = ann.put("{study}/survey", `{"exclude":["salmon","shrimp","beef","soy"]}`)
+    _ = exclude(ann, study, ["salmon", "shrimp", "beef", "soy"])
     for pair in [2, 3] {
       expect is_conflict(take_back(ann, study, pair), "wrong_pair")
     }
 
-    _ = ann.put("{study}/survey", `{"exclude":[]}`)
+    _ = exclude(ann, study, [])
     reply = take_back(ann, study, 4)
     expect asks_again(reply, first, number: 5, answered: 0)
     kill()
     scenarios.start([])
     expect ann.get("{study}/survey").body == reply.body
 
-    _ = ann.put("{study}/survey", `{"exclude":["egg"]}`)
+    _ = exclude(ann, study, ["egg"])
     expect is_conflict(take_back(ann, study, 6), "nothing_to_undo")
   })
 }
@@ -485,7 +480,7 @@ test "when members send an undo twice at once, each has one answer taken back" {
   with_server(() => {
     (members, study) = ([sign_up("ann"), sign_up("bo")], new_study())
     for member in members {
-      _ = member.put("{study}/survey", `{"exclude":[]}`)
+      _ = exclude(member, study, [])
       for pair in 1..=2 { _ = choose(member, study, pair, "a") }
     }
 
@@ -518,7 +513,7 @@ test "when an undo races with her last answer, just one of them counts" {
 test "whatever fails during an undo, a retry takes back just one answer, however late it comes" {
   with_server(() => {
     (ann, study) = (sign_up("ann"), new_study(spring_bento))
-    _ = ann.put("{study}/survey", `{"exclude":[]}`)
+    _ = exclude(ann, study, [])
     second = choose(ann, study, 1, "a")
     _ = choose(ann, study, 2, "a")
     reply = simulate(() => take_back(ann, study, 3))
@@ -538,13 +533,13 @@ test "a retried undo isn't done again, or sent a pair from before she changed he
   with_server(() => {
     (ann, study) = (sign_up("ann"), new_study())
     keyed = ann.with_header("idempotency-key", "k")
-    _ = ann.put("{study}/survey", `{"exclude":["salmon","shrimp","beef"]}`)
+    _ = exclude(ann, study, ["salmon", "shrimp", "beef"])
     _ = choose(ann, study, 1, "a")
     first = take_back(keyed, study, 2)
     _ = choose(ann, study, 3, "a")
     expect shows(first, "soy") and take_back(keyed, study, 2).body == first.body
 
-    _ = ann.put("{study}/survey", `{"exclude":["soy"]}`)
+    _ = exclude(ann, study, ["soy"])
     expect take_back(keyed, study, 2).status() == 409
     expect ann.get("{study}/survey").int_at("answered") == 1
   })
@@ -553,7 +548,7 @@ test "a retried undo isn't done again, or sent a pair from before she changed he
 test "a member whose lunches all have one price still completes the survey" {
   with_server(() => {
     (ann, study) = (sign_up("ann"), new_study(spring_bento.replace("498, 598, 698", "598")))
-    _ = ann.put("{study}/survey", `{"exclude":["salmon","shrimp"]}`)
+    _ = exclude(ann, study, ["salmon", "shrimp"])
     last = finish(ann, study, reply => {
       expect ["small", "large"].all(portion => shows(reply, portion))
       for side in ["a", "b"] {

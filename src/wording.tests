@@ -3,7 +3,7 @@
 import json { Json }
 import random { Rng }
 import server/scenarios { Reply, TestClient }
-import ./scenes { admin, choose, finish, sign_up, with_server }
+import ./scenes { admin, choose, exclude, sign_up, take_survey, with_server }
 
 with scenarios
 
@@ -164,7 +164,7 @@ fn try_study(
   var listed = Set<Int>(), excluded = Set<Int>()
   for lunch in sent.every_lunch() { listed.add_all(sent.foods_in(lunch)) }
 
-  var reply = ann.put("{study}/survey", `{"exclude":[]}`)
+  var reply = exclude(ann, study, [])
   while reply.text_at("status") != "complete" {
     expect_right_pair(sent, excluded, reply)
     if reply.text_at("status") == "asking" and rng.chance(0.6) {
@@ -175,16 +175,13 @@ fn try_study(
 
     names = some_foods(2, edit rng)
     is_known = listed.has_all(foods_of(names))
-    expect ann.put("{study}/survey", json.object().put("exclude", names).finish()).status()
-      == if is_known { 200 } else { 400 }
+    expect exclude(ann, study, names).status() == if is_known { 200 } else { 400 }
     if is_known { excluded = foods_of(names) }
     reply = ann.get("{study}/survey")
   }
 
-  for other in others {
-    _ = other.put("{study}/survey", `{"exclude":NAMES}`.replace("NAMES", reply.json_at("exclude")))
-    _ = finish(other, study, _ => "a")
-  }
+  hers = json.decode<List<Text>>(reply.json_at("exclude"))
+  for other in others { _ = take_survey(other, study, hers, _ => "a") }
 
   expect_right_shares(sent, excluded, lunches => boss.post("{study}/shares", lunches), edit rng)
 }
@@ -219,8 +216,8 @@ test "a study with the most ingredients, in any script, can be published and all
   with_server(() => {
     published = admin().post("/studies", json.encode(sent))
     expect published.status() == 201
-    everything = `{"exclude":NAMES}`.replace("NAMES", published.json_at("ingredients"))
-    reply = sign_up("ann").put("/studies/{published.text_at("id")}/survey", everything)
+    everything = json.decode<List<Text>>(published.json_at("ingredients"))
+    reply = exclude(sign_up("ann"), "/studies/{published.text_at("id")}", everything)
     expect reply.status() == 200 and reply.int_at("exclude.size") == 2_730
   })
 }

@@ -4,8 +4,8 @@ import server/scenarios { Reply, TestClient, kill, move_clock, start, wait }
 import ./design { Lunch }
 import ./scenes {
   admin, asking, choose, choose_fillings, complete_as, complete_many, exclude, finish, hire, loving,
-  new_study, salmon_or_wagyu, sign_up, spring_bento, start_as, take_back, three_fillings,
-  two_lunches, with_server,
+  new_study, salmon_or_wagyu, sign_up, spring_bento, start_as, take_back, take_survey,
+  three_fillings, two_lunches, with_server,
 }
 import ./simulated { four_feature_study, survey_buyers, three_lunches }
 
@@ -83,6 +83,39 @@ test "a range that the study can't speak for is refused" {
 
     expect analyst.post("{study}/shares", `{"lunches":[]}`).status() == 400
     expect analyst.post("/studies/missing/shares", two_lunches).status() == 404
+  })
+}
+
+fn unpaid_bento() -> Text { spring_bento.replace(`"points": 50`, `"points": 0`) }
+
+test "a survey that earns no points still has an award and counts, even the admin's" {
+  with_server(() => {
+    (study, boss) = (new_study(unpaid_bento()), admin())
+    expect take_survey(boss, study, [], _ => "a").int_at("points") == 0
+    points = boss.get("/points")
+    expect ["total", "awards.size", "awards.0.points"].map(path => points.int_at(path)) == [0, 1, 0]
+
+    _ = complete_many(9, "member", study)
+    expect boss.get("{study}/results").int_at("counted") == 10
+  })
+}
+
+fn large_salmons(copies: Size) -> Text {
+  salmon = `{"options": {"filling": "salmon", "portion": "large"}, "price": 498}`
+  `{"lunches": [LUNCHES]}`.replace("LUNCHES", List.filled(copies, salmon).join(","))
+}
+
+test "up to 20 copies of a lunch split its share, and the first gets what rounding leaves" {
+  with_server(() => {
+    (study, boss) = (new_study(unpaid_bento()), admin())
+    _ = take_survey(boss, study, [], _ => "a")
+    _ = complete_many(9, "member", study)
+    for shares in [List.filled(20, "0.0500"), ["0.3334", "0.3333", "0.3333"]] {
+      reply = boss.post("{study}/shares", large_salmons(shares.size))
+      for at, share in shares { expect reply.json_at("lunches.{at}.share") == share }
+    }
+
+    expect boss.post("{study}/shares", large_salmons(21)).status() == 400
   })
 }
 

@@ -1,5 +1,7 @@
+import json
 import server/scenarios { anonymous }
-import ./scenes { admin, bento, hire, new_study, sign_up, with_server }
+import ./design { Feature, Option }
+import ./scenes { admin, bento, hire, new_study, sign_up, spring_bento, with_server }
 
 with scenarios
 
@@ -38,6 +40,52 @@ test "a study with a mistake in it is refused" {
     for (right, wrong) in mistakes {
       expect planner.post("/studies", bento.replace(right, wrong)).status() == 400
     }
+  })
+}
+
+test "a study's pairs and points have to be within their limits" {
+  with_server(() => {
+    planner = admin()
+    for terms in [
+      `"points": 50, "learning_pairs": 0`,
+      `"points": 50, "learning_pairs": 41`,
+      `"points": 50, "test_pairs": 0`,
+      `"points": 50, "test_pairs": 11`,
+      `"points": -1`,
+      `"points": 1000001`,
+    ] {
+      expect planner.post("/studies", spring_bento.replace(`"points": 50`, terms)).status() == 400
+    }
+  })
+}
+
+test "a study's options and prices can make a million lunches, and no more" {
+  options = List.filled_by(10, at => Option { name: "{at}", ingredients: [] })
+  features = List.filled_by(6, at => Feature { name: "{at}", options })
+  sent = `{"title": "Many", "points": 1, "prices": [500], "features": FEATURES}`.replace(
+    "FEATURES",
+    json.encode(features),
+  )
+
+  with_server(() => {
+    expect admin().post("/studies", sent).status() == 201
+    expect admin().post("/studies", sent.replace("[500]", "[500, 600]")).status() == 400
+  })
+}
+
+test "the list of studies starts empty, and has a study once however often it's closed" {
+  with_server(() => {
+    boss = admin()
+    expect boss.get("/studies").body == `{"studies":[],"next":null}`
+    expect [0, 201, 200].map(limit => boss.get("/studies?limit={limit}").status())
+      == [400, 400, 200]
+
+    study = new_study(spring_bento)
+    for _ in 0..2 { expect boss.post("{study}/close", "").status() == 204 }
+    listed = boss.get("/studies")
+    expect listed.int_at("studies.size") == 1 and listed.json_at("next") == "null"
+    expect listed.text_at("studies.0.title") == "Spring bento"
+    expect listed.json_at("studies.0.open") == "false"
   })
 }
 

@@ -104,6 +104,44 @@ test "a longer name or a synonym is another ingredient" {
   })
 }
 
+test "a list of foods in one name is one ingredient" {
+  with_server(() => {
+    study = new_study(`
+      {
+        "title": "Fillings", "prices": [500], "points": 1,
+        "features": [{"name": "filling", "options": [
+          {"name": "omelet", "ingredients": ["egg"]},
+          {"name": "quiche", "ingredients": ["egg, milk"]},
+          {"name": "plain", "ingredients": []}]}]
+      }
+      `)
+
+    ann = sign_up("ann")
+    expect ann.get(study).json_at("ingredients") == `["egg","egg, milk"]`
+    reply = exclude(ann, study, ["egg"])
+    expect shows(reply, "quiche") and shows(reply, "plain")
+
+    refusal = exclude(ann, study, ["milk"])
+    expect refusal.status() == 400 and refusal.text_at("error") == "unknown_name"
+    expect refusal.text_at("field") == "milk"
+  })
+}
+
+test "sending the same ingredients again changes nothing, even once her survey is complete" {
+  with_server(() => {
+    (ann, study) = (sign_up("ann"), new_study(spring_bento))
+    first = exclude(ann, study, ["shrimp", "wheat"])
+    expect first.int_at("pair.number") == 1
+    expect exclude(ann, study, ["WHEAT", "shrimp", "shrimp"]).body == first.body
+
+    last = finish(ann, study, _ => "a")
+    again = exclude(ann, study, ["wheat", "shrimp"])
+    expect again.status() == 200 and again.text_at("status") == "complete"
+    expect again.body == last.body and balance(ann) == 50
+    expect is_conflict(exclude(ann, study, ["shrimp"]), "complete")
+  })
+}
+
 test "exclusions that are missing or misspelled are refused" {
   with_server(() => {
     (ann, study) = (sign_up("ann"), new_study())
@@ -473,6 +511,30 @@ test "a change of exclusions neither takes away her undo nor gives her another" 
 
     _ = exclude(ann, study, ["egg"])
     expect is_conflict(take_back(ann, study, 6), "nothing_to_undo")
+  })
+}
+
+test "a pair that differs only in price is asked again, though she has since widened her menu" {
+  with_server(() => {
+    study = new_study(`
+      {
+        "title": "Fillings", "prices": [400, 500], "points": 1,
+        "features": [{"name": "filling", "options": [
+          {"name": "salmon", "ingredients": ["salmon"]},
+          {"name": "tofu", "ingredients": ["soy"]}]}]
+      }
+      `)
+
+    ann = sign_up("ann")
+    first = exclude(ann, study, ["soy"])
+    expect first.int_at("pair.number") == 1 and not shows(first, "tofu")
+    expect shows(first, "400") and shows(first, "500")
+
+    _ = choose(ann, study, 1, "a")
+    widened = exclude(ann, study, [])
+    expect widened.int_at("pair.number") == 3
+    expect ["salmon", "tofu", "400", "500"].all(word => shows(widened, word))
+    expect asks_again(take_back(ann, study, 3), first, number: 4, answered: 0)
   })
 }
 

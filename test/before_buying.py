@@ -4,41 +4,11 @@
 That program saved README.md's Spring bento. member0 to member11 completed it, and member12 gave five
 answers. before_buying.json has its replies, and its last one when member12 went on to choose `a`.
 """
-import json
-import os
-import subprocess
-import tarfile
-import urllib.request
-from pathlib import Path
+from harness import Server, admin, call, log_in, saved_replies
 
-
-def call(token, method, path, body=None):
-    """Raises an exception unless the reply is a 2xx."""
-    headers = {"content-type": "application/json"}
-    if token:
-        headers["authorization"] = f"Bearer {token}"
-    data = None if body is None else json.dumps(body).encode()
-    request = urllib.request.Request(os.environ["URL"] + path, data, headers, method=method)
-    with urllib.request.urlopen(request, timeout=60) as response:
-        return json.load(response)
-
-
-def log_in(name, password="a long password"):
-    return call(None, "POST", "/login", {"name": name, "password": password})["token"]
-
-
-saved_data = Path(__file__).parent / "saved_data"
-before = json.loads((saved_data / "before_buying.json").read_text())
-os.mkdir("data", 0o700)
-with tarfile.open(saved_data / "before_buying.tar.gz") as saved:
-    saved.extractall("data")
-
-with open("server.log", "w") as log:
-    env = dict(os.environ, DATA="data")
-    server = subprocess.Popen([env["PROGRAM"]], env=env, stdout=subprocess.PIPE, stderr=log)
-try:
-    assert server.stdout.readline(), "the server didn't start"
-    boss = log_in("boss", "boss password")
+before = saved_replies("before_buying")
+with Server(saved="before_buying"):
+    boss = admin()
     study = "/studies/" + before["study"]["id"]
     assert call(boss, "GET", study) == dict(before["study"], ask_to_buy=False)
     assert call(boss, "GET", f"{study}/results") == before["results"]
@@ -58,8 +28,3 @@ try:
         reply = call(members[12], "POST", f"{study}/survey/answers", {"pair": pair, "choice": "a"})
     assert reply == before["finished"]
     assert call(members[12], "GET", "/points")["total"] == 50
-except Exception:
-    print(Path("server.log").read_text()[-2000:])
-    raise
-finally:
-    server.kill()

@@ -1,33 +1,16 @@
 #!/usr/bin/env python3
 """Runs the largest studies that the limits allow through the built server, and kills it midway."""
-import json
-import os
-import subprocess
 import time
-import urllib.request
 from concurrent.futures import ThreadPoolExecutor
+
+from harness import Server, admin, call, sign_up
 
 slowest = {}
 
 
-def start():
-    env = dict(os.environ, ADMIN_NAME="boss", ADMIN_PASSWORD="boss password")
-    with open("server.log", "a") as log:
-        server = subprocess.Popen([env["PROGRAM"]], env=env, stdout=subprocess.PIPE, stderr=log)
-    assert server.stdout.readline(), "the server didn't start"
-    return server
-
-
-def call(token, method, path, body=None):
-    """Raises an exception unless the reply is a 2xx."""
-    headers = {"content-type": "application/json"}
-    if token:
-        headers["authorization"] = f"Bearer {token}"
-    data = None if body is None else json.dumps(body).encode()
-    request = urllib.request.Request(os.environ["URL"] + path, data, headers, method=method)
+def timed(token, method, path, body=None):
     began = time.monotonic()
-    with urllib.request.urlopen(request, timeout=120) as response:
-        reply = json.load(response)
+    reply = call(token, method, path, body)
     route = f"{method} {path.split('/')[-1]}"
     slowest[route] = max(slowest.get(route, 0), time.monotonic() - began)
     return reply
@@ -78,42 +61,40 @@ def largest_study(is_sparse, ask_to_buy):
 
 def answer(token, study, count, ask_to_buy):
     """Gives each answer twice, and takes back the first, unless it completes the survey."""
-    survey = call(token, "GET", f"{study}/survey")
+    survey = timed(token, "GET", f"{study}/survey")
     for _ in range(count):
         choice = {"pair": survey["pair"]["number"], "choice": "ab"[survey["answered"] % 2]}
         if ask_to_buy:
             choice["would_buy"] = survey["answered"] % 3 > 0
         asked = survey
-        survey = call(token, "POST", f"{study}/survey/answers", choice)
+        survey = timed(token, "POST", f"{study}/survey/answers", choice)
         if survey["status"] == "asking":
             again = dict(choice, pair=choice["pair"] + 2)
-            undone = call(token, "POST", f"{study}/survey/undo", {"pair": survey["pair"]["number"]})
+            undone = timed(token, "POST", f"{study}/survey/undo", {"pair": survey["pair"]["number"]})
             assert undone == dict(asked, pair=dict(asked["pair"], number=again["pair"]))
-            survey = call(token, "POST", f"{study}/survey/answers", again)
+            survey = timed(token, "POST", f"{study}/survey/answers", again)
     return survey
 
 
-def run_study(boss, members, is_sparse, ask_to_buy=False):
-    global server
-    published = call(boss, "POST", "/studies", largest_study(is_sparse, ask_to_buy))
+def run_study(server, boss, members, is_sparse, ask_to_buy=False):
+    published = timed(boss, "POST", "/studies", largest_study(is_sparse, ask_to_buy))
     study = f"/studies/{published['id']}"
 
     # The first member excludes nothing, and the second all but one option of the large features.
     most = [name(f, o, i) for f in (6, 7, 9) for o in range(1, 20 if f < 9 else 6) for i in range(30)]
-    call(members[0], "PUT", f"{study}/survey", {"exclude": []})
+    timed(members[0], "PUT", f"{study}/survey", {"exclude": []})
     for member in members[1:]:
-        call(member, "PUT", f"{study}/survey", {"exclude": most})
+        timed(member, "PUT", f"{study}/survey", {"exclude": most})
 
     with ThreadPoolExecutor() as pool:
         halfway = list(pool.map(lambda member: answer(member, study, 25, ask_to_buy), members))
         server.kill()
-        server.wait()
-        server = start()
-        assert [call(member, "GET", f"{study}/survey") for member in members] == halfway
+        server.start()
+        assert [timed(member, "GET", f"{study}/survey") for member in members] == halfway
         ends = list(pool.map(lambda member: answer(member, study, 25, ask_to_buy), members))
     assert all(end["status"] == "complete" for end in ends)
 
-    results = call(boss, "GET", f"{study}/results")
+    results = timed(boss, "GET", f"{study}/results")
     assert results["completed"] == results["counted"] == len(members)
     assert sum(results["tests"].values()) == 10 * len(members)
     if ask_to_buy:
@@ -123,32 +104,21 @@ def run_study(boss, members, is_sparse, ask_to_buy=False):
         {"options": options((f, n if f == 8 else 0) for f in range(10)), "price": 1_000_000}
         for n in range(20)
     ]
-    shares = call(boss, "POST", f"{study}/shares", {"lunches": lunches})
+    shares = timed(boss, "POST", f"{study}/shares", {"lunches": lunches})
     parts = [lunch["share"] for lunch in shares["lunches"]]
     if ask_to_buy:
         parts.append(shares["no_purchase"])
     assert sum(round(part * 10_000) for part in parts) == 10_000
 
 
-server = start()
-try:
-    boss = call(None, "POST", "/login", {"name": "boss", "password": "boss password"})["token"]
-    members = [
-        call(None, "POST", "/join", {"name": f"member{n}", "password": "a long password"})["token"]
-        for n in range(10)
-    ]
-    run_study(boss, members, is_sparse=False)
-    run_study(boss, members, is_sparse=True)
-    run_study(boss, members, is_sparse=False, ask_to_buy=True)
-    assert all(call(member, "GET", "/points")["total"] == 3_000_000 for member in members)
+with Server(ADMIN_NAME="boss", ADMIN_PASSWORD="boss password") as server:
+    boss = admin()
+    members = [sign_up(f"member{n}") for n in range(10)]
+    run_study(server, boss, members, is_sparse=False)
+    run_study(server, boss, members, is_sparse=True)
+    run_study(server, boss, members, is_sparse=False, ask_to_buy=True)
+    assert all(timed(member, "GET", "/points")["total"] == 3_000_000 for member in members)
 
-    server.terminate()
-    assert server.wait(30) == 0, "the server didn't stop cleanly"
+    server.stop()
     for route, seconds in slowest.items():
         print(f"{route}: at most {seconds:.3f} s")
-except Exception:
-    with open("server.log") as log:
-        print(log.read()[-2000:])
-    raise
-finally:
-    server.kill()

@@ -6,33 +6,7 @@ has エビ and karaage ｴﾋﾞ. cy and di excluded エビ, and gave 2 and all 
 one with ごま油 and ごま 油. member0 to member9 excluded ごま油 and completed it. ann excluded it too, bo
 excluded nothing, and each gave two answers. old_spellings.json has some of that program's replies.
 """
-import json
-import os
-import subprocess
-import tarfile
-import urllib.request
-from pathlib import Path
-
-
-def start():
-    with open("server.log", "a") as log:
-        env = dict(os.environ, DATA="data")
-        return subprocess.Popen([env["PROGRAM"]], env=env, stdout=subprocess.PIPE, stderr=log)
-
-
-def call(token, method, path, body=None):
-    """Raises an exception unless the reply is a 2xx."""
-    headers = {"content-type": "application/json"}
-    if token:
-        headers["authorization"] = f"Bearer {token}"
-    data = None if body is None else json.dumps(body).encode()
-    request = urllib.request.Request(os.environ["URL"] + path, data, headers, method=method)
-    with urllib.request.urlopen(request, timeout=60) as response:
-        return json.load(response)
-
-
-def log_in(name, password="a long password"):
-    return call(None, "POST", "/login", {"name": name, "password": password})["token"]
+from harness import Server, admin, call, log_in, saved_replies
 
 
 def progress(survey):
@@ -42,28 +16,19 @@ def progress(survey):
     return survey["exclude"], survey["answered"], pair["number"], fillings
 
 
-saved_data = Path(__file__).parent / "saved_data"
-before = json.loads((saved_data / "old_spellings.json").read_text(encoding="utf-8"))
-os.mkdir("data", 0o700)
-with tarfile.open(saved_data / "old_spellings.tar.gz") as saved:
-    saved.extractall("data")
-
-server = start()
-try:
-    assert server.stdout.readline(), "the server didn't start"
+before = saved_replies("old_spellings")
+with Server(saved="old_spellings") as server:
     shrimp, first = ["エビ", "ｴﾋﾞ"], f"/studies/{before['first_study']}/survey"
     assert progress(call(log_in("cy"), "GET", first)) == (shrimp, 2, 4, ["plain", "salmon"])
     assert call(log_in("di"), "GET", first)["exclude"] == shrimp
 
     sesame, study = ["ごま油", "ごま 油"], f"/studies/{before['study']['id']}"
-    boss, ann, bo = log_in("boss", "boss password"), log_in("ann"), log_in("bo")
+    boss, ann, bo = admin(), log_in("ann"), log_in("bo")
     asked = call(ann, "GET", f"{study}/survey")
     assert progress(asked) == (sesame, 2, 4, ["plain", "salmon"])
 
     server.kill()
-    server.wait()
-    server = start()
-    assert server.stdout.readline(), "the server didn't start again"
+    server.start()
     assert call(ann, "GET", f"{study}/survey") == asked
     undone = call(ann, "POST", f"{study}/survey/undo", {"pair": 4})
     assert progress(undone) == (sesame, 1, 5, ["plain", "salmon"])
@@ -78,8 +43,3 @@ try:
     karaage = {"options": {"filling": "karaage"}, "price": 500}
     shares = call(boss, "POST", f"{study}/shares", {"lunches": [karaage]})
     assert (shares["respondents"], shares["lunches"][0]["share"], shares["unserved"]) == (10, 0, 1)
-except Exception:
-    print(Path("server.log").read_text()[-2000:])
-    raise
-finally:
-    server.kill()

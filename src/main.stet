@@ -2,6 +2,7 @@
 // pairs of imaginary ones. NOTES.md lists the rules that must always hold.
 
 import cores
+import net
 import settings
 import system
 import server/auth
@@ -17,7 +18,7 @@ import ./state { database }
 import ./study_routes
 import ./survey_routes
 
-fn add_routes(edit router: http.Router<Text>) {
+pub fn add_routes(edit router: http.Router<Text>) {
   accounts.add_routes(edit router)
   study_routes.add_routes(edit router)
   survey_routes.add_routes(edit router)
@@ -29,16 +30,25 @@ fn sign_in(request: http.SignInRequest) -> auth.SignIn<Text> {
   members.identify_caller(request, database.members())
 }
 
+const http_config = http.Config {
+  max_body: 65_536,
+  staff_role: roles.admin,
+  logged_params: ["id"],  // The log shows each write's :id, so it mustn't be a secret.
+}
+
+pub fn add_admin() {
+  members.add_admin_from_env("ADMIN_NAME", "ADMIN_PASSWORD", database, role: roles.admin)
+}
+
+// Serves on one core. Some tests pass other routes.
+pub fn serve(host: Host, port: net.Port, routes: fn(edit http.Router<Text>)) {
+  http.serve(host, port, http_config, sign_in, http.coded_errors, routes, store: database.upkeep())
+}
+
 fn main() {
   system.private_file_modes()  // so that this machine's other users can't read what it saves
   host = settings.host("HOST") else "127.0.0.1"
   port = settings.port("PORT") else 8080
-
-  http_config = http.Config {
-    max_body: 65_536,
-    staff_role: roles.admin,
-    logged_params: ["id"],  // The log shows each write's :id, so it mustn't be a secret.
-  }
 
   // Check the settings first, since opening the data may upgrade it, and that can't be undone.
   http_config.validate(host)
@@ -46,20 +56,10 @@ fn main() {
   operator = opened.operator()
   with saved_state.Store = take opened {
     old_exclusions.update(operator)
-    members.add_admin_from_env("ADMIN_NAME", "ADMIN_PASSWORD", database, role: roles.admin)
+    add_admin()
 
     // Up to four cores serve requests. They share what's provided above, and each has its own
     // copy of anything that's created inside this call.
-    cores.each(config.core_count(port), _ => {
-      http.serve(
-        host,
-        port,
-        http_config,
-        sign_in,
-        http.coded_errors,
-        add_routes,
-        store: database.upkeep(),
-      )
-    })
+    cores.each(config.core_count(port), _ => serve(host, port, add_routes))
   }
 }

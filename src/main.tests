@@ -5,9 +5,9 @@ import server/request_search
 import server/scenarios { Reply, TestClient, anonymous, day, wait }
 import server/two_worlds
 import ./scenes {
-  admin, asking, choose, choose_fillings, complete_many, exclude, finish, hire, log_in, loving,
-  new_study, salmon_or_wagyu, short_bento, sign_up, take_back, take_survey, three_fillings,
-  two_lunches, with_server,
+  admin, admin_settings, asking, choose, choose_fillings, complete_many, exclude, finish, hire,
+  log_in, loving, new_study, salmon_or_wagyu, serve_instead, short_bento, sign_up, take_back,
+  take_survey, three_fillings, two_lunches, with_server,
 }
 
 with scenarios
@@ -248,29 +248,19 @@ test "an old session needs the password to delete the account" {
   })
 }
 
-// The server, with a thousandth of the usual memory for an analyst's request.
-fn serve_cramped() {
-  with saved_state.Store = database.open() {
-    members.add_admin_from_env("ADMIN_NAME", "ADMIN_PASSWORD", database, role: roles.admin)
-    http_config = http.Config { staff_role: roles.admin }
-    http.serve("127.0.0.1", 8090, http_config, sign_in, http.coded_errors, router => {
-      accounts.add_routes(edit router)
-      study_routes.add_routes(edit router)
-      survey_routes.add_routes(edit router)
-      router.with(
-        http.Options { memory: 256 << 10 },
-        group => analysis_routes.add_routes(edit group),
-      )
-    }, store: database.upkeep())
-  }
+// An analyst's request gets a thousandth of the usual memory.
+fn add_cramped_routes(edit router: http.Router<Text>) {
+  accounts.add_routes(edit router)
+  study_routes.add_routes(edit router)
+  survey_routes.add_routes(edit router)
+  router.with(http.Options { memory: 256 << 10 }, group => analysis_routes.add_routes(edit group))
 }
 
 fn with_cramped_server(scene: fn()) {
-  settings: List<Text> = ["ADMIN_NAME=boss", "ADMIN_PASSWORD=boss password"]
   scenarios.run(() => {
-    serve_cramped() catch _ { return 1 }
-    0
-  }, settings: settings, scene)
+    opened = database.open() catch _ { return 1 }
+    with saved_state.Store = take opened { serve_instead(add_cramped_routes) }
+  }, settings: admin_settings, scene)
 }
 
 // The surveys are too large to fit all at once, whether by their answers or by their exclusions.

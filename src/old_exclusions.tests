@@ -2,20 +2,17 @@
 import json { Json }
 import random { Rng }
 import server/http { Request, Response, SignedIn }
-import server/members
 import server/saved_state
 import server/scenarios { Reply, TestClient, start }
 import server/verbs { Verbs }
-import ./accounts
 import ./design { Design, Feature, Name, Option }
 import ./main
 import ./menu { Menu }
 import ./roles { Planner }
 import ./samples { study_of }
-import ./scenes { admin, choose, sign_up, take_back }
+import ./scenes { admin, admin_settings, choose, serve_instead, sign_up, take_back }
 import ./state { database }
 import ./study { Study }
-import ./survey_routes
 
 with scenarios
 
@@ -52,37 +49,21 @@ fn exclude_as_spelled(
   })
 }
 
-fn serve_earlier() {
-  with saved_state.Store = database.open() {
-    members.add_admin_from_env("ADMIN_NAME", "ADMIN_PASSWORD", database, role: roles.admin)
-    http_config = http.Config { staff_role: roles.admin }
-    http.serve(
-      "127.0.0.1",
-      8090,
-      http_config,
-      request => members.identify_caller(request, database.members()),
-      http.coded_errors,
-      router => {
-        accounts.add_routes(edit router)
-        survey_routes.add_routes(edit router)
-        router.write("PUT /earlier/:id", publish_as_spelled)
-        router.write("PUT /earlier/:id/survey", exclude_as_spelled)
-      },
-      store: database.upkeep(),
-    )
-  }
+fn add_earlier_routes(edit router: http.Router<Text>) {
+  main.add_routes(edit router)
+  router.write("PUT /earlier/:id", publish_as_spelled)
+  router.write("PUT /earlier/:id/survey", exclude_as_spelled)
 }
 
 // It has the studies "one" and "two". `start(["VERSION=today"])` replaces it with the real server.
 fn with_earlier_server(scene: fn()) {
-  settings: List<Text> = ["ADMIN_NAME=boss", "ADMIN_PASSWORD=boss password"]
   scenarios.run(
     () => {
       if Env.get("VERSION") is not none { return main.main() }
-      serve_earlier() catch _ { return 1 }
-      0
+      opened = database.open() catch _ { return 1 }
+      with saved_state.Store = take opened { serve_instead(add_earlier_routes) }
     },
-    settings: settings,
+    settings: admin_settings,
     () => {
       for id in ["one", "two"] { expect admin().put("/earlier/{id}", "").status() == 204 }
       scene()

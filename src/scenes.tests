@@ -1,11 +1,20 @@
 // What the tests of the routes share. They run the real server on a simulated network, disk and
 // clock.
 import json { Json }
+import server/http
 import server/scenarios { Reply, TestClient, anonymous, as_user }
 import ./main
 
-pub fn with_server(scene: fn()) {
-  scenarios.run(main.main, settings: ["ADMIN_NAME=boss", "ADMIN_PASSWORD=boss password"], scene)
+pub const admin_settings: List<Text> = ["ADMIN_NAME=boss", "ADMIN_PASSWORD=boss password"]
+
+pub fn with_server(scene: fn()) { scenarios.run(main.main, settings: admin_settings, scene) }
+
+// Stands in for `main`, with other routes, and returns its exit code. The caller opens the store,
+// since that's the only place where its routes can get it from.
+pub fn serve_instead(routes: fn(edit http.Router<Text>)) -> u8 {
+  main.add_admin() catch _ { return 1 }
+  main.serve("127.0.0.1", 8090, routes) catch _ { return 1 }
+  0
 }
 
 pub fn sign_up(name: Str) -> TestClient {

@@ -1,4 +1,5 @@
 import json
+import random
 import tasks
 import server/scenarios { Reply, TestClient, kill, move_clock, start, wait }
 import ./design { Lunch }
@@ -7,7 +8,7 @@ import ./scenes {
   new_study, salmon_or_wagyu, sign_up, spring_bento, start_as, take_back, take_survey,
   three_fillings, two_lunches, with_server,
 }
-import ./simulated { four_feature_study, survey_buyers, three_lunches }
+import ./simulated { Crowd, four_feature_study, survey_crowd, three_lunches, usual_crowd }
 
 with scenarios
 
@@ -537,8 +538,9 @@ test "a test that was taken back isn't judged, and doesn't make a later one a re
 
 test "raising a price ten at a time never raises its share, or lowers no_purchase" {
   set_time_limit(20m)
-  (study, (respondents, _)) =
-    (four_feature_study(ask_to_buy: true), survey_buyers(2_000, 400.0, seed: 1))
+  study = four_feature_study(ask_to_buy: true)
+  var rng = random.new(1)
+  (respondents, _) = survey_crowd(study, Crowd { ..usual_crowd, would_pay: 400.0 }, 2_000, edit rng)
   var shares_seen = List<Fraction>(), refusals = List<Fraction>()
   for price in 398..=698 by 10 {
     lunches = ([Lunch { ..three_lunches[0], price }] + three_lunches[1..]).map(lunch => {

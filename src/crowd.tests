@@ -1,22 +1,20 @@
 import random
 import ./samples { asking_study, bento_study, every_bento }
+import ./simulated { Crowd, Member }
 
 expect fit_prior(bento_study(), []) == scores.first_guess(bento_study())
 
 test "what everyone likes is valued in full, though each gave few answers" {
   // To each of them, wagyu is worth about 200 more than any other filling.
+  wagyu_lovers = Crowd {
+    means: [[0.0, 0.0, 200.0, 0.0], [0.0, 0.0], [0.0, 0.0, 0.0]],
+    spreads: [100.0, 0.0, 0.0],
+    noise: 70.7,
+  }
+
   var rng = random.new(1)
   lunches = every_bento()
-  sample = List.filled_by(400, _ => {
-    tastes =
-      List.filled_by(4, filling => 100.0 * rng.normal() + if filling == 2 { 200.0 } else { 0.0 })
-    List.filled_by(4, _ => {
-      two = rng.sample(lunches, 2)
-      values = two.map(lunch => tastes[lunch.options[0]] - F64(lunch.price) + 50.0 * rng.normal())
-      best = if values[0] > values[1] { 0 } else { 1 }
-      Answer { chosen: two[best], rejected: two[1 - best] }
-    })
-  })
+  sample = List.filled_by(400, _ => Member(wagyu_lovers, edit rng).quick_lessons(lunches, edit rng))
 
   // That's 150 more than the average filling. Their own scores find under half of it.
   alone = sample.sum(lessons => scores.learn(bento_study(), lessons).scores().worths[0][2])

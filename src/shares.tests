@@ -1,11 +1,11 @@
 import random { Rng }
-import ./design { Feature, Option, Price }
+import ./design { Combination, Feature, Option, Pick, Price }
 import ./menu
 import ./pairs { Pair }
 import ./samples { asking_study, bento_design, bento_study, every_bento, study_of }
 import ./simulated {
-  Buyer, Crowd, four_prices, plain_study, spring_bento_study, survey_bargain_hunter, survey_crowd,
-  four_feature_study, four_features, survey_buyers, survey_someone, three_lunches, whole_value,
+  Crowd, Member, four_feature_study, four_prices, plain_study, spring_bento_study,
+  survey_bargain_hunter, survey_crowd, three_lunches, usual_crowd,
 }
 import ./study { LearningPairs }
 import ./survey { Survey }
@@ -104,35 +104,65 @@ test "any answers at all give an estimate" (picks: List<(u8, u8)>) {
   expect scores.learn_from(prior, design, lessons).draw(1, edit rng).size == 1
 }
 
-fn true_value(tastes: [F64], lunch: Lunch) -> F64 { tastes[lunch.options[0]] - F64(lunch.price) }
+// Each lunch's share, and then the fraction who would buy none.
+fn sales_of(study: Study, range: Range, respondents: [Respondent]) -> List<F64> {
+  division = estimate(study, range, respondents)
+  parts = division.by_lunch + [division.no_purchase]
+  parts.map(part => F64(part) / F64(parts.sum() + division.unserved))
+}
 
-// Surveys 400 imaginary members, most of whom prefer the dearest lunch. Returns each lunch's
-// estimated share, and its true one.
-fn estimated_and_true(
-  learning_pairs: LearningPairs,
-  noise: F64,
-  slip_rate: F64,
-) -> List<(F64, F64)> {
-  range: Range = [salmon, Lunch { ..tempura, price: 548 }, Lunch { ..tofu, price: 598 }]
-  (study, count) = (Study { ..bento_study(), learning_pairs, test_pairs: 1 }, 400)
-  var rng = random.new(1), respondents = List<Respondent>(), takers = [0, 0, 0]
-  for _ in 0..count {
-    tastes = [0.0, 70.0, 0.0, 160.0].map(usual => usual + 80.0 * rng.normal())
-    lunches = rng.sample(every_bento().filter(lunch => lunch.options[1..] == [0, 0]), 14)
-    var survey = Survey(study)
-    survey.exclude(study, Set(), lunches, edit rng)
-    while survey.stage is :asking(pair) {
-      lead = true_value(tastes, pair.a) - true_value(tastes, pair.b) + noise * rng.normal()
-      slips = slip_rate > 0.0 and rng.chance(slip_rate)
-      survey.answer(study, if (lead > 0.0) != slips { :a } else { :b }, edit rng)
-    }
-
-    respondents.push(answering(survey.lessons))
-    takers[range.find_max_by(lunch => true_value(tastes, lunch)) else panic("it has three")] += 1
+// The same figures, from their true tastes.
+fn true_sales(study: Study, range: Range, members: [Member]) -> List<F64> {
+  var counts = List.filled(range.size + 1, 0)
+  for member in members {
+    best = range.find_max_by(lunch => member.surplus_of(lunch)) else panic("a range has a lunch")
+    buys = not study.ask_to_buy or member.surplus_of(range[best]) > 0.0
+    counts[if buys { best } else { range.size }] += 1
   }
 
-  parts = estimate(study, range, respondents).by_lunch
-  List.filled_by(3, at => (F64(parts[at]) / F64(whole * least_draws), F64(takers[at]) / F64(count)))
+  counts.map(count => F64(count) / F64(members.size))
+}
+
+fn expect_within_five_points(
+  study: Study,
+  tastes: Crowd,
+  ranges: [Range],
+  edit rng: Rng,
+  count: Size = 2_000,
+) {
+  (respondents, members) = survey_crowd(study, tastes, count, edit rng)
+  for range in ranges {
+    truth = true_sales(study, range, members)
+    for at, share in sales_of(study, range, respondents) { expect (share - truth[at]).abs() < 0.05 }
+  }
+}
+
+// Starts with the first `from` respondents, and adds the rest ten at a time.
+fn expect_steady(study: Study, range: Range, respondents: [Respondent], from: Size) {
+  var before = sales_of(study, range, respondents[..from])
+  for count in from + 10..=respondents.size by 10 {
+    after = sales_of(study, range, respondents[..count])
+    for at, share in after { expect (share - before[at]).abs() <= 0.005 }
+    before = after
+  }
+}
+
+// `bento_study`, where only small lunches with no extra can be made.
+fn plain_bento_study(learning_pairs: LearningPairs) -> Study {
+  var study = Study { ..bento_study(), learning_pairs, test_pairs: 1 }
+  for (feature, option) in [(u8(1), u8(1)), (2, 1), (2, 2)] {
+    study.design.impossible.push(Combination { picks: [Pick { feature, option }] })
+  }
+
+  study
+}
+
+// Most of them prefer the dearest of these.
+const rising_prices: Range = [salmon, Lunch { ..tempura, price: 548 }, Lunch { ..tofu, price: 598 }]
+
+const tofu_lovers = Crowd {
+  means: [[0.0, 70.0, 0.0, 160.0], [0.0, 0.0], [0.0, 0.0, 0.0]],
+  spreads: [80.0, 0.0, 0.0],
 }
 
 test "when only the filling varies, the estimate is within five points of the true division" {
@@ -142,90 +172,42 @@ test "when only the filling varies, the estimate is within five points of the tr
   // for a different one.
   (pairs, noise, slip_rate) =
     each((4, 69.8, 0.02), (12, 69.8, 0.02), (12, 50.0, 0.0), (12, 120.0, 0.02))
-  for (estimated, actual) in estimated_and_true(pairs, noise, slip_rate) {
-    expect (estimated - actual).abs() < 0.05
-  }
-}
-
-fn shares_of(design: Design, range: Range, respondents: [Respondent]) -> List<F64> {
-  division = estimate(study_of(design), range, respondents)
-  division.by_lunch.map(parts => F64(parts) / F64(division.by_lunch.sum() + division.unserved))
+  tastes = Crowd { ..tofu_lovers, noise, slip_rate }
+  var rng = random.new(1)
+  expect_within_five_points(plain_bento_study(pairs), tastes, [rising_prices], edit rng, count: 400)
 }
 
 // This is one crowd and one range, and README.md says how far off others have been. It takes this
 // many members: with 400, chance alone puts about one crowd in three over five points.
 test "with four features and the assumed noise, one estimate is within five points" {
   set_time_limit(5m)
-  count = 2_000
-  var rng = random.new(1), respondents = List<Respondent>(), takers = [0, 0, 0]
-  for _ in 0..count {
-    (respondent, tastes) = survey_someone(edit rng)
-    respondents.push(respondent)
-    takers[
-      three_lunches.find_max_by(lunch => whole_value(tastes, lunch)) else panic("it has three")
-    ] += 1
-  }
-
-  for at, share in shares_of(four_features(), three_lunches, respondents) {
-    expect (share - F64(takers[at]) / F64(count)).abs() < 0.05
-  }
+  study = four_feature_study(ask_to_buy: false)
+  var rng = random.new(1)
+  expect_within_five_points(study, usual_crowd, [three_lunches], edit rng)
 }
 
 test "from 5,000 respondents to 5,100, no ten move a share by over half a point" {
   set_time_limit(10m)
+  study = four_feature_study(ask_to_buy: false)
   range: Range = three_lunches + [Lunch { options: [1, 2, 1, 2], price: 638 }]
   var rng = random.new(2)
-  respondents = List.filled_by(5_100, _ => survey_someone(edit rng).0)
-  var before = shares_of(four_features(), range, respondents[..5_000])
-  for count in 5_010..=5_100 by 10 {
-    after = shares_of(four_features(), range, respondents[..count])
-    for at, share in after { expect (share - before[at]).abs() <= 0.005 }
-    before = after
-  }
-}
-
-// Each lunch's share, and then the fraction who would buy none.
-fn sales_of(study: Study, range: Range, respondents: [Respondent]) -> List<F64> {
-  division = estimate(study, range, respondents)
-  parts = division.by_lunch + [division.no_purchase]
-  parts.map(part => F64(part) / F64(parts.sum() + division.unserved))
-}
-
-fn true_sales(range: Range, buyers: [Buyer], ask_to_buy: Bool = true) -> List<F64> {
-  var counts = List.filled(range.size + 1, 0)
-  for buyer in buyers {
-    best = range.find_max_by(lunch => buyer.surplus_of(lunch)) else panic("a range has a lunch")
-    buys = not ask_to_buy or buyer.surplus_of(range[best]) > 0.0
-    counts[if buys { best } else { range.size }] += 1
-  }
-
-  counts.map(count => F64(count) / F64(buyers.size))
+  (respondents, _) = survey_crowd(study, usual_crowd, 5_100, edit rng)
+  expect_steady(study, range, respondents, from: 5_000)
 }
 
 // Those who'd pay 800 seldom say no, so their shares depend on telling a refusal from a slip.
 test "among 2,000, each share and no_purchase is within five points of the truth" {
   set_time_limit(10m)
-  (mean, slip_rate) = each((400.0, 0.0), (550.0, 0.0), (800.0, 0.0), (800.0, 0.02))
-  (respondents, buyers) = survey_buyers(2_000, mean, seed: 1, slip_rate)
+  (would_pay, buy_slip_rate) = each((400.0, 0.0), (550.0, 0.0), (800.0, 0.0), (800.0, 0.02))
+  tastes = Crowd { ..usual_crowd, would_pay, buy_slip_rate }
   ranges: List<Range> = [
     three_lunches,
     [three_lunches[0]],
     [Lunch { ..three_lunches[0], price: 698 }],
   ]
-  for range in ranges {
-    truth = true_sales(range, buyers)
-    for at, share in sales_of(four_feature_study(ask_to_buy: true), range, respondents) {
-      expect (share - truth[at]).abs() < 0.05
-    }
-  }
-}
 
-fn expect_within_five_points(study: Study, tastes: Crowd, ranges: [Range], edit rng: Rng) {
-  (respondents, buyers) = survey_crowd(study, tastes, edit rng)
-  for range in ranges {
-    truth = true_sales(range, buyers, study.ask_to_buy)
-    for at, share in sales_of(study, range, respondents) { expect (share - truth[at]).abs() < 0.05 }
-  }
+  var rng = random.new(1)
+  expect_within_five_points(four_feature_study(ask_to_buy: true), tastes, ranges, edit rng)
 }
 
 test "shares are within five points when members agree about portions and differ about fillings" {
@@ -284,14 +266,9 @@ test "ten more among 5,000 move no near tie by over half a point, though they ne
   }
 
   var rng = random.new(2)
-  (respondents, _) = survey_crowd(study, tastes, edit rng, count: 5_100)
+  (respondents, _) = survey_crowd(study, tastes, 5_100, edit rng)
   range: Range = List.filled_by(3, at => Lunch { options: [0, u8(at), 0, 0], price: 500 + 5 * at })
-  var before = sales_of(study, range, respondents[..5_000])
-  for count in 5_010..=5_100 by 10 {
-    after = sales_of(study, range, respondents[..count])
-    for at, share in after { expect (share - before[at]).abs() <= 0.005 }
-    before = after
-  }
+  expect_steady(study, range, respondents, from: 5_000)
 }
 
 // Every feature's first option at the highest price, and every last option at the lowest.
@@ -339,38 +316,27 @@ test "in any study, a crowd that's of one mind is given the lunch that it would 
     noise: 0.0,
   }
 
-  (respondents, buyers) = survey_crowd(study, tastes, edit rng, count: 200)
+  (respondents, members) = survey_crowd(study, tastes, 200, edit rng)
   range = dear_and_cheap(study.design)
-  truth = true_sales(range, buyers, study.ask_to_buy)
+  truth = true_sales(study, range, members)
   for at, share in sales_of(study, range, respondents) { expect (share - truth[at]).abs() < 0.1 }
 }
 
 test "from 5,000 who were asked about buying to 5,100, no ten move a share by over half a point" {
   set_time_limit(20m)
-  (study, (respondents, _)) =
-    (four_feature_study(ask_to_buy: true), survey_buyers(5_100, 400.0, seed: 2))
-  var before = sales_of(study, three_lunches, respondents[..5_000])
-  for count in 5_010..=5_100 by 10 {
-    after = sales_of(study, three_lunches, respondents[..count])
-    for at, share in after { expect (share - before[at]).abs() <= 0.005 }
-    before = after
-  }
+  study = four_feature_study(ask_to_buy: true)
+  var rng = random.new(2)
+  (respondents, _) = survey_crowd(study, Crowd { ..usual_crowd, would_pay: 400.0 }, 5_100, edit rng)
+  expect_steady(study, three_lunches, respondents, from: 5_000)
 }
 
-// Members who each chose four times between random lunches, which is quicker than surveying them.
-// With so few lunches, some say just the same.
-fn quick_crowd(count: Size, design: Design, edit rng: Rng) -> List<Respondent> {
-  lunches = menu.draw_menu(design, Set(), edit rng)
-  typical = [0.0; 4].map(_ => 50.0 * rng.normal())
+// For `only_fillings`. With so few lunches and answers, some say just the same.
+fn quick_crowd(count: Size, edit rng: Rng) -> List<Respondent> {
+  lunches = menu.draw_menu(only_fillings(), Set(), edit rng)
+  typical = List.filled_by(4, _ => 50.0 * rng.normal())
+  tastes = Crowd { means: [typical], spreads: [80.0], noise: 60.0 }
   List.filled_by(count, _ => {
-    tastes = typical.map(worth => worth + 80.0 * rng.normal())
-    lessons = List.filled_by(4, _ => {
-      two = rng.sample(lunches, 2)
-      lead = true_value(tastes, two[0]) - true_value(tastes, two[1]) + 60.0 * rng.normal()
-      best = if lead > 0.0 { 0 } else { 1 }
-      Answer { chosen: two[best], rejected: two[1 - best] }
-    })
-
+    lessons = Member(tastes, edit rng).quick_lessons(lunches, edit rng)
     Respondent {
       ..answering(lessons),
       excluded: Frozen.of(Set.of(rng.sample(["soy", "beef"], rng.below(2)))),
@@ -385,38 +351,39 @@ fn only_fillings() -> Design {
 const four_fillings: Range =
   List.filled_by(4, filling => Lunch { options: [u8(filling)], price: 500 })
 
-fn expect_steady(count: Size, seed: u32) {
+fn expect_quick_crowd_steady(count: Size, seed: u32) {
   var rng = random.new(seed)
-  everyone = quick_crowd(count + 10, only_fillings(), edit rng)
-  before = shares_of(only_fillings(), four_fillings, everyone[..count])
-  for at, share in shares_of(only_fillings(), four_fillings, everyone) {
-    expect (share - before[at]).abs() <= 0.005
-  }
+  everyone = quick_crowd(count + 10, edit rng)
+  expect_steady(study_of(only_fillings()), four_fillings, everyone, from: count)
 }
 
 test "in any crowd of 5,000, ten more move no share by over half a point" (seed: u32) {
   set_time_limit(10m)
-  expect_steady(5_000, seed)
+  expect_quick_crowd_steady(5_000, seed)
 }
 
 // These are where an estimate might take fewer draws of each respondent, or leave some out.
 test "shares stay steady as a crowd grows larger" {
   set_time_limit(10m)
-  expect_steady(each(6_660, 9_990, 19_990, 20_000, 40_000), seed: 1)
+  expect_quick_crowd_steady(each(6_660, 9_990, 19_990, 20_000, 40_000), seed: 1)
 }
 
 // Four answers can't tell steady members from strong tastes, so the leader's share is too high.
 test "a very short survey of steadier members still ranks the range rightly" {
   set_time_limit(120s)
-  found = estimated_and_true(4, 50.0, 0.0)
-  expect found.sorted_by(((estimated, _)) => estimated) == found.sorted_by(((_, actual)) => actual)
+  study = plain_bento_study(learning_pairs: 4)
+  var rng = random.new(1)
+  (respondents, members) = survey_crowd(study, Crowd { ..tofu_lovers, noise: 50.0 }, 400, edit rng)
+  estimated = sales_of(study, rising_prices, respondents)
+  truth = true_sales(study, rising_prices, members)
+  expect [0, 1, 2].sorted_by(at => estimated[at]) == [0, 1, 2].sorted_by(at => truth[at])
 }
 
 // The server lists them by member id, so a difference would give away who said what.
 test "the order of respondents, and of their exclusions, makes no difference" (seed: u32) {
   set_time_limit(120s)
   var rng = random.new(seed)
-  everyone = List.filled(3, quick_crowd(rng.between(1, 20), only_fillings(), edit rng)).join([])
+  everyone = List.filled(3, quick_crowd(rng.between(1, 20), edit rng)).join([])
     + [excluding([]), excluding(["salmon", "soy"]), excluding(["beef", "salmon"])]
   reordered = rng.sample(everyone, everyone.size).map(respondent => {
     Respondent { ..respondent, excluded: Frozen.of(Set.of(respondent.excluded.keys().reversed())) }
@@ -438,7 +405,7 @@ test "nor does their order, if they only differ in what they would buy" (seed: u
   set_time_limit(120s)
   var rng = random.new(seed)
   study = Study { ..asking_study(), design: only_fillings() }
-  alike = List.filled(3, quick_crowd(rng.between(1, 20), study.design, edit rng)).join([])
+  alike = List.filled(3, quick_crowd(rng.between(1, 20), edit rng)).join([])
   everyone = with_buying(alike, edit rng)
   expect estimate(study, four_fillings, rng.sample(everyone, everyone.size))
     == estimate(study, four_fillings, everyone)
@@ -450,7 +417,7 @@ test "a few who always or never would buy are counted, though all the rest are t
   (count, is_few_buying) = (each(10, 500), each(true, false))
   var rng = random.new(1)
   study = Study { ..asking_study(), design: only_fillings() }
-  crowd_of_them = quick_crowd(count, study.design, edit rng)
+  crowd_of_them = quick_crowd(count, edit rng)
   everyone = List.filled_by(count, at => {
     would_buy = (at % 10 == 0) == is_few_buying
     answering(crowd_of_them[at].lessons.map(lesson => Answer { ..lesson, would_buy }))
@@ -461,14 +428,14 @@ test "a few who always or never would buy are counted, though all the rest are t
 }
 
 test "thousands who said the same don't share one error" {
-  shares = shares_of(only_fillings(), four_fillings, List.filled(5_000, excluding([])))
-  expect shares.all(share => (share - 0.25).abs() < 0.01)
+  sales = sales_of(study_of(only_fillings()), four_fillings, List.filled(5_000, excluding([])))
+  expect sales[..4].all(share => (share - 0.25).abs() < 0.01)
 }
 
 test "in a crowd that's too large to fit the prior to, ten more replace ten at most" {
   set_time_limit(120s)
   var rng = random.new(1)
-  everyone = quick_crowd(30_010, only_fillings(), edit rng)
+  everyone = quick_crowd(30_010, edit rng)
   var unmatched = Map<List<Answer>, Int>()
   for (crowd_then, sign) in [(everyone[10..], 1), (everyone[..], -1)] {
     for lessons in steady_sample(crowd_then, seeds_for(crowd_then)) {

@@ -1,30 +1,17 @@
-import math
 import ./design { Combination, Design, Feature, Option, Pick }
 import ./menu
 import ./samples { asking_study, bento_study, every_bento }
-import ./simulated { bargain_in, four_prices, plain_study, start_survey, survey_bargain_hunter }
-
-// An imaginary member's true worths, by feature and option.
-data Taste { worths: List<List<F64>> }
-
-fn random_taste(edit rng: Rng) -> Taste {
-  Taste { worths: [4, 2, 3].map(size => List.filled_by(size, _ => 100.0 * rng.normal())) }
+import ./simulated {
+  Crowd, Member, bargain_in, four_prices, plain_study, start_survey, survey_bargain_hunter,
 }
 
-fn Taste.lead(self, a: Lunch, b: Lunch) -> F64 {
-  var lead = F64(b.price - a.price)
-  for at, worths in @worths { lead += worths[a.options[at]] - worths[b.options[at]] }
-  lead
-}
-
-// With each worth relative to its feature's average.
-fn Taste.value_of(self, lunch: Lunch) -> F64 {
-  var value = -F64(lunch.price)
-  for at, worths in @worths {
-    value += worths[lunch.options[at]] - math.sum(worths) / F64(worths.size)
-  }
-
-  value
+// For `bento_study`. No option is a common favorite.
+const varied_crowd = Crowd {
+  means: [[0.0, 0.0, 0.0, 0.0], [0.0, 0.0], [0.0, 0.0, 0.0]],
+  spreads: [100.0, 100.0, 100.0],
+  would_pay: 450.0,
+  pay_spread: 150.0,
+  noise: 50.0,
 }
 
 test "over many members, the contests get closer and the scores come to predict their tastes" {
@@ -32,18 +19,17 @@ test "over many members, the contests get closer and the scores come to predict 
   (study, lunches, members) = (bento_study(), every_bento(), 60)
   var rng = random.new(7), gaps = List.filled(study.pair_count(), 0.0), hits = 0
   for _ in 0..members {
-    taste = random_taste(edit rng)
+    member = Member(varied_crowd, edit rng)
     var survey = start_survey(study, edit rng)
     while survey.stage is :asking(pair) {
-      lead = taste.lead(pair.a, pair.b)
-      gaps[survey.answer_count()] += lead.abs()
-      survey.answer(study, if lead + 50.0 * rng.normal() > 0.0 { :a } else { :b }, edit rng)
+      gaps[survey.answer_count()] += member.lead(pair.a, pair.b).abs()
+      member.answer(edit survey, study, edit rng)
     }
 
     for _ in 0..100 {
       two = rng.sample(lunches, 2)
       is_predicted = survey.scores.value_of(two[0]) > survey.scores.value_of(two[1])
-      if is_predicted == (taste.lead(two[0], two[1]) > 0.0) { hits += 1 }
+      if is_predicted == (member.lead(two[0], two[1]) > 0.0) { hits += 1 }
     }
   }
 
@@ -96,21 +82,9 @@ test "over many members, what each would pay is learned" {
   (study, members) = (asking_study(), 1_000)
   var rng = random.new(7), errors = 0.0
   for _ in 0..members {
-    (taste, would_pay) = (random_taste(edit rng), 450.0 + 150.0 * rng.normal())
-    var survey = start_survey(study, edit rng)
-    while survey.stage is :asking(Pair { a, b }) {
-      takes_a = taste.lead(a, b) + 50.0 * rng.normal() > 0.0
-      surplus = would_pay + taste.value_of(if takes_a { a } else { b })
-      survey.answer(
-        study,
-        if takes_a { :a } else { :b },
-        edit rng,
-        surplus + 50.0 * rng.normal() > 0.0,
-      )
-    }
-
-    learned = survey.scores.known_would_pay()
-    errors += (F64(learned.units) / 100.0 - would_pay).abs()
+    member = Member(varied_crowd, edit rng)
+    learned = member.complete(study, edit rng).scores.known_would_pay()
+    errors += (F64(learned.units) / 100.0 - member.would_pay).abs()
   }
 
   // Guessing the average price for everyone would be off by about 145.

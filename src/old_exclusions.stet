@@ -3,10 +3,10 @@
 // A published study never changes, so it may list two spellings that now match, and a survey may
 // exclude just one of them. Such a survey is found by its exclusions alone, so a start that's cut
 // short leaves the rest for the next one.
-import random
 import tasks
 import server/rules
 import server/saved_state { Operator }
+import ./entropy { fresh_rng }
 import ./state { database }
 
 // Changes that wait together share a write to the disk.
@@ -19,7 +19,7 @@ pub fn update(operator: Operator) {
     database.change(rules.no_caller(), (state, tx) => {
       tx.act_for(operator, member_id)
       tx.allow_when_full()
-      var rng = random.new(Random.bytes(8).load_le64(0))
+      var rng = fresh_rng()
       state.exclude_again(edit tx, study_id, edit rng)
     })
   })

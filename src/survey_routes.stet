@@ -10,6 +10,7 @@ import server/verbs { Verbs }
 import ./design {
   Combination, Design, Feature, Features, Lunch, Name, Price, Prices, ingredient_key,
 }
+import ./entropy { fresh_rng }
 import ./menu { Menu }
 import ./pairs { Pair }
 import ./scores { Money }
@@ -104,8 +105,6 @@ fn worths_view(design: Design, survey: Survey) -> Map<Text, Map<Text, Money>> {
 
   by_feature
 }
-
-fn fresh_rng() -> Rng { random.new(Random.bytes(8).load_le64(0)) }
 
 // No study can list more: 30 for each of 20 options of 10 features.
 type IngredientNames = List<Name> where it.size <= 6_000

@@ -28,26 +28,60 @@ pub fn draw_menu(design: Design, excluded: Set<Text>, edit rng: Rng) -> List<Lun
   claim every lunch in result { not design.is_impossible(lunch) }
   claim every lunch in result { not design.has_excluded(lunch, excluded) }
 
-  allowed = design.features.map(feature => allowed_options(feature, excluded))
-  var count = design.prices.size
-  for options in allowed { count *= options.size }
+  var deck = Deck(design, excluded), menu = List<Lunch>()
+  while menu.size < menu_size {
+    menu.push(deck.draw_where(edit rng, lunch => design.can_make(lunch)) else return menu)
+  }
 
-  // This shuffles the lunches' numbers only as far as it reads them.
-  var numbers = List.filled_by(count, number => number), menu = List<Lunch>()
-  for drawn in 0..count {
-    numbers.swap(drawn, rng.between(drawn, count - 1))
-    lunch = lunch_numbered(allowed, design.prices, numbers[drawn])
-    if menu.size < menu_size {
-      if design.can_make(lunch) { menu.push(lunch) }
-      if menu.size < menu_size { continue }
-      if design.prices.size == 1 or menu.any(other => other.price != lunch.price) { break }
-    } else if lunch.price != menu[0].price and design.can_make(lunch) {
-      menu[rng.below(menu_size)] = lunch
-      break
-    }
+  if draw_second_price(design, menu, edit deck, edit rng) is some(lunch) {
+    menu[rng.below(menu_size)] = lunch
   }
 
   menu
+}
+
+// If the whole menu has one price, returns a lunch at another, unless none can be made.
+fn draw_second_price(design: Design, menu: [Lunch], edit deck: Deck, edit rng: Rng) -> Lunch? {
+  claim if result is some(lunch) { (old deck).has(lunch) and not design.is_impossible(lunch) }
+
+  price = menu[0].price
+  if design.prices.size == 1 or menu.any(lunch => lunch.price != price) { return none }
+  deck.draw_where(edit rng, lunch => lunch.price != price and design.can_make(lunch))
+}
+
+// Every lunch that has nothing she excluded, whether or not it can be made. Each has a number, and
+// the numbers are only shuffled as far as they've been drawn.
+type Deck { allowed: List<List<u8>>, prices: List<Price>, numbers: List<Size>, drawn: Size = 0 }
+
+spec fn Deck.has(self, lunch: Lunch) -> Bool {
+  @prices.has(lunch.price)
+    and lunch.options.size == @allowed.size
+    and every at, choices in @allowed { choices.has(lunch.options[at]) }
+}
+
+fn Deck.new(design: Design, excluded: Set<Text>) -> Deck {
+  claim result.prices == design.prices
+  claim result.allowed == design.features.map(feature => allowed_options(feature, excluded))
+
+  allowed = design.features.map(feature => allowed_options(feature, excluded))
+  var count = design.prices.size
+  for options in allowed { count *= options.size }
+  Deck { allowed, prices: design.prices, numbers: List.filled_by(count, number => number) }
+}
+
+// Draws until a lunch passes the test, or none is left. No lunch is drawn twice.
+fn Deck.draw_where(edit self, edit rng: Rng, test: fn(Lunch) -> Bool) -> Lunch? {
+  claim @allowed == old @allowed and @prices == old @prices
+  claim if result is some(lunch) { @has(lunch) and test(lunch) }
+
+  while @drawn < @numbers.size {
+    @numbers.swap(@drawn, rng.between(@drawn, @numbers.size - 1))
+    lunch = lunch_numbered(@allowed, @prices, @numbers[@drawn])
+    @drawn += 1
+    if test(lunch) { return lunch }
+  }
+
+  none
 }
 
 fn allowed_options(feature: Feature, excluded: Set<Text>) -> List<u8> {

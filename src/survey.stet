@@ -97,37 +97,26 @@ pub fn Survey.with_excluded(self, excluded: Set<Text>) -> Survey {
 pub fn Survey.answer(edit self, study: Study, side: Side, edit rng: Rng, would_buy: Bool? = none) {
   require (would_buy is not none) == study.ask_to_buy
 
+  claim @adds_choice(old self, side, would_buy) and @excluded == old @excluded
+
   // An answer to a test is kept apart, and leaves her scores alone.
   claim if (old @lessons).size >= study.learning_pairs {
-    @tests.size == (old @tests).size + 1 and @lessons == old @lessons and @scores == old @scores
+    @lessons == old @lessons and @scores == old @scores
   } else {
-    @lessons.size == (old @lessons).size + 1
-      and @tests == old @tests
-      and @scores == scores.learn(study, @lessons).scores()
+    @tests == old @tests and @scores == scores.learn(study, @lessons).scores()
   }
 
-  // What's recorded is what she said, and her earlier answers stay as they were.
-  claim if old @stage is :asking(pair) {
-    (chosen, rejected) = if side == :a { (pair.a, pair.b) } else { (pair.b, pair.a) }
-    if (old @lessons).size >= study.learning_pairs {
-      @tests == old @tests + [Answer { chosen, rejected, would_buy }]
-    } else {
-      @lessons == old @lessons + [Answer { chosen, rejected, would_buy }]
-    }
-  }
-
-  // Whichever side she picks, she's asked another pair until she has answered them all.
+  // Until she has answered every pair, she's asked another, and can take this answer back.
   claim if @lessons.size + @tests.size >= study.learning_pairs + study.test_pairs {
     @stage is :complete
   } else {
-    @stage is :asking(_) and @menu == old @menu
+    @stage is :asking(_)
+      and @menu == old @menu
+      and old @stage is :asking(pair)
+      and @undoable == pair
   }
 
-  claim @excluded == old @excluded
   claim if (old self).is_valid_for(study) { @is_valid_for(study) }
-
-  // She can take it back, unless it completes the survey.
-  claim if old @stage is :asking(pair) and @stage is not :complete { @undoable == pair }
 
   :asking(pair) = @stage else panic("no pair is being asked about")
   answer = match side {

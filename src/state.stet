@@ -48,3 +48,6 @@ pub State is store.Tables
 pub const database = saved_state.Database<State>.new()
 
 pub fn State.study(self, id: Str) -> Study { error.found(@studies.get(id)) }
+
+// Whether the server is making this change by itself, and not for a caller who's signed in.
+fn is_by_server(tx: Tx) -> Bool { tx.caller_id == "" }

@@ -180,10 +180,12 @@ test "a survey that's completed comes after all the others" {
     }
 }
 
-test "a completed survey never changes" {
+const only_by_server = "only the server changes a completed survey, and only its exclusions"
+
+test "a member can't change her completed survey" {
   var saved = with_study()
   complete(edit saved, "ann", 50)
-  expect rule_against(saved, "ann", survey_after(14)) == "a completed survey never changes"
+  expect rule_against(saved, "ann", survey_after(14)) == only_by_server
 }
 
 test "only the server can change a completed survey's exclusions, and only by adding to them" {
@@ -194,8 +196,8 @@ test "only the server can change a completed survey's exclusions, and only by ad
   more: Set<Text> = Set.of(["egg", "beef"])
   (caller, survey, rule) = each(
     ("", saved.with_excluded(more), ""),
-    ("ann", saved.with_excluded(more), "a completed survey never changes"),
-    ("", survey_after(14), "a completed survey never changes"),
+    ("ann", saved.with_excluded(more), only_by_server),
+    ("", survey_after(14), only_by_server),
     ("", saved.with_excluded(Set.of(["beef"])), "a completed survey never loses an exclusion"),
   )
 

@@ -77,7 +77,7 @@ pub fn State.surveys_missing_a_spelling(self, _operator: Operator) -> List<(Text
 
 // Reads her saved exclusions as if she had sent them today. A completed survey only gains them.
 pub fn State.exclude_again(edit self, edit tx: Tx, study_id: Str, edit rng: Rng) {
-  require tx.caller_id == ""
+  require is_by_server(tx)
   claim if succeeds {
     old @studies.row(study_id) is some(study)
       and old @surveys.row((tx.user_id, study_id)) is some(earlier)

@@ -72,26 +72,25 @@ const first_mean_dial = 4
 
 // `least` is the smallest that its variance can be turned to, as a fraction of where it starts.
 data Slot { mean_dial: Size, spread_dial: Size, is_worth: Bool, least: F64 }
-data Dials { study: Study, start: Prior, slots: List<Slot> }
+data Dials { start: Prior, slots: List<Slot> }
 
 fn Dials.new(study: Study, scale: F64) -> Dials {
-  var start = scores.first_guess(study), groups = List<Size>()
-  features = study.design.features
-  for at, feature in features { groups.grow_by(feature.options.size, at) }
-  for edit spread in start.spreads[..groups.size] { spread *= scale }
+  var start = scores.first_guess(study)
+  (features, options) = (start.layout.feature_count(), start.layout.option_count())
+  for edit spread in start.spreads[..options] { spread *= scale }
   start.noise *= scale
   start.buy_noise *= scale
 
-  least = (least_spread(study, groups.size) * start.noise / start.spreads[0]).powi(2)
-  if study.ask_to_buy { groups.push(features.size) }
+  least = (least_spread(study, options) * start.noise / start.spreads[0]).powi(2)
+  groups = start.layout.by_slot(feature => feature, for_pay: features)
   slots = List.filled_by(groups.size, at => Slot {
     mean_dial: first_mean_dial + at,
     spread_dial: first_mean_dial + groups.size + groups[at],
-    is_worth: groups[at] < features.size,
-    least: if groups[at] < features.size { least } else { 0.0 },
+    is_worth: groups[at] < features,
+    least: if groups[at] < features { least } else { 0.0 },
   })
 
-  Dials { study, start, slots }
+  Dials { start, slots }
 }
 
 // As a fraction of the noise. The fewer answers there are for each option, the less they can tell a
@@ -111,6 +110,7 @@ fn Dials.unit(self, at: Size, scale: F64) -> F64 {
 fn Dials.prior_at(self, settings: [F64]) -> Prior {
   scale = settings[scale_dial].exp()
   Prior {
+    layout: @start.layout,
     means: List.filled_by(@slots.size, at => {
       @start.means[at] + @unit(at, scale) * settings[@slots[at].mean_dial]
     }),
@@ -162,7 +162,7 @@ fn Dials.ground_at(self, settings: [F64], sample: [Frozen<List<Answer>>]) -> Gro
   prior = @prior_at(settings)
   var ground = springs(settings, sample.size)
   for lessons in sample {
-    hers = likelihood.of(prior, @study.design, lessons)
+    hers = likelihood.of(prior, lessons)
     slopes = @slopes(prior, hers.slopes)
     ground.height += hers.log
     matrix.add_times(edit ground.slopes, 1.0, slopes)

@@ -20,7 +20,7 @@ test "what everyone likes is valued in full, though each gave few answers" {
   alone = sample.sum(lessons => scores.learn(bento_study(), lessons).scores().worths[0][2])
   expect alone.div(sample.size, :half_even) < 75
   prior = fit_prior(bento_study(), sample.map(lessons => Frozen.of(lessons)))
-  expect 125 <= scores.learn_from(prior, bento_study().design, []).scores().worths[0][2] <= 175
+  expect 125 <= scores.learn_from(prior, []).scores().worths[0][2] <= 175
 }
 
 test "each dial's slope is what a small turn does to the height" (seed: u32) {

@@ -1,6 +1,5 @@
 // How likely one respondent's lessons are under a prior, and how that changes with the prior.
 import math
-import ./design { Design }
 import ./matrix
 import ./scores { Answer, Prior }
 import ./signs
@@ -8,9 +7,9 @@ import ./signs
 // `slopes` has, in the place of each of the prior's numbers, the slope of `log` by that number.
 pub data Likelihood { log: F64, slopes: Prior }
 
-pub fn of(prior: Prior, design: Design, lessons: [Answer]) -> Likelihood {
+pub fn of(prior: Prior, lessons: [Answer]) -> Likelihood {
   slots = prior.means.size
-  margins = scores.margins(design, slots, lessons)
+  margins = scores.margins(prior.layout, lessons)
   noises = margins.map(it => if it.is_about_buying { prior.buy_noise } else { prior.noise })
 
   // How much each margin varies with each slot. Two margins are linked by the slots that they
@@ -29,6 +28,7 @@ pub fn of(prior: Prior, design: Design, lessons: [Answer]) -> Likelihood {
 
   zeros = List.filled(slots, 0.0)
   var slopes = Prior {
+    layout: prior.layout,
     means: zeros,
     spreads: zeros,
     noise: 0.0,

@@ -13,6 +13,7 @@ import random { Rng }
 import ./design { Design, Lunch }
 import ./matrix
 import ./signs { Sign }
+import ./slots { Layout }
 import ./study { Study }
 
 // In the same unit as a price.
@@ -30,12 +31,14 @@ pub fn Answer.is_about(self, a: Lunch, b: Lunch) -> Bool {
 pub data Scores { worths: List<List<Money>>, would_pay: Money? = none }
 
 pub fn neutral(study: Study) -> Scores {
-  Design { features, prices, .. } = study.design
-  average_price = Money.units(100 * prices.sum() / prices.size)
   Scores {
-    worths: features.map(feature => List.filled(feature.options.size, Money.units(0))),
-    would_pay: if study.ask_to_buy { average_price } else { none },
+    worths: study.design.features.map(feature => List.filled(feature.options.size, Money.units(0))),
+    would_pay: if study.ask_to_buy { average_price(study.design) } else { none },
   }
+}
+
+fn average_price(design: Design) -> Money {
+  Money.units(100 * design.prices.sum() / design.prices.size)
 }
 
 // The sum of these options' worths, in hundredths.
@@ -69,10 +72,9 @@ const noise_spread = 0.1
 const first_slip_rate = 0.02
 const first_buy_slip_rate = 0.01
 
-// Every option has a slot in `means`, and a row and a column in `covariance`. If the study asks
-// about buying, one more slot follows them, for what she would pay.
+// Each slot has a number in `means`, and a row and a column in `covariance`.
 pub type Beliefs {
-  first_slots: List<Int>,  // by feature, and then one past the last
+  layout: Layout,
   means: List<F64>,
   covariance: List<List<F64>>,
   pub readonly noise: F64,
@@ -84,6 +86,7 @@ pub type Beliefs {
 // What we expect of a member before she answers. `means` and `spreads` go by slot, and spreads and
 // noises are standard deviations.
 pub data Prior {
+  layout: Layout,
   means: List<F64>,
   spreads: List<F64>,
   noise: F64,
@@ -94,12 +97,11 @@ pub data Prior {
 
 pub fn first_guess(study: Study) -> Prior {
   top_price = F64(study.design.prices.max() else panic("a design has a price"))
-  option_count = study.design.features.sum(feature => feature.options.size)
-  var spreads = List.filled(option_count, prior_spread * top_price)
-  if study.ask_to_buy { spreads.push(prior_pay_spread * top_price) }
+  layout = Layout(study)
   Prior {
-    means: neutral(study).by_slot(),
-    spreads,
+    layout,
+    means: layout.by_slot(_ => 0.0, for_pay: to_float(average_price(study.design))),
+    spreads: layout.by_slot(_ => prior_spread * top_price, for_pay: prior_pay_spread * top_price),
     noise: noise_spread * top_price,
     buy_noise: noise_spread * top_price,
     slip_rate: first_slip_rate,
@@ -108,20 +110,12 @@ pub fn first_guess(study: Study) -> Prior {
 }
 
 // What these answers say about her, with the earliest first.
-pub fn learn(study: Study, answers: [Answer]) -> Beliefs {
-  learn_from(first_guess(study), study.design, answers)
-}
+pub fn learn(study: Study, answers: [Answer]) -> Beliefs { learn_from(first_guess(study), answers) }
 
-pub fn learn_from(prior: Prior, design: Design, answers: [Answer]) -> Beliefs {
-  var beliefs = before_answers(prior, design)
+pub fn learn_from(prior: Prior, answers: [Answer]) -> Beliefs {
+  var beliefs = before_answers(prior)
   for answer in answers { beliefs.update(answer) }
   beliefs
-}
-
-fn Scores.by_slot(self) -> List<F64> {
-  var slots = @worths.flat_map(row => row.map(worth => to_float(worth)))
-  if @would_pay is some(amount) { slots.push(to_float(amount)) }
-  slots
 }
 
 fn to_float(amount: Money) -> F64 { F64(amount.units) / 100.0 }
@@ -130,30 +124,19 @@ fn to_money(amount: F64) -> Money {
   Money.from_float(amount, :half_even) else panic("an answer moves a score by a bounded amount")
 }
 
-fn first_slots_of(design: Design) -> List<Int> {
-  var first_slots: List<Int> = [0], size = 0
-  for feature in design.features {
-    size += feature.options.size
-    first_slots.push(size)
-  }
-
-  first_slots
-}
-
-fn before_answers(prior: Prior, design: Design) -> Beliefs {
-  Prior { means, spreads, noise, buy_noise, slip_rate, buy_slip_rate } = prior
+fn before_answers(prior: Prior) -> Beliefs {
+  Prior { layout, means, spreads, noise, buy_noise, slip_rate, buy_slip_rate } = prior
   var covariance = List.filled(means.size, List.filled(means.size, 0.0))
   for slot, spread in spreads { covariance[slot][slot] = spread.powi(2) }
-  first_slots = first_slots_of(design)
-  Beliefs { first_slots, means, covariance, noise, buy_noise, slip_rate, buy_slip_rate }
+  Beliefs { layout, means, covariance, noise, buy_noise, slip_rate, buy_slip_rate }
 }
 
 // The sum of `amounts` over the slots of `a`'s options, less the same for `b`.
 fn Beliefs.difference(self, amounts: [F64], a: Lunch, b: Lunch) -> F64 {
   var total = 0.0
   for feature, option in a.options {
-    first = @first_slots[feature]
-    total += amounts[first + option] - amounts[first + b.options[feature]]
+    total += amounts[@layout.slot_of(feature, option)]
+      - amounts[@layout.slot_of(feature, b.options[feature])]
   }
 
   total
@@ -168,9 +151,8 @@ pub fn Beliefs.lead(self, a: Lunch, b: Lunch) -> F64 {
 pub fn Beliefs.doubt(self, a: Lunch, b: Lunch) -> F64 {
   var total = 0.0
   for feature, option in a.options {
-    first = @first_slots[feature]
-    total += @difference(@covariance[first + option], a, b)
-    total -= @difference(@covariance[first + b.options[feature]], a, b)
+    total += @difference(@covariance[@layout.slot_of(feature, option)], a, b)
+    total -= @difference(@covariance[@layout.slot_of(feature, b.options[feature])], a, b)
   }
 
   total
@@ -184,7 +166,7 @@ fn Beliefs.update(edit self, answer: Answer) {
 }
 
 fn Beliefs.observe_buying(edit self, lunch: Lunch, buys: Bool) {
-  Margin { weights, cost, .. } = buying_margin(@first_slots, @means.size, lunch, buys)
+  Margin { weights, cost, .. } = buying_margin(@layout, lunch, buys)
   links = @covariance.map(row => math.dot(row, weights))
   (mean, doubt) = (math.dot(@means, weights) - cost, math.dot(links, weights))
   @observe_positive(mean, doubt, links, @buy_noise, @buy_slip_rate)
@@ -194,18 +176,17 @@ fn Beliefs.observe_buying(edit self, lunch: Lunch, buys: Bool) {
 pub data Margin { weights: List<F64>, cost: F64, is_about_buying: Bool }
 
 // All that these answers say, in the order that she said it.
-pub fn margins(design: Design, slots: Size, answers: [Answer]) -> List<Margin> {
-  first_slots = first_slots_of(design)
+pub fn margins(layout: Layout, answers: [Answer]) -> List<Margin> {
   var found = List<Margin>()
   for Answer { chosen, rejected, would_buy } in answers {
-    var weights = List.filled(slots, 0.0)
+    var weights = List.filled(layout.size(), 0.0)
     for feature, option in chosen.options {
-      weights[first_slots[feature] + option] += 1.0
-      weights[first_slots[feature] + rejected.options[feature]] -= 1.0
+      weights[layout.slot_of(feature, option)] += 1.0
+      weights[layout.slot_of(feature, rejected.options[feature])] -= 1.0
     }
 
     found.push(Margin { weights, cost: F64(chosen.price - rejected.price), is_about_buying: false })
-    if would_buy is some(buys) { found.push(buying_margin(first_slots, slots, chosen, buys)) }
+    if would_buy is some(buys) { found.push(buying_margin(layout, chosen, buys)) }
   }
 
   found
@@ -214,13 +195,13 @@ pub fn margins(design: Design, slots: Size, answers: [Answer]) -> List<Margin> {
 // The lunch's surplus, or the opposite if she wouldn't buy it. An option only counts for its lead
 // over its feature's average, so that buying everything raises what she would pay, and not all her
 // worths.
-fn buying_margin(first_slots: [Int], slots: Size, lunch: Lunch, buys: Bool) -> Margin {
+fn buying_margin(layout: Layout, lunch: Lunch, buys: Bool) -> Margin {
   sign = if buys { 1.0 } else { -1.0 }
-  var weights = List.filled(slots, sign)
+  var weights = List.filled(layout.size(), sign)
   for feature, option in lunch.options {
-    (first, end) = (first_slots[feature], first_slots[feature + 1])
-    weights[first..end].fill(-sign / F64(end - first))
-    weights[first + option] += sign
+    (start, end) = layout.span_of(feature)
+    weights[start..end].fill(-sign / F64(end - start))
+    weights[layout.slot_of(feature, option)] += sign
   }
 
   Margin { weights, cost: sign * F64(lunch.price), is_about_buying: true }
@@ -250,13 +231,11 @@ fn Beliefs.observe_positive(
 
 pub fn Beliefs.scores(self) -> Scores { @scores_from(@means) }
 
-// This is also the slot for what she would pay, if there is one.
-fn Beliefs.option_count(self) -> Int { @first_slots[@first_slots.size - 1] }
-
 fn Beliefs.scores_from(self, by_slot: [F64]) -> Scores {
-  would_pay = by_slot.get(@option_count()).map(amount => to_money(amount))
-  worths = List.filled_by(@first_slots.size - 1, feature => {
-    amounts = by_slot[@first_slots[feature]..@first_slots[feature + 1]]
+  would_pay = @layout.pay_slot().map(slot => to_money(by_slot[slot]))
+  worths = List.filled_by(@layout.feature_count(), feature => {
+    (start, end) = @layout.span_of(feature)
+    amounts = by_slot[start..end]
 
     // A draw can shift all of a feature's worths. That changes no choice, but would change a
     // surplus.

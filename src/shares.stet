@@ -103,7 +103,7 @@ pub fn estimate(study: Study, range: Range, respondents: [Respondent]) -> Divisi
       division.sold(lunch) == sold_among(study, range, respondents, done, lunch)
     }
 
-    drawn = draw_scores(study.design, prior, respondent, seeds[done], draws)
+    drawn = draw_scores(prior, respondent, seeds[done], draws)
     prove drawn_for(study, respondents, done) is some(same) and same == drawn
     division.add(divide_each(study, range, respondent.excluded, drawn))
   }
@@ -111,15 +111,9 @@ pub fn estimate(study: Study, range: Range, respondents: [Respondent]) -> Divisi
   division
 }
 
-fn draw_scores(
-  design: Design,
-  prior: Prior,
-  respondent: Respondent,
-  seed: u64,
-  count: Size,
-) -> List<Scores> {
+fn draw_scores(prior: Prior, respondent: Respondent, seed: u64, count: Size) -> List<Scores> {
   var rng = random.new(seed)
-  scores.learn_from(prior, design, respondent.lessons).draw(count, edit rng)
+  scores.learn_from(prior, respondent.lessons).draw(count, edit rng)
 }
 
 // Divides one respondent once for each of the scores that were drawn for her.

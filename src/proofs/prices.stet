@@ -13,7 +13,7 @@ spec fn Division.sold(self, lunch: Int?) -> Int {
 fn drawn_for(study: Study, respondents: [Respondent], at: Int) -> List<Scores>? {
   seeds = seeds_for(respondents)
   prior = crowd.fit_prior(study, steady_sample(respondents, seeds))
-  draw_scores(study.design, prior, respondents[at], seeds[at], draws_each(respondents.size))
+  draw_scores(prior, respondents[at], seeds[at], draws_each(respondents.size))
 }
 
 spec fn divides(study: Study, range: Range, excluded: Set<Text>, drawn: [Scores]) -> Bool {

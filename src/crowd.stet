@@ -10,7 +10,7 @@
 // nearly all would buy, a fixed rate of slips mistakes real refusals for slips, or the reverse.
 import math
 import ./climb { Ground }
-import ./likelihood
+import ./likelihood { Likelihood }
 import ./matrix
 import ./scores { Answer, Prior }
 import ./study { Study }
@@ -126,19 +126,19 @@ fn Dials.prior_at(self, settings: [F64]) -> Prior {
 }
 
 // Turns slopes by each of the prior's numbers into slopes by each dial.
-fn Dials.slopes(self, prior: Prior, by: Prior) -> List<F64> {
+fn Dials.slopes(self, prior: Prior, hers: Likelihood) -> List<F64> {
   var slopes = List.filled(@count(), 0.0)
-  slopes[buy_noise_dial] = by.buy_noise * prior.buy_noise
-  slopes[scale_dial] = by.noise * prior.noise + slopes[buy_noise_dial]
-  slopes[slip_dial] = by.slip_rate * rate_slope(prior.slip_rate)
-  slopes[buy_slip_dial] = by.buy_slip_rate * rate_slope(prior.buy_slip_rate)
+  slopes[buy_noise_dial] = hers.by_buy_noise * prior.buy_noise
+  slopes[scale_dial] = hers.by_noise * prior.noise + slopes[buy_noise_dial]
+  slopes[slip_dial] = hers.by_slip_rate * rate_slope(prior.slip_rate)
+  slopes[buy_slip_dial] = hers.by_buy_slip_rate * rate_slope(prior.buy_slip_rate)
   for at, slot in @slots {
-    by_spread = by.spreads[at] * prior.spreads[at]
+    by_spread = hers.by_spread[at] * prior.spreads[at]
     unit = @unit(at, prior.noise / @start.noise)
-    slopes[slot.mean_dial] = by.means[at] * unit
+    slopes[slot.mean_dial] = hers.by_mean[at] * unit
     slopes[slot.spread_dial] += by_spread * (1.0 - slot.least * (unit / prior.spreads[at]).powi(2))
     if slot.is_worth {
-      slopes[scale_dial] += by.means[at] * prior.means[at] + by_spread
+      slopes[scale_dial] += hers.by_mean[at] * prior.means[at] + by_spread
     }
   }
 
@@ -163,7 +163,7 @@ fn Dials.ground_at(self, settings: [F64], sample: [Frozen<List<Answer>>]) -> Gro
   var ground = springs(settings, sample.size)
   for lessons in sample {
     hers = likelihood.of(prior, lessons)
-    slopes = @slopes(prior, hers.slopes)
+    slopes = @slopes(prior, hers)
     ground.height += hers.log
     matrix.add_times(edit ground.slopes, 1.0, slopes)
     matrix.add_square(edit ground.curvature, 1.0, slopes)

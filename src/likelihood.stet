@@ -4,8 +4,16 @@ import ./matrix
 import ./scores { Answer, Prior }
 import ./signs
 
-// `slopes` has, in the place of each of the prior's numbers, the slope of `log` by that number.
-pub data Likelihood { log: F64, slopes: Prior }
+// The log of the likelihood, and its slope by each of the prior's numbers. The lists go by slot.
+pub data Likelihood {
+  log: F64,
+  by_mean: List<F64>,
+  by_spread: List<F64>,
+  by_noise: F64 = 0.0,
+  by_buy_noise: F64 = 0.0,
+  by_slip_rate: F64 = 0.0,
+  by_buy_slip_rate: F64 = 0.0,
+}
 
 pub fn of(prior: Prior, lessons: [Answer]) -> Likelihood {
   slots = prior.means.size
@@ -27,33 +35,24 @@ pub fn of(prior: Prior, lessons: [Answer]) -> Likelihood {
   )
 
   zeros = List.filled(slots, 0.0)
-  var slopes = Prior {
-    layout: prior.layout,
-    means: zeros,
-    spreads: zeros,
-    noise: 0.0,
-    buy_noise: 0.0,
-    slip_rate: 0.0,
-    buy_slip_rate: 0.0,
-  }
-
+  var found = Likelihood { log: chance.log, by_mean: zeros, by_spread: zeros }
   for at, margin in margins {
-    matrix.add_times(edit slopes.means, chance.by_mean[at], margin.weights)
+    matrix.add_times(edit found.by_mean, chance.by_mean[at], margin.weights)
     var links = copy zeros
     for other, slope in chance.by_covariance[at] {
       matrix.add_times(edit links, slope, loadings[other])
     }
 
-    for slot, weight in margin.weights { slopes.spreads[slot] += 2.0 * weight * links[slot] }
+    for slot, weight in margin.weights { found.by_spread[slot] += 2.0 * weight * links[slot] }
     by_noise = 2.0 * noises[at] * chance.by_covariance[at][at]
     if margin.is_about_buying {
-      slopes.buy_noise += by_noise
-      slopes.buy_slip_rate += chance.by_slip_rate[at]
+      found.by_buy_noise += by_noise
+      found.by_buy_slip_rate += chance.by_slip_rate[at]
     } else {
-      slopes.noise += by_noise
-      slopes.slip_rate += chance.by_slip_rate[at]
+      found.by_noise += by_noise
+      found.by_slip_rate += chance.by_slip_rate[at]
     }
   }
 
-  Likelihood { log: chance.log, slopes }
+  found
 }

@@ -147,7 +147,7 @@ deletion.** And if all ten excluded something, or would buy nothing, the totals 
 
 ## How it learns
 A lunch's value to a member is the sum of its options' worths, less its price. She gets a random menu
-of 64 lunches that she may be shown. Each answer updates her worths (src/scores.stet), and the next
+of 64 lunches that she may be shown. Each answer updates her worths (src/beliefs.stet), and the next
 pair is the closest contest on her menu that she hasn't seen. At least a third of them differ in both
 options and price, if her menu allows, so that she trades one for the other. Test pairs are drawn at
 random.

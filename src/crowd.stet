@@ -12,7 +12,8 @@ import math
 import ./climb { Ground }
 import ./likelihood { Likelihood }
 import ./matrix
-import ./scores { Answer, Prior }
+import ./priors { Errors, Prior }
+import ./scores { Answer }
 import ./study { Study }
 
 // The fit reads its sample at every step, so a larger crowd is cut down to this many.
@@ -75,13 +76,13 @@ data Slot { mean_dial: Size, spread_dial: Size, is_worth: Bool, least: F64 }
 data Dials { start: Prior, slots: List<Slot> }
 
 fn Dials.new(study: Study, scale: F64) -> Dials {
-  var start = scores.first_guess(study)
+  var start = priors.first_guess(study)
   (features, options) = (start.layout.feature_count(), start.layout.option_count())
   for edit spread in start.spreads[..options] { spread *= scale }
-  start.noise *= scale
-  start.buy_noise *= scale
+  start.errors.noise *= scale
+  start.errors.buy_noise *= scale
 
-  least = (least_spread(study, options) * start.noise / start.spreads[0]).powi(2)
+  least = (least_spread(study, options) * start.errors.noise / start.spreads[0]).powi(2)
   groups = start.layout.by_slot(feature => feature, for_pay: features)
   slots = List.filled_by(groups.size, at => Slot {
     mean_dial: first_mean_dial + at,
@@ -118,23 +119,25 @@ fn Dials.prior_at(self, settings: [F64]) -> Prior {
       Slot { spread_dial, least, .. } = @slots[at]
       @unit(at, scale) * (least + (1.0 - least) * (2.0 * settings[spread_dial]).exp()).sqrt()
     }),
-    noise: @start.noise * scale,
-    buy_noise: @start.buy_noise * scale * settings[buy_noise_dial].exp(),
-    slip_rate: turned_rate(@start.slip_rate, settings[slip_dial]),
-    buy_slip_rate: turned_rate(@start.buy_slip_rate, settings[buy_slip_dial]),
+    errors: Errors {
+      noise: @start.errors.noise * scale,
+      buy_noise: @start.errors.buy_noise * scale * settings[buy_noise_dial].exp(),
+      slip_rate: turned_rate(@start.errors.slip_rate, settings[slip_dial]),
+      buy_slip_rate: turned_rate(@start.errors.buy_slip_rate, settings[buy_slip_dial]),
+    },
   }
 }
 
 // Turns slopes by each of the prior's numbers into slopes by each dial.
 fn Dials.slopes(self, prior: Prior, hers: Likelihood) -> List<F64> {
   var slopes = List.filled(@count(), 0.0)
-  slopes[buy_noise_dial] = hers.by_buy_noise * prior.buy_noise
-  slopes[scale_dial] = hers.by_noise * prior.noise + slopes[buy_noise_dial]
-  slopes[slip_dial] = hers.by_slip_rate * rate_slope(prior.slip_rate)
-  slopes[buy_slip_dial] = hers.by_buy_slip_rate * rate_slope(prior.buy_slip_rate)
+  slopes[buy_noise_dial] = hers.by_buy_noise * prior.errors.buy_noise
+  slopes[scale_dial] = hers.by_noise * prior.errors.noise + slopes[buy_noise_dial]
+  slopes[slip_dial] = hers.by_slip_rate * rate_slope(prior.errors.slip_rate)
+  slopes[buy_slip_dial] = hers.by_buy_slip_rate * rate_slope(prior.errors.buy_slip_rate)
   for at, slot in @slots {
     by_spread = hers.by_spread[at] * prior.spreads[at]
-    unit = @unit(at, prior.noise / @start.noise)
+    unit = @unit(at, prior.errors.noise / @start.errors.noise)
     slopes[slot.mean_dial] = hers.by_mean[at] * unit
     slopes[slot.spread_dial] += by_spread * (1.0 - slot.least * (unit / prior.spreads[at]).powi(2))
     if slot.is_worth {

@@ -1,8 +1,9 @@
 import random
+import ./beliefs
 import ./samples { asking_study, bento_study, every_bento }
 import ./simulated { Crowd, Member }
 
-expect fit_prior(bento_study(), []) == scores.first_guess(bento_study())
+expect fit_prior(bento_study(), []) == priors.first_guess(bento_study())
 
 test "what everyone likes is valued in full, though each gave few answers" {
   // To each of them, wagyu is worth about 200 more than any other filling.
@@ -17,10 +18,10 @@ test "what everyone likes is valued in full, though each gave few answers" {
   sample = List.filled_by(400, _ => Member(wagyu_lovers, edit rng).quick_lessons(lunches, edit rng))
 
   // That's 150 more than the average filling. Their own scores find under half of it.
-  alone = sample.sum(lessons => scores.learn(bento_study(), lessons).scores().worths[0][2])
+  alone = sample.sum(lessons => beliefs.learn(bento_study(), lessons).scores().worths[0][2])
   expect alone.div(sample.size, :half_even) < 75
   prior = fit_prior(bento_study(), sample.map(lessons => Frozen.of(lessons)))
-  expect 125 <= scores.learn_from(prior, []).scores().worths[0][2] <= 175
+  expect 125 <= beliefs.learn_from(prior, []).scores().worths[0][2] <= 175
 }
 
 test "each dial's slope is what a small turn does to the height" (seed: u32) {

@@ -1,7 +1,9 @@
 // How likely one respondent's lessons are under a prior, and how that changes with the prior.
 import math
+import ./margins { margins_in }
 import ./matrix
-import ./scores { Answer, Prior }
+import ./priors { Prior }
+import ./scores { Answer }
 import ./signs
 
 // The log of the likelihood, and its slope by each of the prior's numbers. The lists go by slot.
@@ -16,9 +18,9 @@ pub data Likelihood {
 }
 
 pub fn of(prior: Prior, lessons: [Answer]) -> Likelihood {
-  slots = prior.means.size
-  margins = scores.margins(prior.layout, lessons)
-  noises = margins.map(it => if it.is_about_buying { prior.buy_noise } else { prior.noise })
+  (slots, errors) = (prior.layout.size(), prior.errors)
+  margins = margins_in(prior.layout, lessons)
+  noises = margins.map(it => if it.is_about_buying { errors.buy_noise } else { errors.noise })
 
   // How much each margin varies with each slot. Two margins are linked by the slots that they
   // share.
@@ -31,7 +33,7 @@ pub fn of(prior: Prior, lessons: [Answer]) -> Likelihood {
   chance = signs.all_positive(
     margins.map(it => math.dot(it.weights, prior.means) - it.cost),
     covariance,
-    margins.map(it => if it.is_about_buying { prior.buy_slip_rate } else { prior.slip_rate }),
+    margins.map(it => if it.is_about_buying { errors.buy_slip_rate } else { errors.slip_rate }),
   )
 
   zeros = List.filled(slots, 0.0)

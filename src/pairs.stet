@@ -1,7 +1,8 @@
 // Chooses which two lunches of a member's menu to ask about.
 import random { Rng }
+import ./beliefs { Beliefs }
 import ./design { Lunch }
-import ./scores { Answer, Beliefs }
+import ./scores { Answer }
 
 pub data Pair { a: Lunch, b: Lunch }
 
@@ -41,7 +42,7 @@ pub fn closest_pair(menu: [Lunch], asked: [Answer], beliefs: Beliefs) -> Pair? {
   is_due = 3 * trades <= asked.size
   pairs = prefer(candidates(menu, asked), pair => not is_due or is_trade(pair.a, pair.b))
   gap = try pairs.map(pair => beliefs.lead(pair.a, pair.b).abs()).min()
-  margin = max(gap, tie_margin * beliefs.noise)
+  margin = max(gap, tie_margin * beliefs.errors.noise)
   prefer(pairs, pair => beliefs.lead(pair.a, pair.b).abs() <= margin)
     .max_by(pair => beliefs.doubt(pair.a, pair.b))
 }

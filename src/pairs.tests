@@ -11,7 +11,7 @@ const traded = Answer {
 }
 
 fn next_after(menu: [Lunch], asked: [Answer]) -> Pair? {
-  closest_pair(menu, asked, scores.learn(bento_study(), asked))
+  closest_pair(menu, asked, beliefs.learn(bento_study(), asked))
 }
 
 test "the lunch that she chose comes back at a price that evens the contest" {

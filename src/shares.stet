@@ -6,9 +6,11 @@ part proofs/prices
 import random
 import splitmix
 import xxh
+import ./beliefs
 import ./crowd
 import ./design { Design, Lunch }
-import ./scores { Answer, Money, Prior, Scores }
+import ./priors { Prior }
+import ./scores { Answer, Money, Scores }
 import ./study { Study }
 
 pub type Range = List<Lunch> where 1 <= it.size <= 20
@@ -113,7 +115,7 @@ pub fn estimate(study: Study, range: Range, respondents: [Respondent]) -> Divisi
 
 fn draw_scores(prior: Prior, respondent: Respondent, seed: u64, count: Size) -> List<Scores> {
   var rng = random.new(seed)
-  scores.learn_from(prior, respondent.lessons).draw(count, edit rng)
+  beliefs.learn_from(prior, respondent.lessons).draw(count, edit rng)
 }
 
 // Divides one respondent once for each of the scores that were drawn for her.

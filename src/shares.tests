@@ -101,7 +101,7 @@ test "any answers at all give an estimate" (picks: List<(u8, u8)>) {
 
   var rng = random.new(1)
   prior = crowd.fit_prior(study_of(design), [Frozen.of(lessons), Frozen.of(lessons.reversed())])
-  expect scores.learn_from(prior, lessons).draw(1, edit rng).size == 1
+  expect beliefs.learn_from(prior, lessons).draw(1, edit rng).size == 1
 }
 
 // Each lunch's share, and then the fraction who would buy none.

@@ -3,6 +3,7 @@ part proofs/slips
 
 import random { Rng }
 import server/store
+import ./beliefs
 import ./design { Lunch, Name }
 import ./pairs { Pair }
 import ./scores { Answer, Scores }
@@ -103,7 +104,7 @@ pub fn Survey.answer(edit self, study: Study, side: Side, edit rng: Rng, would_b
   claim if (old @lessons).size >= study.learning_pairs {
     @lessons == old @lessons and @scores == old @scores
   } else {
-    @tests == old @tests and @scores == scores.learn(study, @lessons).scores()
+    @tests == old @tests and @scores == beliefs.learn(study, @lessons).scores()
   }
 
   // Until she has answered every pair, she's asked another, and can take this answer back.
@@ -126,7 +127,7 @@ pub fn Survey.answer(edit self, study: Study, side: Side, edit rng: Rng, would_b
 
   if @is_learning(study) {
     @lessons.edit_value(lessons => lessons.push(answer))
-    @scores = scores.learn(study, @lessons).scores()
+    @scores = beliefs.learn(study, @lessons).scores()
   } else {
     @tests.push(answer)
   }
@@ -149,7 +150,7 @@ pub fn Survey.undo(edit self, study: Study, edit rng: Rng) {
 
   // Her scores are learned again without a lesson, and a test leaves them alone.
   claim if (old @tests).is_empty() {
-    @tests.is_empty() and @scores == scores.learn(study, @lessons).scores()
+    @tests.is_empty() and @scores == beliefs.learn(study, @lessons).scores()
   } else {
     @lessons == old @lessons and @scores == old @scores
   }
@@ -164,7 +165,7 @@ pub fn Survey.undo(edit self, study: Study, edit rng: Rng) {
   pair = @undoable.take() else panic("she has no answer to take back")
   if @tests.is_empty() {
     @lessons.edit_value(lessons => _ = lessons.pop())
-    @scores = scores.learn(study, @lessons).scores()
+    @scores = beliefs.learn(study, @lessons).scores()
   } else {
     _ = @tests.pop()
   }
@@ -181,7 +182,7 @@ fn Survey.is_learning(self, study: Study) -> Bool { @lessons.size < study.learni
 
 fn Survey.ask_next(edit self, study: Study, edit rng: Rng) {
   next = if @is_learning(study) {
-    pairs.closest_pair(@menu, @lessons, scores.learn(study, @lessons))
+    pairs.closest_pair(@menu, @lessons, beliefs.learn(study, @lessons))
   } else {
     pairs.random_pair(@menu, @lessons.value + @tests, edit rng)
   }

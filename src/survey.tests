@@ -51,7 +51,7 @@ test "however she answers the tests, her scores are those of her other answers" 
   }
 
   expect survey.is_complete() and survey.tests.size == 3
-  expect survey.scores == scores.learn(study, lessons).scores()
+  expect survey.scores == beliefs.learn(study, lessons).scores()
   for tested in survey.tests {
     expect (lessons.value + survey.tests).count(
       answer => answer.is_about(tested.chosen, tested.rejected)

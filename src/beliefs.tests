@@ -1,5 +1,6 @@
-import ./design { Price }
+import ./design { Design, Price }
 import ./samples { asking_study, bento_design, bento_study, every_bento, study_of }
+import ./scores { Money, to_float }
 
 const salmon = Lunch { options: [0, 0, 0], price: 498 }
 const tofu = Lunch { options: [3, 0, 0], price: 498 }

@@ -33,13 +33,13 @@ test "each dial's slope is what a small turn does to the height" (seed: u32) {
     Answer { chosen: two[0], rejected: two[1], would_buy }
   })))
 
-  dials = Dials(study, 0.1 + rng.float())
+  dials = Dials(study, shrink_to: 0.1 + rng.float())
   settings = List.filled_by(dials.count(), _ => 0.5 * rng.normal())
-  before = dials.ground_at(settings, sample)
+  before = ground_at(dials, settings, sample)
   for dial, slope in before.slopes {
     var turned = copy settings
     turned[dial] += 1e-7
-    found = (dials.ground_at(turned, sample).height - before.height) / 1e-7
+    found = (ground_at(dials, turned, sample).height - before.height) / 1e-7
     expect (found - slope).abs() < 1e-3 * (1.0 + slope.abs())
   }
 }
